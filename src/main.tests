@@ -1,17 +1,12 @@
 // These tests run the real server on a simulated network, disk and clock.
 import server/access_test { Customer }
 import server/request_search
-import server/scenarios { TestClient, anonymous, as_user, kill, start }
+import server/scenarios { anonymous, kill, start }
+import ./team { brief, new_team, sign_up }
 
 with scenarios
 
 fn with_server(scene: fn()) { scenarios.run(main, scene) }
-
-fn sign_up(name: Str) -> TestClient {
-  as_user(name).with_login(anonymous().post("/join", "name={name}&password={name}+password", :form))
-}
-
-const brief = `{"title":"Sleep","criteria":"Trials in people"}`
 
 test "a project is created once for each idempotency key, even across a crash" {
   with_server(() => {
@@ -26,16 +21,55 @@ test "a project is created once for each idempotency key, even across a crash" {
   })
 }
 
-// One customer is a researcher with her project.
+test "only the team sees a project, and only the researcher changes it" {
+  with_server(() => {
+    (team, stranger) = (new_team(), sign_up("eve"))
+    expect team.bo.get("/projects").text_at("items.0.title") == "Sleep"
+    expect stranger.get("/projects").int_at("items.size") == 0
+    expect stranger.get(team.path).status() == 404
+
+    revised = brief.replace("people", "adults")
+    expect team.bo.put(team.path, revised).status() == 403
+    expect team.ann.put(team.path, revised).status() == 200
+    expect team.bo.get(team.path).text_at("criteria") == "Trials in adults"
+
+    assistants = "{team.path}/assistants"
+    expect team.bo.post(assistants, `{"name":"eve"}`).status() == 403
+    expect team.ann.post(assistants, `{"name":"nobody"}`).status() == 400
+    expect team.ann.post(assistants, `{"name":"ann"}`).status() == 409
+  })
+}
+
+test "an assistant can leave or be removed, and the researcher stays" {
+  with_server(() => {
+    team = new_team()
+    expect team.bo.delete(team.seat_of(team.cy)).status() == 403
+    expect team.bo.delete(team.seat_of(team.bo)).status() == 204
+    expect team.ann.delete(team.seat_of(team.cy)).status() == 204
+    expect team.ann.delete(team.seat_of(team.ann)).status() == 404
+    expect team.cy.get(team.path).status() == 404
+    expect team.ann.get(team.path).int_at("team.size") == 2
+  })
+}
+
+// One customer is a project's team.
 fn set_up_customer(name: Str) -> Customer {
-  researcher = sign_up(name)
-  _ = researcher.post("/projects", brief.replace("Sleep", name))
-  Customer { people: [researcher] }
+  team = new_team(name)
+  Customer {
+    people: [team.ann, team.bo],
+    refused: [(team.bo, "PUT /projects/:project"), (team.bo, "POST /projects/:project/assistants")],
+    leavers: [(team.di, team.ann.new_request("DELETE", team.seat_of(team.di), ""))],
+  }
 }
 
 test "each route keeps projects apart" {
   set_time_limit(5m)
-  access_test.run(with_server, set_up_customer)
+
+  // A researcher may add any account by its name, since one person can work on several projects.
+  exceptions: List<access_test.Exception> = [
+    :shared_input("POST /projects/:project/assistants", "name"),
+  ]
+  access_test.run(with_server, set_up_customer, exceptions)
 }
 
 // This sends thousands of generated requests, and fails if one breaks a rule in state.stet, causes

@@ -3,9 +3,12 @@
 
 const project = Project { title: "Sleep", criteria: "Trials in people" }
 
+// Ann's project "p", on which Bo and Cy assist.
 fn sample_state() -> State {
   var state = State {}
   state.projects.insert("p", Private("p", project))
+  state.seats.insert(("p", "ann"), :researcher)
+  for assistant in ["bo", "cy"] { state.seats.insert(("p", assistant), :assistant) }
   state
 }
 
@@ -18,9 +21,38 @@ fn broken_rule(user_id: Str, make_edit: fn(edit State)) -> Text {
   if tx.broken_rule is some(broken) { "{broken.text()}" } else { "" }
 }
 
-test "a project is kept, and is private to itself" {
-  rule = "a project is kept, and is private to itself"
-  expect broken_rule("ann", state => state.projects.insert("q", Private("q", project))) == ""
-  expect broken_rule("ann", state => state.projects.insert("q", Private("p", project))) == rule
+test "only the researcher changes a project" {
+  rule = "only the researcher changes a project"
+  revised = Project { ..project, title: "Naps" }
+  expect broken_rule("ann", state => state.projects.put("p", Private("p", revised))) == ""
+  expect broken_rule("bo", state => state.projects.put("p", Private("p", revised))) == rule
+  expect broken_rule("ann", state => state.projects.put("p", Private("q", revised))) == rule
   expect broken_rule("ann", state => state.projects.remove("p")) == rule
+}
+
+test "only the researcher chooses her team" {
+  rule = "only the researcher chooses her team"
+  expect broken_rule("ann", state => state.seats.put(("p", "di"), :assistant)) == ""
+  expect broken_rule("bo", state => state.seats.remove(("p", "bo"))) == ""
+  expect broken_rule("bo", state => state.seats.remove(("p", "cy"))) == rule
+  expect broken_rule("bo", state => state.seats.put(("p", "di"), :assistant)) == rule
+  expect broken_rule("bo", state => state.seats.put(("p", "bo"), :researcher)) == rule
+  expect broken_rule("di", state => state.seats.put(("p", "di"), :researcher)) == rule
+  expect broken_rule("ann", state => state.seats.remove(("p", "ann"))) == rule
+}
+
+// Expects that Ann can call `add_row` `room` times in one change, and no more.
+fn expect_room(room: Int, message: Str, add_row: fn(edit State, Int)) {
+  expect broken_rule("ann", state => for i in 0..room { add_row(edit state, i) }) == ""
+  expect broken_rule("ann", state => for i in 0..=room { add_row(edit state, i) }) == message
+}
+
+test "projects and teams have quotas" {
+  expect_room(99, "A researcher can have 100 projects.", (state, i) => {
+    state.seats.put(("{i}", "ann"), :researcher)
+  })
+
+  expect_room(97, "A team can have 100 members.", (state, i) => {
+    state.seats.put(("p", "{i}"), :assistant)
+  })
 }

@@ -1,0 +1,46 @@
+// Who may do what. Other modules look inside rows only through a Viewer, and don't test roles.
+import error
+import server/http { SignedIn }
+import server/private_rows { Private, Reader }
+import server/saved_state { Tx }
+import ./state { Role, State }
+
+// A member of one project's team.
+pub check Viewer { reader: Reader, pub readonly member: Text, role: Role }
+
+// To anyone outside its team, a project doesn't exist.
+fn admit(state: State, member: Str, project: Str) -> Viewer {
+  claim succeeds == state.seats.has((project, member))
+  claim if succeeds { result.reader.owner == project and result.member == member }
+  claim if succeeds { state.seats.row((project, member)) == result.role }
+
+  role = error.found(state.seats.get((project, member)))
+  Viewer { reader: private_rows.read_as(project), member, role }
+}
+
+pub fn viewer_for(state: State, caller: SignedIn<Text>, project: Str) -> Viewer {
+  admit(state, caller.id, project)
+}
+
+// Use this one inside a change.
+pub fn writer_for(state: State, tx: Tx, project: Str) -> Viewer {
+  admit(state, tx.user_id, project)
+}
+
+pub fn Viewer.project(self) -> Str { @reader.owner }
+
+pub fn Viewer.open<T>(self, stored: Private<T>) -> read T {
+  stored.read(@reader) else panic("a row is stored under another project's key")
+}
+
+pub fn Viewer.require_researcher(self) {
+  claim succeeds == (@role is :researcher)
+
+  if @role is not :researcher {
+    fail error.forbidden("only the researcher can do that", code: "researcher_only")
+  }
+}
+
+pub fn Viewer.require_self_or_researcher(self, member: Str) {
+  if member != @member { @require_researcher() }
+}

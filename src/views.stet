@@ -1,0 +1,15 @@
+// The shapes that several routes read or send.
+import json { Json }
+import server/http
+import server/store
+
+pub type PageSize = Int where 1 <= it <= 200
+pub data Paging is http.Query { from: Text = "", limit: PageSize = 50 }
+
+// One page of a list. `next` is the `from` of the following page.
+pub data Listing<T> { items: List<T>, next: Text? }
+pub Listing<T: Json> is Json { writes_null = true }
+
+pub fn Listing.of<T: Owned>(take page: store.Page<T>) -> Listing<T> {
+  Listing { items: page.items, next: page.next }
+}
