@@ -1,0 +1,109 @@
+// A reference as someone wrote it, and the keys that say which work it means.
+import json { Json }
+import text_search
+import unicode
+
+pub type Title = Text where 1 <= it.char_count() <= 500 and not unicode.trim(it).is_empty()
+pub type Author = Text where 1 <= it.char_count() <= 200
+pub type Authors = List<Author> where it.size <= 100
+pub type Year = Int where -9999 <= it <= 9999
+pub type Doi = Text where it.size <= 300 and bare_doi(it) is not none, "isn't a DOI"
+
+pub data Reference {
+  title: Title? = none,
+  authors: Authors = [],
+  year: Year? = none,
+  doi: Doi? = none,
+} where title is not none or doi is not none, "needs a title or a DOI"
+
+pub Reference is Json { writes_null = true }
+
+pub fn Reference.doi_key(self) -> Text? { bare_doi(try @doi) }
+
+pub fn Reference.title_key(self) -> Text? { plain_title(try @title) }
+
+pub fn Reference.surname_key(self) -> Text? { surname(try @authors.first()) }
+
+// The title, first author and year. A part that's missing only matches one that's missing too, or
+// an undated "Annual Report" would join every year's report into one.
+pub fn Reference.name_key(self) -> Text? {
+  year = if @year is some(known) { "{known}" } else { "" }
+  "{year}/{@surname_key() else ""}/{try @title_key()}"
+}
+
+// Adds the parts that only `other` has.
+pub fn Reference.completed_by(self, other: Reference) -> Reference {
+  Reference {
+    title: @title else other.title,
+    authors: if @authors.is_empty() { other.authors } else { @authors },
+    year: @year else other.year,
+    doi: @doi else other.doi,
+  }
+}
+
+const trailing_punctuation = ascii_set(".,;")
+
+// Returns a DOI in lower case, without its label, its link or the end of its sentence.
+fn bare_doi(written: Str) -> Text? {
+  lower = unicode.trim(written).lower_ascii()
+  text = lower.trim_prefix("doi:").trim_prefix("doi ").trim()
+  host = text.trim_prefix("https://").trim_prefix("http://").trim_prefix("dx.").trim_prefix("www.")
+  unlinked: Text = if host.strip_prefix("doi.org/") is some(path) {
+    (try (try path.percent_decode()).utf8()).lower_ascii()
+  } else {
+    text
+  }
+
+  doi = unlinked.trim_chars(trailing_punctuation)
+  (prefix, suffix) = doi.cut('/')
+  registrant = try prefix.strip_prefix("10.")
+  is_number = not registrant.is_empty() and registrant.bytes.all(b => b.is_digit() or b == '.')
+  if not is_number or (try suffix).is_empty() or doi.chars.any(c => c.is_space()) { return none }
+  doi
+}
+
+// Marks count because they're the vowels of some scripts, and + and # because C, C++ and C# differ.
+fn is_part_of_word(c: Char) -> Bool {
+  c is '+' | '#' or unicode.category(c).label[0] is 'L' | 'M' | 'N'
+}
+
+fn split_words(text: Str) -> List<Text> {
+  joined = text.replace("'", "").replace("’", "")
+  parts = unicode.split_where(joined, c => not is_part_of_word(c))
+  parts.filter(part => not part.is_empty()).map(part => copy part)
+}
+
+fn fold(text: Str) -> Text { text_search.fold(unicode.fold_full(unicode.nfkc(text))) }
+
+// Spaces are left out, so that "data base", "data-base" and "database" agree.
+fn plain_title(title: Str) -> Text {
+  folded = fold(title)
+  var words = split_words(folded.replace("&amp;", "&").replace("&", " and "))
+  if words.is_empty() { return unicode.trim(folded) }
+  if words.size > 1 and words[0] is "a" | "an" | "the" { _ = words.remove(0) }
+
+  var key = ""
+  for word in words {
+    // "Version 1.5" isn't "version 15".
+    if key.bytes.last() is some(last) and last.is_digit() and word[0].is_digit() { key.push(' ') }
+    key.add(word)
+  }
+
+  key
+}
+
+// Returns the surname's last word, which is "berg" in "van der Berg, J.", "Jan van der Berg" and
+// "van der Berg JA et al."
+fn surname(author: Str) -> Text? {
+  name = unicode.nfkc(author.cut(',').0)
+  words = split_words(name.cut_text(" et al").0).filter(word => fold(word) is not "jr" | "sr")
+  has_lower_case = name.chars.any(c => unicode.is_lower(c))
+  word = words.last_where(word => not is_initials(word, has_lower_case)) else words.first()
+  fold(try word)
+}
+
+// In a name that's all in capitals, "DOE" is more likely to be a surname than three initials.
+fn is_initials(word: Str, name_has_lower_case: Bool) -> Bool {
+  word.char_count() <= (if name_has_lower_case { 3 } else { 1 })
+    and word.chars.all(c => unicode.is_upper(c))
+}

@@ -1,0 +1,86 @@
+test "a DOI is the same with a label, a link, capitals or a full stop" {
+  written = each(
+    "10.1000/ab(1)",
+    " DOI: 10.1000/AB(1). ",
+    "doi 10.1000/ab(1)",
+    "https://doi.org/10.1000/Ab(1)",
+    "http://dx.doi.org/10.1000%2Fab%281%29",
+    "doi:https://doi.org/10.1000/ab(1);",
+  )
+
+  expect bare_doi(written) == "10.1000/ab(1)"
+}
+
+test "a placeholder isn't a DOI, or it would merge every work that has it" {
+  expect bare_doi(each("", "n/a", "10.1000", "10.1000/", "10./x", "10.x/y", "10.1/a b")) is none
+}
+
+test "titles agree whatever their case, accents, punctuation and first article" {
+  (a, b) = each(
+    ("The Naïve Classifier: A Review.", "naive classifier - a review"),
+    ("Sleep & Memory", "Sleep and memory"),
+    ("Sleep &amp; Memory", "Sleep and memory"),
+    ("Data-base eﬃciency", "Database efficiency"),
+    ("Alzheimer’s disease", `{Alzheimers} Disease`),
+    ("Cafe\u{301} Straße", "CAFÉ STRASSE"),
+    ("COVID-19", "Covid 19"),
+  )
+
+  expect plain_title(a) == plain_title(b)
+}
+
+test "titles that differ in a letter, a number or a sign stay apart" {
+  (a, b) = each(
+    ("Principles of Microeconomics", "Principles of Macroeconomics"),
+    ("Sleep, Part I", "Sleep, Part II"),
+    ("Version 1.5", "Version 15"),
+    ("Programming in C", "Programming in C++"),
+    ("睡眠与记忆", "睡眠与学习"),
+    ("काम", "कम"),
+    ("???", "!!!"),
+    ("A", "The"),
+  )
+
+  expect plain_title(a) != plain_title(b)
+}
+
+test "a surname is found in each style of citation" {
+  author = each(
+    "van der Berg, J. A.",
+    "Jan van der Berg",
+    "van der Berg JA",
+    "Berg J.-A.",
+    "J. Berg et al.",
+    "Jan Berg Jr.",
+    "JAN BERG",
+    "BÉRG, Jan",
+  )
+
+  expect surname(author) == "berg"
+}
+
+expect surname("Li X") == "li" and surname("JOHN DOE") == "doe" and surname("WHO") == "who"
+expect surname("O’Neil, C.") == surname("Cathy ONeil")
+expect surname("...") is none
+
+test "the same title in another year, or by another author, is another work" {
+  report = Reference { title: "Annual Report", authors: ["WHO"], year: 2019 }
+  other = each(
+    Reference { ..report, year: 2020 },
+    Reference { ..report, year: none },
+    Reference { ..report, authors: ["UNICEF"] },
+  )
+
+  expect report.name_key() != other.name_key()
+}
+
+test "any title and author have keys" (title: Title, author: Author) {
+  reference = Reference { title, authors: [author] }
+  expect reference.title_key() is some(key) and not key.is_empty()
+  expect reference.name_key() is not none
+}
+
+test "reading a DOI never panics" (written: Text) {
+  _ = bare_doi(written)
+  _ = bare_doi("https://doi.org/10.1/{written}")
+}
