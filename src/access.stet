@@ -29,6 +29,11 @@ pub fn writer_for(state: State, tx: Tx, project: Str) -> Viewer {
 
 pub fn Viewer.project(self) -> Str { @reader.owner }
 
+// The key of one of the project's numbered rows.
+pub fn Viewer.key(self, number: Int) -> (Text, Int) { (@project(), number) }
+
+pub fn Viewer.seal<T>(self, take row: T) -> Private<T> { Private(@project(), row) }
+
 pub fn Viewer.open<T>(self, stored: Private<T>) -> read T {
   stored.read(@reader) else panic("a row is stored under another project's key")
 }

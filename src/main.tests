@@ -2,11 +2,9 @@
 import server/access_test { Customer }
 import server/request_search
 import server/scenarios { anonymous, kill, start }
-import ./team { brief, new_team, sign_up }
+import ./team { brief, new_team, sign_up, with_server }
 
 with scenarios
-
-fn with_server(scene: fn()) { scenarios.run(main, scene) }
 
 test "a project is created once for each idempotency key, even across a crash" {
   with_server(() => {
@@ -55,9 +53,17 @@ test "an assistant can leave or be removed, and the researcher stays" {
 // One customer is a project's team.
 fn set_up_customer(name: Str) -> Customer {
   team = new_team(name)
+  _ = team.start("{name} start", ["{name} a", "{name} b"])
+  full = `{"title":"NAME c","authors":["NAME"],"year":2001,"doi":"10.1/NAME"}`.replace("NAME", name)
+  _ = team.ann.post("{team.path}/starts", "\{\"reference\":{full},\"citations\":[{full}]}")
+  _ = team.bo.post("{team.work(1)}/citations", "\{\"citations\":[{full},{full}]}")
   Customer {
     people: [team.ann, team.bo],
-    refused: [(team.bo, "PUT /projects/:project"), (team.bo, "POST /projects/:project/assistants")],
+    refused: [
+      (team.bo, "PUT /projects/:project"),
+      (team.bo, "POST /projects/:project/assistants"),
+      (team.bo, "POST /projects/:project/starts"),
+    ],
     leavers: [(team.di, team.ann.new_request("DELETE", team.seat_of(team.di), ""))],
   }
 }

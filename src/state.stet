@@ -2,6 +2,8 @@
 import server/private_rows { Private }
 import server/saved_state { Tx }
 import server/store
+import ./references { Reference }
+import ./work { Work, WorkId }
 
 pub type ProjectTitle = Text where 1 <= it.char_count() <= 200
 pub type Criteria = Text where 1 <= it.char_count() <= 10_000
@@ -20,12 +22,49 @@ SeatIndexes is store.Indexes<(Text, Text), Role> {
   }
 }
 
+// A way that a work has been written, whose keys lead later references to it.
+pub data Spelling { work: WorkId, reference: Reference }
+
+pub data SpellingIndexes {
+  work: store.Index<(Text, WorkId)>,
+  doi: store.Index<(Text, Text)>,
+  name: store.Index<(Text, Text)>,
+}
+
+SpellingIndexes is store.Indexes<(Text, Int), Private<Spelling>> {
+  fn add_keys(edit self, key: (Text, Int), stored: Private<Spelling>) {
+    spelling = stored.read_for_index(@work)
+    @work.add((key.0, spelling.work))
+    if spelling.reference.doi_key() is some(doi) { @doi.add((key.0, doi)) }
+    if spelling.reference.name_key() is some(name) { @name.add((key.0, name)) }
+  }
+}
+
+// A project, the citing work and the cited one.
+pub type Citation = (Text, WorkId, WorkId)
+
+pub data CitationIndexes { cited: store.Index<(Text, WorkId)> }
+
+CitationIndexes is store.Indexes<Citation, ()> {
+  fn add_keys(edit self, key: Citation, _row: ()) { @cited.add((key.0, key.2)) }
+}
+
 // Every key begins with a project's id, and that project owns the `Private` rows.
 pub type State {
   pub projects: store.Table<Text, Private<Project>> = store.Table(),
 
   // Each project's team, by member.
   pub seats: store.Table<(Text, Text), Role, store.InMemory, SeatIndexes> = store.Table(),
+
+  pub works: store.Table<(Text, WorkId), Work> = store.Table(),
+  pub citations: store.Table<Citation, (), store.InMemory, CitationIndexes> = store.Table(),
+
+  // The fullest description that's known of each work.
+  pub references: store.Table<(Text, WorkId), Private<Reference>> = store.Table(),
+
+  // These are numbered in the order that they were entered.
+  pub spellings: store.Table<(Text, Int), Private<Spelling>, store.InMemory, SpellingIndexes> =
+    store.Table(),
 }
 
 pub State is store.Tables
@@ -36,9 +75,11 @@ pub State is saved_state.Stored {
   keeps_members = true
 
   fn rules(before: State, after: State, edit tx: Tx) {
-    State { projects: _, seats: _ } = after  // A new table won't compile until it's listed here.
+    // A new table won't compile until it's listed here.
+    State { projects: _, seats: _, works: _, citations: _, references: _, spellings: _ } = after
 
     guard_teams(before, after, edit tx)
+    guard_catalog(before, after, edit tx)
     guard_quotas(before, after, edit tx)
   }
 }
@@ -66,6 +107,33 @@ fn guard_teams(before: State, after: State, edit tx: Tx) {
   tx.guard_rule("only the researcher chooses her team", seated)
 }
 
+fn guard_catalog(before: State, after: State, edit tx: Tx) {
+  by_team = after.works.all_changes(
+    before.works,
+    (key, _, _) => before.seats.has((key.0, tx.user_id)),
+  )
+    and after.citations.all_changes(
+      before.citations,
+      (key, _, _) => before.seats.has((key.0, tx.user_id)),
+    )
+    and after.references.all_changes(
+      before.references,
+      (key, _, _) => before.seats.has((key.0, tx.user_id)),
+    )
+    and after.spellings.all_changes(
+      before.spellings,
+      (key, _, _) => before.seats.has((key.0, tx.user_id)),
+    )
+  tx.guard_rule("only its team changes a project's works", by_team)
+
+  joins_works = after.citations.all_changes(before.citations, ((project, from, to), _, row) => {
+    row is none
+      or (from != to and after.works.has((project, from)) and after.works.has((project, to)))
+  })
+
+  tx.guard_rule("a citation joins two works", joins_works)
+}
+
 // An honest request can break these, so each has a message, which the caller gets with a 409.
 fn guard_quotas(before: State, after: State, edit tx: Tx) {
   few_projects = after.seats.count_by(it => it.researcher, tx.user_id) <= 100
@@ -76,4 +144,20 @@ fn guard_quotas(before: State, after: State, edit tx: Tx) {
   })
 
   tx.guard_rule("seats", few_seats, message: "A team can have 100 members.")
+
+  few_works =
+    after.works.all_changes(before.works, (key, _, _) => after.works.count_under(key.0) <= 50_000)
+  tx.guard_rule("works", few_works, message: "A project can have 50,000 works.")
+
+  few_citations = after.citations.all_changes(
+    before.citations,
+    (key, _, _) => after.citations.count_under(key.0) <= 200_000,
+  )
+  tx.guard_rule("citations", few_citations, message: "A project can have 200,000 citations.")
+
+  few_spellings = after.spellings.all_changes(
+    before.spellings,
+    (key, _, _) => after.spellings.count_under(key.0) <= 200_000,
+  )
+  tx.guard_rule("spellings", few_spellings, message: "A project can have 200,000 spellings.")
 }

@@ -3,12 +3,15 @@
 
 const project = Project { title: "Sleep", criteria: "Trials in people" }
 
-// Ann's project "p", on which Bo and Cy assist.
+// Ann's project "p", on which Bo and Cy assist. Its starting paper cites one unread work.
 fn sample_state() -> State {
   var state = State {}
   state.projects.insert("p", Private("p", project))
   state.seats.insert(("p", "ann"), :researcher)
   for assistant in ["bo", "cy"] { state.seats.insert(("p", assistant), :assistant) }
+  state.works.insert(("p", 1), Work { decision: :accepted, is_start: true })
+  state.works.insert(("p", 2), Work {})
+  state.citations.insert(("p", 1, 2), ())
   state
 }
 
@@ -39,6 +42,23 @@ test "only the researcher chooses her team" {
   expect broken_rule("bo", state => state.seats.put(("p", "bo"), :researcher)) == rule
   expect broken_rule("di", state => state.seats.put(("p", "di"), :researcher)) == rule
   expect broken_rule("ann", state => state.seats.remove(("p", "ann"))) == rule
+}
+
+const reference = Reference { title: "Naps" }
+const spelling = Spelling { work: 2, reference }
+
+test "only its team changes a project's works" {
+  (user, rule) = each(("bo", ""), ("eve", "only its team changes a project's works"))
+  expect broken_rule(user, state => state.works.put(("p", 3), Work {})) == rule
+  expect broken_rule(user, state => state.citations.put(("p", 2, 1), ())) == rule
+  expect broken_rule(user, state => state.references.put(("p", 2), Private("p", reference))) == rule
+  expect broken_rule(user, state => state.spellings.put(("p", 0), Private("p", spelling))) == rule
+}
+
+test "a citation joins two works" {
+  (from, to) = each((1, 1), (1, 9), (9, 1))
+  expect broken_rule("bo", state => state.citations.put(("p", from, to), ()))
+    == "a citation joins two works"
 }
 
 // Expects that Ann can call `add_row` `room` times in one change, and no more.

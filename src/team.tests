@@ -1,5 +1,9 @@
 // What the scenes share: a project with its team.
-import server/scenarios { TestClient, anonymous, as_user }
+import json
+import server/scenarios { Reply, TestClient, anonymous, as_user }
+import ./main
+
+pub fn with_server(scene: fn()) { scenarios.run(main.main, scene) }
 
 pub fn sign_up(name: Str) -> TestClient {
   as_user(name).with_login(anonymous().post("/join", "name={name}&password={name}+password", :form))
@@ -32,4 +36,21 @@ pub fn Team.seat_of(self, assistant: TestClient) -> Text {
   }
 
   panic("they aren't on the team")
+}
+
+pub fn Team.work(self, id: Int) -> Text { "{@path}/works/{id}" }
+
+pub fn Team.show(self, id: Int) -> Reply { @ann.get(@work(id)) }
+
+data Titled is json.Json { title: Text }
+
+fn citing(titles: [Str]) -> List<Titled> { titles.map(title => Titled { title }) }
+
+pub fn Team.start(self, title: Str, cites: [Str]) -> Reply {
+  body = json.object().put("reference", Titled { title }).put("citations", citing(cites))
+  @ann.post("{@path}/starts", body.finish())
+}
+
+pub fn Team.cite(self, id: Int, cites: [Str]) -> Reply {
+  @bo.post("{@work(id)}/citations", json.object().put("citations", citing(cites)).finish())
 }

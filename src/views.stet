@@ -2,6 +2,7 @@
 import json { Json }
 import server/http
 import server/store
+import ./work { WorkId }
 
 pub type PageSize = Int where 1 <= it <= 200
 pub data Paging is http.Query { from: Text = "", limit: PageSize = 50 }
@@ -13,3 +14,9 @@ pub Listing<T: Json> is Json { writes_null = true }
 pub fn Listing.of<T: Owned>(take page: store.Page<T>) -> Listing<T> {
   Listing { items: page.items, next: page.next }
 }
+
+// The limits for a route whose body may have a whole bibliography.
+pub const with_bibliography = http.Options { max_body: 2_000_000, cpu: 2s }
+
+// A paper, and the work that each of the references just entered for it means.
+pub data Entered is Json { id: WorkId, cites: List<WorkId> }

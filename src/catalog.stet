@@ -1,0 +1,118 @@
+// A project's works and citations, and which work each reference means.
+import error
+import server/private_rows { Private }
+import ./access { Viewer }
+import ./references { Reference }
+import ./state { Spelling, State }
+import ./work { Work, WorkId }
+
+pub type Bibliography = List<Reference> where it.size <= 1_000
+
+pub fn work_of(state: State, viewer: Viewer, id: WorkId) -> Work {
+  state.works.get(viewer.key(id)) else panic("a work is missing")
+}
+
+pub fn edit_work(edit state: State, viewer: Viewer, id: WorkId, change: fn(edit Work)) {
+  var work = work_of(state, viewer, id)
+  change(edit work)
+  state.works.put(viewer.key(id), work)
+}
+
+pub fn reference_of(state: State, viewer: Viewer, id: WorkId) -> Reference {
+  viewer.open(state.references.get(viewer.key(id)) else panic("a work has no reference"))
+}
+
+// Checks an id that a caller sent.
+pub fn find(state: State, viewer: Viewer, id: Int) -> WorkId {
+  if not state.works.has(viewer.key(id)) { fail error.not_found() }
+  id
+}
+
+pub fn cites(state: State, viewer: Viewer, id: WorkId) -> List<WorkId> {
+  state.citations.all().under(viewer.key(id)).map(row => row.key().2)
+}
+
+pub fn cited_by(state: State, viewer: Viewer, id: WorkId) -> List<WorkId> {
+  state.citations.all_with_key(it => it.cited, viewer.key(id)).map(row => row.key().1)
+}
+
+pub fn spellings(state: State, viewer: Viewer, id: WorkId) -> List<Reference> {
+  rows = state.spellings.all_with_key(it => it.work, viewer.key(id))
+  rows.map(row => viewer.open(row.value()).reference)
+}
+
+// The earliest spelling wins, so that a key goes on meaning the same work.
+fn first_work(viewer: Viewer, rows: [Private<Spelling>]) -> WorkId? {
+  viewer.open(try rows.first()).work
+}
+
+fn with_doi(state: State, viewer: Viewer, reference: Reference) -> WorkId? {
+  key = (copy viewer.project(), try reference.doi_key())
+  first_work(viewer, state.spellings.all_with_key(it => it.doi, key).limit(1).values())
+}
+
+fn with_name(state: State, viewer: Viewer, reference: Reference) -> WorkId? {
+  key = (copy viewer.project(), try reference.name_key())
+  first_work(viewer, state.spellings.all_with_key(it => it.name, key).limit(1).values())
+}
+
+fn add_work(edit state: State, viewer: Viewer, reference: Reference) -> WorkId {
+  id = state.works.count_under(viewer.project()) + 1
+  state.works.insert(viewer.key(id), Work {})
+  state.references.insert(viewer.key(id), viewer.seal(reference))
+  id
+}
+
+fn complete_reference(edit state: State, viewer: Viewer, id: WorkId, other: Reference) {
+  known = reference_of(state, viewer, id)
+  completed = known.completed_by(other)
+  if completed != known { state.references.put(viewer.key(id), viewer.seal(completed)) }
+}
+
+// Returns the work that a reference means, and adds one if it's new.
+pub fn identify(edit state: State, viewer: Viewer, reference: Reference) -> WorkId {
+  by_doi = with_doi(state, viewer, reference)
+  by_name = with_name(state, viewer, reference)
+
+  // Where each has a DOI, only the DOIs can say that they're the same work.
+  namesake = if by_name is some(named)
+      and (reference.doi is none or reference_of(state, viewer, named).doi is none) {
+    some(named)
+  } else {
+    none
+  }
+
+  id = by_doi else namesake else add_work(edit state, viewer, reference)
+  complete_reference(edit state, viewer, id, reference)
+
+  has_new_key = (reference.doi is not none and by_doi is none)
+    or (reference.title is not none and by_name is none)
+  if has_new_key {
+    number = state.spellings.count_under(viewer.project())
+    state.spellings.insert(viewer.key(number), viewer.seal(Spelling { work: id, reference }))
+  }
+
+  id
+}
+
+// A citation counts once however often it's entered, and a paper can't vouch for itself.
+fn add_citation(edit state: State, viewer: Viewer, from: WorkId, to: WorkId) {
+  if from != to { state.citations.put((viewer.project(), from, to), ()) }
+}
+
+// Returns the work that each reference means, in order.
+pub fn add_citations(
+  edit state: State,
+  viewer: Viewer,
+  from: WorkId,
+  citations: [Reference],
+) -> List<WorkId> {
+  if not citations.is_empty() and not work_of(state, viewer, from).is_accepted() {
+    fail error.conflict("only an accepted paper's citations are entered", code: "not_accepted")
+  }
+
+  var cited = List<WorkId>()
+  for reference in citations { cited.push(identify(edit state, viewer, reference)) }
+  for to in cited { add_citation(edit state, viewer, from, to) }
+  cited
+}

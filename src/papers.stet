@@ -1,0 +1,81 @@
+// The routes that enter starting papers and citations, and show a work.
+import json { Json }
+import server/http { Created, Reply, Request, Response, SignedIn }
+import server/verbs { Verbs }
+import ./access
+import ./catalog { Bibliography }
+import ./references { Reference }
+import ./state { database }
+import ./views { Entered }
+import ./work { WorkId }
+
+pub fn add_routes(edit router: http.Router<Text>) {
+  router.read("GET /projects/:project/works/:id", show)
+  router.with(views.with_bibliography, group => {
+    // allow(mass-assignment): every part of a Reference is the sender's to give
+    group.write("POST /projects/:project/starts", add_start)
+
+    // allow(mass-assignment): as above
+    group.write("POST /projects/:project/works/:id/citations", add_citations)
+  })
+}
+
+data NewStart is Json { reference: Reference, citations: Bibliography = [] }
+
+fn add_start(caller: SignedIn<Text>, request: Request, project: Str, new: NewStart) -> Response {
+  database.write(request, caller, (state, tx) => {
+    viewer = access.writer_for(state, tx, project)
+    viewer.require_researcher()
+    id = catalog.identify(edit state, viewer, new.reference)
+    catalog.edit_work(edit state, viewer, id, work => {
+      work.decision = :accepted
+      work.is_start = true
+    })
+
+    cites = catalog.add_citations(edit state, viewer, id, new.citations)
+    Created(Entered { id, cites }).respond()
+  })
+}
+
+data NewCitations is Json { citations: Bibliography }
+
+fn add_citations(
+  caller: SignedIn<Text>,
+  request: Request,
+  project: Str,
+  id: Int,
+  new: NewCitations,
+) -> Response {
+  database.write(request, caller, (state, tx) => {
+    viewer = access.writer_for(state, tx, project)
+    from = catalog.find(state, viewer, id)
+    cites = catalog.add_citations(edit state, viewer, from, new.citations)
+    http.json_of(200, Entered { id: from, cites })
+  })
+}
+
+data WorkDetail {
+  id: WorkId,
+  reference: Reference,
+  is_start: Bool,
+  written_as: List<Reference>,
+  cites: List<WorkId>,
+  cited_by: List<WorkId>,
+}
+
+WorkDetail is Json { writes_null = true }
+
+fn show(caller: SignedIn<Text>, request: Request, project: Str, id: Int) -> WorkDetail {
+  database.read(request, state => {
+    viewer = access.viewer_for(state, caller, project)
+    found = catalog.find(state, viewer, id)
+    WorkDetail {
+      id: found,
+      reference: catalog.reference_of(state, viewer, found),
+      is_start: catalog.work_of(state, viewer, found).is_start,
+      written_as: catalog.spellings(state, viewer, found),
+      cites: catalog.cites(state, viewer, found),
+      cited_by: catalog.cited_by(state, viewer, found),
+    }
+  })
+}

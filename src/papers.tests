@@ -1,0 +1,56 @@
+import server/scenarios
+import ./team { new_team, with_server }
+
+with scenarios
+
+test "differently written references are one work, which gathers their details" {
+  with_server(() => {
+    team = new_team()
+    entered = team.ann.post(
+      "{team.path}/starts",
+      """
+        \{"reference": \{"title": "Start"}, "citations": [
+          \{"title": "The Naïve Sleeper", "authors": ["Berg, J."], "year": 2001},
+          \{"title": "Naive sleeper.", "authors": ["Jan Berg"], "year": 2001, "doi": "10.1/X"},
+          \{"doi": "https://doi.org/10.1/x"},
+          \{"title": "Naive sleeper", "authors": ["Berg J"], "year": 2001, "doi": "10.1/other"},
+          \{"title": "Naive sleeper", "authors": ["Berg J"], "year": 2002},
+          \{"title": "START"}
+        ]}
+        """,
+    )
+
+    expect entered.status() == 201 and entered.json_at("cites") == "[2,2,2,3,4,1]"
+    expect team.show(1).json_at("cites") == "[2,3,4]"
+
+    merged = team.show(2)
+    expect merged.text_at("reference.title") == "The Naïve Sleeper"
+    expect merged.text_at("reference.doi") == "10.1/X"
+    expect merged.int_at("written_as.size") == 2 and merged.json_at("cited_by") == "[1]"
+  })
+}
+
+test "an assistant can enter a bibliography later, but only an accepted paper's" {
+  with_server(() => {
+    team = new_team()
+    _ = team.start("S", ["A"])
+    expect team.cite(1, ["B", "a"]).json_at("cites") == "[3,2]"
+    expect team.cite(2, ["C"]).text_at("error") == "not_accepted"
+    expect team.cite(9, ["C"]).status() == 404
+    expect team.bo.post("{team.path}/starts", `{"reference":{"title":"T"}}`).status() == 403
+  })
+}
+
+test "one bad reference refuses the whole bibliography, and is named" {
+  with_server(() => {
+    team = new_team()
+    _ = team.start("S", [])
+    for bad in [`{}`, `{"title":" "}`, `{"doi":"n/a"}`, `{"title":"B","year":20001}`] {
+      body = `{"citations":[{"title":"A"},BAD]}`.replace("BAD", bad)
+      refused = team.bo.post("{team.work(1)}/citations", body)
+      expect refused.status() == 400 and refused.text_at("field").starts_with("citations[1]")
+    }
+
+    expect team.show(2).status() == 404
+  })
+}
