@@ -4,6 +4,7 @@ import server/private_rows { Private }
 import ./access { Viewer }
 import ./references { Reference }
 import ./state { Spelling, State }
+import ./trails { Graph, Survey }
 import ./work { Work, WorkId }
 
 pub type Bibliography = List<Reference> where it.size <= 1_000
@@ -39,6 +40,17 @@ pub fn cited_by(state: State, viewer: Viewer, id: WorkId) -> List<WorkId> {
 pub fn spellings(state: State, viewer: Viewer, id: WorkId) -> List<Reference> {
   rows = state.spellings.all_with_key(it => it.work, viewer.key(id))
   rows.map(row => viewer.open(row.value()).reference)
+}
+
+pub fn survey(state: State, viewer: Viewer) -> Survey {
+  var graph = Graph { works: Map(), cites: Map() }
+  for row in state.works.all().under(viewer.project()) { graph.works[row.key().1] = row.value() }
+  for row in state.citations.all().under(viewer.project()) {
+    (_, from, to) = row.key()
+    graph.cites.get_or_insert(from, []).push(to)
+  }
+
+  Survey(graph)
 }
 
 // The earliest spelling wins, so that a key goes on meaning the same work.

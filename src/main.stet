@@ -14,6 +14,7 @@ import ./access
 import ./accounts
 import ./papers
 import ./projects
+import ./reports
 import ./state { database }
 
 // A project's texts can only be read for a member of its team.
@@ -23,6 +24,7 @@ fn add_routes(edit router: http.Router<Text>) {
   accounts.add_routes(edit router)
   projects.add_routes(edit router)
   papers.add_routes(edit router)
+  reports.add_routes(edit router)
   router.health("/healthz", () => true)
 }
 

@@ -6,7 +6,8 @@ import ./access
 import ./catalog { Bibliography }
 import ./references { Reference }
 import ./state { database }
-import ./views { Entered }
+import ./trails { Status }
+import ./views { Entered, TrailStep }
 import ./work { WorkId }
 
 pub fn add_routes(edit router: http.Router<Text>) {
@@ -57,7 +58,9 @@ fn add_citations(
 data WorkDetail {
   id: WorkId,
   reference: Reference,
+  status: Status,
   is_start: Bool,
+  trail: List<TrailStep>?,
   written_as: List<Reference>,
   cites: List<WorkId>,
   cited_by: List<WorkId>,
@@ -69,10 +72,13 @@ fn show(caller: SignedIn<Text>, request: Request, project: Str, id: Int) -> Work
   database.read(request, state => {
     viewer = access.viewer_for(state, caller, project)
     found = catalog.find(state, viewer, id)
+    survey = catalog.survey(state, viewer)
     WorkDetail {
       id: found,
       reference: catalog.reference_of(state, viewer, found),
-      is_start: catalog.work_of(state, viewer, found).is_start,
+      status: survey.status(found),
+      is_start: survey.graph.works[found].is_start,
+      trail: views.trail(state, viewer, survey, found),
       written_as: catalog.spellings(state, viewer, found),
       cites: catalog.cites(state, viewer, found),
       cited_by: catalog.cited_by(state, viewer, found),

@@ -1,5 +1,5 @@
 import server/scenarios
-import ./team { new_team, with_server }
+import ./team { ids_at, new_team, with_server }
 
 with scenarios
 
@@ -52,5 +52,19 @@ test "one bad reference refuses the whole bibliography, and is named" {
     }
 
     expect team.show(2).status() == 404
+  })
+}
+
+test "a cited work waits, with a trail, until it's made a starting paper itself" {
+  with_server(() => {
+    team = new_team()
+    expect team.counts() == [0, 0, 0, 0]
+
+    _ = team.start("S", ["A", "B"])
+    expect team.counts() == [1, 0, 2, 0]
+    expect team.show(2).text_at("status") == "waiting" and ids_at(team.show(2), "trail") == [1, 2]
+
+    expect team.start("A", ["B"]).int_at("id") == 2
+    expect team.counts() == [2, 0, 1, 0] and ids_at(team.show(2), "trail") == [2]
   })
 }

@@ -54,3 +54,17 @@ pub fn Team.start(self, title: Str, cites: [Str]) -> Reply {
 pub fn Team.cite(self, id: Int, cites: [Str]) -> Reply {
   @bo.post("{@work(id)}/citations", json.object().put("citations", citing(cites)).finish())
 }
+
+// The accepted, rejected, waiting and suspended counts, which have to add up.
+pub fn Team.counts(self) -> List<Int> {
+  progress = @ann.get("{@path}/progress")
+  counts =
+    ["accepted", "rejected", "waiting", "suspended"].map(name => progress.int_at("counts.{name}"))
+  expect counts.sum() == progress.int_at("counts.found")
+  counts
+}
+
+// The `id` of each item of a list in the reply.
+pub fn ids_at(reply: Reply, list: Str) -> List<Int> {
+  List.filled_by(Size(reply.int_at("{list}.size")), i => reply.int_at("{list}.{i}.id"))
+}

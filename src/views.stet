@@ -2,6 +2,10 @@
 import json { Json }
 import server/http
 import server/store
+import ./access { Viewer }
+import ./catalog
+import ./state { State }
+import ./trails { Survey }
 import ./work { WorkId }
 
 pub type PageSize = Int where 1 <= it <= 200
@@ -20,3 +24,13 @@ pub const with_bibliography = http.Options { max_body: 2_000_000, cpu: 2s }
 
 // A paper, and the work that each of the references just entered for it means.
 pub data Entered is Json { id: WorkId, cites: List<WorkId> }
+
+pub data TrailStep { id: WorkId, title: Text?, doi: Text? }
+
+// Returns none if no trail leads to the work.
+pub fn trail(state: State, viewer: Viewer, survey: Survey, id: WorkId) -> List<TrailStep>? {
+  (try survey.trail(id)).map(step => {
+    reference = catalog.reference_of(state, viewer, step)
+    TrailStep { id: step, title: reference.title, doi: reference.doi }
+  })
+}
