@@ -14,6 +14,7 @@ import ./access
 import ./accounts
 import ./papers
 import ./projects
+import ./reading
 import ./reports
 import ./state { database }
 
@@ -24,6 +25,7 @@ fn add_routes(edit router: http.Router<Text>) {
   accounts.add_routes(edit router)
   projects.add_routes(edit router)
   papers.add_routes(edit router)
+  reading.add_routes(edit router)
   reports.add_routes(edit router)
   router.health("/healthz", () => true)
 }

@@ -42,6 +42,8 @@ pub fn Team.work(self, id: Int) -> Text { "{@path}/works/{id}" }
 
 pub fn Team.show(self, id: Int) -> Reply { @ann.get(@work(id)) }
 
+pub fn Team.queue(self, query: Str = "") -> Reply { @bo.get("{@path}/queue?{query}") }
+
 data Titled is json.Json { title: Text }
 
 fn citing(titles: [Str]) -> List<Titled> { titles.map(title => Titled { title }) }

@@ -1,15 +1,4 @@
-const start = Work { decision: :accepted, is_start: true }
-const accepted = Work { decision: :accepted }
-const rejected = Work { decision: :rejected }
-const unread = Work {}
-
-// The works are numbered from 1.
-fn survey_of(works: [Work], citations: [(WorkId, WorkId)]) -> Survey {
-  var graph = Graph { works: Map(), cites: Map() }
-  for at, work in works { graph.works[at + 1] = work }
-  for (from, to) in citations { graph.cites.get_or_insert(from, []).push(to) }
-  Survey(graph)
-}
+import ./graphs { accepted, rejected, start, survey_of, unread }
 
 test "a loop of accepted papers doesn't keep itself alive" {
   citations = [(1, 2), (2, 3), (3, 4), (4, 3), (4, 5)]

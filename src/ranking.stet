@@ -1,0 +1,41 @@
+// The order in which waiting works are read.
+import ./trails { Survey }
+import ./work { WorkId }
+
+// What a citation from this paper is worth, in thousandths: the chance that its next reference
+// will be accepted, going by those decided so far. It starts at 500, as if one of two had been.
+fn usefulness(survey: Survey, cited: [WorkId]) -> Int {
+  claim 0 <= result < 1000
+
+  decided = cited.filter_map(id => survey.graph.works[id].decision)
+  1000 * (decided.count(decision => decision is :accepted) + 1) / (decided.size + 2)
+}
+
+// Each work's score is the total usefulness of the accepted papers that cite it and have a trail.
+fn scores(survey: Survey) -> Map<WorkId, Int> {
+  var totals = Map<WorkId, Int>()
+  for paper, cited in survey.graph.cites {
+    if not survey.graph.works[paper].is_accepted() or survey.depth(paper) is none { continue }
+    worth = usefulness(survey, cited)
+    for id in cited { totals.get_or_insert(id, 0) += worth }
+  }
+
+  totals
+}
+
+pub data Place { id: WorkId, score: Int, depth: Size }
+
+// Returns the waiting works, best first. A tie goes to the shorter trail, and then the earlier
+// find.
+pub fn queue(survey: Survey) -> List<Place> {
+  totals = scores(survey)
+  waiting = survey.graph.works.keys().filter(id => survey.status(id) is :waiting)
+  var places = waiting.map(id => Place {
+    id,
+    score: totals.get(id) else panic("a waiting work is cited by the paper before it on its trail"),
+    depth: survey.depth(id) else panic("a waiting work has a trail"),
+  })
+
+  places.sort_by(place => (-place.score, place.depth, place.id))
+  places
+}
