@@ -42,6 +42,11 @@ pub fn spellings(state: State, viewer: Viewer, id: WorkId) -> List<Reference> {
   rows.map(row => viewer.open(row.value()).reference)
 }
 
+// The works that a member has claimed, including those whose claims have run out.
+pub fn held_by(state: State, viewer: Viewer, member: Str) -> List<WorkId> {
+  state.works.all_with_key(it => it.holder, (viewer.project(), member)).map(row => row.key().1)
+}
+
 pub fn survey(state: State, viewer: Viewer) -> Survey {
   var graph = Graph { works: Map(), cites: Map() }
   for row in state.works.all().under(viewer.project()) { graph.works[row.key().1] = row.value() }

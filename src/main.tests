@@ -57,6 +57,7 @@ fn set_up_customer(name: Str) -> Customer {
   full = `{"title":"NAME c","authors":["NAME"],"year":2001,"doi":"10.1/NAME"}`.replace("NAME", name)
   _ = team.ann.post("{team.path}/starts", "\{\"reference\":{full},\"citations\":[{full}]}")
   _ = team.bo.post("{team.work(1)}/citations", "\{\"citations\":[{full},{full}]}")
+  _ = team.claim_work(team.ann, 2)
   Customer {
     people: [team.ann, team.bo],
     refused: [

@@ -29,7 +29,7 @@ fn add_start(caller: SignedIn<Text>, request: Request, project: Str, new: NewSta
     viewer.require_researcher()
     id = catalog.identify(edit state, viewer, new.reference)
     catalog.edit_work(edit state, viewer, id, work => {
-      work.decision = :accepted
+      work.decide(:accepted)
       work.is_start = true
     })
 

@@ -6,6 +6,7 @@ import server/members { Members }
 import server/private_rows { Private }
 import server/verbs { Verbs }
 import ./access { Viewer }
+import ./catalog
 import ./state { database, Criteria, Project, ProjectTitle, Role, State }
 import ./views { Listing, Paging }
 
@@ -105,8 +106,13 @@ fn remove_assistant(
   member: Str,
 ) -> Response {
   database.write(request, caller, (state, tx) => {
-    access.writer_for(state, tx, project).require_self_or_researcher(member)
+    viewer = access.writer_for(state, tx, project)
+    viewer.require_self_or_researcher(member)
     if state.seats.get((project, member)) is not some(:assistant) { fail error.not_found() }
+    for id in catalog.held_by(state, viewer, member) {
+      catalog.edit_work(edit state, viewer, id, work => work.hold = none)
+    }
+
     state.seats.remove((project, member))
     tx.withhold_stored_responses(member)
     http.empty(204)

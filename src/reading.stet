@@ -1,27 +1,37 @@
 // The routes by which readers work through the queue.
+import error
 import json { Json }
-import server/http { Request, SignedIn }
+import server/http { Created, Reply, Request, Response, SignedIn }
+import server/saved_state { Tx }
 import server/verbs { Verbs }
-import ./access
+import ./access { Viewer }
 import ./catalog
+import ./offers
+import ./projects
 import ./ranking
 import ./references { Reference }
-import ./state { database }
-import ./views { PageSize }
-import ./work { WorkId }
+import ./state { database, State }
+import ./trails { Survey }
+import ./views { Listing, PageSize, Paging }
+import ./work { hold_time, Hold, WorkId }
 
 pub fn add_routes(edit router: http.Router<Text>) {
   router.read("GET /projects/:project/queue", show_queue)
+  router.read("GET /projects/:project/claims", list_claims)
+  router.write("POST /projects/:project/claims", claim_next)
+  router.write("POST /projects/:project/works/:id/claim", claim_chosen)
+  router.write("DELETE /projects/:project/works/:id/claim", release)
 }
 
 // The order changes with every judgment, so there's no cursor that could keep a place in it.
 data QueuePart is http.Query { skip: Size = 0, limit: PageSize = 50 }
 
-data QueueItem { id: WorkId, reference: Reference, score: Int }
+data QueueItem { id: WorkId, reference: Reference, score: Int, is_claimed: Bool }
 data Queue { items: List<QueueItem>, total: Int }
 Queue is Json { writes_null = true }
 
 fn show_queue(caller: SignedIn<Text>, request: Request, project: Str, wanted: QueuePart) -> Queue {
+  now = Clock.now()
   database.read(request, state => {
     viewer = access.viewer_for(state, caller, project)
     survey = catalog.survey(state, viewer)
@@ -31,9 +41,80 @@ fn show_queue(caller: SignedIn<Text>, request: Request, project: Str, wanted: Qu
         id: place.id,
         reference: catalog.reference_of(state, viewer, place.id),
         score: place.score,
+        is_claimed: survey.graph.works[place.id].holder(now) is not none,
       }
     })
 
     Queue { items, total: places.size }
+  })
+}
+
+data ClaimItem is Json { id: WorkId, reference: Reference, until: Moment }
+
+fn list_claims(
+  caller: SignedIn<Text>,
+  request: Request,
+  project: Str,
+  paging: Paging,
+) -> Listing<ClaimItem> {
+  now = Clock.now()
+  database.read(request, state => {
+    viewer = access.viewer_for(state, caller, project)
+    held = state.works.all_with_key(it => it.holder, (viewer.project(), viewer.member))
+    Listing.of(held.page<ClaimItem>(paging.from, paging.limit, ((_, id), work) => {
+      if work.holder(now) is none { return none }
+      reference = catalog.reference_of(state, viewer, id)
+      ClaimItem { id, reference, until: try work.hold?.until }
+    }))
+  })
+}
+
+fn require_open(survey: Survey, viewer: Viewer, id: WorkId, now: Moment) {
+  if offers.refusal(survey, id, viewer.member, now) is some(refusal) {
+    fail error.conflict("{refusal.message}", code: "{refusal}")
+  }
+}
+
+data Claimed is Json { id: WorkId, reference: Reference, until: Moment, criteria: Text }
+
+fn hold(edit state: State, tx: Tx, viewer: Viewer, id: WorkId) -> Response {
+  until = tx.now + hold_time
+  catalog.edit_work(edit state, viewer, id, work => work.hold = Hold {
+    reader: viewer.member,
+    until,
+  })
+
+  reference = catalog.reference_of(state, viewer, id)
+  criteria = projects.project_of(state, viewer).criteria
+  Created(Claimed { id, reference, until, criteria }).respond()
+}
+
+fn claim_next(caller: SignedIn<Text>, request: Request, project: Str) -> Response {
+  database.write(request, caller, (state, tx) => {
+    viewer = access.writer_for(state, tx, project)
+    id = offers.next(catalog.survey(state, viewer), viewer.member, tx.now)
+      else return http.empty(204)
+    hold(edit state, tx, viewer, id)
+  })
+}
+
+// This also renews a claim.
+fn claim_chosen(caller: SignedIn<Text>, request: Request, project: Str, id: Int) -> Response {
+  database.write(request, caller, (state, tx) => {
+    viewer = access.writer_for(state, tx, project)
+    found = catalog.find(state, viewer, id)
+    require_open(catalog.survey(state, viewer), viewer, found, tx.now)
+    hold(edit state, tx, viewer, found)
+  })
+}
+
+fn release(caller: SignedIn<Text>, request: Request, project: Str, id: Int) -> Response {
+  database.write(request, caller, (state, tx) => {
+    viewer = access.writer_for(state, tx, project)
+    found = catalog.find(state, viewer, id)
+    work = catalog.work_of(state, viewer, found)
+    viewer.require_self_or_researcher(error.found(work.holder(tx.now)))
+    catalog.edit_work(edit state, viewer, found, held => held.hold = none)
+    http.empty(204)
   })
 }

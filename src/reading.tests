@@ -1,4 +1,5 @@
-import server/scenarios
+import tasks
+import server/scenarios { wait }
 import ./team { ids_at, new_team, with_server }
 
 with scenarios
@@ -14,5 +15,68 @@ test "the queue is in order of rank, and can be read in parts" {
     part = team.queue("skip=1&limit=1")
     expect ids_at(part, "items") == [2] and part.int_at("total") == 3
     expect team.queue("skip=9").int_at("items.size") == 0
+  })
+}
+
+test "each claim hands over the best free work, with the criteria" {
+  with_server(() => {
+    team = new_team()
+    _ = team.start("S", ["A", "B"])
+    _ = team.start("T", ["B"])
+
+    first = team.claim_next(team.bo)
+    expect first.int_at("id") == 3 and first.text_at("criteria") == "Trials in people"
+    expect team.claim_next(team.bo).int_at("id") == 2
+    expect ids_at(team.bo.get("{team.path}/claims"), "items") == [2, 3]
+    expect team.queue().json_at("items.0.is_claimed") == "true"
+
+    expect team.claim_next(team.cy).status() == 204
+    expect team.claim_work(team.cy, 3).text_at("error") == "claimed"
+    expect team.claim_work(team.cy, 1).text_at("error") == "decided"
+  })
+}
+
+test "readers who claim at once never get the same work" {
+  with_server(() => {
+    team = new_team()
+    _ = team.start("S", ["A", "B"])
+    readers = [team.bo, team.cy, team.di]
+    replies = simulate(only: [], () => tasks.map_index(3, i => team.claim_next(readers[i])))
+    handed = replies.filter(reply => reply.status() == 201).map(reply => reply.int_at("id"))
+    expect handed.sorted() == [2, 3] and replies.count(reply => reply.status() == 204) == 1
+  })
+}
+
+test "a claim runs out a day after it was last renewed" {
+  with_server(() => {
+    team = new_team()
+    _ = team.start("S", ["A"])
+    _ = team.claim_next(team.bo)
+    wait(12h)
+    expect team.claim_work(team.bo, 2).status() == 201
+
+    wait(23h + 59m)
+    expect team.claim_next(team.cy).status() == 204
+    wait(1m)
+    expect team.bo.get("{team.path}/claims").int_at("items.size") == 0
+    expect team.claim_next(team.cy).int_at("id") == 2
+  })
+}
+
+test "a claim is freed by its holder, by the researcher, or by its holder's removal" {
+  with_server(() => {
+    team = new_team()
+    _ = team.start("S", ["A"])
+    path = "{team.work(2)}/claim"
+    expect team.bo.delete(path).status() == 404
+    for releaser in [team.bo, team.ann] {
+      expect team.claim_next(team.bo).int_at("id") == 2
+      expect team.cy.delete(path).status() == 403
+      expect releaser.delete(path).status() == 204
+    }
+
+    expect team.claim_next(team.bo).int_at("id") == 2
+    _ = team.ann.delete(team.seat_of(team.bo))
+    expect team.claim_next(team.cy).int_at("id") == 2
   })
 }

@@ -22,6 +22,14 @@ SeatIndexes is store.Indexes<(Text, Text), Role> {
   }
 }
 
+pub data WorkIndexes { holder: store.Index<(Text, Text)> }
+
+WorkIndexes is store.Indexes<(Text, WorkId), Work> {
+  fn add_keys(edit self, key: (Text, WorkId), work: Work) {
+    if work.hold is some(hold) { @holder.add((key.0, hold.reader)) }
+  }
+}
+
 // A way that a work has been written, whose keys lead later references to it.
 pub data Spelling { work: WorkId, reference: Reference }
 
@@ -56,7 +64,7 @@ pub type State {
   // Each project's team, by member.
   pub seats: store.Table<(Text, Text), Role, store.InMemory, SeatIndexes> = store.Table(),
 
-  pub works: store.Table<(Text, WorkId), Work> = store.Table(),
+  pub works: store.Table<(Text, WorkId), Work, store.InMemory, WorkIndexes> = store.Table(),
   pub citations: store.Table<Citation, (), store.InMemory, CitationIndexes> = store.Table(),
 
   // The fullest description that's known of each work.
@@ -80,6 +88,7 @@ pub State is saved_state.Stored {
 
     guard_teams(before, after, edit tx)
     guard_catalog(before, after, edit tx)
+    guard_reading(before, after, edit tx)
     guard_quotas(before, after, edit tx)
   }
 }
@@ -132,6 +141,20 @@ fn guard_catalog(before: State, after: State, edit tx: Tx) {
   })
 
   tx.guard_rule("a citation joins two works", joins_works)
+}
+
+fn guard_reading(before: State, after: State, edit tx: Tx) {
+  not_taken = after.works.all_changes(before.works, (_, old_work, new_work) => {
+    if old_work is some(was)
+        and was.holder(tx.now) is some(holder)
+        and new_work?.hold is some(hold) {
+      hold.reader == holder
+    } else {
+      true
+    }
+  })
+
+  tx.guard_rule("nobody takes over another reader's claim", not_taken)
 }
 
 // An honest request can break these, so each has a message, which the caller gets with a 409.

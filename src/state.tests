@@ -1,16 +1,21 @@
 // These tests break each rule in `State.rules` on purpose. The routes never do, so nothing else
 // would notice if a rule were weakened or removed.
 
+import ./work { Hold }
+
 const project = Project { title: "Sleep", criteria: "Trials in people" }
 
-// Ann's project "p", on which Bo and Cy assist. Its starting paper cites one unread work.
+fn held_by(reader: Str) -> Work { Work { hold: Hold { reader, until: Moment.epoch() + 1h } } }
+
+// Ann's project "p", on which Bo and Cy assist. Its starting paper cites one unread work,
+// which Bo has claimed.
 fn sample_state() -> State {
   var state = State {}
   state.projects.insert("p", Private("p", project))
   state.seats.insert(("p", "ann"), :researcher)
   for assistant in ["bo", "cy"] { state.seats.insert(("p", assistant), :assistant) }
   state.works.insert(("p", 1), Work { decision: :accepted, is_start: true })
-  state.works.insert(("p", 2), Work {})
+  state.works.insert(("p", 2), held_by("bo"))
   state.citations.insert(("p", 1, 2), ())
   state
 }
@@ -59,6 +64,12 @@ test "a citation joins two works" {
   (from, to) = each((1, 1), (1, 9), (9, 1))
   expect broken_rule("bo", state => state.citations.put(("p", from, to), ()))
     == "a citation joins two works"
+}
+
+test "nobody takes over another reader's claim" {
+  rule = "nobody takes over another reader's claim"
+  expect broken_rule("cy", state => state.works.put(("p", 2), held_by("cy"))) == rule
+  expect broken_rule("bo", state => state.works.put(("p", 2), Work {})) == ""
 }
 
 // Expects that Ann can call `add_row` `room` times in one change, and no more.

@@ -44,6 +44,12 @@ pub fn Team.show(self, id: Int) -> Reply { @ann.get(@work(id)) }
 
 pub fn Team.queue(self, query: Str = "") -> Reply { @bo.get("{@path}/queue?{query}") }
 
+pub fn Team.claim_next(self, reader: TestClient) -> Reply { reader.post("{@path}/claims", "") }
+
+pub fn Team.claim_work(self, reader: TestClient, id: Int) -> Reply {
+  reader.post("{@work(id)}/claim", "")
+}
+
 data Titled is json.Json { title: Text }
 
 fn citing(titles: [Str]) -> List<Titled> { titles.map(title => Titled { title }) }

@@ -1,0 +1,42 @@
+// Which works a reader may claim, and which one they're handed next.
+import ./ranking
+import ./trails { has_trail, Survey }
+import ./work { WorkId }
+
+pub table Refusal | message: Literal {
+  decided         | "the work has already been decided"
+  suspended       | "no trail leads to the work"
+  claimed         | "someone else has claimed the work"
+}
+
+spec fn is_open_to(survey: Survey, id: WorkId, reader: Str, now: Moment) -> Bool {
+  survey.graph.works.get(id) is some(work)
+    and work.decision is none
+    and has_trail(survey.graph, id)
+    and not (work.hold is some(hold) and now < hold.until and hold.reader != reader)
+}
+
+// Returns why this reader may not claim or judge the work, or none if they may.
+pub fn refusal(survey: Survey, id: WorkId, reader: Str, now: Moment) -> Refusal? {
+  require survey.graph.works.has(id)
+  claim (result is none) == is_open_to(survey, id, reader, now)
+
+  work = survey.graph.works[id]
+  match survey.status(id) {
+    :accepted | :rejected => :decided
+    :suspended => :suspended
+    :waiting => if work.holder(now) is some(holder) and holder != reader { :claimed } else { none }
+  }
+}
+
+// Returns the first work in the queue that the reader may claim, and hasn't already.
+pub fn next(survey: Survey, reader: Str, now: Moment) -> WorkId? {
+  claim if result is some(id) { is_open_to(survey, id, reader, now) }
+
+  for place in ranking.queue(survey) {
+    is_free = survey.graph.works[place.id].holder(now) is none
+    if is_free and refusal(survey, place.id, reader, now) is none { return place.id }
+  }
+
+  none
+}
