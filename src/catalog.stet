@@ -3,7 +3,7 @@ import error
 import server/private_rows { Private }
 import ./access { Viewer }
 import ./references { Reference }
-import ./state { Spelling, State }
+import ./state { Judgment, Spelling, State }
 import ./trails { Graph, Survey }
 import ./work { Work, WorkId }
 
@@ -40,6 +40,11 @@ pub fn cited_by(state: State, viewer: Viewer, id: WorkId) -> List<WorkId> {
 pub fn spellings(state: State, viewer: Viewer, id: WorkId) -> List<Reference> {
   rows = state.spellings.all_with_key(it => it.work, viewer.key(id))
   rows.map(row => viewer.open(row.value()).reference)
+}
+
+// Oldest first.
+pub fn judgments(state: State, viewer: Viewer, id: WorkId) -> List<Judgment> {
+  state.judgments.all_with_key(it => it.work, viewer.key(id)).map(row => viewer.open(row.value()))
 }
 
 // The works that a member has claimed, including those whose claims have run out.

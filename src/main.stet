@@ -12,20 +12,26 @@ import server/private_rows
 import server/saved_state
 import ./access
 import ./accounts
+import ./judging
 import ./papers
 import ./projects
 import ./reading
 import ./reports
 import ./state { database }
 
-// A project's texts can only be read for a member of its team.
-claim never uses private_rows.read_as except [access.viewer_for, access.writer_for]
+// A project's texts can only be read for a member of its team, or by the rules on each change.
+claim never uses private_rows.read_as except [
+  access.viewer_for,
+  access.writer_for,
+  state.State.rules,
+]
 
 fn add_routes(edit router: http.Router<Text>) {
   accounts.add_routes(edit router)
   projects.add_routes(edit router)
   papers.add_routes(edit router)
   reading.add_routes(edit router)
+  judging.add_routes(edit router)
   reports.add_routes(edit router)
   router.health("/healthz", () => true)
 }

@@ -58,10 +58,14 @@ fn set_up_customer(name: Str) -> Customer {
   _ = team.ann.post("{team.path}/starts", "\{\"reference\":{full},\"citations\":[{full}]}")
   _ = team.bo.post("{team.work(1)}/citations", "\{\"citations\":[{full},{full}]}")
   _ = team.claim_work(team.ann, 2)
+  _ = team.judge(team.bo, 3, "accept", ["{name} d", "{name} e"])
+  _ = team.judge(team.bo, 5, "unsure")
+  _ = team.decide(3, "rejected")
+  _ = team.decide(3, "accepted")
   Customer {
     people: [team.ann, team.bo],
     refused: [
-      (team.bo, "PUT /projects/:project"),
+      (team.bo, "PUT /projects/:project/*"),
       (team.bo, "POST /projects/:project/assistants"),
       (team.bo, "POST /projects/:project/starts"),
     ],

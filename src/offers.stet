@@ -4,14 +4,18 @@ import ./trails { has_trail, Survey }
 import ./work { WorkId }
 
 pub table Refusal | message: Literal {
+  already_judged  | "you have already judged the work"
   decided         | "the work has already been decided"
   suspended       | "no trail leads to the work"
+  for_researcher  | "two readers were unsure, so the researcher decides"
   claimed         | "someone else has claimed the work"
 }
 
 spec fn is_open_to(survey: Survey, id: WorkId, reader: Str, now: Moment) -> Bool {
   survey.graph.works.get(id) is some(work)
     and work.decision is none
+    and not work.readers.has(reader)
+    and work.readers.size < 2
     and has_trail(survey.graph, id)
     and not (work.hold is some(hold) and now < hold.until and hold.reader != reader)
 }
@@ -22,9 +26,11 @@ pub fn refusal(survey: Survey, id: WorkId, reader: Str, now: Moment) -> Refusal?
   claim (result is none) == is_open_to(survey, id, reader, now)
 
   work = survey.graph.works[id]
+  if work.readers.has(reader) { return :already_judged }
   match survey.status(id) {
     :accepted | :rejected => :decided
     :suspended => :suspended
+    :waiting if work.stage() is :researcher => :for_researcher
     :waiting => if work.holder(now) is some(holder) and holder != reader { :claimed } else { none }
   }
 }

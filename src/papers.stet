@@ -4,11 +4,13 @@ import server/http { Created, Reply, Request, Response, SignedIn }
 import server/verbs { Verbs }
 import ./access
 import ./catalog { Bibliography }
+import ./judging
+import ./projects
 import ./references { Reference }
 import ./state { database }
 import ./trails { Status }
 import ./views { Entered, TrailStep }
-import ./work { WorkId }
+import ./work { Verdict, WorkId }
 
 pub fn add_routes(edit router: http.Router<Text>) {
   router.read("GET /projects/:project/works/:id", show)
@@ -28,11 +30,8 @@ fn add_start(caller: SignedIn<Text>, request: Request, project: Str, new: NewSta
     viewer = access.writer_for(state, tx, project)
     viewer.require_researcher()
     id = catalog.identify(edit state, viewer, new.reference)
-    catalog.edit_work(edit state, viewer, id, work => {
-      work.decide(:accepted)
-      work.is_start = true
-    })
-
+    judging.rule(edit state, tx, viewer, id, :accepted, "a starting paper")
+    catalog.edit_work(edit state, viewer, id, work => work.is_start = true)
     cites = catalog.add_citations(edit state, viewer, id, new.citations)
     Created(Entered { id, cites }).respond()
   })
@@ -55,6 +54,8 @@ fn add_citations(
   })
 }
 
+data JudgmentView { reader: Text, verdict: Verdict, note: Text, at: Moment, is_ruling: Bool }
+
 data WorkDetail {
   id: WorkId,
   reference: Reference,
@@ -64,12 +65,13 @@ data WorkDetail {
   written_as: List<Reference>,
   cites: List<WorkId>,
   cited_by: List<WorkId>,
+  judgments: List<JudgmentView>,
 }
 
 WorkDetail is Json { writes_null = true }
 
 fn show(caller: SignedIn<Text>, request: Request, project: Str, id: Int) -> WorkDetail {
-  database.read(request, state => {
+  var detail = database.read(request, state => {
     viewer = access.viewer_for(state, caller, project)
     found = catalog.find(state, viewer, id)
     survey = catalog.survey(state, viewer)
@@ -82,6 +84,21 @@ fn show(caller: SignedIn<Text>, request: Request, project: Str, id: Int) -> Work
       written_as: catalog.spellings(state, viewer, found),
       cites: catalog.cites(state, viewer, found),
       cited_by: catalog.cited_by(state, viewer, found),
+      judgments: catalog.judgments(state, viewer, found).map(judgment => JudgmentView {
+        reader: judgment.reader,
+        verdict: judgment.verdict,
+        note: judgment.note,
+        at: judgment.at,
+        is_ruling: judgment.is_ruling,
+      }),
     }
   })
+
+  // The accounts are read second, so that they include every reader.
+  accounts = database.members()
+  for edit judgment in detail.judgments {
+    judgment.reader = projects.name_of(accounts, judgment.reader)
+  }
+
+  detail
 }

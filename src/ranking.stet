@@ -1,6 +1,6 @@
 // The order in which waiting works are read.
 import ./trails { Survey }
-import ./work { WorkId }
+import ./work { Stage, WorkId }
 
 // What a citation from this paper is worth, in thousandths: the chance that its next reference
 // will be accepted, going by those decided so far. It starts at 500, as if one of two had been.
@@ -23,19 +23,20 @@ fn scores(survey: Survey) -> Map<WorkId, Int> {
   totals
 }
 
-pub data Place { id: WorkId, score: Int, depth: Size }
+pub data Place { id: WorkId, stage: Stage, score: Int, depth: Size }
 
-// Returns the waiting works, best first. A tie goes to the shorter trail, and then the earlier
-// find.
+// Returns the waiting works: uncertain calls first, and then by score. A tie goes to the shorter
+// trail, and then the earlier find.
 pub fn queue(survey: Survey) -> List<Place> {
   totals = scores(survey)
   waiting = survey.graph.works.keys().filter(id => survey.status(id) is :waiting)
   var places = waiting.map(id => Place {
     id,
+    stage: survey.graph.works[id].stage(),
     score: totals.get(id) else panic("a waiting work is cited by the paper before it on its trail"),
     depth: survey.depth(id) else panic("a waiting work has a trail"),
   })
 
-  places.sort_by(place => (-place.score, place.depth, place.id))
+  places.sort_by(place => (Int(place.stage), -place.score, place.depth, place.id))
   places
 }

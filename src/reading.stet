@@ -13,7 +13,7 @@ import ./references { Reference }
 import ./state { database, State }
 import ./trails { Survey }
 import ./views { Listing, PageSize, Paging }
-import ./work { hold_time, Hold, WorkId }
+import ./work { hold_time, Hold, Stage, WorkId }
 
 pub fn add_routes(edit router: http.Router<Text>) {
   router.read("GET /projects/:project/queue", show_queue)
@@ -24,9 +24,9 @@ pub fn add_routes(edit router: http.Router<Text>) {
 }
 
 // The order changes with every judgment, so there's no cursor that could keep a place in it.
-data QueuePart is http.Query { skip: Size = 0, limit: PageSize = 50 }
+data QueuePart is http.Query { stage: Stage? = none, skip: Size = 0, limit: PageSize = 50 }
 
-data QueueItem { id: WorkId, reference: Reference, score: Int, is_claimed: Bool }
+data QueueItem { id: WorkId, reference: Reference, stage: Stage, score: Int, is_claimed: Bool }
 data Queue { items: List<QueueItem>, total: Int }
 Queue is Json { writes_null = true }
 
@@ -35,11 +35,13 @@ fn show_queue(caller: SignedIn<Text>, request: Request, project: Str, wanted: Qu
   database.read(request, state => {
     viewer = access.viewer_for(state, caller, project)
     survey = catalog.survey(state, viewer)
-    places = ranking.queue(survey)
+    places =
+      ranking.queue(survey).filter(place => wanted.stage is none or wanted.stage == place.stage)
     items = places[min(wanted.skip, places.size)..].first_items(wanted.limit).map(place => {
       QueueItem {
         id: place.id,
         reference: catalog.reference_of(state, viewer, place.id),
+        stage: place.stage,
         score: place.score,
         is_claimed: survey.graph.works[place.id].holder(now) is not none,
       }
@@ -69,7 +71,7 @@ fn list_claims(
   })
 }
 
-fn require_open(survey: Survey, viewer: Viewer, id: WorkId, now: Moment) {
+pub fn require_open(survey: Survey, viewer: Viewer, id: WorkId, now: Moment) {
   if offers.refusal(survey, id, viewer.member, now) is some(refusal) {
     fail error.conflict("{refusal.message}", code: "{refusal}")
   }

@@ -3,7 +3,7 @@ import server/private_rows { Private }
 import server/saved_state { Tx }
 import server/store
 import ./references { Reference }
-import ./work { Work, WorkId }
+import ./work { Verdict, Work, WorkId }
 
 pub type ProjectTitle = Text where 1 <= it.char_count() <= 200
 pub type Criteria = Text where 1 <= it.char_count() <= 10_000
@@ -57,6 +57,26 @@ CitationIndexes is store.Indexes<Citation, ()> {
   fn add_keys(edit self, key: Citation, _row: ()) { @cited.add((key.0, key.2)) }
 }
 
+pub type Note = Text where it.char_count() <= 4_000
+
+// A ruling is the researcher's own decision, which she may make as often as she likes.
+pub data Judgment {
+  work: WorkId,
+  reader: Text,
+  verdict: Verdict,
+  note: Note,
+  at: Moment,
+  is_ruling: Bool,
+}
+
+pub data JudgmentIndexes { work: store.Index<(Text, WorkId)> }
+
+JudgmentIndexes is store.Indexes<(Text, Int), Private<Judgment>> {
+  fn add_keys(edit self, key: (Text, Int), stored: Private<Judgment>) {
+    @work.add((key.0, stored.read_for_index(@work).work))
+  }
+}
+
 // Every key begins with a project's id, and that project owns the `Private` rows.
 pub type State {
   pub projects: store.Table<Text, Private<Project>> = store.Table(),
@@ -73,6 +93,8 @@ pub type State {
   // These are numbered in the order that they were entered.
   pub spellings: store.Table<(Text, Int), Private<Spelling>, store.InMemory, SpellingIndexes> =
     store.Table(),
+  pub judgments: store.Table<(Text, Int), Private<Judgment>, store.InMemory, JudgmentIndexes> =
+    store.Table(),
 }
 
 pub State is store.Tables
@@ -84,7 +106,15 @@ pub State is saved_state.Stored {
 
   fn rules(before: State, after: State, edit tx: Tx) {
     // A new table won't compile until it's listed here.
-    State { projects: _, seats: _, works: _, citations: _, references: _, spellings: _ } = after
+    State {
+      projects: _,
+      seats: _,
+      works: _,
+      citations: _,
+      references: _,
+      spellings: _,
+      judgments: _,
+    } = after
 
     guard_teams(before, after, edit tx)
     guard_catalog(before, after, edit tx)
@@ -155,6 +185,36 @@ fn guard_reading(before: State, after: State, edit tx: Tx) {
   })
 
   tx.guard_rule("nobody takes over another reader's claim", not_taken)
+
+  kept = after.judgments.all_old_rows(before.judgments, _ => false)
+  tx.guard_rule("a judgment is never changed or removed", kept)
+
+  once = after.judgments.all_changes(before.judgments, ((project, _), _, stored) => {
+    judgment = stored?.read(private_rows.read_as(project)) else return false
+    if judgment.is_ruling { return before.is_researcher(project, tx.user_id) }
+    was = before.works.get((project, judgment.work)) else return false
+    judgment.reader == tx.user_id
+      and not was.readers.has(tx.user_id)
+      and after.works.get((project, judgment.work)) is some(work)
+      and work.readers.has(tx.user_id)
+  })
+
+  tx.guard_rule("nobody judges a work twice", once)
+
+  remembered = after.works.all_changes(before.works, (key, old_work, _) => {
+    was = old_work else return true
+    after.works.get(key) is some(work) and was.readers.all(reader => work.readers.has(reader))
+  })
+
+  tx.guard_rule("a work remembers its readers", remembered)
+
+  stands = after.works.all_changes(before.works, (key, old_work, _) => {
+    was = old_work else return true
+    work = after.works.get(key) else return false
+    before.is_researcher(key.0, tx.user_id) or was.decision is none or was.decision == work.decision
+  })
+
+  tx.guard_rule("only the researcher changes a decision", stands)
 }
 
 // An honest request can break these, so each has a message, which the caller gets with a 409.
@@ -183,4 +243,10 @@ fn guard_quotas(before: State, after: State, edit tx: Tx) {
     (key, _, _) => after.spellings.count_under(key.0) <= 200_000,
   )
   tx.guard_rule("spellings", few_spellings, message: "A project can have 200,000 spellings.")
+
+  few_judgments = after.judgments.all_changes(before.judgments, (key, _, _) => {
+    after.judgments.count_under(key.0) <= 200_000
+  })
+
+  tx.guard_rule("judgments", few_judgments, message: "A project can have 200,000 judgments.")
 }

@@ -5,10 +5,17 @@ import ./work { Hold }
 
 const project = Project { title: "Sleep", criteria: "Trials in people" }
 
-fn held_by(reader: Str) -> Work { Work { hold: Hold { reader, until: Moment.epoch() + 1h } } }
+fn held_by(reader: Str) -> Work {
+  Work { readers: ["cy"], hold: Hold { reader, until: Moment.epoch() + 1h } }
+}
+
+fn add_judgment(edit state: State, number: Int, reader: Str, is_ruling: Bool = false) {
+  judgment = Judgment { work: 2, reader, verdict: :unsure, note: "", at: Moment.epoch(), is_ruling }
+  state.judgments.put(("p", number), Private("p", judgment))
+}
 
 // Ann's project "p", on which Bo and Cy assist. Its starting paper cites one unread work,
-// which Bo has claimed.
+// which Cy was unsure of and Bo has claimed.
 fn sample_state() -> State {
   var state = State {}
   state.projects.insert("p", Private("p", project))
@@ -17,6 +24,7 @@ fn sample_state() -> State {
   state.works.insert(("p", 1), Work { decision: :accepted, is_start: true })
   state.works.insert(("p", 2), held_by("bo"))
   state.citations.insert(("p", 1, 2), ())
+  add_judgment(edit state, 0, "cy")
   state
 }
 
@@ -69,7 +77,40 @@ test "a citation joins two works" {
 test "nobody takes over another reader's claim" {
   rule = "nobody takes over another reader's claim"
   expect broken_rule("cy", state => state.works.put(("p", 2), held_by("cy"))) == rule
-  expect broken_rule("bo", state => state.works.put(("p", 2), Work {})) == ""
+  expect broken_rule("bo", state => state.works.put(("p", 2), Work { readers: ["cy"] })) == ""
+}
+
+test "a judgment is never changed or removed" {
+  rule = "a judgment is never changed or removed"
+  expect broken_rule("ann", state => state.judgments.remove(("p", 0))) == rule
+  expect broken_rule("bo", state => add_judgment(edit state, 0, "bo")) == rule
+}
+
+fn judge_as(edit state: State, reader: Str) {
+  add_judgment(edit state, 1, reader)
+  _ = state.works.update(("p", 2), work => work.judge(reader, :unsure))
+}
+
+test "nobody judges a work twice" {
+  rule = "nobody judges a work twice"
+  expect broken_rule("bo", state => judge_as(edit state, "bo")) == ""
+  expect broken_rule("cy", state => judge_as(edit state, "cy")) == rule
+  expect broken_rule("cy", state => judge_as(edit state, "bo")) == rule
+  expect broken_rule("bo", state => add_judgment(edit state, 1, "bo")) == rule
+  expect broken_rule("cy", state => add_judgment(edit state, 1, "cy", is_ruling: true)) == rule
+  expect broken_rule("ann", state => add_judgment(edit state, 1, "ann", is_ruling: true)) == ""
+}
+
+test "a work remembers its readers" {
+  rule = "a work remembers its readers"
+  expect broken_rule("ann", state => state.works.put(("p", 2), Work {})) == rule
+  expect broken_rule("ann", state => state.works.remove(("p", 2))) == rule
+}
+
+test "only the researcher changes a decision" {
+  (user, rule) = each(("ann", ""), ("bo", "only the researcher changes a decision"))
+  reversed = Work { decision: :rejected, is_start: true }
+  expect broken_rule(user, state => state.works.put(("p", 1), reversed)) == rule
 }
 
 // Expects that Ann can call `add_row` `room` times in one change, and no more.

@@ -59,6 +59,17 @@ pub fn Team.start(self, title: Str, cites: [Str]) -> Reply {
   @ann.post("{@path}/starts", body.finish())
 }
 
+// Tries to claim the work first.
+pub fn Team.judge(self, reader: TestClient, id: Int, verdict: Str, cites: [Str] = []) -> Reply {
+  _ = @claim_work(reader, id)
+  body = json.object().put("verdict", verdict).put("citations", citing(cites))
+  reader.post("{@work(id)}/judgments", body.finish())
+}
+
+pub fn Team.decide(self, id: Int, decision: Str) -> Reply {
+  @ann.put("{@work(id)}/decision", json.object().put("decision", decision).finish())
+}
+
 pub fn Team.cite(self, id: Int, cites: [Str]) -> Reply {
   @bo.post("{@work(id)}/citations", json.object().put("citations", citing(cites)).finish())
 }

@@ -214,6 +214,23 @@ pub fn Survey.status(self, id: WorkId) -> Status {
   }
 }
 
+// Returns the works that are waiting in one survey of a project, and suspended in another.
+pub fn cut_off(before: Survey, after: Survey) -> List<WorkId> {
+  claim every id: WorkId {
+    result.has(id)
+      == (before.graph.works.get(id) is some(was)
+        and was.decision is none
+        and after.graph.works.get(id) is some(work)
+        and work.decision is none
+        and has_trail(before.graph, id)
+        and not has_trail(after.graph, id))
+  }
+
+  before.graph.works.keys().filter(id => {
+    before.status(id) is :waiting and after.graph.works.has(id) and after.status(id) is :suspended
+  })
+}
+
 pub data Counts { found: Int, accepted: Int, rejected: Int, waiting: Int, suspended: Int }
 
 pub fn Survey.counts(self) -> Counts {

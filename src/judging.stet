@@ -1,0 +1,99 @@
+// The routes that decide a work.
+import error
+import json { Json }
+import server/http { Created, Reply, Request, Response, SignedIn }
+import server/saved_state { Tx }
+import server/verbs { Verbs }
+import ./access { Viewer }
+import ./catalog { Bibliography }
+import ./reading
+import ./state { database, Judgment, Note, State }
+import ./trails
+import ./views { Entered }
+import ./work { Decision, Verdict, WorkId }
+
+pub fn add_routes(edit router: http.Router<Text>) {
+  router.write("PUT /projects/:project/works/:id/decision", overrule)
+  router.with(views.with_bibliography, group => {
+    // allow(mass-assignment): every part of a Reference is the sender's to give
+    group.write("POST /projects/:project/works/:id/judgments", judge)
+  })
+}
+
+fn record(edit state: State, viewer: Viewer, take judgment: Judgment) {
+  number = state.judgments.count_under(viewer.project())
+  state.judgments.insert(viewer.key(number), viewer.seal(judgment))
+}
+
+data NewJudgment is Json { verdict: Verdict, note: Note = "", citations: Bibliography = [] }
+
+fn judge(
+  caller: SignedIn<Text>,
+  request: Request,
+  project: Str,
+  id: Int,
+  new: NewJudgment,
+) -> Response {
+  database.write(request, caller, (state, tx) => {
+    viewer = access.writer_for(state, tx, project)
+    found = catalog.find(state, viewer, id)
+    reading.require_open(catalog.survey(state, viewer), viewer, found, tx.now)
+    if catalog.work_of(state, viewer, found).holder(tx.now) is none {
+      fail error.conflict("claim the work before you judge it", code: "not_claimed")
+    }
+
+    catalog.edit_work(edit state, viewer, found, work => work.judge(viewer.member, new.verdict))
+    record(edit state, viewer, Judgment {
+      work: found,
+      reader: viewer.member,
+      verdict: new.verdict,
+      note: new.note,
+      at: tx.now,
+      is_ruling: false,
+    })
+
+    cites = catalog.add_citations(edit state, viewer, found, new.citations)
+    Created(Entered { id: found, cites }).respond()
+  })
+}
+
+// Makes the researcher's decision, whatever was decided before and whoever has claimed the work.
+pub fn rule(edit state: State, tx: Tx, viewer: Viewer, id: WorkId, decision: Decision, note: Note) {
+  viewer.require_researcher()
+  if catalog.work_of(state, viewer, id).decision == decision { return }
+
+  catalog.edit_work(edit state, viewer, id, work => work.decide(decision))
+  verdict: Verdict = if decision is :accepted { :accept } else { :reject }
+  record(edit state, viewer, Judgment {
+    work: id,
+    reader: viewer.member,
+    verdict,
+    note,
+    at: tx.now,
+    is_ruling: true,
+  })
+}
+
+data NewDecision is Json { decision: Decision, note: Note = "" }
+data Ruled is Json { id: WorkId, suspended: List<WorkId>, restored: List<WorkId> }
+
+fn overrule(
+  caller: SignedIn<Text>,
+  request: Request,
+  project: Str,
+  id: Int,
+  new: NewDecision,
+) -> Response {
+  database.write(request, caller, (state, tx) => {
+    viewer = access.writer_for(state, tx, project)
+    found = catalog.find(state, viewer, id)
+    before = catalog.survey(state, viewer)
+    rule(edit state, tx, viewer, found, new.decision, new.note)
+    after = catalog.survey(state, viewer)
+    http.json_of(200, Ruled {
+      id: found,
+      suspended: trails.cut_off(before, after),
+      restored: trails.cut_off(after, before),
+    })
+  })
+}

@@ -1,0 +1,147 @@
+import tasks
+import server/scenarios { wait }
+import ./team { ids_at, new_team, with_server }
+
+with scenarios
+
+test "an acceptance adds its citations to the queue, and a rejection can't have any" {
+  with_server(() => {
+    team = new_team()
+    _ = team.start("S", ["A", "B"])
+    expect team.judge(team.bo, 2, "accept", ["B", "C"]).json_at("cites") == "[3,4]"
+    expect team.counts() == [2, 0, 2, 0] and ids_at(team.show(4), "trail") == [1, 2, 4]
+
+    expect team.judge(team.cy, 3, "reject", ["D"]).text_at("error") == "not_accepted"
+    expect team.counts() == [2, 0, 2, 0]
+    expect team.judge(team.cy, 3, "reject").status() == 201
+    expect team.counts() == [2, 1, 1, 0] and ids_at(team.queue(), "items") == [4]
+
+    shown = team.show(3)
+    expect shown.int_at("judgments.size") == 1 and shown.text_at("judgments.0.reader") == "cy"
+    expect shown.text_at("judgments.0.verdict") == "reject"
+  })
+}
+
+test "a judgment needs the reader's own claim, which hasn't run out" {
+  with_server(() => {
+    team = new_team()
+    _ = team.start("S", ["A"])
+    (path, body) = ("{team.work(2)}/judgments", `{"verdict":"accept"}`)
+    expect team.bo.post(path, body).text_at("error") == "not_claimed"
+
+    _ = team.claim_next(team.bo)
+    expect team.cy.post(path, body).text_at("error") == "claimed"
+    wait(24h)
+    expect team.bo.post(path, body).text_at("error") == "not_claimed"
+  })
+}
+
+test "an uncertain call goes to a second reader ahead of other works, and never back to the first" {
+  with_server(() => {
+    team = new_team()
+    _ = team.start("S", ["A", "B", "C"])
+    _ = team.judge(team.bo, 4, "unsure")
+    expect team.counts() == [1, 0, 3, 0]
+      and ids_at(team.queue("stage=second_reading"), "items") == [4]
+
+    expect team.claim_work(team.bo, 4).text_at("error") == "already_judged"
+    expect team.claim_next(team.bo).int_at("id") == 2
+    expect team.claim_next(team.cy).int_at("id") == 4
+    _ = team.judge(team.cy, 4, "accept")
+    expect team.show(4).text_at("status") == "accepted"
+  })
+}
+
+test "a work that two readers are unsure of is left for the researcher" {
+  with_server(() => {
+    team = new_team()
+    _ = team.start("S", ["A"])
+    for reader in [team.bo, team.cy] { _ = team.judge(reader, 2, "unsure") }
+    expect team.claim_next(team.di).status() == 204
+    expect team.claim_work(team.di, 2).text_at("error") == "for_researcher"
+    expect ids_at(team.queue("stage=researcher"), "items") == [2]
+  })
+}
+
+test "leaving the team and coming back doesn't allow a second judgment" {
+  with_server(() => {
+    team = new_team()
+    _ = team.start("S", ["A"])
+    _ = team.judge(team.bo, 2, "unsure")
+    _ = team.bo.delete(team.seat_of(team.bo))
+    _ = team.ann.post("{team.path}/assistants", `{"name":"bo"}`)
+    expect team.judge(team.bo, 2, "accept").text_at("error") == "already_judged"
+  })
+}
+
+test "of two judgments that one reader sends at once, only one counts" {
+  with_server(() => {
+    team = new_team()
+    _ = team.start("S", ["A"])
+    statuses = simulate(only: [], () => {
+      tasks.map_index(2, _ => team.judge(team.bo, 2, "unsure").status())
+    })
+
+    expect statuses.sorted() == [201, 409] and team.show(2).int_at("judgments.size") == 1
+  })
+}
+
+test "reversing an acceptance suspends just the works with no other trail, despite a loop" {
+  with_server(() => {
+    team = new_team()
+    _ = team.start("S", ["A", "Shared"])
+    _ = team.judge(team.bo, 2, "accept", ["B", "Shared"])
+    _ = team.judge(team.bo, 4, "accept", ["C", "Under B"])
+    _ = team.judge(team.cy, 5, "accept", ["B", "A", "Under C"])
+    expect team.counts() == [4, 0, 3, 0]
+
+    expect team.bo.put("{team.work(2)}/decision", `{"decision":"rejected"}`).status() == 403
+    expect team.decide(2, "rejected").body == `{"id":2,"suspended":[6,7],"restored":[]}`
+    expect team.counts() == [3, 1, 1, 2] and ids_at(team.queue(), "items") == [3]
+    expect team.show(5).text_at("status") == "accepted" and team.show(5).json_at("trail") == "null"
+
+    expect team.decide(2, "accepted").body == `{"id":2,"suspended":[],"restored":[6,7]}`
+    expect team.decide(2, "accepted").json_at("restored") == "[]"
+    expect team.show(2).int_at("judgments.size") == 3
+  })
+}
+
+test "a suspended work can't be judged, until a new trail reaches it" {
+  with_server(() => {
+    team = new_team()
+    _ = team.start("S", ["A"])
+    _ = team.claim_next(team.bo)
+    expect team.decide(1, "rejected").json_at("suspended") == "[2]"
+    expect team.judge(team.bo, 2, "accept").text_at("error") == "suspended"
+    expect team.claim_next(team.cy).status() == 204
+
+    _ = team.start("T", ["A"])
+    expect team.judge(team.bo, 2, "accept").status() == 201
+  })
+}
+
+test "the researcher settles what two readers couldn't" {
+  with_server(() => {
+    team = new_team()
+    _ = team.start("S", ["A"])
+    for reader in [team.bo, team.cy] { _ = team.judge(reader, 2, "unsure") }
+    _ = team.decide(2, "accepted")
+    expect team.cite(2, ["B"]).status() == 200 and team.counts() == [2, 0, 1, 0]
+  })
+}
+
+test "a judgment that races with a reversal is either refused or cut off" {
+  with_server(() => {
+    team = new_team()
+    _ = team.start("S", ["A"])
+    replies = simulate(only: [], () => tasks.map_index(2, i => {
+      if i == 0 { team.judge(team.bo, 2, "accept", ["B"]) } else { team.decide(1, "rejected") }
+    }))
+
+    if replies[0].status() == 201 {
+      expect replies[1].json_at("suspended") == "[3]" and team.counts() == [1, 1, 0, 1]
+    } else {
+      expect replies[0].text_at("error") == "suspended" and team.counts() == [0, 1, 0, 1]
+    }
+  })
+}
