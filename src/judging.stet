@@ -22,6 +22,12 @@ pub fn add_routes(edit router: http.Router<Text>) {
 
 fn record(edit state: State, viewer: Viewer, take judgment: Judgment) {
   number = state.judgments.count_under(viewer.project())
+  if judgment.verdict is not :unsure {
+    catalog.edit_work(edit state, viewer, judgment.work, work => {
+      work.first_decision = work.first_decision else number
+    })
+  }
+
   state.judgments.insert(viewer.key(number), viewer.seal(judgment))
 }
 

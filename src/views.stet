@@ -26,6 +26,7 @@ pub const with_bibliography = http.Options { max_body: 2_000_000, cpu: 2s }
 pub data Entered is Json { id: WorkId, cites: List<WorkId> }
 
 pub data TrailStep { id: WorkId, title: Text?, doi: Text? }
+pub TrailStep is Json { writes_null = true }
 
 // Returns none if no trail leads to the work.
 pub fn trail(state: State, viewer: Viewer, survey: Survey, id: WorkId) -> List<TrailStep>? {

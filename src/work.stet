@@ -13,6 +13,7 @@ pub const hold_time = 24h
 
 pub data Work {
   decision: Decision? = none,
+  first_decision: Int? = none,  // the number of the judgment that first decided it
   is_start: Bool = false,
   hold: Hold? = none,
   readers: List<Text> = [],  // everyone who has judged it
