@@ -1,7 +1,9 @@
 // A project's works and citations, and which work each reference means.
 import error
+import json { Json }
 import server/private_rows { Private }
 import ./access { Viewer }
+import ./merging
 import ./references { Reference }
 import ./state { Judgment, Spelling, State }
 import ./trails { Graph, Survey }
@@ -23,10 +25,23 @@ pub fn reference_of(state: State, viewer: Viewer, id: WorkId) -> Reference {
   viewer.open(state.references.get(viewer.key(id)) else panic("a work has no reference"))
 }
 
-// Checks an id that a caller sent.
+// Returns the id that a work has now, after any merges.
+fn current(state: State, viewer: Viewer, id: WorkId) -> WorkId {
+  state.merges.get(viewer.key(id)) else id
+}
+
+// The same, for an id that a caller sent.
 pub fn find(state: State, viewer: Viewer, id: Int) -> WorkId {
-  if not state.works.has(viewer.key(id)) { fail error.not_found() }
-  id
+  found = current(state, viewer, id)
+  if not state.works.has(viewer.key(found)) { fail error.not_found() }
+  found
+}
+
+// A work's id, and those of the works that were merged into it.
+pub fn all_ids(state: State, viewer: Viewer, id: WorkId) -> List<WorkId> {
+  var ids = state.merges.all_with_key(it => it.kept, viewer.key(id)).map(row => row.key().1)
+  ids.insert(0, id)
+  ids
 }
 
 pub fn cites(state: State, viewer: Viewer, id: WorkId) -> List<WorkId> {
@@ -38,13 +53,20 @@ pub fn cited_by(state: State, viewer: Viewer, id: WorkId) -> List<WorkId> {
 }
 
 pub fn spellings(state: State, viewer: Viewer, id: WorkId) -> List<Reference> {
-  rows = state.spellings.all_with_key(it => it.work, viewer.key(id))
-  rows.map(row => viewer.open(row.value()).reference)
+  all_ids(state, viewer, id).flat_map(each_id => {
+    rows = state.spellings.all_with_key(it => it.work, viewer.key(each_id))
+    rows.map(row => viewer.open(row.value()).reference)
+  })
 }
 
 // Oldest first.
 pub fn judgments(state: State, viewer: Viewer, id: WorkId) -> List<Judgment> {
-  state.judgments.all_with_key(it => it.work, viewer.key(id)).map(row => viewer.open(row.value()))
+  var rows = all_ids(state, viewer, id).flat_map(each_id => {
+    state.judgments.all_with_key(it => it.work, viewer.key(each_id)).to_list()
+  })
+
+  rows.sort_by(((key, _)) => key.1)
+  rows.map(((_, stored)) => viewer.open(stored))
 }
 
 // The works that a member has claimed, including those whose claims have run out.
@@ -64,35 +86,35 @@ pub fn survey(state: State, viewer: Viewer) -> Survey {
 }
 
 // The earliest spelling wins, so that a key goes on meaning the same work.
-fn first_work(viewer: Viewer, rows: [Private<Spelling>]) -> WorkId? {
-  viewer.open(try rows.first()).work
+fn first_work(state: State, viewer: Viewer, rows: [Private<Spelling>]) -> WorkId? {
+  current(state, viewer, viewer.open(try rows.first()).work)
 }
 
 fn with_doi(state: State, viewer: Viewer, reference: Reference) -> WorkId? {
   key = (copy viewer.project(), try reference.doi_key())
-  first_work(viewer, state.spellings.all_with_key(it => it.doi, key).limit(1).values())
+  first_work(state, viewer, state.spellings.all_with_key(it => it.doi, key).limit(1).values())
 }
 
 fn with_name(state: State, viewer: Viewer, reference: Reference) -> WorkId? {
   key = (copy viewer.project(), try reference.name_key())
-  first_work(viewer, state.spellings.all_with_key(it => it.name, key).limit(1).values())
+  first_work(state, viewer, state.spellings.all_with_key(it => it.name, key).limit(1).values())
 }
 
 fn add_work(edit state: State, viewer: Viewer, reference: Reference) -> WorkId {
-  id = state.works.count_under(viewer.project()) + 1
+  id = state.works.count_under(viewer.project()) + state.merges.count_under(viewer.project()) + 1
   state.works.insert(viewer.key(id), Work {})
   state.references.insert(viewer.key(id), viewer.seal(reference))
   id
 }
 
-fn complete_reference(edit state: State, viewer: Viewer, id: WorkId, other: Reference) {
+pub fn complete_reference(edit state: State, viewer: Viewer, id: WorkId, other: Reference) {
   known = reference_of(state, viewer, id)
   completed = known.completed_by(other)
   if completed != known { state.references.put(viewer.key(id), viewer.seal(completed)) }
 }
 
 // Returns the work that a reference means, and adds one if it's new.
-pub fn identify(edit state: State, viewer: Viewer, reference: Reference) -> WorkId {
+pub fn identify(edit state: State, viewer: Viewer, reference: Reference, now: Moment) -> WorkId {
   by_doi = with_doi(state, viewer, reference)
   by_name = with_name(state, viewer, reference)
 
@@ -104,7 +126,15 @@ pub fn identify(edit state: State, viewer: Viewer, reference: Reference) -> Work
     none
   }
 
-  id = by_doi else namesake else add_work(edit state, viewer, reference)
+  var id = by_doi else namesake else add_work(edit state, viewer, reference)
+
+  // A reference with one work's DOI and another's name shows that they're one. If both are decided,
+  // that's left to the researcher, so that a mistyped DOI can't take a paper off her list.
+  if namesake is some(other)
+      and [id, other].any(one => work_of(state, viewer, one).decision is none) {
+    id = merging.merge(edit state, viewer, id, other, now)
+  }
+
   complete_reference(edit state, viewer, id, reference)
 
   has_new_key = (reference.doi is not none and by_doi is none)
@@ -118,23 +148,33 @@ pub fn identify(edit state: State, viewer: Viewer, reference: Reference) -> Work
 }
 
 // A citation counts once however often it's entered, and a paper can't vouch for itself.
-fn add_citation(edit state: State, viewer: Viewer, from: WorkId, to: WorkId) {
+pub fn add_citation(edit state: State, viewer: Viewer, from: WorkId, to: WorkId) {
   if from != to { state.citations.put((viewer.project(), from, to), ()) }
 }
 
-// Returns the work that each reference means, in order.
+// A paper, and the work that each of the references just entered for it means.
+pub data Entered is Json { id: WorkId, cites: List<WorkId> }
+
 pub fn add_citations(
   edit state: State,
   viewer: Viewer,
   from: WorkId,
   citations: [Reference],
-) -> List<WorkId> {
+  now: Moment,
+) -> Entered {
   if not citations.is_empty() and not work_of(state, viewer, from).is_accepted() {
     fail error.conflict("only an accepted paper's citations are entered", code: "not_accepted")
   }
 
   var cited = List<WorkId>()
-  for reference in citations { cited.push(identify(edit state, viewer, reference)) }
-  for to in cited { add_citation(edit state, viewer, from, to) }
-  cited
+  for reference in citations { cited.push(identify(edit state, viewer, reference, now)) }
+
+  // A later reference may have merged an earlier one's work, or the citing paper itself.
+  entered = Entered {
+    id: current(state, viewer, from),
+    cites: cited.map(id => current(state, viewer, id)),
+  }
+
+  for to in entered.cites { add_citation(edit state, viewer, entered.id, to) }
+  entered
 }

@@ -9,7 +9,7 @@ import ./catalog { Bibliography }
 import ./reading
 import ./state { database, Judgment, Note, State }
 import ./trails
-import ./views { Entered }
+import ./views
 import ./work { Decision, Verdict, WorkId }
 
 pub fn add_routes(edit router: http.Router<Text>) {
@@ -58,8 +58,7 @@ fn judge(
       is_ruling: false,
     })
 
-    cites = catalog.add_citations(edit state, viewer, found, new.citations)
-    Created(Entered { id: found, cites }).respond()
+    Created(catalog.add_citations(edit state, viewer, found, new.citations, tx.now)).respond()
   })
 }
 

@@ -62,12 +62,14 @@ fn set_up_customer(name: Str) -> Customer {
   _ = team.judge(team.bo, 5, "unsure")
   _ = team.decide(3, "rejected")
   _ = team.decide(3, "accepted")
+  _ = team.merge(5, 6)
   Customer {
     people: [team.ann, team.bo],
     refused: [
       (team.bo, "PUT /projects/:project/*"),
       (team.bo, "POST /projects/:project/assistants"),
       (team.bo, "POST /projects/:project/starts"),
+      (team.bo, "POST /projects/:project/works/:id/merge"),
     ],
     leavers: [(team.di, team.ann.new_request("DELETE", team.seat_of(team.di), ""))],
   }

@@ -1,19 +1,21 @@
-// The routes that enter starting papers and citations, and show a work.
+// The routes that enter starting papers and citations, merge works, and show a work.
 import json { Json }
 import server/http { Created, Reply, Request, Response, SignedIn }
 import server/verbs { Verbs }
 import ./access
 import ./catalog { Bibliography }
 import ./judging
+import ./merging
 import ./projects
 import ./references { Reference }
 import ./state { database }
 import ./trails { Status }
-import ./views { Entered, TrailStep }
+import ./views { TrailStep }
 import ./work { Verdict, WorkId }
 
 pub fn add_routes(edit router: http.Router<Text>) {
   router.read("GET /projects/:project/works/:id", show)
+  router.write("POST /projects/:project/works/:id/merge", merge)
   router.with(views.with_bibliography, group => {
     // allow(mass-assignment): every part of a Reference is the sender's to give
     group.write("POST /projects/:project/starts", add_start)
@@ -29,11 +31,10 @@ fn add_start(caller: SignedIn<Text>, request: Request, project: Str, new: NewSta
   database.write(request, caller, (state, tx) => {
     viewer = access.writer_for(state, tx, project)
     viewer.require_researcher()
-    id = catalog.identify(edit state, viewer, new.reference)
+    id = catalog.identify(edit state, viewer, new.reference, tx.now)
     judging.rule(edit state, tx, viewer, id, :accepted, "a starting paper")
     catalog.edit_work(edit state, viewer, id, work => work.is_start = true)
-    cites = catalog.add_citations(edit state, viewer, id, new.citations)
-    Created(Entered { id, cites }).respond()
+    Created(catalog.add_citations(edit state, viewer, id, new.citations, tx.now)).respond()
   })
 }
 
@@ -49,8 +50,25 @@ fn add_citations(
   database.write(request, caller, (state, tx) => {
     viewer = access.writer_for(state, tx, project)
     from = catalog.find(state, viewer, id)
-    cites = catalog.add_citations(edit state, viewer, from, new.citations)
-    http.json_of(200, Entered { id: from, cites })
+    http.json_of(200, catalog.add_citations(edit state, viewer, from, new.citations, tx.now))
+  })
+}
+
+data Merge is Json { duplicate: Int }
+data Merged is Json { id: WorkId }
+
+fn merge(
+  caller: SignedIn<Text>,
+  request: Request,
+  project: Str,
+  id: Int,
+  wanted: Merge,
+) -> Response {
+  database.write(request, caller, (state, tx) => {
+    viewer = access.writer_for(state, tx, project)
+    viewer.require_researcher()
+    (a, b) = (catalog.find(state, viewer, id), catalog.find(state, viewer, wanted.duplicate))
+    http.json_of(200, Merged { id: merging.merge(edit state, viewer, a, b, tx.now) })
   })
 }
 

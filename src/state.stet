@@ -30,6 +30,12 @@ WorkIndexes is store.Indexes<(Text, WorkId), Work> {
   }
 }
 
+pub data MergeIndexes { kept: store.Index<(Text, WorkId)> }
+
+MergeIndexes is store.Indexes<(Text, WorkId), WorkId> {
+  fn add_keys(edit self, key: (Text, WorkId), kept: WorkId) { @kept.add((key.0, kept)) }
+}
+
 // A way that a work has been written, whose keys lead later references to it.
 pub data Spelling { work: WorkId, reference: Reference }
 
@@ -87,6 +93,9 @@ pub type State {
   pub works: store.Table<(Text, WorkId), Work, store.InMemory, WorkIndexes> = store.Table(),
   pub citations: store.Table<Citation, (), store.InMemory, CitationIndexes> = store.Table(),
 
+  // The work that each merged id now means. Spellings and judgments keep the id that they had.
+  pub merges: store.Table<(Text, WorkId), WorkId, store.InMemory, MergeIndexes> = store.Table(),
+
   // The fullest description that's known of each work.
   pub references: store.Table<(Text, WorkId), Private<Reference>> = store.Table(),
 
@@ -111,6 +120,7 @@ pub State is saved_state.Stored {
       seats: _,
       works: _,
       citations: _,
+      merges: _,
       references: _,
       spellings: _,
       judgments: _,
@@ -125,6 +135,11 @@ pub State is saved_state.Stored {
 
 fn State.is_researcher(self, project: Str, member: Str) -> Bool {
   @seats.get((project, member)) is some(:researcher)
+}
+
+// The work that an id means, even if it has been merged.
+fn State.work_now(self, key: (Text, WorkId)) -> Work? {
+  @works.get((key.0, @merges.get(key) else key.1))
 }
 
 fn guard_teams(before: State, after: State, edit tx: Tx) {
@@ -155,6 +170,10 @@ fn guard_catalog(before: State, after: State, edit tx: Tx) {
       before.citations,
       (key, _, _) => before.seats.has((key.0, tx.user_id)),
     )
+    and after.merges.all_changes(
+      before.merges,
+      (key, _, _) => before.seats.has((key.0, tx.user_id)),
+    )
     and after.references.all_changes(
       before.references,
       (key, _, _) => before.seats.has((key.0, tx.user_id)),
@@ -171,14 +190,26 @@ fn guard_catalog(before: State, after: State, edit tx: Tx) {
   })
 
   tx.guard_rule("a citation joins two works", joins_works)
+
+  is_gone = after.merges.all_changes(before.merges, (key, _, kept) => {
+    kept is some(id)
+      and after.works.has((key.0, id))
+      and not after.works.has(key)
+      and after.citations.count_under(key) == 0
+      and after.citations.count_by(it => it.cited, key) == 0
+      and after.merges.count_by(it => it.kept, key) == 0
+  })
+
+  tx.guard_rule("a merged id leads to a work, and is no longer one", is_gone)
 }
 
 fn guard_reading(before: State, after: State, edit tx: Tx) {
   not_taken = after.works.all_changes(before.works, (_, old_work, new_work) => {
     if old_work is some(was)
         and was.holder(tx.now) is some(holder)
-        and new_work?.hold is some(hold) {
-      hold.reader == holder
+        and new_work is some(work)
+        and work.hold is some(hold) {
+      hold.reader == holder or work.readers.has(holder)
     } else {
       true
     }
@@ -195,7 +226,7 @@ fn guard_reading(before: State, after: State, edit tx: Tx) {
     was = before.works.get((project, judgment.work)) else return false
     judgment.reader == tx.user_id
       and not was.readers.has(tx.user_id)
-      and after.works.get((project, judgment.work)) is some(work)
+      and after.work_now((project, judgment.work)) is some(work)
       and work.readers.has(tx.user_id)
   })
 
@@ -203,14 +234,14 @@ fn guard_reading(before: State, after: State, edit tx: Tx) {
 
   remembered = after.works.all_changes(before.works, (key, old_work, _) => {
     was = old_work else return true
-    after.works.get(key) is some(work) and was.readers.all(reader => work.readers.has(reader))
+    after.work_now(key) is some(work) and was.readers.all(reader => work.readers.has(reader))
   })
 
   tx.guard_rule("a work remembers its readers", remembered)
 
   stands = after.works.all_changes(before.works, (key, old_work, _) => {
     was = old_work else return true
-    work = after.works.get(key) else return false
+    work = after.work_now(key) else return false
     before.is_researcher(key.0, tx.user_id) or was.decision is none or was.decision == work.decision
   })
 

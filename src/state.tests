@@ -113,6 +113,24 @@ test "only the researcher changes a decision" {
   expect broken_rule(user, state => state.works.put(("p", 1), reversed)) == rule
 }
 
+fn merge_2_into(edit state: State, kept: WorkId) {
+  state.works.remove(("p", 2))
+  state.citations.remove(("p", 1, 2))
+  state.merges.put(("p", 2), kept)
+  _ = state.works.update(("p", 1), work => work.readers.push("cy"))
+}
+
+test "a merged id leads to a work, and is no longer one" {
+  rule = "a merged id leads to a work, and is no longer one"
+  expect broken_rule("ann", state => merge_2_into(edit state, 1)) == ""
+  expect broken_rule("ann", state => merge_2_into(edit state, 9)) == rule
+  expect broken_rule("ann", state => state.merges.put(("p", 2), 1)) == rule
+  expect broken_rule("ann", state => {
+    merge_2_into(edit state, 1)
+    state.citations.put(("p", 1, 2), ())
+  }) == rule
+}
+
 // Expects that Ann can call `add_row` `room` times in one change, and no more.
 fn expect_room(room: Int, message: Str, add_row: fn(edit State, Int)) {
   expect broken_rule("ann", state => for i in 0..room { add_row(edit state, i) }) == ""

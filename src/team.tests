@@ -70,6 +70,10 @@ pub fn Team.decide(self, id: Int, decision: Str) -> Reply {
   @ann.put("{@work(id)}/decision", json.object().put("decision", decision).finish())
 }
 
+pub fn Team.merge(self, id: Int, duplicate: Int) -> Reply {
+  @ann.post("{@work(id)}/merge", json.object().put("duplicate", duplicate).finish())
+}
+
 pub fn Team.cite(self, id: Int, cites: [Str]) -> Reply {
   @bo.post("{@work(id)}/citations", json.object().put("citations", citing(cites)).finish())
 }

@@ -22,9 +22,6 @@ pub fn Listing.of<T: Owned>(take page: store.Page<T>) -> Listing<T> {
 // The limits for a route whose body may have a whole bibliography.
 pub const with_bibliography = http.Options { max_body: 2_000_000, cpu: 2s }
 
-// A paper, and the work that each of the references just entered for it means.
-pub data Entered is Json { id: WorkId, cites: List<WorkId> }
-
 pub data TrailStep { id: WorkId, title: Text?, doi: Text? }
 pub TrailStep is Json { writes_null = true }
 

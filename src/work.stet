@@ -52,3 +52,34 @@ pub fn Work.stage(self) -> Stage {
     else => :researcher
   }
 }
+
+// Returns what's known of two entries for one work, or none if their decisions differ.
+pub fn Work.merged_with(self, other: Work, now: Moment) -> Work? {
+  claim (result is none) == (@decision is some(a) and other.decision is some(b) and a != b)
+  claim if result is some(merged) {
+    (@decision is none or merged.decision == @decision)
+      and (other.decision is none or merged.decision == other.decision)
+      and merged.is_start == (@is_start or other.is_start)
+      and every reader: Text {
+        merged.readers.has(reader) == (@readers.has(reader) or other.readers.has(reader))
+      }
+  }
+
+  if @decision is some(ours) and other.decision is some(theirs) and ours != theirs { return none }
+
+  var merged = Work {
+    decision: @decision else other.decision,
+    first_decision: [@first_decision, other.first_decision].filter_map(turn => turn).min(),
+    is_start: @is_start or other.is_start,
+    readers: @readers + other.readers.filter(reader => not @readers.has(reader)),
+  }
+
+  // One claim carries over, if its holder could still judge the work.
+  if merged.decision is none and merged.stage() is not :researcher {
+    holds = [@hold, other.hold].filter_map(hold => hold)
+    merged.hold =
+      holds.first_where(hold => now < hold.until and not merged.readers.has(hold.reader))
+  }
+
+  merged
+}

@@ -1,0 +1,76 @@
+import server/scenarios { Reply }
+import ./team { Team, ids_at, new_team, with_server }
+
+with scenarios
+
+const doi_only = `{"citations":[{"doi":"10.1/a"}]}`
+const doi_and_title = `{"citations":[{"title":"A","doi":"10.1/a"}]}`
+
+fn enter(team: Team, from: Int, body: Str) -> Reply {
+  team.bo.post("{team.work(from)}/citations", body)
+}
+
+test "a reference with one work's DOI and another's title merges them" {
+  with_server(() => {
+    team = new_team()
+    _ = team.start("S", ["A"])
+    _ = team.start("T", [])
+    expect enter(team, 3, doi_only).json_at("cites") == "[4]"
+    _ = team.judge(team.bo, 4, "unsure")
+
+    expect enter(team, 1, doi_and_title).json_at("cites") == "[2]"
+    expect team.counts() == [2, 0, 1, 0] and team.queue().int_at("items.0.score") == 1000
+
+    merged = team.show(4)
+    expect merged.int_at("id") == 2 and merged.json_at("cited_by") == "[1,3]"
+    expect merged.text_at("reference.doi") == "10.1/a" and merged.int_at("judgments.size") == 1
+    expect team.claim_work(team.bo, 2).text_at("error") == "already_judged"
+    expect team.cite(1, ["New"]).json_at("cites") == "[5]"
+  })
+}
+
+test "a paper can be merged by its own bibliography" {
+  with_server(() => {
+    team = new_team()
+    _ = team.start("S", ["A"])
+    _ = enter(team, 1, doi_only)
+    _ = team.claim_work(team.bo, 3)
+    citations = `[{"doi":"10.1/a"},{"title":"B"},{"title":"A","doi":"10.1/a"}]`
+    body = `{"verdict":"accept","citations":LIST}`.replace("LIST", citations)
+    expect team.bo.post("{team.work(3)}/judgments", body).body == `{"id":2,"cites":[2,4,2]}`
+    expect team.counts() == [2, 0, 1, 0] and team.show(2).json_at("cites") == "[4]"
+  })
+}
+
+test "two decided works are merged only by the researcher, and only if they agree" {
+  with_server(() => {
+    team = new_team()
+    _ = team.start("S", ["A"])
+    _ = enter(team, 1, doi_only)
+    _ = team.judge(team.bo, 2, "reject")
+    _ = team.judge(team.cy, 3, "accept", ["B"])
+    expect enter(team, 1, doi_and_title).json_at("cites") == "[3]"
+    expect team.counts() == [2, 1, 1, 0]
+
+    expect team.merge(2, 3).text_at("error") == "decisions_differ"
+    _ = team.decide(2, "accepted")
+    expect team.bo.post("{team.work(2)}/merge", `{"duplicate":3}`).status() == 403
+    expect team.merge(3, 2).int_at("id") == 2
+    expect team.counts() == [2, 0, 1, 0] and ids_at(team.show(4), "trail") == [1, 2, 4]
+  })
+}
+
+test "after merges, every old id and spelling leads to the one work, which keeps its claim" {
+  with_server(() => {
+    team = new_team()
+    _ = team.start("S", ["Sleep", "Slep", "Sleeep"])
+    _ = team.claim_work(team.bo, 4)
+    expect team.merge(3, 4).int_at("id") == 3 and team.merge(2, 4).int_at("id") == 2
+    expect team.merge(3, 4).int_at("id") == 2 and team.merge(2, 9).status() == 404
+    expect team.cite(1, ["Sleeep", "Slep"]).json_at("cites") == "[2,2]"
+    expect team.show(2).int_at("written_as.size") == 3
+
+    expect team.claim_next(team.cy).status() == 204
+    expect team.bo.post("{team.work(4)}/judgments", `{"verdict":"reject"}`).int_at("id") == 2
+  })
+}
