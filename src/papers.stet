@@ -5,16 +5,18 @@ import server/verbs { Verbs }
 import ./access
 import ./catalog { Bibliography }
 import ./judging
+import ./lookalikes
 import ./merging
 import ./projects
 import ./references { Reference }
 import ./state { database }
 import ./trails { Status }
-import ./views { TrailStep }
+import ./views { PageSize, TrailStep }
 import ./work { Verdict, WorkId }
 
 pub fn add_routes(edit router: http.Router<Text>) {
   router.read("GET /projects/:project/works/:id", show)
+  router.read("GET /projects/:project/works/:id/lookalikes", list_lookalikes)
   router.write("POST /projects/:project/works/:id/merge", merge)
   router.with(views.with_bibliography, group => {
     // allow(mass-assignment): every part of a Reference is the sender's to give
@@ -51,6 +53,28 @@ fn add_citations(
     viewer = access.writer_for(state, tx, project)
     from = catalog.find(state, viewer, id)
     http.json_of(200, catalog.add_citations(edit state, viewer, from, new.citations, tx.now))
+  })
+}
+
+data Part is http.Query { skip: Size = 0, limit: PageSize = 50 }
+data Lookalike { id: WorkId, reference: Reference }
+data Lookalikes is Json { items: List<Lookalike>, total: Int }
+
+fn list_lookalikes(
+  caller: SignedIn<Text>,
+  request: Request,
+  project: Str,
+  id: Int,
+  wanted: Part,
+) -> Lookalikes {
+  database.read(request, state => {
+    viewer = access.viewer_for(state, caller, project)
+    ids = lookalikes.of(state, viewer, catalog.find(state, viewer, id))
+    items = views.part(ids, wanted.skip, wanted.limit).map(other => {
+      Lookalike { id: other, reference: catalog.reference_of(state, viewer, other) }
+    })
+
+    Lookalikes { items, total: ids.size }
   })
 }
 

@@ -37,7 +37,7 @@ fn show_queue(caller: SignedIn<Text>, request: Request, project: Str, wanted: Qu
     survey = catalog.survey(state, viewer)
     places =
       ranking.queue(survey).filter(place => wanted.stage is none or wanted.stage == place.stage)
-    items = places[min(wanted.skip, places.size)..].first_items(wanted.limit).map(place => {
+    items = views.part(places, wanted.skip, wanted.limit).map(place => {
       QueueItem {
         id: place.id,
         reference: catalog.reference_of(state, viewer, place.id),

@@ -36,6 +36,16 @@ MergeIndexes is store.Indexes<(Text, WorkId), WorkId> {
   fn add_keys(edit self, key: (Text, WorkId), kept: WorkId) { @kept.add((key.0, kept)) }
 }
 
+pub data ReferenceIndexes { title: store.Index<(Text, Text)>, surname: store.Index<(Text, Text)> }
+
+ReferenceIndexes is store.Indexes<(Text, WorkId), Private<Reference>> {
+  fn add_keys(edit self, key: (Text, WorkId), stored: Private<Reference>) {
+    reference = stored.read_for_index(@title)
+    if reference.title_key() is some(title) { @title.add((key.0, title)) }
+    if reference.surname_key() is some(surname) { @surname.add((key.0, surname)) }
+  }
+}
+
 // A way that a work has been written, whose keys lead later references to it.
 pub data Spelling { work: WorkId, reference: Reference }
 
@@ -97,7 +107,10 @@ pub type State {
   pub merges: store.Table<(Text, WorkId), WorkId, store.InMemory, MergeIndexes> = store.Table(),
 
   // The fullest description that's known of each work.
-  pub references: store.Table<(Text, WorkId), Private<Reference>> = store.Table(),
+  pub references: store.Table<(
+    Text,
+    WorkId,
+  ), Private<Reference>, store.InMemory, ReferenceIndexes> = store.Table(),
 
   // These are numbered in the order that they were entered.
   pub spellings: store.Table<(Text, Int), Private<Spelling>, store.InMemory, SpellingIndexes> =

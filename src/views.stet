@@ -32,3 +32,8 @@ pub fn trail(state: State, viewer: Viewer, survey: Survey, id: WorkId) -> List<T
     TrailStep { id: step, title: reference.title, doi: reference.doi }
   })
 }
+
+// The items that a request's `skip` and `limit` ask for.
+pub fn part<T>(items: [T], skip: Size, limit: PageSize) -> [T] {
+  items[min(skip, items.size)..].first_items(limit)
+}
