@@ -146,3 +146,27 @@ test "projects and teams have quotas" {
     state.seats.put(("p", "{i}"), :assistant)
   })
 }
+
+test "a project's works, citations, spellings and judgments have quotas" {
+  set_time_limit(120s)
+  expect_room(49_998, "A project can have 50,000 works.", (state, i) => {
+    state.works.put(("p", 3 + i), Work {})
+  })
+
+  expect_room(199_999, "A project can have 200,000 citations.", (state, i) => {
+    (from, to) = (3 + i / 500, 1_000 + i % 500)
+    for id in [from, to] {
+      if not state.works.has(("p", id)) { state.works.put(("p", id), Work {}) }
+    }
+
+    state.citations.put(("p", from, to), ())
+  })
+
+  expect_room(200_000, "A project can have 200,000 spellings.", (state, i) => {
+    state.spellings.put(("p", i), Private("p", spelling))
+  })
+
+  expect_room(199_999, "A project can have 200,000 judgments.", (state, i) => {
+    add_judgment(edit state, 1 + i, "ann", is_ruling: true)
+  })
+}
