@@ -14,6 +14,7 @@ fn is_within(a: [Char], b: [Char], edits: Size) -> Bool {
   if same == a.size or same == b.size { return (a.size - b.size).abs() <= edits }
   if edits == 0 { return false }
 
+  // allow(deep-input): each level uses up one of the edits
   is_within(a[same + 1..], b[same + 1..], edits - 1)
     or is_within(a[same + 1..], b[same..], edits - 1)
     or is_within(a[same..], b[same + 1..], edits - 1)

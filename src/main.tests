@@ -1,8 +1,9 @@
 // These tests run the real server on a simulated network, disk and clock.
+import tasks
 import server/access_test { Customer }
 import server/request_search
-import server/scenarios { anonymous, kill, start }
-import ./team { brief, new_team, sign_up, with_server }
+import server/scenarios { Reply, anonymous, kill, start }
+import ./team { Team, brief, new_team, sign_up, with_server }
 
 with scenarios
 
@@ -47,6 +48,36 @@ test "an assistant can leave or be removed, and the researcher stays" {
     expect team.ann.delete(team.seat_of(team.ann)).status() == 404
     expect team.cy.get(team.path).status() == 404
     expect team.ann.get(team.path).int_at("team.size") == 2
+  })
+}
+
+// Bo and Cy each accept the work that they've claimed.
+fn accept_claimed(team: Team, i: Int) -> Reply {
+  client = [team.bo, team.cy][i].with_header("idempotency-key", "key")
+  client.post("{team.work(2 + i)}/judgments", `{"verdict":"accept","citations":[{"title":"C"}]}`)
+}
+
+// This runs many times, each with another crash, power loss, full disk or failed sync.
+test "whatever fails, an acknowledged judgment is kept whole, and a retry doesn't repeat it" {
+  with_server(() => {
+    team = new_team()
+    _ = team.start("S", ["A", "B"])
+    for reader in [team.bo, team.cy] { _ = team.claim_next(reader) }
+
+    replies = simulate(() => tasks.map_index(2, i => accept_claimed(team, i)))
+    for i, reply in replies {
+      work = team.show(2 + i)
+      is_saved = work.text_at("status") == "accepted"
+      expect is_saved or reply.end is not :status(201)
+      expect work.json_at("cites") == if is_saved { "[4]" } else { "[]" }
+    }
+
+    for i in 0..2 {
+      expect accept_claimed(team, i).status() == 201
+      expect team.show(2 + i).int_at("judgments.size") == 1
+    }
+
+    expect team.counts() == [3, 0, 1, 0]
   })
 }
 

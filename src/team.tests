@@ -16,14 +16,18 @@ pub data Team { path: Text, ann: TestClient, bo: TestClient, cy: TestClient, di:
 
 // Each member's name begins with `prefix`.
 pub fn new_team(prefix: Str = "") -> Team {
-  ann = sign_up("{prefix}ann")
-  path = "/projects/{ann.post("/projects", brief.replace("Sleep", "{prefix}Sleep")).text_at("id")}"
-  assistants = ["bo", "cy", "di"].map(name => sign_up("{prefix}{name}"))
-  for assistant in assistants {
-    expect ann.post("{path}/assistants", "\{\"name\":\"{assistant.name}\"}").status() == 201
+  (ann, bo) = (sign_up("{prefix}ann"), sign_up("{prefix}bo"))
+  (cy, di) = (sign_up("{prefix}cy"), sign_up("{prefix}di"))
+  Team { path: "", ann, bo, cy, di }.with_new_project("{prefix}Sleep")
+}
+
+pub fn Team.with_new_project(self, title: Str = "Sleep") -> Team {
+  path = "/projects/{@ann.post("/projects", brief.replace("Sleep", title)).text_at("id")}"
+  for assistant in [@bo, @cy, @di] {
+    expect @ann.post("{path}/assistants", "\{\"name\":\"{assistant.name}\"}").status() == 201
   }
 
-  Team { path, ann, bo: assistants[0], cy: assistants[1], di: assistants[2] }
+  Team { ..self, path }
 }
 
 // The path at which an assistant is removed.
