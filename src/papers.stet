@@ -17,7 +17,12 @@ import ./work { Verdict, WorkId }
 pub fn add_routes(edit router: http.Router<Text>) {
   router.read("GET /projects/:project/works/:id", show)
   router.read("GET /projects/:project/works/:id/lookalikes", list_lookalikes)
-  router.write("POST /projects/:project/works/:id/merge", merge)
+
+  // A merge moves every citation of one work.
+  router.with(http.Options { cpu: 2s }, group => {
+    group.write("POST /projects/:project/works/:id/merge", merge)
+  })
+
   router.with(views.with_bibliography, group => {
     // allow(mass-assignment): every part of a Reference is the sender's to give
     group.write("POST /projects/:project/starts", add_start)

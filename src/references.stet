@@ -3,7 +3,10 @@ import json { Json }
 import text_search
 import unicode
 
-pub type Title = Text where 1 <= it.char_count() <= 500 and not unicode.trim(it).is_empty()
+pub type Title = Text
+  where it.char_count() <= 500 and not unicode.trim(it).is_empty(),
+    "must have 1 to 500 characters, and not be blank"
+
 pub type Author = Text where 1 <= it.char_count() <= 200
 pub type Authors = List<Author> where it.size <= 100
 pub type Year = Int where -9999 <= it <= 9999

@@ -1,14 +1,21 @@
-// Checks the built server, for what a simulation can't show: real sockets and files.
+// Fills a project on the built server to its quotas, times each kind of request at that size, and
+// checks that it all survives a kill.
 import exec
 import json { Json }
 import settings
-import unix
 import web
 
 data Login is Json { name: Text, password: Text }
 data Joined is Json { token: Text }
 data Brief is Json { title: Text, criteria: Text }
 data Project is Json { id: Text }
+data Reference is Json { title: Text? = none, authors: List<Text> = [], doi: Text? = none }
+data Counts { found: Int, accepted: Int, rejected: Int, waiting: Int, suspended: Int }
+data Progress is Json { counts: Counts }
+
+const most_works = 50_000
+const papers = 200
+const longest_bibliography = 1_000
 
 // Starts the server, and waits until it says that it's ready.
 fn start() -> exec.Child {
@@ -19,19 +26,137 @@ fn start() -> exec.Child {
   server
 }
 
+// Every work has the same first author, which is the worst case for finding lookalikes.
+fn numbered(number: Int) -> Reference {
+  Reference {
+    title: "On the effects of sleep on memory: study {number}",
+    authors: ["Berg, J.", "Okafor, N."],
+    doi: "10.1000/{number}",
+  }
+}
+
+// Paper 1 cites works 2 to 1,001, paper 2 the next thousand, and so on, round and round.
+fn bibliography(paper: Int) -> List<Reference> {
+  first = (paper - 1) * longest_bibliography
+  List.filled_by(longest_bibliography, i => numbered(2 + (first + i) % (most_works - 1)))
+}
+
+fn send(api: web.Client, method: Str, path: Url, body: Str = "") -> u16 {
+  request = web.Request { method, body: if body == "" { :empty } else { :json(body) } }
+  :response(response) = api.send(path, request) else panic("the server didn't answer")
+  response.status
+}
+
+fn timed(label: Str, expected: u16, call: fn() -> u16) {
+  began = Clock.monotonic()
+  status = call()
+  Console.print("{label}: {(Clock.monotonic() - began).ms()} ms")
+  if status != expected { panic("a request got {status}, and not {expected}") }
+}
+
+fn new_project(api: web.Client) -> Text {
+  brief = Brief { title: "Sleep", criteria: "Trials in people" }
+  api.post_json<Project>("/projects", json.encode(brief)).id
+}
+
+fn citing(citations: [Reference]) -> Text { json.object().put("citations", citations).finish() }
+
+fn fill(api: web.Client, project: Str) {
+  first = json.object().put("reference", numbered(1)).put("citations", bibliography(1))
+  _ = api.post("/projects/{project}/starts", :json(first.finish()))
+  for paper in 2..=papers {
+    _ = api.post("/projects/{project}/works/{paper}/claim", :empty)
+    judgment = json.object().put("verdict", "accept").put("citations", bibliography(paper))
+    _ = api.post("/projects/{project}/works/{paper}/judgments", :json(judgment.finish()))
+  }
+}
+
+fn expect_counts(api: web.Client, project: Str, expected: Counts) {
+  counts = api.get_json<Progress>("/projects/{project}/progress").counts
+  if counts != expected { panic("the counts are {counts}, and not {expected}") }
+}
+
+fn try_full_project(api: web.Client, project: Str) {
+  for route in ["progress", "queue", "reading-list", "works"] {
+    timed(route, 200, () => send(api, "GET", "/projects/{project}/{route}?limit=200"))
+  }
+
+  timed("one work", 200, () => send(api, "GET", "/projects/{project}/works/200"))
+  timed("lookalikes", 200, () => send(api, "GET", "/projects/{project}/works/200/lookalikes"))
+  timed("claim", 201, () => send(api, "POST", "/projects/{project}/claims"))
+
+  one_more = citing([numbered(most_works + 1)])
+  timed(
+    "over quota",
+    409,
+    () => send(api, "POST", "/projects/{project}/works/1/citations", one_more),
+  )
+
+  duplicate = `{"duplicate":3}`
+  timed("merge", 200, () => send(api, "POST", "/projects/{project}/works/2/merge", duplicate))
+
+  rejected = `{"decision":"rejected"}`
+  timed("reversal", 200, () => send(api, "PUT", "/projects/{project}/works/1/decision", rejected))
+}
+
+// The longest references that fit in one body, each of which then merges two works.
+fn try_largest_bodies(api: web.Client, project: Str) {
+  _ = api.post("/projects/{project}/starts", :json(`{"reference":{"title":"Start"}}`))
+  whole = List.filled_by(longest_bibliography, i => Reference {
+    title: "{"é ".repeat(247)}{i}",
+    authors: List.filled(5, "Ab".repeat(100)),
+    doi: "10.1000/{i}",
+  })
+
+  titles = citing(whole.map(reference => Reference { ..reference, doi: none }))
+  dois = citing(whole.map(reference => Reference { doi: reference.doi }))
+  for (label, body) in [("titles", titles), ("DOIs", dois), ("both", citing(whole))] {
+    timed(
+      "1,000 {label}",
+      200,
+      () => send(api, "POST", "/projects/{project}/works/1/citations", body),
+    )
+  }
+
+  expect_counts(api, project, Counts {
+    found: 1_001,
+    accepted: 1,
+    rejected: 0,
+    waiting: 1_000,
+    suspended: 0,
+  })
+}
+
 fn main() {
   url = settings.url("URL") else panic("URL isn't set")
-  var api = web.Client { site: web.site(url) }
-  server = start()
+  var api = web.Client { site: web.site(url) }, server = start()
   login = Login { name: "ann", password: "a long password" }
   token = api.post_json<Joined>("/join", json.encode(login)).token
   api.auth = web.bearer_from_secret(copy token, url)
-  brief = Brief { title: "Sleep", criteria: "Trials in people" }
-  _ = api.post_json<Project>("/projects", json.encode(brief))
+  try_largest_bodies(api, new_project(api))
 
-  // On Windows, :term is a kill.
-  stopped = exec.stop(server, :term, 10s)
-  if stopped is not :exited(0) and Process.system() is not :windows {
-    panic("the server didn't stop cleanly")
-  }
+  project = new_project(api)
+  fill(api, project)
+  unread = most_works - papers
+  expect_counts(api, project, Counts {
+    found: most_works,
+    accepted: papers,
+    rejected: 0,
+    waiting: unread,
+    suspended: 0,
+  })
+
+  try_full_project(api, project)
+
+  _ = exec.stop(server, :kill, 0s)
+  server = start()
+  expect_counts(api, project, Counts {
+    found: most_works - 1,
+    accepted: papers - 2,
+    rejected: 1,
+    waiting: 0,
+    suspended: unread,
+  })
+
+  if exec.stop(server, :term, 10s) is not :exited(0) { panic("the server didn't stop cleanly") }
 }
