@@ -8,6 +8,7 @@ import ./work { WorkId }
 // Returns whether at most `edits` insertions, deletions and substitutions turn `a` into `b`.
 fn is_within(a: [Char], b: [Char], edits: Size) -> Bool {
   claim terminates
+  decreases edits
 
   var same: Size = 0
   while same < a.size and same < b.size and a[same] == b[same] { same += 1 }

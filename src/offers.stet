@@ -39,6 +39,15 @@ pub fn refusal(survey: Survey, id: WorkId, reader: Str, now: Moment) -> Refusal?
 pub fn next(survey: Survey, reader: Str, now: Moment) -> WorkId? {
   claim if result is some(id) { is_open_to(survey, id, reader, now) }
 
+  // Nobody is sent away while there's a work that they could read.
+  claim if result is none {
+    every id: WorkId {
+      if is_open_to(survey, id, reader, now) {
+        survey.graph.works[id].hold is some(hold) and now < hold.until
+      }
+    }
+  }
+
   for place in ranking.queue(survey) {
     is_free = survey.graph.works[place.id].holder(now) is none
     if is_free and refusal(survey, place.id, reader, now) is none { return place.id }

@@ -1,5 +1,5 @@
 // The order in which waiting works are read.
-import ./trails { Survey }
+import ./trails { has_trail, Survey }
 import ./work { Stage, WorkId }
 
 // What a citation from this paper is worth, in thousandths: the chance that its next reference
@@ -28,6 +28,13 @@ pub data Place { id: WorkId, stage: Stage, score: Int, depth: Size }
 // Returns the waiting works: uncertain calls first, and then by score. A tie goes to the shorter
 // trail, and then the earlier find.
 pub fn queue(survey: Survey) -> List<Place> {
+  claim every id: WorkId {
+    result.any(place => place.id == id)
+      == (survey.graph.works.get(id) is some(work)
+        and work.decision is none
+        and has_trail(survey.graph, id))
+  }
+
   totals = scores(survey)
   waiting = survey.graph.works.keys().filter(id => survey.status(id) is :waiting)
   var places = waiting.map(id => Place {

@@ -31,7 +31,7 @@ pub fn Work.decide(edit self, decision: Decision) {
 }
 
 pub fn Work.judge(edit self, reader: Str, verdict: Verdict) {
-  claim @readers.has(reader)
+  claim @readers == old @readers + [reader]
 
   @readers.push(reader)
   match verdict {
