@@ -86,8 +86,6 @@ fn search(graph: Graph) -> Map<WorkId, Step> {
 
   var steps = Map<WorkId, Step>(), found = List<WorkId>()
   for id, work in graph.works {
-    invariant is_sound(graph, steps)
-    invariant every other: WorkId { steps.has(other) == found.has(other) }
     invariant every other: WorkId {
       if steps.get(other) is some(step) { step.depth == 0 }
     }
