@@ -93,11 +93,6 @@ fn set_up_customer(name: Str) -> Customer {
   _ = team.judge(team.bo, 5, "unsure")
   _ = team.decide(3, "rejected")
   _ = team.decide(3, "accepted")
-  _ = team.claim_work(team.bo, 6)
-  _ = team.bo.post(
-    "{team.work(6)}/judgments",
-    `{"verdict":"reject","note":"NAME"}`.replace("NAME", name),
-  )
   _ = team.merge(5, 6)
   Customer {
     people: [team.ann, team.bo],
