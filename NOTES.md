@@ -22,3 +22,31 @@ SPEC.md is silent on these. Each says what the service does today.
 5. Nobody is handed a work that someone else has claimed, or that's decided or suspended.
 6. No judgment is lost, and only the researcher changes a decision.
 7. Only a project's team can see it or change it.
+
+## Other rules
+- Titles match whatever their case, accents, punctuation, spacing and first article. Only the last
+  word of the first author's surname counts. A missing author or year matches only a missing one.
+- Two references with different DOIs are different works, until the researcher merges them. One with
+  their shared title and no DOI means the work that was entered first.
+- A reference with one work's DOI and another's title, author and year merges the two, if the second
+  has no DOI and at least one is undecided.
+- An accepted work can't be merged with a rejected one. The researcher makes them agree first.
+- A merged work keeps the lower id, and the other id still leads to it. It keeps the judgments of
+  both, so it may show two by an assistant who read both before anyone knew that they were one.
+  If both were claimed, the claim on the lower id stands.
+- A work is shown as it was first written, with any missing parts filled in from later references.
+- A citation counts once however often it's entered, and a paper's citation of itself is ignored.
+  A citation can't be removed. The researcher rejects a work that was entered by mistake.
+- Starting papers count as accepted, and are left out of the recent rate. Making a known work a
+  starting paper accepts it. One that's reversed and then accepted again is still a starting paper.
+- The recent rate orders works by their first decision, and counts those that are accepted now.
+- A claim on a work that's suspended stays until it runs out, but the work can't be judged meanwhile.
+- A reader may hold several claims. The researcher may release anyone's, and removing an assistant
+  releases theirs and keeps their judgments.
+- The researcher may claim and judge as an assistant does, and so be the second reader.
+- Anyone may sign up, and a researcher may add any account to her team. Accounts and projects can't
+  be deleted.
+- A researcher can have 100 projects. A project can have 100 members, 50,000 works, and 200,000 each
+  of citations, spellings and judgments. A request can have 1,000 references, in 2 MB.
+- A work's title can have 500 characters, a project's 200, the criteria 10,000 and a note 4,000. A
+  reference can have 100 authors. One that takes over 8 KB once its ligatures are expanded gets 413.
