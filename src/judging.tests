@@ -134,8 +134,10 @@ test "a judgment that races with a reversal is either refused or cut off" {
   with_server(() => {
     team = new_team()
     _ = team.start("S", ["A"])
+    _ = team.claim_next(team.bo)
+    (path, body) = ("{team.work(2)}/judgments", `{"verdict":"accept","citations":[{"title":"B"}]}`)
     replies = simulate(only: [], () => tasks.map_index(2, i => {
-      if i == 0 { team.judge(team.bo, 2, "accept", ["B"]) } else { team.decide(1, "rejected") }
+      if i == 0 { team.bo.post(path, body) } else { team.decide(1, "rejected") }
     }))
 
     if replies[0].status() == 201 {
