@@ -1,18 +1,19 @@
 // Takes generated steps in both the server and model.tests, and compares them after each one.
 import json
 import random
-import server/scenarios { kill, start }
-import ./model { Form, Model, Paper, Written }
+import server/scenarios { Reply, kill, start }
+import ./mentions { Form, Mention, Paper, Slip }
+import ./model { Model }
 import ./team { Team, ids_at, new_team, with_server }
 
 with scenarios
 
 type Reader = bo | cy | di
-type Three = List<Written> where it.size <= 3
+type Three = List<Mention> where it.size <= 3
 
-// A `u8` picks one of the works that there are.
+// A `u8` picks one of the ids that have been given out, even one that was merged.
 type Step =
-  | start(Written)
+  | start(Mention)
   | cite(u8, Three)
   | accept_next(Reader, Three)
   | reject_next(Reader)
@@ -23,30 +24,19 @@ type Step =
 
 type Steps = List<Step> where it.size <= 30
 
-fn json_of(written: Written) -> Text {
-  pattern = match written.form {
-    :title => `{"title":"Paper X"}`
-    :doi => `{"doi":"10.1/X"}`
-    :both => `{"title":"The paper: X.","doi":"doi:10.1/X"}`
-  }
-
-  pattern.replace("X", written.paper.name)
+fn citing(cites: [Mention]) -> json.Writer {
+  json.object().put("citations", cites.map(mention => mention.written().parts))
 }
 
-fn json_list(references: [Written]) -> Text { "[{references.map(json_of).join(",")}]" }
-
-// Enters a bibliography in the model, whose citing paper may be merged on the way.
-fn Model.cite_all(edit self, from: Int, references: [Written]) {
-  var citing = from
-  for written in references {
-    @cite(citing, written)
-    citing = @citations[@citations.size - 1].0
-  }
+// Enters a bibliography in the model, and expects that the server found the same works.
+fn expect_entered(reply: Reply, edit model: Model, from: Int, cites: [Mention]) {
+  cited = model.cite(from, cites.map(mention => mention.written()))
+  expect reply.json_at("cites") == json.encode(cited) and reply.int_at("id") == model.current(from)
 }
 
-fn Model.pick(self, choice: u8) -> Int { @entries[Int(choice) % @entries.size].id }
+fn Model.pick(self, choice: u8) -> Int { 1 + Int(choice) % @last_id() }
 
-fn judge_next(team: Team, edit model: Model, reader: Reader, verdict: Str, cites: [Written]) {
+fn judge_next(team: Team, edit model: Model, reader: Reader, verdict: Str, cites: [Mention]) {
   client = [team.bo, team.cy, team.di][Int(reader)]
   claimed = team.claim_next(client)
   id = model.next_for(reader.name) else {
@@ -55,28 +45,28 @@ fn judge_next(team: Team, edit model: Model, reader: Reader, verdict: Str, cites
   }
 
   expect claimed.int_at("id") == id
-  body = "\{\"verdict\":\"{verdict}\",\"citations\":{json_list(cites)}}"
-  expect client.post("{team.work(id)}/judgments", body).status() == 201
+  reply = client.post("{team.work(id)}/judgments", citing(cites).put("verdict", verdict).finish())
+  expect reply.status() == 201
   model.entry(id).readers.push(reader.name)
   if verdict != "unsure" { model.entry(id).is_accepted = verdict == "accept" }
-  model.cite_all(id, cites)
+  expect_entered(reply, edit model, id, cites)
 }
 
 fn take_step(team: Team, edit model: Model, step: Step) {
   match step {
-    :start(written) => {
-      id = model.identify(written)
+    :start(mention) => {
+      id = model.identify(mention.written())
       model.entry(id).is_accepted = true
       model.entry(id).is_start = true
-      expect team.ann.post("{team.path}/starts", "\{\"reference\":{json_of(written)}}").int_at("id")
-        == id
+      body = json.object().put("reference", mention.written().parts).finish()
+      expect team.ann.post("{team.path}/starts", body).int_at("id") == id
     }
     :cite(choice, cites) => {
       id = model.pick(choice)
       is_allowed = cites.is_empty() or model.entry(id).is_accepted == true
-      reply = team.bo.post("{team.work(id)}/citations", "\{\"citations\":{json_list(cites)}}")
+      reply = team.bo.post("{team.work(id)}/citations", citing(cites).finish())
       expect reply.status() == if is_allowed { 200 } else { 409 }
-      if is_allowed { model.cite_all(id, cites) }
+      if is_allowed { expect_entered(reply, edit model, id, cites) }
     }
     :accept_next(reader, cites) => judge_next(team, edit model, reader, "accept", cites)
     :reject_next(reader) => judge_next(team, edit model, reader, "reject", [])
@@ -105,6 +95,10 @@ fn expect_same(team: Team, model: Model) {
   expect ids_at(works, "items") == model.entries.map(entry => entry.id)
   statuses = model.entries.map(entry => model.status(entry.id))
   for at, status in statuses { expect works.text_at("items.{at}.status") == status }
+  for at, entry in model.entries {
+    expect works.json_at("items.{at}.reference") == json.encode(entry.shown)
+  }
+
   names = ["accepted", "rejected", "waiting", "suspended"]
   expect team.counts() == names.map(name => Int(statuses.count(status => status == name)))
 
@@ -113,7 +107,7 @@ fn expect_same(team: Team, model: Model) {
   for at, id in model.queue() { expect queue.int_at("items.{at}.score") == model.score(id) }
 }
 
-fn titled(paper: Paper) -> Written { Written { paper, form: :title } }
+fn titled(paper: Paper) -> Mention { Mention { paper, form: :title } }
 
 fn compare(team: Team, steps: [Step]) {
   var model = Model {}
@@ -133,15 +127,23 @@ test "the server agrees with a plain model" (steps: Steps) {
   with_server(() => compare(new_team(), steps))
 }
 
-fn random_reference(edit rng: random.Rng) -> Written {
-  Written { paper: Paper.all[rng.below(6)], form: Form.all[rng.below(3)] }
+fn random_mention(edit rng: random.Rng) -> Mention {
+  (paper, other) = (Paper.all[rng.below(6)], Paper.all[rng.below(6)])
+  slip: Slip? = match rng.below(8) {
+    0 | 1 => :doi_of(other)
+    2 => :author_of(other)
+    3 => :year_of(other)
+    else => none
+  }
+
+  Mention { paper, form: Form.all[rng.below(3)], is_ornate: rng.below(2) == 0, slip }
 }
 
 fn random_step(edit rng: random.Rng) -> Step {
   (reader, work) = (Reader.all[rng.below(3)], u8(rng.below(256)))
-  cites: Three = [random_reference(edit rng), random_reference(edit rng)]
+  cites: Three = [random_mention(edit rng), random_mention(edit rng)]
   match rng.below(12) {
-    0 => :start(random_reference(edit rng))
+    0 => :start(random_mention(edit rng))
     1 | 2 => :cite(work, cites)
     3 | 4 | 5 => :accept_next(reader, cites)
     6 => :reject_next(reader)

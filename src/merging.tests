@@ -74,3 +74,17 @@ test "after merges, every old id and spelling leads to the one work, which keeps
     expect team.bo.post("{team.work(4)}/judgments", `{"verdict":"reject"}`).int_at("id") == 2
   })
 }
+
+test "works with different DOIs stay apart, whichever title each DOI comes with" {
+  with_server(() => {
+    team = new_team()
+    _ = team.start("S", [])
+    namesakes = `{"citations":[{"title":"A","doi":"10.1/a"},{"title":"A","doi":"10.1/b"}]}`
+    expect enter(team, 1, namesakes).json_at("cites") == "[2,3]"
+    _ = enter(team, 1, `{"citations":[{"title":"C","doi":"10.1/c"}]}`)
+
+    crossed = `{"citations":[{"title":"C","doi":"10.1/a"},{"title":"A","doi":"10.1/c"}]}`
+    expect enter(team, 1, crossed).json_at("cites") == "[2,4]"
+    expect team.cite(1, ["A", "C"]).json_at("cites") == "[2,4]" and team.counts() == [1, 0, 3, 0]
+  })
+}

@@ -1,24 +1,61 @@
 // A slow, plain model of one project, written from SPEC.md and NOTES.md. It calls none of the
 // server's code. agreement.tests compares the two.
+import json { Json }
 
-// There are only six papers, so that random citations often repeat and form loops.
-pub type Paper = a | b | c | d | e | f
-pub type Form = title | doi | both
-pub data Written { paper: Paper, form: Form }
+// A reference's parts, as they're sent and shown.
+pub data Parts {
+  title: Text? = none,
+  authors: List<Text> = [],
+  year: Int? = none,
+  doi: Text? = none,
+}
+
+pub Parts is Json { writes_null = true }
+
+// A title, a first author and a year.
+pub type Name = (Text, Text?, Int?)
+
+// A reference. The test that wrote it says what its name and DOI are, so the model parses nothing.
+pub data Written { name: Name?, doi: Text?, parts: Parts }
 
 pub data Entry {
   id: Int,
-  titles: List<Paper> = [],
-  dois: List<Paper> = [],
+  shown: Parts = Parts {},
   is_accepted: Bool? = none,
   is_start: Bool = false,
   readers: List<Text> = [],
 }
 
-pub data Model { entries: List<Entry> = [], citations: List<(Int, Int)> = [], last_id: Int = 0 }
+fn Entry.fill_in(edit self, parts: Parts) {
+  if @shown.title is none { @shown.title = parts.title }
+  if @shown.authors.is_empty() { @shown.authors = parts.authors }
+  if @shown.year is none { @shown.year = parts.year }
+  if @shown.doi is none { @shown.doi = parts.doi }
+}
+
+// All but `entries` are logs, which keep the ids that the works had at the time.
+pub data Model {
+  entries: List<Entry> = [],
+  references: List<(Written, Int)> = [],
+  citations: List<(Int, Int)> = [],
+  merges: List<(Int, Int)> = [],
+}
+
+pub fn Model.last_id(self) -> Int { @entries.size + @merges.size }
+
+// The id that a work has now.
+pub fn Model.current(self, id: Int) -> Int {
+  var at = id
+  for (gone, kept) in @merges {
+    if at == gone { at = kept }
+  }
+
+  at
+}
 
 pub fn Model.entry(self, id: Int) -> edit Entry {
-  @entries.first_where(entry => entry.id == id) else panic("no such entry")
+  current = @current(id)
+  @entries.first_where(entry => entry.id == current) else panic("no such entry")
 }
 
 pub fn Model.can_merge(self, a: Int, b: Int) -> Bool {
@@ -27,55 +64,66 @@ pub fn Model.can_merge(self, a: Int, b: Int) -> Bool {
 }
 
 pub fn Model.merge(edit self, a: Int, b: Int) {
-  if a == b { return }
-  gone = copy @entry(max(a, b))
-  edit kept = @entry(min(a, b))
-  kept.titles += gone.titles
-  kept.dois += gone.dois
+  (low, high) = (min(@current(a), @current(b)), max(@current(a), @current(b)))
+  if low == high { return }
+  gone = copy @entry(high)
+  edit kept = @entry(low)
+  kept.fill_in(gone.shown)
   kept.is_accepted = kept.is_accepted else gone.is_accepted
   kept.is_start = kept.is_start or gone.is_start
   for reader in gone.readers { kept.readers.push_unique(reader) }
 
-  @entries.retain(entry => entry.id != gone.id)
-  for edit citation in @citations {
-    if citation.0 == gone.id { citation.0 = min(a, b) }
-    if citation.1 == gone.id { citation.1 = min(a, b) }
-  }
+  @entries.retain(entry => entry.id != high)
+  @merges.push((high, low))
+}
+
+// The work that the earliest such reference meant.
+fn Model.first_meant(self, is_such: fn(Written) -> Bool) -> Int? {
+  @current((try @references.first_where(((written, _)) => is_such(written))).1)
+}
+
+fn Model.has_doi(self, id: Int) -> Bool {
+  @references.any(((written, meant)) => written.doi is not none and @current(meant) == id)
+}
+
+fn Model.add_entry(edit self) -> Int {
+  @entries.push(Entry { id: @last_id() + 1 })
+  @last_id()
 }
 
 pub fn Model.identify(edit self, written: Written) -> Int {
-  Written { paper, form } = written
-  by_doi = @entries.first_where(entry => form != :title and entry.dois.has(paper))?.id
-  by_title = @entries.first_where(entry => form != :doi and entry.titles.has(paper))?.id
-  var id = by_doi
-  if by_title is some(titled) and (form == :title or @entry(titled).dois.is_empty()) {
-    other = by_doi else titled
-    if other == titled or @entry(other).is_accepted is none or @entry(titled).is_accepted is none {
-      @merge(other, titled)
-      id = min(other, titled)
+  by_doi = @first_meant(earlier => written.doi is not none and earlier.doi == written.doi)
+  by_name = @first_meant(earlier => written.name is not none and earlier.name == written.name)
+  id = match (by_doi, by_name) {
+    (some(known), some(named)) => {
+      is_settled = @entry(known).is_accepted is not none and @entry(named).is_accepted is not none
+      if not @has_doi(named) and not is_settled { @merge(known, named) }
+      @current(known)
     }
+    (some(known), none) => known
+    (none, some(named)) if written.doi is none or not @has_doi(named) => named
+    else => @add_entry()
   }
 
-  if id is none {
-    @last_id += 1
-    @entries.push(Entry { id: @last_id })
-  }
-
-  edit entry = @entry(id else @last_id)
-  if form != :title and by_doi is none { entry.dois.push(paper) }
-  if form != :doi and by_title is none { entry.titles.push(paper) }
-  entry.id
+  @entry(id).fill_in(written.parts)
+  @references.push((written, id))
+  id
 }
 
-pub fn Model.cite(edit self, from: Int, written: Written) {
-  // This goes in first, so that it follows the citing paper through a merge.
-  @citations.push((from, 0))
-  to = @identify(written)
-  @citations[@citations.size - 1].1 = to
+// Returns the work that each reference means, once they've all been entered.
+pub fn Model.cite(edit self, from: Int, references: [Written]) -> List<Int> {
+  var cited = List<Int>()
+  for written in references { cited.push(@identify(written)) }
+  for to in cited { @citations.push((from, to)) }
+  cited.map(id => @current(id))
 }
 
-fn Model.references_of(self, id: Int) -> List<Entry> {
-  @entries.filter(entry => entry.id != id and @citations.has((id, entry.id)))
+pub fn Model.cites(self, from: Int, to: Int) -> Bool {
+  from != to and @citations.any(((a, b)) => @current(a) == from and @current(b) == to)
+}
+
+pub fn Model.references_of(self, id: Int) -> List<Entry> {
+  @entries.filter(entry => @cites(id, entry.id))
 }
 
 // The length of the shortest trail to an entry, by trying every one that repeats no paper.
@@ -83,7 +131,7 @@ pub fn Model.depth(self, id: Int, avoided: List<Int> = []) -> Int? {
   if @entry(id).is_start and @entry(id).is_accepted == true { return 0 }
   visited = avoided + [id]
   citers = @entries.filter(entry => {
-    entry.is_accepted == true and not visited.has(entry.id) and @citations.has((entry.id, id))
+    entry.is_accepted == true and not visited.has(entry.id) and @cites(entry.id, id)
   })
 
   (try citers.filter_map(citer => @depth(citer.id, visited)).min()) + 1

@@ -1,0 +1,44 @@
+// The references that agreement.tests draws from.
+import ./model { Parts, Written }
+
+// There are only six papers, so that random citations often repeat and form loops.
+pub table Paper | author: Text? | year: Int? {
+  a             | none          | none
+  b             | "Berg"        | 2001
+  c             | "Berg"        | 2001
+  d             | "Li"          | 2002
+  e             | "Li"          | none
+  f             | none          | 2001
+}
+
+pub type Form = title | doi | both
+
+// A part that's taken from another paper. That may leave out the author or the year.
+pub type Slip = doi_of(Paper) | author_of(Paper) | year_of(Paper)
+
+// One way to refer to a paper. An ornate one is spelled differently, and has a second author.
+pub data Mention { paper: Paper, form: Form, is_ornate: Bool = false, slip: Slip? = none }
+
+pub fn Mention.written(self) -> Written {
+  title: Text? = if @form is :doi { none } else { @paper.name }
+  surname = if @slip is some(:author_of(other)) { other.author } else { @paper.author }
+  year = if @slip is some(:year_of(other)) { other.year } else { @paper.year }
+  doi: Text? = match (@form, @slip) {
+    (:title, _) => none
+    (_, some(:doi_of(other))) => other.name
+    else => @paper.name
+  }
+
+  var parts = Parts { year }
+  if @is_ornate {
+    parts.title = title.map(word => "The paper: {word.upper_ascii()}.")
+    parts.doi = doi.map(word => "doi:10.1/{word.upper_ascii()}")
+    if surname is some(word) { parts.authors = ["Jan {word}", "Okafor, N."] }
+  } else {
+    parts.title = title.map(word => "Paper {word}")
+    parts.doi = doi.map(word => "10.1/{word}")
+    if surname is some(word) { parts.authors = ["{word}, J."] }
+  }
+
+  Written { name: title.map(word => (word, surname, year)), doi, parts }
+}
