@@ -1,23 +1,30 @@
 // Takes generated steps in both the server and model.tests, and compares them after each one.
 import json
 import random
-import server/scenarios { Reply, kill, start }
+import server/scenarios { Reply, TestClient, kill, start, wait }
 import ./mentions { Form, Mention, Paper, Slip }
 import ./model { Model }
 import ./team { Team, ids_at, new_team, with_server }
 
 with scenarios
 
-type Reader = bo | cy | di
+type Reader = bo | cy | di | ann
+type Call = accept(Three) | reject | unsure
 type Three = List<Mention> where it.size <= 3
 
-// A `u8` picks one of the ids that have been given out, even one that was merged.
+// A `u8` picks one of the ids that have been given out, even one that was merged. In
+// `judge_claimed` and `release_claimed`, it picks one of the last claims, even one that has ended.
 type Step =
   | start(Mention)
   | cite(u8, Three)
-  | accept_next(Reader, Three)
-  | reject_next(Reader)
-  | doubt_next(Reader)
+  | judge_next(Reader, Call)
+  | claim_next(Reader)
+  | claim_chosen(Reader, u8)
+  | judge_claimed(u8, Call)
+  | judge_chosen(Reader, u8, Call)
+  | release_claimed(Reader, u8)
+  | rejoin(Reader)
+  | wait_13_hours
   | decide(u8, Bool)
   | merge(u8, u8)
   | crash
@@ -36,27 +43,88 @@ fn expect_entered(reply: Reply, edit model: Model, from: Int, cites: [Mention]) 
 
 fn Model.pick(self, choice: u8) -> Int { 1 + Int(choice) % @last_id() }
 
-fn judge_next(team: Team, edit model: Model, reader: Reader, verdict: Str, cites: [Mention]) {
-  client = [team.bo, team.cy, team.di][Int(reader)]
-  claimed = team.claim_next(client)
-  id = model.next_for(reader.name) else {
-    expect claimed.status() == 204
-    return
+fn Model.pick_grant(self, choice: u8) -> (Text, Int) {
+  recent = @grants.last_items(3)
+  recent[Int(choice) % recent.size]
+}
+
+fn client_of(team: Team, reader: Str) -> TestClient {
+  [team.ann, team.bo, team.cy, team.di].first_where(client => client.name == reader)
+    else panic("they aren't on the team")
+}
+
+fn expect_refused(reply: Reply, reasons: [Text]) {
+  expect reply.status() == 409 and reasons.has(reply.text_at("error"))
+}
+
+fn claim_next(team: Team, edit model: Model, reader: Str) -> Int? {
+  reply = team.claim_next(client_of(team, reader))
+  id = model.next_for(reader) else {
+    expect reply.status() == 204
+    return none
   }
 
-  expect claimed.int_at("id") == id
-  reply = client.post("{team.work(id)}/judgments", citing(cites).put("verdict", verdict).finish())
+  expect reply.int_at("id") == id
+  model.grant(reader, id)
+  id
+}
+
+fn claim_chosen(team: Team, edit model: Model, reader: Str, id: Int) {
+  (reply, reasons) = (team.claim_work(client_of(team, reader), id), model.refusals(reader, id))
+  if not reasons.is_empty() { return expect_refused(reply, reasons) }
+  expect reply.int_at("id") == model.current(id)
+  model.grant(reader, id)
+}
+
+fn judge(team: Team, edit model: Model, reader: Str, id: Int, call: Call) {
+  cites: Three = if call is :accept(listed) { listed } else { [] }
+  verdict = match call {
+    :accept(_) => "accept"
+    :reject => "reject"
+    :unsure => "unsure"
+  }
+
+  body = citing(cites).put("verdict", verdict).finish()
+  reply = client_of(team, reader).post("{team.work(id)}/judgments", body)
+
+  var reasons = model.refusals(reader, id)
+  if reasons.is_empty() and model.entry(id).hold is none { reasons.push("not_claimed") }
+  if not reasons.is_empty() { return expect_refused(reply, reasons) }
   expect reply.status() == 201
-  model.entry(id).readers.push(reader.name)
-  if verdict != "unsure" { model.entry(id).is_accepted = verdict == "accept" }
+  model.judge(reader, id, verdict)
   expect_entered(reply, edit model, id, cites)
+}
+
+fn release(team: Team, edit model: Model, reader: Str, id: Int) {
+  status = client_of(team, reader).delete("{team.work(id)}/claim").status()
+  if model.entry(id).hold is none {
+    expect status == 404
+  } else if reader == "ann" or model.entry(id).is_held_by(reader) {
+    expect status == 204
+    model.entry(id).hold = none
+  } else {
+    expect status == 403
+  }
+}
+
+// The researcher removes an assistant, and adds them again.
+fn rejoin(team: Team, edit model: Model, reader: Str) {
+  status = team.ann.delete(team.seat_of(client_of(team, reader))).status()
+  expect status == if reader == "ann" { 404 } else { 204 }
+  if reader == "ann" { return }
+  for edit entry in model.entries {
+    if entry.is_held_by(reader) { entry.hold = none }
+  }
+
+  body = json.object().put("name", reader).finish()
+  expect team.ann.post("{team.path}/assistants", body).status() == 201
 }
 
 fn take_step(team: Team, edit model: Model, step: Step) {
   match step {
     :start(mention) => {
       id = model.identify(mention.written())
-      model.entry(id).is_accepted = true
+      model.decide(id, true)
       model.entry(id).is_start = true
       body = json.object().put("reference", mention.written().parts).finish()
       expect team.ann.post("{team.path}/starts", body).int_at("id") == id
@@ -68,12 +136,29 @@ fn take_step(team: Team, edit model: Model, step: Step) {
       expect reply.status() == if is_allowed { 200 } else { 409 }
       if is_allowed { expect_entered(reply, edit model, id, cites) }
     }
-    :accept_next(reader, cites) => judge_next(team, edit model, reader, "accept", cites)
-    :reject_next(reader) => judge_next(team, edit model, reader, "reject", [])
-    :doubt_next(reader) => judge_next(team, edit model, reader, "unsure", [])
+    :judge_next(reader, call) => if claim_next(team, edit model, reader.name) is some(id) {
+      judge(team, edit model, reader.name, id, call)
+    }
+    :claim_next(reader) => _ = claim_next(team, edit model, reader.name)
+    :claim_chosen(reader, choice) => claim_chosen(team, edit model, reader.name, model.pick(choice))
+    :judge_claimed(choice, call) => {
+      (reader, id) = model.pick_grant(choice)
+      judge(team, edit model, reader, id, call)
+    }
+    :judge_chosen(reader, choice, call) => {
+      judge(team, edit model, reader.name, model.pick(choice), call)
+    }
+    :release_claimed(reader, choice) => {
+      release(team, edit model, reader.name, model.pick_grant(choice).1)
+    }
+    :rejoin(reader) => rejoin(team, edit model, reader.name)
+    :wait_13_hours => {
+      wait(13h)
+      model.pass_hours(13)
+    }
     :decide(choice, is_accepted) => {
       (id, waiting) = (model.pick(choice), model.queue().sorted())
-      model.entry(id).is_accepted = is_accepted
+      model.decide(id, is_accepted)
       suspended = waiting.filter(other => model.status(other) == "suspended")
       reply = team.decide(id, if is_accepted { "accepted" } else { "rejected" })
       expect reply.json_at("suspended") == json.encode(suspended)
@@ -104,7 +189,15 @@ fn expect_same(team: Team, model: Model) {
 
   queue = team.queue()
   expect ids_at(queue, "items") == model.queue()
-  for at, id in model.queue() { expect queue.int_at("items.{at}.score") == model.score(id) }
+  for at, id in model.queue() {
+    expect queue.int_at("items.{at}.score") == model.score(id)
+    expect queue.json_at("items.{at}.is_claimed") == "{model.entry(id).hold is not none}"
+  }
+
+  for reader in Reader.all {
+    held = model.entries.filter(entry => entry.is_held_by(reader.name)).map(entry => entry.id)
+    expect ids_at(client_of(team, reader.name).get("{team.path}/claims"), "items") == held
+  }
 }
 
 fn titled(paper: Paper) -> Mention { Mention { paper, form: :title } }
@@ -114,7 +207,7 @@ fn compare(team: Team, steps: [Step]) {
 
   // Begin with a trail that's two citations long, so that there's something to cut.
   (a, b, c, d) = (titled(:a), titled(:b), titled(:c), titled(:d))
-  var all: List<Step> = [:start(a), :cite(0, [b]), :accept_next(:bo, [c, d])]
+  var all: List<Step> = [:start(a), :cite(0, [b]), :judge_next(:bo, :accept([c, d]))]
   all.extend(steps)
   for step in all {
     take_step(team, edit model, step)
@@ -140,15 +233,26 @@ fn random_mention(edit rng: random.Rng) -> Mention {
 }
 
 fn random_step(edit rng: random.Rng) -> Step {
-  (reader, work) = (Reader.all[rng.below(3)], u8(rng.below(256)))
+  (reader, work) = (Reader.all[rng.below(4)], u8(rng.below(256)))
   cites: Three = [random_mention(edit rng), random_mention(edit rng)]
-  match rng.below(12) {
+  call: Call = match rng.below(6) {
+    0 => :reject
+    1 | 2 => :unsure
+    else => :accept(cites)
+  }
+
+  match rng.below(28) {
     0 => :start(random_mention(edit rng))
-    1 | 2 => :cite(work, cites)
-    3 | 4 | 5 => :accept_next(reader, cites)
-    6 => :reject_next(reader)
-    7 => :doubt_next(reader)
-    8 | 9 | 10 => :decide(work, rng.below(3) == 0)
+    1..=4 => :cite(work, cites)
+    5..=8 => :judge_next(reader, call)
+    9..=11 => :claim_next(reader)
+    12 | 13 => :claim_chosen(reader, work)
+    14 | 15 => :judge_claimed(work, call)
+    16 => :judge_chosen(reader, work, call)
+    17 | 18 => :release_claimed(reader, work)
+    19 => :rejoin(reader)
+    20 | 21 => :wait_13_hours
+    22..=25 => :decide(work, rng.below(2) == 0)
     else => :merge(work, u8(rng.below(256)))
   }
 }
@@ -161,8 +265,8 @@ test "many projects on one server each agree with the model" {
     var rng = random.new(2027)
     for _ in 0..60 {
       var steps = List<Step>()
-      for _ in 0..15 { steps.push(random_step(edit rng)) }
-      compare(team.with_new_project(), steps)
+      for _ in 0..30 { steps.push(random_step(edit rng)) }
+      compare(team.with_new_sessions().with_new_project(), steps)
     }
   })
 }

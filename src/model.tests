@@ -18,12 +18,21 @@ pub type Name = (Text, Text?, Int?)
 // A reference. The test that wrote it says what its name and DOI are, so the model parses nothing.
 pub data Written { name: Name?, doi: Text?, parts: Parts }
 
+pub data Hold { reader: Text, hours_left: Int = 24 }
+
 pub data Entry {
   id: Int,
   shown: Parts = Parts {},
   is_accepted: Bool? = none,
   is_start: Bool = false,
   readers: List<Text> = [],
+  hold: Hold? = none,
+}
+
+pub fn Entry.is_held_by(self, reader: Str) -> Bool { @hold?.reader == reader }
+
+fn Entry.could_be_read_by(self, reader: Str) -> Bool {
+  @is_accepted is none and @readers.size < 2 and not @readers.has(reader)
 }
 
 fn Entry.fill_in(edit self, parts: Parts) {
@@ -39,6 +48,7 @@ pub data Model {
   references: List<(Written, Int)> = [],
   citations: List<(Int, Int)> = [],
   merges: List<(Int, Int)> = [],
+  grants: List<(Text, Int)> = [],
 }
 
 pub fn Model.last_id(self) -> Int { @entries.size + @merges.size }
@@ -72,6 +82,8 @@ pub fn Model.merge(edit self, a: Int, b: Int) {
   kept.is_accepted = kept.is_accepted else gone.is_accepted
   kept.is_start = kept.is_start or gone.is_start
   for reader in gone.readers { kept.readers.push_unique(reader) }
+  holds = [kept.hold, gone.hold].filter_map(held => held)
+  kept.hold = holds.first_where(held => kept.could_be_read_by(held.reader))
 
   @entries.retain(entry => entry.id != high)
   @merges.push((high, low))
@@ -163,6 +175,45 @@ pub fn Model.queue(self) -> List<Int> {
   waiting.sorted_by(id => (-min(@entry(id).readers.size, 2), -@score(id), @depth(id) else 0, id))
 }
 
+// Every reason why the reader may not claim the work, as the server's error codes.
+pub fn Model.refusals(self, reader: Str, id: Int) -> List<Text> {
+  entry = @entry(id)
+  var reasons = List<Text>()
+  if entry.readers.has(reader) { reasons.push("already_judged") }
+  if entry.is_accepted is not none { reasons.push("decided") }
+  if @status(entry.id) == "suspended" { reasons.push("suspended") }
+  if entry.is_accepted is none and entry.readers.size >= 2 { reasons.push("for_researcher") }
+  if entry.hold is not none and not entry.is_held_by(reader) { reasons.push("claimed") }
+  reasons
+}
+
 pub fn Model.next_for(self, reader: Str) -> Int? {
-  @queue().filter(id => @entry(id).readers.size < 2 and not @entry(id).readers.has(reader)).first()
+  @queue().filter(id => @entry(id).hold is none and @entry(id).could_be_read_by(reader)).first()
+}
+
+pub fn Model.grant(edit self, reader: Str, id: Int) {
+  @entry(id).hold = Hold { reader }
+  @grants.push((reader, id))
+}
+
+pub fn Model.pass_hours(edit self, hours: Int) {
+  for edit entry in @entries {
+    held = entry.hold else continue
+    hours_left = held.hours_left - hours
+    entry.hold = if hours_left > 0 { Hold { ..held, hours_left } } else { none }
+  }
+}
+
+pub fn Model.judge(edit self, reader: Str, id: Int, verdict: Str) {
+  edit entry = @entry(id)
+  entry.readers.push(reader)
+  entry.hold = none
+  if verdict != "unsure" { entry.is_accepted = verdict == "accept" }
+}
+
+// The researcher's own decision.
+pub fn Model.decide(edit self, id: Int, is_accepted: Bool) {
+  edit entry = @entry(id)
+  entry.is_accepted = is_accepted
+  entry.hold = none
 }

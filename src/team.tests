@@ -5,9 +5,11 @@ import ./main
 
 pub fn with_server(scene: fn()) { scenarios.run(main.main, scene) }
 
-pub fn sign_up(name: Str) -> TestClient {
-  as_user(name).with_login(anonymous().post("/join", "name={name}&password={name}+password", :form))
+fn enter_by(route: Str, name: Str) -> TestClient {
+  as_user(name).with_login(anonymous().post(route, "name={name}&password={name}+password", :form))
 }
+
+pub fn sign_up(name: Str) -> TestClient { enter_by("/join", name) }
 
 pub const brief = `{"title":"Sleep","criteria":"Trials in people"}`
 
@@ -28,6 +30,13 @@ pub fn Team.with_new_project(self, title: Str = "Sleep") -> Team {
   }
 
   Team { ..self, path }
+}
+
+// A session ends after some weeks.
+pub fn Team.with_new_sessions(self) -> Team {
+  (ann, bo) = (enter_by("/login", @ann.name), enter_by("/login", @bo.name))
+  (cy, di) = (enter_by("/login", @cy.name), enter_by("/login", @di.name))
+  Team { ..self, ann, bo, cy, di }
 }
 
 // The path at which an assistant is removed.
