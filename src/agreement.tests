@@ -160,8 +160,10 @@ fn take_step(team: Team, edit model: Model, step: Step) {
       (id, waiting) = (model.pick(choice), model.queue().sorted())
       model.decide(id, is_accepted)
       suspended = waiting.filter(other => model.status(other) == "suspended")
+      restored = model.queue().sorted().filter(other => not waiting.has(other))
       reply = team.decide(id, if is_accepted { "accepted" } else { "rejected" })
       expect reply.json_at("suspended") == json.encode(suspended)
+      expect reply.json_at("restored") == json.encode(restored)
     }
     :merge(first, second) => {
       (a, b) = (model.pick(first), model.pick(second))
@@ -175,7 +177,7 @@ fn take_step(team: Team, edit model: Model, step: Step) {
   }
 }
 
-fn expect_same(team: Team, model: Model) {
+fn expect_same_works(team: Team, model: Model) {
   works = team.ann.get("{team.path}/works")
   expect ids_at(works, "items") == model.entries.map(entry => entry.id)
   statuses = model.entries.map(entry => model.status(entry.id))
@@ -186,7 +188,9 @@ fn expect_same(team: Team, model: Model) {
 
   names = ["accepted", "rejected", "waiting", "suspended"]
   expect team.counts() == names.map(name => Int(statuses.count(status => status == name)))
+}
 
+fn expect_same_queue(team: Team, model: Model) {
   queue = team.queue()
   expect ids_at(queue, "items") == model.queue()
   for at, id in model.queue() {
@@ -197,6 +201,53 @@ fn expect_same(team: Team, model: Model) {
   for reader in Reader.all {
     held = model.entries.filter(entry => entry.is_held_by(reader.name)).map(entry => entry.id)
     expect ids_at(client_of(team, reader.name).get("{team.path}/claims"), "items") == held
+  }
+}
+
+fn expect_trail(reply: Reply, path: Str, model: Model, id: Int) {
+  if model.depth(id) is none {
+    expect reply.json_at(path) == "null"
+  } else {
+    expect model.is_best_trail(ids_at(reply, path), id)
+  }
+}
+
+fn expect_same_reports(team: Team, model: Model) {
+  list = team.ann.get("{team.path}/reading-list")
+  accepted = model.entries.filter(entry => entry.is_accepted == true).map(entry => entry.id)
+  expect ids_at(list, "items") == accepted
+  for at, id in accepted {
+    expect list.int_at("items.{at}.citations") == model.references_of(id).size
+    expect_trail(list, "items.{at}.trail", model, id)
+  }
+
+  // The small windows show which works count as the latest.
+  for window in [1, 2, 50] {
+    progress = team.ann.get("{team.path}/progress?window={window}")
+    recent = model.recent(Size(window))
+    useful = recent.count(is_accepted => is_accepted)
+    percent = (100.0 * F64(useful) / F64(recent.size)).round().to_int()
+    expect progress.int_at("recent.decided") == recent.size
+    expect progress.int_at("recent.accepted") == useful
+    expect progress.json_at("recent.percent") == json.encode(percent)
+  }
+}
+
+fn expect_same_details(team: Team, model: Model, id: Int) {
+  (shown, entry) = (team.show(id), model.entry(id))
+  expect shown.int_at("id") == entry.id and shown.json_at("is_start") == "{entry.is_start}"
+  expect_trail(shown, "trail", model, entry.id)
+
+  ids = model.entries.map(other => other.id)
+  expect shown.json_at("cites") == json.encode(ids.filter(to => model.cites(entry.id, to)))
+  expect shown.json_at("cited_by") == json.encode(ids.filter(from => model.cites(from, entry.id)))
+
+  judgments = model.judgments.filter(judged => model.current(judged.id) == entry.id)
+  expect shown.int_at("judgments.size") == judgments.size
+  for at, judged in judgments {
+    expect shown.text_at("judgments.{at}.reader") == judged.reader
+    expect shown.text_at("judgments.{at}.verdict") == judged.verdict
+    expect shown.json_at("judgments.{at}.is_ruling") == "{judged.is_ruling}"
   }
 }
 
@@ -211,8 +262,13 @@ fn compare(team: Team, steps: [Step]) {
   all.extend(steps)
   for step in all {
     take_step(team, edit model, step)
-    expect_same(team, model)
+    expect_same_works(team, model)
+    expect_same_queue(team, model)
+    expect_same_reports(team, model)
   }
+
+  // Judgments and citations are never removed, so a mistake in those still shows at the end.
+  for id in 1..=model.last_id() { expect_same_details(team, model, id) }
 }
 
 test "the server agrees with a plain model" (steps: Steps) {

@@ -42,6 +42,8 @@ fn Entry.fill_in(edit self, parts: Parts) {
   if @shown.doi is none { @shown.doi = parts.doi }
 }
 
+pub data Judged { id: Int, reader: Text, verdict: Text, is_ruling: Bool }
+
 // All but `entries` are logs, which keep the ids that the works had at the time.
 pub data Model {
   entries: List<Entry> = [],
@@ -49,6 +51,7 @@ pub data Model {
   citations: List<(Int, Int)> = [],
   merges: List<(Int, Int)> = [],
   grants: List<(Text, Int)> = [],
+  judgments: List<Judged> = [],
 }
 
 pub fn Model.last_id(self) -> Int { @entries.size + @merges.size }
@@ -149,6 +152,16 @@ pub fn Model.depth(self, id: Int, avoided: List<Int> = []) -> Int? {
   (try citers.filter_map(citer => @depth(citer.id, visited)).min()) + 1
 }
 
+// Trails may tie, so this allows any of the shortest.
+pub fn Model.is_best_trail(self, trail: [Int], id: Int) -> Bool {
+  @depth(id) == trail.size - 1
+    and @entry(trail[0]).is_start
+    and trail.last() == id
+    and every i in 1..trail.size {
+      @entry(trail[i - 1]).is_accepted == true and @cites(trail[i - 1], trail[i])
+    }
+}
+
 pub fn Model.status(self, id: Int) -> Text {
   match @entry(id).is_accepted {
     some(true) => "accepted"
@@ -205,6 +218,7 @@ pub fn Model.pass_hours(edit self, hours: Int) {
 }
 
 pub fn Model.judge(edit self, reader: Str, id: Int, verdict: Str) {
+  @judgments.push(Judged { id, reader, verdict, is_ruling: false })
   edit entry = @entry(id)
   entry.readers.push(reader)
   entry.hold = none
@@ -213,7 +227,21 @@ pub fn Model.judge(edit self, reader: Str, id: Int, verdict: Str) {
 
 // The researcher's own decision.
 pub fn Model.decide(edit self, id: Int, is_accepted: Bool) {
+  if @entry(id).is_accepted == is_accepted { return }
+  verdict = if is_accepted { "accept" } else { "reject" }
+  @judgments.push(Judged { id, reader: "ann", verdict, is_ruling: true })
   edit entry = @entry(id)
   entry.is_accepted = is_accepted
   entry.hold = none
+}
+
+// Whether each of the last works to be decided is accepted now.
+pub fn Model.recent(self, window: Size) -> List<Bool> {
+  var decided = List<Int>()
+  for judged in @judgments {
+    if judged.verdict != "unsure" { decided.push_unique(@current(judged.id)) }
+  }
+
+  finds = decided.filter(id => not @entry(id).is_start)
+  finds.last_items(window).map(id => @entry(id).is_accepted == true)
 }

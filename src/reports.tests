@@ -47,3 +47,23 @@ test "the recent rate follows the latest decisions, and leaves out starts and do
     expect team.ann.get("{all}?window=0").status() == 400
   })
 }
+
+test "a merged work counts once in the recent rate, at its earlier decision, unless it's a start" {
+  with_server(() => {
+    team = new_team()
+    _ = team.start("S", ["A", "B", "C"])
+    for (id, verdict) in [(4, "accept"), (3, "reject"), (2, "accept")] {
+      _ = team.judge(team.bo, id, verdict)
+    }
+
+    (all, last) = ("{team.path}/progress", "{team.path}/progress?window=1")
+    expect team.ann.get(last).int_at("recent.percent") == 100
+
+    _ = team.merge(2, 4)
+    expect team.ann.get(all).json_at("recent") == `{"decided":2,"accepted":1,"percent":50}`
+    expect team.ann.get(last).int_at("recent.percent") == 0
+
+    _ = team.merge(1, 2)
+    expect team.ann.get(all).json_at("recent") == `{"decided":1,"accepted":0,"percent":0}`
+  })
+}
