@@ -74,10 +74,46 @@ pub fn held_by(state: State, viewer: Viewer, member: Str) -> List<WorkId> {
   state.works.all_with_key(it => it.holder, (viewer.project(), member)).map(row => row.key().1)
 }
 
+spec fn has_citation(graph: Graph, from: WorkId, to: WorkId) -> Bool {
+  graph.cites.get(from) is some(cited) and cited.has(to)
+}
+
+// The graph has all of the project's stored works and citations, and nothing else.
+pub spec fn is_graph_of(state: State, project: Str, graph: Graph) -> Bool {
+  (every id: WorkId { graph.works.get(id) == state.works.row((project, id)) })
+    and every from: WorkId {
+      every to: WorkId {
+        has_citation(graph, from, to) == (state.citations.row((project, from, to)) is not none)
+      }
+    }
+}
+
 pub fn survey(state: State, viewer: Viewer) -> Survey {
+  claim is_graph_of(state, viewer.project(), result.graph)
+  claim result.graph.works.size == state.works.count_under(viewer.project())
+
+  project = viewer.project()
   var graph = Graph { works: Map(), cites: Map() }
-  for row in state.works.all().under(viewer.project()) { graph.works[row.key().1] = row.value() }
-  for row in state.citations.all().under(viewer.project()) {
+  for row in state.works.all().under(project) {
+    invariant graph.cites.is_empty()
+    invariant graph.works.size + _rest.rows_left().size() == state.works.count_under(project)
+    invariant every id: WorkId {
+      graph.works.get(id)
+        == if _rest.rows_left().has((project, id)) { none } else { state.works.row((project, id)) }
+    }
+
+    graph.works[row.key().1] = row.value()
+  }
+
+  for row in state.citations.all().under(project) {
+    invariant every from: WorkId {
+      every to: WorkId {
+        has_citation(graph, from, to)
+          == (state.citations.row((project, from, to)) is not none
+            and not _rest.rows_left().has((project, from, to)))
+      }
+    }
+
     (_, from, to) = row.key()
     graph.cites.get_or_insert(from, []).push(to)
   }

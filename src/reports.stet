@@ -20,20 +20,76 @@ type Window = Int where it >= 1
 data Rate { decided: Int, accepted: Int, percent: Int? }
 Rate is Json { writes_null = true }
 
+// Starting papers aren't finds.
+spec fn is_find_since(work: Work, turn: Int) -> Bool {
+  not work.is_start and work.first_decision is some(first) and first >= turn
+}
+
+proof fn latest_are_last(finds: [(Int, Bool)], turn: Int) {
+  require every j in 0..finds.size {
+    every i in 0..j { finds[i].0 <= finds[j].0 }
+  }
+
+  spec latest = finds.count(find => find.0 >= turn)
+  claim finds[finds.size - latest..].count(find => find.1)
+    == finds.count(find => find.0 >= turn and find.1)
+
+  if finds.size == 0 { return }
+  if finds[0].0 >= turn {
+    prove every find in finds { find.0 >= turn }
+    count_same(finds, find => find.1, find => find.0 >= turn and find.1)
+  } else {
+    latest_are_last(finds[1..], turn)
+  }
+}
+
 // How many of the works that were most recently decided are useful. Each keeps the place of its
 // first decision, so reversing an old acceptance doesn't make the search look as if it's drying up.
 fn recent_rate(works: [Work], window: Window) -> Rate {
   claim 0 <= result.accepted <= result.decided <= window
+  claim result.decided
+    == min(window, works.count(work => not work.is_start and work.first_decision is not none))
+
+  // Go back just far enough to take in that many finds, and these are the accepted ones.
+  claim every turn: Int {
+    if works.count(work => is_find_since(work, turn)) == result.decided {
+      result.accepted
+        == works.count(work => is_find_since(work, turn) and work.decision is some(:accepted))
+    }
+  }
+
+  // The percentage is the nearest whole one.
+  claim (result.percent is none) == (result.decided == 0)
+  claim if result.percent is some(percent) {
+    -result.decided < 2 * (percent * result.decided - 100 * result.accepted) <= result.decided
+  }
 
   var finds = List<(Int, Bool)>()
-  for work in works {
-    if work.first_decision is some(turn) and not work.is_start {
-      finds.push((turn, work.is_accepted()))
+  for at, work in works {
+    invariant every turn: Int {
+      finds.count(find => find.0 >= turn) == works[..at].count(one => is_find_since(one, turn))
+    }
+
+    invariant every turn: Int {
+      finds.count(find => find.0 >= turn and find.1)
+        == works[..at].count(one => is_find_since(one, turn) and one.decision is some(:accepted))
+    }
+
+    if work.first_decision is some(first) and not work.is_start {
+      finds.push((first, work.is_accepted()))
     }
   }
 
   finds.sort()
   recent = finds.last_items(window)
+  prove every turn: Int {
+    if finds.count(find => find.0 >= turn) == recent.size {
+      recent.count(find => find.1) == finds.count(find => find.0 >= turn and find.1)
+    }
+  } by {
+    latest_are_last(finds, turn)
+  }
+
   accepted = recent.count(((_, is_accepted)) => is_accepted)
   Rate {
     decided: recent.size,

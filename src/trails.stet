@@ -229,11 +229,20 @@ pub fn cut_off(before: Survey, after: Survey) -> List<WorkId> {
   })
 }
 
+spec fn is_unread(graph: Graph, id: WorkId) -> Bool {
+  graph.works.get(id) is some(work) and work.decision is none
+}
+
 pub data Counts { found: Int, accepted: Int, rejected: Int, waiting: Int, suspended: Int }
 
 pub fn Survey.counts(self) -> Counts {
   claim result.found == @graph.works.size
   claim result.accepted + result.rejected + result.waiting + result.suspended == result.found
+  spec ids = @graph.works.keys()
+  claim result.accepted == ids.count(id => @graph.works.get(id)?.decision is some(:accepted))
+  claim result.rejected == ids.count(id => @graph.works.get(id)?.decision is some(:rejected))
+  claim result.waiting == ids.count(id => is_unread(@graph, id) and has_trail(@graph, id))
+  claim result.suspended == ids.count(id => is_unread(@graph, id) and not has_trail(@graph, id))
 
   statuses = @graph.works.keys().map(id => @status(id))
   Counts {

@@ -31,7 +31,12 @@ pub fn Work.decide(edit self, decision: Decision) {
 }
 
 pub fn Work.judge(edit self, reader: Str, verdict: Verdict) {
-  claim @readers == old @readers + [reader]
+  claim @readers == old @readers + [reader] and @hold is none
+  claim match verdict {
+    :accept => @decision is some(:accepted)
+    :reject => @decision is some(:rejected)
+    :unsure => @decision == old @decision
+  }
 
   @readers.push(reader)
   match verdict {
@@ -53,15 +58,52 @@ pub fn Work.stage(self) -> Stage {
   }
 }
 
+// A claim is of use while it runs, if its holder could still judge the work.
+spec fn is_of_use(hold: Hold?, work: Work, now: Moment) -> Bool {
+  hold is some(held)
+    and now < held.until
+    and work.decision is none
+    and work.readers.size < 2
+    and not work.readers.has(held.reader)
+}
+
 // Returns what's known of two entries for one work, or none if their decisions differ.
 pub fn Work.merged_with(self, other: Work, now: Moment) -> Work? {
   claim (result is none) == (@decision is some(a) and other.decision is some(b) and a != b)
   claim if result is some(merged) {
     (@decision is none or merged.decision == @decision)
       and (other.decision is none or merged.decision == other.decision)
+      and (merged.decision is none) == (@decision is none and other.decision is none)
       and merged.is_start == (@is_start or other.is_start)
       and every reader: Text {
         merged.readers.has(reader) == (@readers.has(reader) or other.readers.has(reader))
+      }
+  }
+
+  // A reader of both entries counts once, so their doubt still goes to a second reader.
+  claim every reader: Text {
+    if result is some(merged)
+        and @readers.count_of(reader) <= 1
+        and other.readers.count_of(reader) <= 1 {
+      merged.readers.count_of(reader) <= 1
+    }
+  }
+
+  claim if result is some(merged) {
+    merged.first_decision == match (@first_decision, other.first_decision) {
+      (some(a), some(b)) => some(min(a, b))
+      (a, b) => a else b
+    }
+  }
+
+  claim if result is some(merged) {
+    merged.hold
+      == if is_of_use(@hold, merged, now) {
+        @hold
+      } else if is_of_use(other.hold, merged, now) {
+        other.hold
+      } else {
+        none
       }
   }
 
