@@ -151,6 +151,8 @@ pub fn complete_reference(edit state: State, viewer: Viewer, id: WorkId, other: 
 
 // Returns the work that a reference means, and adds one if it's new.
 pub fn identify(edit state: State, viewer: Viewer, reference: Reference, now: Moment) -> WorkId {
+  claim state.differs_only_in_catalog(old state, viewer.project())
+
   by_doi = with_doi(state, viewer, reference)
   by_name = with_name(state, viewer, reference)
 
@@ -198,6 +200,8 @@ pub fn add_citations(
   citations: [Reference],
   now: Moment,
 ) -> Entered {
+  claim state.differs_only_in_catalog(old state, viewer.project())
+
   if not citations.is_empty() and not work_of(state, viewer, from).is_accepted() {
     fail error.conflict("only an accepted paper's citations are entered", code: "not_accepted")
   }

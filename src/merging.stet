@@ -7,6 +7,8 @@ import ./work { WorkId }
 
 // The work that was found first keeps its id, which is returned. The other's id leads to it.
 pub fn merge(edit state: State, viewer: Viewer, a: WorkId, b: WorkId, now: Moment) -> WorkId {
+  claim state.differs_only_in_catalog(old state, viewer.project())
+
   if a == b { return a }
 
   (kept, gone) = (min(a, b), max(a, b))
@@ -20,11 +22,19 @@ pub fn merge(edit state: State, viewer: Viewer, a: WorkId, b: WorkId, now: Momen
   catalog.complete_reference(edit state, viewer, kept, reference)
   state.references.remove(viewer.key(gone))
   move_citations(edit state, viewer, gone, kept)
-  for id in catalog.all_ids(state, viewer, gone) { state.merges.put(viewer.key(id), kept) }
+  redirect(edit state, viewer, gone, kept)
   kept
 }
 
+fn redirect(edit state: State, viewer: Viewer, gone: WorkId, kept: WorkId) {
+  claim state.differs_only_in_catalog(old state, viewer.project())
+
+  for id in catalog.all_ids(state, viewer, gone) { state.merges.put(viewer.key(id), kept) }
+}
+
 fn move_citations(edit state: State, viewer: Viewer, gone: WorkId, kept: WorkId) {
+  claim state.differs_only_in_catalog(old state, viewer.project())
+
   for cited in catalog.cites(state, viewer, gone) {
     state.citations.remove((viewer.project(), gone, cited))
     catalog.add_citation(edit state, viewer, kept, cited)

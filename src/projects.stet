@@ -42,15 +42,14 @@ fn view(state: State, viewer: Viewer, accounts: Members) -> ProjectView {
   ProjectView { id: viewer.project(), title, criteria, team }
 }
 
-fn save(edit state: State, project: Str, brief: Brief) {
-  row = Project { title: brief.title, criteria: brief.criteria }
-  state.projects.put(project, Private(project, row))
+fn row_for(project: Str, brief: Brief) -> Private<Project> {
+  Private(project, Project { title: brief.title, criteria: brief.criteria })
 }
 
 fn create(caller: SignedIn<Text>, request: Request, brief: Brief) -> Response {
   database.write(request, caller, (state, tx) => {
     project = tx.new_id()
-    save(edit state, project, brief)
+    state.projects.insert(project, row_for(project, brief))
     state.seats.insert((project, tx.user_id), :researcher)
     Created(view(state, access.writer_for(state, tx, project), tx.members)).respond()
   })
@@ -74,7 +73,7 @@ fn revise(caller: SignedIn<Text>, request: Request, project: Str, brief: Brief) 
   database.write(request, caller, (state, tx) => {
     viewer = access.writer_for(state, tx, project)
     viewer.require_researcher()
-    save(edit state, project, brief)
+    state.projects.put(project, row_for(project, brief))
     http.json_of(200, view(state, viewer, tx.members))
   })
 }

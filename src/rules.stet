@@ -10,15 +10,19 @@ fn State.work_now(self, key: (Text, WorkId)) -> Work? {
   @works.get((key.0, @merges.get(key) else key.1))
 }
 
-// The projects whose works, or anything about them, a change has edited.
+// Tests the project of each work, or anything about one, that a change has edited.
+inline fn all_worked_on(before: State, after: State, rule: fn(Str) -> Bool) -> Bool {
+  after.works.all_changes(before.works, (key, _, _) => rule(key.0))
+    and after.citations.all_changes(before.citations, (key, _, _) => rule(key.0))
+    and after.merges.all_changes(before.merges, (key, _, _) => rule(key.0))
+    and after.references.all_changes(before.references, (key, _, _) => rule(key.0))
+    and after.spellings.all_changes(before.spellings, (key, _, _) => rule(key.0))
+    and after.judgments.all_changes(before.judgments, (key, _, _) => rule(key.0))
+}
+
 fn projects_worked_on(before: State, after: State) -> Set<Text> {
   var found = Set<Text>()
-  _ = after.works.all_changes(before.works, (key, _, _) => collect(edit found, key.0))
-  _ = after.citations.all_changes(before.citations, (key, _, _) => collect(edit found, key.0))
-  _ = after.merges.all_changes(before.merges, (key, _, _) => collect(edit found, key.0))
-  _ = after.references.all_changes(before.references, (key, _, _) => collect(edit found, key.0))
-  _ = after.spellings.all_changes(before.spellings, (key, _, _) => collect(edit found, key.0))
-  _ = after.judgments.all_changes(before.judgments, (key, _, _) => collect(edit found, key.0))
+  _ = all_worked_on(before, after, project => collect(edit found, project))
   found
 }
 
@@ -33,7 +37,8 @@ fn guard_teams(before: State, after: State, edit tx: Tx) {
     row?.owner == project and after.is_researcher(project, tx.user_id)
   })
 
-  tx.guard_rule("only the researcher changes a project", by_researcher)
+  kept_by_researcher = tx.keeps_rule("only the researcher changes a project", by_researcher)
+  proved require kept_by_researcher
 
   seated = after.seats.all_changes(before.seats, ((project, member), old_role, new_role) => {
     match (old_role, new_role) {
@@ -44,7 +49,8 @@ fn guard_teams(before: State, after: State, edit tx: Tx) {
     }
   })
 
-  tx.guard_rule("only the researcher chooses her team", seated)
+  kept_seated = tx.keeps_rule("only the researcher chooses her team", seated)
+  proved require kept_seated
 }
 
 fn guard_catalog(before: State, after: State, edit tx: Tx) {
@@ -81,8 +87,9 @@ fn guard_reading(before: State, after: State, edit tx: Tx) {
 
   tx.guard_rule("nobody takes over another reader's claim", not_taken)
 
-  kept = after.judgments.all_old_rows(before.judgments, _ => false)
-  tx.guard_rule("a judgment is never changed or removed", kept)
+  is_fixed = after.judgments.all_old_rows(before.judgments, _ => false)
+  kept_is_fixed = tx.keeps_rule("a judgment is never changed or removed", is_fixed)
+  proved require kept_is_fixed
 
   once = after.judgments.all_changes(before.judgments, ((project, _), _, stored) => {
     judgment = stored?.read(private_rows.read_as(project)) else return false
@@ -113,7 +120,7 @@ fn guard_reading(before: State, after: State, edit tx: Tx) {
 }
 
 // An honest request can break these, so each has a message, which the caller gets with a 409.
-fn guard_quotas(before: State, after: State, projects: Set<Text>, edit tx: Tx) {
+fn guard_quotas(before: State, after: State, edit tx: Tx) {
   few_projects = after.seats.count_by(it => it.researcher, tx.user_id) <= 100
   tx.guard_rule("projects", few_projects, message: "A researcher can have 100 projects.")
 
@@ -123,7 +130,7 @@ fn guard_quotas(before: State, after: State, projects: Set<Text>, edit tx: Tx) {
 
   tx.guard_rule("seats", few_seats, message: "A team can have 100 members.")
 
-  for project in projects {
+  for project in projects_worked_on(before, after) {
     few_works = after.works.count_under(project) <= 50_000
     tx.guard_rule("works", few_works, message: "A project can have 50,000 works.")
 

@@ -1,5 +1,5 @@
 // The stored data.
-part rules
+part rules, soundness
 
 import server/private_rows { Private }
 import server/saved_state { Tx }
@@ -141,13 +141,13 @@ pub State is saved_state.Stored {
       judgments: _,
     } = after
 
-    projects = projects_worked_on(before, after)
-    by_team = projects.all(project => before.seats.has((project, tx.user_id)))
-    tx.guard_rule("only its team changes a project's works", by_team)
+    by_team = all_worked_on(before, after, project => before.seats.has((project, tx.user_id)))
+    kept_by_team = tx.keeps_rule("only its team changes a project's works", by_team)
+    proved require kept_by_team
 
     guard_teams(before, after, edit tx)
     guard_catalog(before, after, edit tx)
     guard_reading(before, after, edit tx)
-    guard_quotas(before, after, projects, edit tx)
+    guard_quotas(before, after, edit tx)
   }
 }
