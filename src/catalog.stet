@@ -39,17 +39,29 @@ pub fn find(state: State, viewer: Viewer, id: Int) -> WorkId {
 
 // A work's id, and those of the works that were merged into it.
 pub fn all_ids(state: State, viewer: Viewer, id: WorkId) -> List<WorkId> {
-  var ids = state.merges.all_with_key(it => it.kept, viewer.key(id)).map(row => row.key().1)
+  claim every other: WorkId {
+    result.has(other) == (other == id or state.merges.row((viewer.project(), other)) == id)
+  }
+
+  var ids = state.merges.all_with_key(it => it.kept, viewer.key(id)).keys().map(key => key.1)
   ids.insert(0, id)
   ids
 }
 
 pub fn cites(state: State, viewer: Viewer, id: WorkId) -> List<WorkId> {
-  state.citations.all().under(viewer.key(id)).map(row => row.key().2)
+  claim every to: WorkId {
+    result.has(to) == (state.citations.row((viewer.project(), id, to)) is not none)
+  }
+
+  state.citations.all().under(viewer.key(id)).keys().map(key => key.2)
 }
 
 pub fn cited_by(state: State, viewer: Viewer, id: WorkId) -> List<WorkId> {
-  state.citations.all_with_key(it => it.cited, viewer.key(id)).map(row => row.key().1)
+  claim every from: WorkId {
+    result.has(from) == (state.citations.row((viewer.project(), from, id)) is not none)
+  }
+
+  state.citations.all_with_key(it => it.cited, viewer.key(id)).keys().map(key => key.1)
 }
 
 pub fn spellings(state: State, viewer: Viewer, id: WorkId) -> List<Reference> {
@@ -127,17 +139,26 @@ fn first_work(state: State, viewer: Viewer, rows: [Private<Spelling>]) -> WorkId
 }
 
 fn with_doi(state: State, viewer: Viewer, reference: Reference) -> WorkId? {
+  claim if state.has_sound_catalog() and result is some(id) {
+    state.works.row(viewer.key(id)) is not none
+  }
+
   key = (copy viewer.project(), try reference.doi_key())
   first_work(state, viewer, state.spellings.all_with_key(it => it.doi, key).limit(1).values())
 }
 
 fn with_name(state: State, viewer: Viewer, reference: Reference) -> WorkId? {
+  claim if state.has_sound_catalog() and result is some(id) {
+    state.works.row(viewer.key(id)) is not none
+  }
+
   key = (copy viewer.project(), try reference.name_key())
   first_work(state, viewer, state.spellings.all_with_key(it => it.name, key).limit(1).values())
 }
 
 fn add_work(edit state: State, viewer: Viewer, reference: Reference) -> WorkId {
   id = state.works.count_under(viewer.project()) + state.merges.count_under(viewer.project()) + 1
+  if state.merges.has(viewer.key(id)) { panic("a new work has a merged one's id") }
   state.works.insert(viewer.key(id), Work {})
   state.references.insert(viewer.key(id), viewer.seal(reference))
   id
@@ -152,6 +173,11 @@ pub fn complete_reference(edit state: State, viewer: Viewer, id: WorkId, other: 
 // Returns the work that a reference means, and adds one if it's new.
 pub fn identify(edit state: State, viewer: Viewer, reference: Reference, now: Moment) -> WorkId {
   claim state.differs_only_in_catalog(old state, viewer.project())
+  claim if succeeds and (old state).has_sound_catalog() {
+    state.has_sound_catalog()
+      and state.keeps_works(old state, viewer.project())
+      and state.works.row((viewer.project(), result)) is not none
+  }
 
   by_doi = with_doi(state, viewer, reference)
   by_name = with_name(state, viewer, reference)
@@ -201,13 +227,25 @@ pub fn add_citations(
   now: Moment,
 ) -> Entered {
   claim state.differs_only_in_catalog(old state, viewer.project())
+  claim if succeeds and (old state).has_sound_catalog() {
+    state.has_sound_catalog() and state.keeps_works(old state, viewer.project())
+  }
 
   if not citations.is_empty() and not work_of(state, viewer, from).is_accepted() {
     fail error.conflict("only an accepted paper's citations are entered", code: "not_accepted")
   }
 
   var cited = List<WorkId>()
-  for reference in citations { cited.push(identify(edit state, viewer, reference, now)) }
+  for at, reference in citations {
+    invariant cited.size == at
+    invariant if (old state).has_sound_catalog() {
+      state.has_sound_catalog()
+        and state.keeps_works(old state, viewer.project())
+        and every id in cited { state.meant_by(viewer.project(), id) is not none }
+    }
+
+    cited.push(identify(edit state, viewer, reference, now))
+  }
 
   // A later reference may have merged an earlier one's work, or the citing paper itself.
   entered = Entered {

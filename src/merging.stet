@@ -8,6 +8,15 @@ import ./work { WorkId }
 // The work that was found first keeps its id, which is returned. The other's id leads to it.
 pub fn merge(edit state: State, viewer: Viewer, a: WorkId, b: WorkId, now: Moment) -> WorkId {
   claim state.differs_only_in_catalog(old state, viewer.project())
+  claim if succeeds and (old state).has_sound_catalog() {
+    state.has_sound_catalog() and state.keeps_works(old state, viewer.project())
+  }
+
+  claim if succeeds {
+    result == min(a, b) and (a == b or state.works.row((viewer.project(), result)) is not none)
+  }
+
+  claim if a == b { identical(state, old state) }
 
   if a == b { return a }
 
@@ -26,21 +35,81 @@ pub fn merge(edit state: State, viewer: Viewer, a: WorkId, b: WorkId, now: Momen
   kept
 }
 
+// Has `gone`, and each id that led to it, lead to `kept`.
 fn redirect(edit state: State, viewer: Viewer, gone: WorkId, kept: WorkId) {
+  claim identical(state, State { ..old state, merges: state.merges })
   claim state.differs_only_in_catalog(old state, viewer.project())
+  claim every id: WorkId {
+    spec was = (old state).merges.row((viewer.project(), id))
+    state.merges.row((viewer.project(), id))
+      == if id == gone or was == gone { some(kept) } else { was }
+  }
 
-  for id in catalog.all_ids(state, viewer, gone) { state.merges.put(viewer.key(id), kept) }
+  ids = catalog.all_ids(state, viewer, gone)
+  for at, id in ids {
+    invariant every other: WorkId {
+      state.merges.row((viewer.project(), other))
+        == if ids[..at].has(other) {
+          some(kept)
+        } else {
+          (old state).merges.row((viewer.project(), other))
+        }
+    }
+
+    state.merges.put(viewer.key(id), kept)
+  }
+}
+
+spec fn cites(state: State, viewer: Viewer, from: WorkId, to: WorkId) -> Bool {
+  state.citations.row((viewer.project(), from, to)) is not none
 }
 
 fn move_citations(edit state: State, viewer: Viewer, gone: WorkId, kept: WorkId) {
+  require gone != kept
+  claim identical(state, State { ..old state, citations: state.citations })
   claim state.differs_only_in_catalog(old state, viewer.project())
+  claim every from: WorkId {
+    every to: WorkId {
+      cites(state, viewer, from, to)
+        == (from != gone
+          and to != gone
+          and (cites(old state, viewer, from, to)
+            or (from == kept and to != kept and cites(old state, viewer, gone, to))
+            or (to == kept and from != kept and cites(old state, viewer, from, gone))))
+    }
+  }
 
-  for cited in catalog.cites(state, viewer, gone) {
+  references = catalog.cites(state, viewer, gone)
+  for at, cited in references {
+    invariant every from: WorkId {
+      every to: WorkId {
+        cites(state, viewer, from, to)
+          == if references[..at].has(to) and (from == gone or (from == kept and to != kept)) {
+            from == kept
+          } else {
+            cites(old state, viewer, from, to)
+          }
+      }
+    }
+
     state.citations.remove((viewer.project(), gone, cited))
     catalog.add_citation(edit state, viewer, kept, cited)
   }
 
-  for citing in catalog.cited_by(state, viewer, gone) {
+  spec halfway = state
+  citers = catalog.cited_by(state, viewer, gone)
+  for at, citing in citers {
+    invariant every from: WorkId {
+      every to: WorkId {
+        cites(state, viewer, from, to)
+          == if citers[..at].has(from) and (to == gone or (to == kept and from != kept)) {
+            to == kept
+          } else {
+            cites(halfway, viewer, from, to)
+          }
+      }
+    }
+
     state.citations.remove((viewer.project(), citing, gone))
     catalog.add_citation(edit state, viewer, citing, kept)
   }

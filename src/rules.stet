@@ -71,6 +71,11 @@ fn guard_catalog(before: State, after: State, edit tx: Tx) {
   })
 
   tx.guard_rule("a merged id leads to a work, and is no longer one", is_gone)
+
+  // Those two test the rows that changed. This says the same of every row, and is proved.
+  if not tx.skips_proof {
+    proved require if before.has_sound_catalog() { after.has_sound_catalog() }
+  }
 }
 
 fn guard_reading(before: State, after: State, edit tx: Tx) {
