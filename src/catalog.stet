@@ -173,9 +173,11 @@ pub fn complete_reference(edit state: State, viewer: Viewer, id: WorkId, other: 
 // Returns the work that a reference means, and adds one if it's new.
 pub fn identify(edit state: State, viewer: Viewer, reference: Reference, now: Moment) -> WorkId {
   claim state.differs_only_in_catalog(old state, viewer.project())
+  claim if succeeds and (old state).is_sound() { state.is_sound() }
   claim if succeeds and (old state).has_sound_catalog() {
     state.has_sound_catalog()
       and state.keeps_works(old state, viewer.project())
+      and state.keeps_decisions(old state, viewer.project())
       and state.works.row((viewer.project(), result)) is not none
   }
 
@@ -227,8 +229,11 @@ pub fn add_citations(
   now: Moment,
 ) -> Entered {
   claim state.differs_only_in_catalog(old state, viewer.project())
+  claim if succeeds and (old state).is_sound() { state.is_sound() }
   claim if succeeds and (old state).has_sound_catalog() {
-    state.has_sound_catalog() and state.keeps_works(old state, viewer.project())
+    state.has_sound_catalog()
+      and state.keeps_works(old state, viewer.project())
+      and state.keeps_decisions(old state, viewer.project())
   }
 
   if not citations.is_empty() and not work_of(state, viewer, from).is_accepted() {
@@ -241,6 +246,7 @@ pub fn add_citations(
     invariant if (old state).has_sound_catalog() {
       state.has_sound_catalog()
         and state.keeps_works(old state, viewer.project())
+        and state.keeps_decisions(old state, viewer.project())
         and every id in cited { state.meant_by(viewer.project(), id) is not none }
     }
 

@@ -6,9 +6,10 @@ import server/saved_state { Tx }
 import server/verbs { Verbs }
 import ./access { Viewer }
 import ./catalog { Bibliography }
+import ./offers
 import ./reading
 import ./state { database, Judgment, Note, State }
-import ./trails
+import ./trails { Survey }
 import ./views
 import ./work { Decision, Verdict, WorkId }
 
@@ -33,6 +34,51 @@ fn record(edit state: State, viewer: Viewer, take judgment: Judgment) {
 
 data NewJudgment is Json { verdict: Verdict, note: Note = "", citations: Bibliography = [] }
 
+fn add_judgment(
+  edit state: State,
+  tx: Tx,
+  viewer: Viewer,
+  survey: Survey,
+  id: WorkId,
+  new: NewJudgment,
+) {
+  proved require catalog.is_graph_of(state, viewer.project(), survey.graph)
+
+  // A reader is refused only if the work isn't theirs to judge, and otherwise the judgment is
+  // saved.
+  claim succeeds
+    == (offers.is_open_to(survey, id, viewer.member, tx.now)
+      and survey.graph.works[id].hold is some(hold)
+      and tx.now < hold.until)
+  claim if succeeds {
+    state.reading(viewer.project(), (old state).judgments.count_in(:under(viewer.project())))
+        is some(saved)
+      and saved.work == id
+      and saved.reader == viewer.member
+      and saved.verdict == new.verdict
+  }
+
+  claim if succeeds and (old state).is_sound() { state.is_sound() }
+  claim if succeeds and (old state).has_sound_catalog() {
+    state.has_sound_catalog() and state.keeps_works(old state, viewer.project())
+  }
+
+  reading.require_open(survey, viewer, id, tx.now)
+  if catalog.work_of(state, viewer, id).holder(tx.now) is none {
+    fail error.conflict("claim the work before you judge it", code: "not_claimed")
+  }
+
+  catalog.edit_work(edit state, viewer, id, work => work.judge(viewer.member, new.verdict))
+  record(edit state, viewer, Judgment {
+    work: id,
+    reader: viewer.member,
+    verdict: new.verdict,
+    note: new.note,
+    at: tx.now,
+    is_ruling: false,
+  })
+}
+
 fn judge(
   caller: SignedIn<Text>,
   request: Request,
@@ -43,27 +89,19 @@ fn judge(
   database.write(request, caller, (state, tx) => {
     viewer = access.writer_for(state, tx, project)
     found = catalog.find(state, viewer, id)
-    reading.require_open(catalog.survey(state, viewer), viewer, found, tx.now)
-    if catalog.work_of(state, viewer, found).holder(tx.now) is none {
-      fail error.conflict("claim the work before you judge it", code: "not_claimed")
-    }
-
-    catalog.edit_work(edit state, viewer, found, work => work.judge(viewer.member, new.verdict))
-    record(edit state, viewer, Judgment {
-      work: found,
-      reader: viewer.member,
-      verdict: new.verdict,
-      note: new.note,
-      at: tx.now,
-      is_ruling: false,
-    })
-
+    add_judgment(edit state, tx, viewer, catalog.survey(state, viewer), found, new)
     Created(catalog.add_citations(edit state, viewer, found, new.citations, tx.now)).respond()
   })
 }
 
 // Makes the researcher's decision, whatever was decided before and whoever has claimed the work.
 pub fn rule(edit state: State, tx: Tx, viewer: Viewer, id: WorkId, decision: Decision, note: Note) {
+  claim state.has_same_readings(old state)
+  claim if succeeds and (old state).is_sound() { state.is_sound() }
+  claim if succeeds and (old state).has_sound_catalog() {
+    state.has_sound_catalog() and state.keeps_works(old state, viewer.project())
+  }
+
   viewer.require_researcher()
   if catalog.work_of(state, viewer, id).decision == decision { return }
 

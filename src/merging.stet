@@ -9,7 +9,9 @@ import ./work { WorkId }
 pub fn merge(edit state: State, viewer: Viewer, a: WorkId, b: WorkId, now: Moment) -> WorkId {
   claim state.differs_only_in_catalog(old state, viewer.project())
   claim if succeeds and (old state).has_sound_catalog() {
-    state.has_sound_catalog() and state.keeps_works(old state, viewer.project())
+    state.has_sound_catalog()
+      and state.keeps_works(old state, viewer.project())
+      and state.keeps_decisions(old state, viewer.project())
   }
 
   claim if succeeds {

@@ -11,7 +11,7 @@ pub table Refusal | message: Literal {
   claimed         | "someone else has claimed the work"
 }
 
-spec fn is_open_to(survey: Survey, id: WorkId, reader: Str, now: Moment) -> Bool {
+pub spec fn is_open_to(survey: Survey, id: WorkId, reader: Str, now: Moment) -> Bool {
   survey.graph.works.get(id) is some(work)
     and work.decision is none
     and not work.readers.has(reader)

@@ -38,9 +38,12 @@ fn add_start(caller: SignedIn<Text>, request: Request, project: Str, new: NewSta
   database.write(request, caller, (state, tx) => {
     viewer = access.writer_for(state, tx, project)
     viewer.require_researcher()
+    spec was = state
     id = catalog.identify(edit state, viewer, new.reference, tx.now)
     judging.rule(edit state, tx, viewer, id, :accepted, "a starting paper")
     catalog.edit_work(edit state, viewer, id, work => work.is_start = true)
+    prove state.has_same_readings(was)
+    prove if was.is_sound() { state.is_sound() and state.keeps_works(was, project) }
     Created(catalog.add_citations(edit state, viewer, id, new.citations, tx.now)).respond()
   })
 }

@@ -72,6 +72,8 @@ fn list_claims(
 }
 
 pub fn require_open(survey: Survey, viewer: Viewer, id: WorkId, now: Moment) {
+  claim succeeds == offers.is_open_to(survey, id, viewer.member, now)
+
   if offers.refusal(survey, id, viewer.member, now) is some(refusal) {
     fail error.conflict("{refusal.message}", code: "{refusal}")
   }

@@ -122,6 +122,14 @@ fn guard_reading(before: State, after: State, edit tx: Tx) {
   })
 
   tx.guard_rule("only the researcher changes a decision", stands)
+
+  // These are proved from a sound state, which every change leaves sound.
+  if not tx.skips_proof {
+    proved require if before.is_sound() { after.lists_readers() }
+    proved require if before.is_sound() { after.repeats_no_judgment(before) }
+    proved require if before.is_sound() { once }
+    proved require if before.is_sound() { stands }
+  }
 }
 
 // An honest request can break these, so each has a message, which the caller gets with a 409.

@@ -60,16 +60,75 @@ pub spec fn State.has_sound_catalog(self) -> Bool {
   @has_sound_merges() and @has_sound_citations() and @has_sound_spellings()
 }
 
-// The work that an id means, as `work_now` finds it.
-pub spec fn State.meant_by(self, project: Str, id: WorkId) -> Work? {
-  @works.row((project, @merges.row((project, id)) else id))
+spec fn State.current_id(self, project: Str, id: WorkId) -> WorkId {
+  @merges.row((project, id)) else id
 }
 
-// Every id that meant a work in `was` still does.
+// The work that an id means, as `work_now` finds it.
+pub spec fn State.meant_by(self, project: Str, id: WorkId) -> Work? {
+  @works.row((project, @current_id(project, id)))
+}
+
+// Every id that meant a work in `was` still does, and that work has kept its readers.
 pub spec fn State.keeps_works(self, was: State, project: Str) -> Bool {
   every id: WorkId {
-    if was.meant_by(project, id) is not none { @meant_by(project, id) is not none }
+    if was.meant_by(project, id) is some(earlier) {
+      @meant_by(project, id) is some(work) and every reader: Text {
+        if earlier.readers.has(reader) { work.readers.has(reader) }
+      }
+    }
   }
 }
 
-pub proof fn new_state_is_sound() { claim State {}.has_sound_catalog() }
+pub spec fn State.keeps_decisions(self, was: State, project: Str) -> Bool {
+  every id: WorkId {
+    if was.meant_by(project, id)?.decision is some(decision) {
+      @meant_by(project, id)?.decision == decision
+    }
+  }
+}
+
+// A reader's judgment, as opposed to a ruling.
+pub spec fn State.reading(self, project: Str, number: Int) -> Judgment? {
+  judgment = try (try @judgments.row((project, number))).read(private_rows.read_as(project))
+  if judgment.is_ruling { none } else { judgment }
+}
+
+pub spec fn State.has_same_readings(self, was: State) -> Bool {
+  every project: Text {
+    every number: Int { @reading(project, number) == was.reading(project, number) }
+  }
+}
+
+// Whoever has a judgment of a work is among its readers, even after merges.
+spec fn State.lists_readers(self) -> Bool {
+  every project: Text {
+    every number: Int {
+      if @reading(project, number) is some(judgment) {
+        @meant_by(project, judgment.work) is some(work) and work.readers.has(judgment.reader)
+      }
+    }
+  }
+}
+
+// No judgment that's new since `was` is by someone who has another of the same work, under any id
+// that it had then. This looks at the judgments themselves, and not at the work's list of readers.
+spec fn State.repeats_no_judgment(self, was: State) -> Bool {
+  every project: Text {
+    every new: Int {
+      every other: Int {
+        if new != other
+            and was.judgments.row((project, new)) is none
+            and @reading(project, new) is some(a)
+            and @reading(project, other) is some(b)
+            and a.reader == b.reader {
+          was.current_id(project, a.work) != was.current_id(project, b.work)
+        }
+      }
+    }
+  }
+}
+
+pub spec fn State.is_sound(self) -> Bool { @has_sound_catalog() and @lists_readers() }
+
+pub proof fn new_state_is_sound() { claim State {}.is_sound() }
