@@ -173,12 +173,10 @@ pub fn complete_reference(edit state: State, viewer: Viewer, id: WorkId, other: 
 // Returns the work that a reference means, and adds one if it's new.
 pub fn identify(edit state: State, viewer: Viewer, reference: Reference, now: Moment) -> WorkId {
   claim state.differs_only_in_catalog(old state, viewer.project())
-  claim if succeeds and (old state).is_sound() { state.is_sound() }
+  claim if succeeds { state.carries_on(old state, viewer.project(), now) }
   claim if succeeds and (old state).has_sound_catalog() {
-    state.has_sound_catalog()
-      and state.keeps_works(old state, viewer.project())
-      and state.keeps_decisions(old state, viewer.project())
-      and state.works.row((viewer.project(), result)) is not none
+    state.keeps_decisions(old state, viewer.project())
+      and state.works.row(viewer.key(result)) is not none
   }
 
   by_doi = with_doi(state, viewer, reference)
@@ -229,11 +227,9 @@ pub fn add_citations(
   now: Moment,
 ) -> Entered {
   claim state.differs_only_in_catalog(old state, viewer.project())
-  claim if succeeds and (old state).is_sound() { state.is_sound() }
+  claim if succeeds { state.carries_on(old state, viewer.project(), now) }
   claim if succeeds and (old state).has_sound_catalog() {
-    state.has_sound_catalog()
-      and state.keeps_works(old state, viewer.project())
-      and state.keeps_decisions(old state, viewer.project())
+    state.keeps_decisions(old state, viewer.project())
   }
 
   if not citations.is_empty() and not work_of(state, viewer, from).is_accepted() {
@@ -242,11 +238,9 @@ pub fn add_citations(
 
   var cited = List<WorkId>()
   for at, reference in citations {
-    invariant cited.size == at
+    invariant cited.size == at and state.carries_on(old state, viewer.project(), now)
     invariant if (old state).has_sound_catalog() {
-      state.has_sound_catalog()
-        and state.keeps_works(old state, viewer.project())
-        and state.keeps_decisions(old state, viewer.project())
+      state.keeps_decisions(old state, viewer.project())
         and every id in cited { state.meant_by(viewer.project(), id) is not none }
     }
 

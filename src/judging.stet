@@ -8,7 +8,7 @@ import ./access { Viewer }
 import ./catalog { Bibliography }
 import ./offers
 import ./reading
-import ./state { database, Judgment, Note, State }
+import ./state { database, Judgment, Note, State, steps_carry_on }
 import ./trails { Survey }
 import ./views
 import ./work { Decision, Verdict, WorkId }
@@ -58,10 +58,7 @@ fn add_judgment(
       and saved.verdict == new.verdict
   }
 
-  claim if succeeds and (old state).is_sound() { state.is_sound() }
-  claim if succeeds and (old state).has_sound_catalog() {
-    state.has_sound_catalog() and state.keeps_works(old state, viewer.project())
-  }
+  claim if succeeds { state.carries_on(old state, viewer.project(), tx.now) }
 
   reading.require_open(survey, viewer, id, tx.now)
   if catalog.work_of(state, viewer, id).holder(tx.now) is none {
@@ -89,18 +86,19 @@ fn judge(
   database.write(request, caller, (state, tx) => {
     viewer = access.writer_for(state, tx, project)
     found = catalog.find(state, viewer, id)
+    spec was = state
     add_judgment(edit state, tx, viewer, catalog.survey(state, viewer), found, new)
-    Created(catalog.add_citations(edit state, viewer, found, new.citations, tx.now)).respond()
+    spec judged = state
+    entered = catalog.add_citations(edit state, viewer, found, new.citations, tx.now)
+    proof steps_carry_on(was, judged, state, project, tx.now)
+    Created(entered).respond()
   })
 }
 
 // Makes the researcher's decision, whatever was decided before and whoever has claimed the work.
 pub fn rule(edit state: State, tx: Tx, viewer: Viewer, id: WorkId, decision: Decision, note: Note) {
   claim state.has_same_readings(old state)
-  claim if succeeds and (old state).is_sound() { state.is_sound() }
-  claim if succeeds and (old state).has_sound_catalog() {
-    state.has_sound_catalog() and state.keeps_works(old state, viewer.project())
-  }
+  claim if succeeds { state.carries_on(old state, viewer.project(), tx.now) }
 
   viewer.require_researcher()
   if catalog.work_of(state, viewer, id).decision == decision { return }

@@ -8,10 +8,9 @@ import ./work { WorkId }
 // The work that was found first keeps its id, which is returned. The other's id leads to it.
 pub fn merge(edit state: State, viewer: Viewer, a: WorkId, b: WorkId, now: Moment) -> WorkId {
   claim state.differs_only_in_catalog(old state, viewer.project())
+  claim if succeeds { state.carries_on(old state, viewer.project(), now) }
   claim if succeeds and (old state).has_sound_catalog() {
-    state.has_sound_catalog()
-      and state.keeps_works(old state, viewer.project())
-      and state.keeps_decisions(old state, viewer.project())
+    state.keeps_decisions(old state, viewer.project())
   }
 
   claim if succeeds {
@@ -34,6 +33,7 @@ pub fn merge(edit state: State, viewer: Viewer, a: WorkId, b: WorkId, now: Momen
   state.references.remove(viewer.key(gone))
   move_citations(edit state, viewer, gone, kept)
   redirect(edit state, viewer, gone, kept)
+  prove if (old state).has_sound_citations() { state.has_sound_citations() }
   kept
 }
 

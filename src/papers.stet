@@ -1,15 +1,16 @@
 // The routes that enter starting papers and citations, merge works, and show a work.
 import json { Json }
 import server/http { Created, Reply, Request, Response, SignedIn }
+import server/saved_state { Tx }
 import server/verbs { Verbs }
-import ./access
+import ./access { Viewer }
 import ./catalog { Bibliography }
 import ./judging
 import ./lookalikes
 import ./merging
 import ./projects
 import ./references { Reference }
-import ./state { database }
+import ./state { database, State, steps_carry_on }
 import ./trails { Status }
 import ./views { PageSize, TrailStep }
 import ./work { Verdict, WorkId }
@@ -34,17 +35,26 @@ pub fn add_routes(edit router: http.Router<Text>) {
 
 data NewStart is Json { reference: Reference, citations: Bibliography = [] }
 
+fn enter_start(edit state: State, tx: Tx, viewer: Viewer, reference: Reference) -> WorkId {
+  claim state.has_same_readings(old state)
+  claim if succeeds { state.carries_on(old state, viewer.project(), tx.now) }
+
+  id = catalog.identify(edit state, viewer, reference, tx.now)
+  judging.rule(edit state, tx, viewer, id, :accepted, "a starting paper")
+  catalog.edit_work(edit state, viewer, id, work => work.is_start = true)
+  id
+}
+
 fn add_start(caller: SignedIn<Text>, request: Request, project: Str, new: NewStart) -> Response {
   database.write(request, caller, (state, tx) => {
     viewer = access.writer_for(state, tx, project)
     viewer.require_researcher()
     spec was = state
-    id = catalog.identify(edit state, viewer, new.reference, tx.now)
-    judging.rule(edit state, tx, viewer, id, :accepted, "a starting paper")
-    catalog.edit_work(edit state, viewer, id, work => work.is_start = true)
-    prove state.has_same_readings(was)
-    prove if was.is_sound() { state.is_sound() and state.keeps_works(was, project) }
-    Created(catalog.add_citations(edit state, viewer, id, new.citations, tx.now)).respond()
+    id = enter_start(edit state, tx, viewer, new.reference)
+    spec started = state
+    entered = catalog.add_citations(edit state, viewer, id, new.citations, tx.now)
+    proof steps_carry_on(was, started, state, project, tx.now)
+    Created(entered).respond()
   })
 }
 

@@ -81,7 +81,11 @@ pub fn require_open(survey: Survey, viewer: Viewer, id: WorkId, now: Moment) {
 
 data Claimed is Json { id: WorkId, reference: Reference, until: Moment, criteria: Text }
 
-fn hold(edit state: State, tx: Tx, viewer: Viewer, id: WorkId) -> Response {
+fn hold(edit state: State, tx: Tx, viewer: Viewer, survey: Survey, id: WorkId) -> Response {
+  proved require catalog.is_graph_of(state, viewer.project(), survey.graph)
+  claim succeeds == offers.is_open_to(survey, id, viewer.member, tx.now)
+
+  require_open(survey, viewer, id, tx.now)
   until = tx.now + hold_time
   catalog.edit_work(edit state, viewer, id, work => work.hold = Hold {
     reader: viewer.member,
@@ -96,9 +100,9 @@ fn hold(edit state: State, tx: Tx, viewer: Viewer, id: WorkId) -> Response {
 fn claim_next(caller: SignedIn<Text>, request: Request, project: Str) -> Response {
   database.write(request, caller, (state, tx) => {
     viewer = access.writer_for(state, tx, project)
-    id = offers.next(catalog.survey(state, viewer), viewer.member, tx.now)
-      else return http.empty(204)
-    hold(edit state, tx, viewer, id)
+    survey = catalog.survey(state, viewer)
+    id = offers.next(survey, viewer.member, tx.now) else return http.empty(204)
+    hold(edit state, tx, viewer, survey, id)
   })
 }
 
@@ -107,8 +111,7 @@ fn claim_chosen(caller: SignedIn<Text>, request: Request, project: Str, id: Int)
   database.write(request, caller, (state, tx) => {
     viewer = access.writer_for(state, tx, project)
     found = catalog.find(state, viewer, id)
-    require_open(catalog.survey(state, viewer), viewer, found, tx.now)
-    hold(edit state, tx, viewer, found)
+    hold(edit state, tx, viewer, catalog.survey(state, viewer), found)
   })
 }
 

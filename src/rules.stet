@@ -128,6 +128,7 @@ fn guard_reading(before: State, after: State, edit tx: Tx) {
     proved require if before.is_sound() { after.lists_readers() }
     proved require if before.is_sound() { after.repeats_no_judgment(before) }
     proved require if before.is_sound() { once }
+    proved require if before.is_sound() { after.takes_no_claim(before, tx.now) }
     proved require if before.is_sound() { stands }
   }
 }

@@ -46,6 +46,7 @@ pub spec fn State.has_sound_citations(self) -> Bool {
 
 // A later reference is never led to a work that doesn't exist.
 pub spec fn State.has_sound_spellings(self) -> Bool {
+  opaque
   every project: Text {
     every number: Int {
       if @spellings.row((project, number)) is some(stored)
@@ -71,6 +72,7 @@ pub spec fn State.meant_by(self, project: Str, id: WorkId) -> Work? {
 
 // Every id that meant a work in `was` still does, and that work has kept its readers.
 pub spec fn State.keeps_works(self, was: State, project: Str) -> Bool {
+  opaque
   every id: WorkId {
     if was.meant_by(project, id) is some(earlier) {
       @meant_by(project, id) is some(work) and every reader: Text {
@@ -81,9 +83,39 @@ pub spec fn State.keeps_works(self, was: State, project: Str) -> Bool {
 }
 
 pub spec fn State.keeps_decisions(self, was: State, project: Str) -> Bool {
+  opaque
   every id: WorkId {
     if was.meant_by(project, id)?.decision is some(decision) {
       @meant_by(project, id)?.decision == decision
+    }
+  }
+}
+
+// No work that's still there has been taken from a reader since `was`.
+pub spec fn State.keeps_holds(self, was: State, now: Moment) -> Bool {
+  opaque
+  every key: (Text, WorkId) {
+    (was.merges.row(key) is none or @merges.row(key) is not none)
+      and if was.works.row(key) is some(earlier) {
+        match @works.row(key) {
+          some(work) => every reader: Text {
+            if earlier.is_safe_for(reader, now) { work.is_safe_for(reader, now) }
+          }
+          none => @merges.row(key) is not none
+        }
+      }
+  }
+}
+
+// A work that someone had claimed in `was` isn't now claimed by another, unless they've judged it.
+pub spec fn State.takes_no_claim(self, was: State, now: Moment) -> Bool {
+  opaque
+  every key: (Text, WorkId) {
+    if was.works.row(key)?.hold is some(earlier)
+        and now < earlier.until
+        and @works.row(key) is some(work)
+        and work.hold is some(later) {
+      later.reader == earlier.reader or work.readers.has(earlier.reader)
     }
   }
 }
@@ -102,6 +134,7 @@ pub spec fn State.has_same_readings(self, was: State) -> Bool {
 
 // Whoever has a judgment of a work is among its readers, even after merges.
 spec fn State.lists_readers(self) -> Bool {
+  opaque
   every project: Text {
     every number: Int {
       if @reading(project, number) is some(judgment) {
@@ -130,5 +163,18 @@ spec fn State.repeats_no_judgment(self, was: State) -> Bool {
 }
 
 pub spec fn State.is_sound(self) -> Bool { @has_sound_catalog() and @lists_readers() }
+
+// What each step of a route keeps true, if it was true before.
+pub spec fn State.carries_on(self, was: State, project: Str, now: Moment) -> Bool {
+  (if was.has_sound_catalog() {
+    @has_sound_catalog() and @keeps_works(was, project) and @keeps_holds(was, now)
+  }) and if was.is_sound() { @lists_readers() }
+}
+
+pub proof fn steps_carry_on(first: State, second: State, third: State, project: Str, now: Moment) {
+  require second.carries_on(first, project, now) and third.carries_on(second, project, now)
+  claim third.carries_on(first, project, now)
+  claim if first.is_sound() { third.takes_no_claim(first, now) }
+}
 
 pub proof fn new_state_is_sound() { claim State {}.is_sound() }

@@ -67,6 +67,15 @@ spec fn is_of_use(hold: Hold?, work: Work, now: Moment) -> Bool {
     and not work.readers.has(held.reader)
 }
 
+// Nobody else can have taken the work from this reader: they hold it, they've judged it, or it's
+// past anyone's reading.
+pub spec fn Work.is_safe_for(self, reader: Str, now: Moment) -> Bool {
+  @readers.has(reader) or match @hold {
+    some(hold) => hold.reader == reader and now < hold.until
+    none => @decision is not none or @readers.size >= 2
+  }
+}
+
 // Returns what's known of two entries for one work, or none if their decisions differ.
 pub fn Work.merged_with(self, other: Work, now: Moment) -> Work? {
   claim (result is none) == (@decision is some(a) and other.decision is some(b) and a != b)
@@ -105,6 +114,10 @@ pub fn Work.merged_with(self, other: Work, now: Moment) -> Work? {
       } else {
         none
       }
+  }
+
+  claim every reader: Text {
+    if result is some(merged) and @is_safe_for(reader, now) { merged.is_safe_for(reader, now) }
   }
 
   if @decision is some(ours) and other.decision is some(theirs) and ours != theirs { return none }
