@@ -3,6 +3,7 @@ import tasks
 import server/access_test { Customer }
 import server/request_search
 import server/scenarios { Reply, anonymous, kill, start }
+import server/two_worlds
 import ./team { Team, brief, new_team, sign_up, with_server }
 
 with scenarios
@@ -114,6 +115,27 @@ test "each route keeps projects apart" {
     :shared_input("POST /projects/:project/assistants", "name"),
   ]
   access_test.run(with_server, set_up_customer, exceptions)
+}
+
+// Eve's own project has the same papers, so a match, a lookalike or a number that crossed between
+// projects would show in her replies.
+test "an outsider can't tell that a project exists, or what's in it" {
+  set_time_limit(5m)
+  two_worlds.run(with_server, worlds => {
+    (team, others) = (new_team(), new_team("other"))
+    _ = worlds.secretly(owner: team.ann, outsiders: [others.ann, others.bo, anonymous()], () => {
+      hidden = team.with_new_project("Hidden")
+      _ = hidden.start("S", ["A", "B", "C"])
+      _ = hidden.judge(hidden.bo, 2, "accept", ["D"])
+      _ = hidden.merge(3, 4)
+      _ = hidden.claim_next(hidden.bo)
+      hidden.ann.get(hidden.path)
+    })
+
+    _ = others.start("S", ["B", "A", "C"])
+    _ = others.judge(others.bo, 2, "accept", ["D"])
+    _ = others.claim_next(others.bo)
+  })
 }
 
 // This sends thousands of generated requests, and fails if one breaks a rule in rules.stet, causes
