@@ -326,3 +326,31 @@ test "many projects on one server each agree with the model" {
     }
   })
 }
+
+// Ways that a work may stand when it's merged. Random steps seldom merge two that are claimed.
+fn histories(work: u8) -> List<List<Step>> {
+  doubted: List<Step> = [:claim_chosen(:bo, work), :judge_chosen(:bo, work, :unsure)]
+  [
+    [],
+    [:claim_chosen(:bo, work)],
+    [:claim_chosen(:cy, work)],
+    [:claim_chosen(:cy, work), :wait_13_hours],
+    doubted,
+    doubted + [:claim_chosen(:di, work)],
+    [:claim_chosen(:cy, work), :judge_chosen(:cy, work, :unsure)],
+    [:decide(work, false)],
+  ]
+}
+
+test "claims and doubts agree with the model after a merge of any two works" {
+  set_time_limit(5m)
+  with_server(() => {
+    team = new_team()
+    for first in histories(2) {
+      for second in histories(3) {
+        steps = first + second + [:merge(2, 3), :claim_next(:bo), :judge_claimed(0, :reject)]
+        compare(team.with_new_sessions().with_new_project(), steps)
+      }
+    }
+  })
+}
