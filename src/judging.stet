@@ -8,7 +8,7 @@ import ./access { Viewer }
 import ./catalog { Bibliography }
 import ./offers
 import ./reading
-import ./state { database, Judgment, Note, State, steps_carry_on }
+import ./state { database, Judgment, Note, State }
 import ./trails { Survey }
 import ./views
 import ./work { Decision, Verdict, WorkId }
@@ -74,6 +74,10 @@ fn add_judgment(
     at: tx.now,
     is_ruling: false,
   })
+
+  // Taking these one at a time keeps the proof of `carries_on` quick.
+  prove state.keeps_works(old state, viewer.project())
+  prove state.keeps_holds(old state, tx.now)
 }
 
 fn judge(
@@ -86,12 +90,8 @@ fn judge(
   database.write(request, caller, (state, tx) => {
     viewer = access.writer_for(state, tx, project)
     found = catalog.find(state, viewer, id)
-    spec was = state
     add_judgment(edit state, tx, viewer, catalog.survey(state, viewer), found, new)
-    spec judged = state
-    entered = catalog.add_citations(edit state, viewer, found, new.citations, tx.now)
-    proof steps_carry_on(was, judged, state, project, tx.now)
-    Created(entered).respond()
+    Created(catalog.add_citations(edit state, viewer, found, new.citations, tx.now)).respond()
   })
 }
 

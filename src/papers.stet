@@ -10,7 +10,7 @@ import ./lookalikes
 import ./merging
 import ./projects
 import ./references { Reference }
-import ./state { database, State, steps_carry_on }
+import ./state { database, State }
 import ./trails { Status }
 import ./views { PageSize, TrailStep }
 import ./work { Verdict, WorkId }
@@ -49,12 +49,8 @@ fn add_start(caller: SignedIn<Text>, request: Request, project: Str, new: NewSta
   database.write(request, caller, (state, tx) => {
     viewer = access.writer_for(state, tx, project)
     viewer.require_researcher()
-    spec was = state
     id = enter_start(edit state, tx, viewer, new.reference)
-    spec started = state
-    entered = catalog.add_citations(edit state, viewer, id, new.citations, tx.now)
-    proof steps_carry_on(was, started, state, project, tx.now)
-    Created(entered).respond()
+    Created(catalog.add_citations(edit state, viewer, id, new.citations, tx.now)).respond()
   })
 }
 

@@ -25,6 +25,7 @@ spec fn is_find_since(work: Work, turn: Int) -> Bool {
   not work.is_start and work.first_decision is some(first) and first >= turn
 }
 
+// In a sorted list, the finds since a turn are the last ones.
 proof fn latest_are_last(finds: [(Int, Bool)], turn: Int) {
   require every j in 0..finds.size {
     every i in 0..j { finds[i].0 <= finds[j].0 }
@@ -34,13 +35,7 @@ proof fn latest_are_last(finds: [(Int, Bool)], turn: Int) {
   claim finds[finds.size - latest..].count(find => find.1)
     == finds.count(find => find.0 >= turn and find.1)
 
-  if finds.size == 0 { return }
-  if finds[0].0 >= turn {
-    prove every find in finds { find.0 >= turn }
-    count_same(finds, find => find.1, find => find.0 >= turn and find.1)
-  } else {
-    latest_are_last(finds[1..], turn)
-  }
+  if finds.size > 0 and finds[0].0 < turn { latest_are_last(finds[1..], turn) }
 }
 
 // How many of the works that were most recently decided are useful. Each keeps the place of its

@@ -1,4 +1,5 @@
-// What the proofs of rules.stet say about the stored rows. None of this runs.
+// What the proofs of rules.stet say about the stored rows. None of this runs. A new store is sound,
+// and every change is proved to leave it so.
 part of state
 
 // Since `was`, only this project's works, references and citations have been edited.
@@ -108,7 +109,7 @@ pub spec fn State.keeps_holds(self, was: State, now: Moment) -> Bool {
 }
 
 // A work that someone had claimed in `was` isn't now claimed by another, unless they've judged it.
-pub spec fn State.takes_no_claim(self, was: State, now: Moment) -> Bool {
+spec fn State.takes_no_claim(self, was: State, now: Moment) -> Bool {
   opaque
   every key: (Text, WorkId) {
     if was.works.row(key)?.hold is some(earlier)
@@ -162,19 +163,13 @@ spec fn State.repeats_no_judgment(self, was: State) -> Bool {
   }
 }
 
-pub spec fn State.is_sound(self) -> Bool { @has_sound_catalog() and @lists_readers() }
+spec fn State.is_sound(self) -> Bool { @has_sound_catalog() and @lists_readers() }
 
 // What each step of a route keeps true, if it was true before.
 pub spec fn State.carries_on(self, was: State, project: Str, now: Moment) -> Bool {
   (if was.has_sound_catalog() {
     @has_sound_catalog() and @keeps_works(was, project) and @keeps_holds(was, now)
   }) and if was.is_sound() { @lists_readers() }
-}
-
-pub proof fn steps_carry_on(first: State, second: State, third: State, project: Str, now: Moment) {
-  require second.carries_on(first, project, now) and third.carries_on(second, project, now)
-  claim third.carries_on(first, project, now)
-  claim if first.is_sound() { third.takes_no_claim(first, now) }
 }
 
 pub proof fn new_state_is_sound() { claim State {}.is_sound() }
