@@ -27,13 +27,14 @@ SPEC.md is silent on these. Each says what the service does today.
 - Titles match whatever their case, accents, punctuation, spacing and first article. Only the last
   word of the first author's surname counts. A missing author or year matches only a missing one.
 - Two references with different DOIs are different works, until the researcher merges them. One with
-  their shared title and no DOI means the work that was entered first.
+  their shared title and no DOI means the work that was first entered under that title.
 - A reference with one work's DOI and another's title, author and year merges the two, if the second
   has no DOI and at least one is undecided.
 - An accepted work can't be merged with a rejected one. The researcher makes them agree first.
 - A merged work keeps the lower id, and the other id still leads to it. It keeps the judgments of
   both, so it may show two by an assistant who read both before anyone knew that they were one.
-  If both were claimed, the claim on the lower id stands.
+  A claim carries over if its holder could still judge the merged work, and if both could, the claim
+  on the lower id stands.
 - A work is shown as it was first written, with any missing parts filled in from later references.
 - A citation counts once however often it's entered, and a paper's citation of itself is ignored.
   A citation can't be removed. The researcher rejects a work that was entered by mistake.
@@ -45,7 +46,7 @@ SPEC.md is silent on these. Each says what the service does today.
   releases theirs and keeps their judgments.
 - The researcher may claim and judge as an assistant does, and so be the second reader.
 - Anyone may sign up, and a researcher may add any account to her team. Accounts and projects can't
-  be deleted.
+  be deleted. A session ends 30 days after its login.
 - A researcher can have 100 projects. A project can have 100 members, 50,000 works, and 200,000 each
   of citations, spellings and judgments. A request can have 1,000 references, in 2 MB.
 - A work's title can have 500 characters, a project's 200, the criteria 10,000 and a note 4,000. A

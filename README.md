@@ -70,22 +70,53 @@ papers whose references keep being accepted draw the readers. Ties go to the sho
 then the earlier find.
 
 ## What's proved, and what isn't
-**Proved,** for any works and citations, loops included. Loading those from the store, and putting
-the answers in a reply, is only tested.
-- An unread work is suspended exactly when no trail leads to it, and a reversal lists exactly the
-  unread works that had a trail and now have none. Each trail that's shown is a real one.
-- The accepted, rejected, waiting and suspended counts add up to the number of works.
+The proofs take the store library's word for how it saves, finds and counts rows.
+
+**Proved of every route,** including any that's added later (src/rules.stet, src/soundness.stet):
+- Only its team changes a project's works. Only the researcher changes its title and criteria, adds
+  to the team, or removes someone else from it.
+- No judgment is changed or removed.
+- Nobody judges a work that they've already judged, under any id that it has had. Two entries that
+  one reader judged can still be merged afterward, and the researcher's own rulings don't count.
+- Only the researcher changes a decision that has been made.
+- A work's claim doesn't pass to someone else while it runs, unless its holder has judged the work.
+  A merge can end a claim, as NOTES.md says.
+- Every citation joins two different works, and every spelling and merged id leads to a work.
+
+The last four are proved from an empty store onward, so they say nothing of rows that an earlier
+version saved. The rules also guard each change as it runs, apart from the one about spellings.
+
+**Proved of the functions that the routes call,** for any works and citations, loops included. That
+a route passes them the right values, and puts their answers in its reply, is only tested.
+- The graph that's loaded has exactly the project's stored works and citations.
+- An unread work is suspended exactly when no trail leads to it. Given the graphs before and after a
+  reversal, the works listed are exactly the unread ones that had a trail and now have none. Each
+  trail that's found is a real one.
+- Each of the accepted, rejected, waiting and suspended counts is the number of such works, and they
+  add up to the number of works stored.
+- The recent rate counts the accepted works among the last `window` to be first decided, without
+  starting papers, and rounds to the nearest percent. That assumes no two works share a place in the
+  order of first decisions. Giving them their places is only tested.
 - The queue has every waiting work, and no others.
-- Nobody is offered a work that they've judged, that someone else has claimed, or that's decided or
-  suspended. Nobody is sent away while there's an unclaimed work that they may read.
-- Combining two entries for a work keeps the decision and the readers of both.
+- A reader gets a claim exactly when the work is waiting, they haven't judged it, fewer than two
+  readers have, and nobody else has claimed it. Their judgment is recorded exactly when that's still
+  so and their claim is running. Nobody is sent away while there's such a work with no claim.
+- Combining two entries for a work keeps the decision, the readers of both and the earlier first
+  decision. It keeps the first of their claims whose holder could still judge it. Moving one entry's
+  citations to the other loses none but those between the two, and adds no others.
 
-**Checked on every change,** which is refused if it breaks one (src/rules.stet): nobody judges a
-work twice or takes over a claim, no judgment is changed or lost, only the researcher changes a
-decision or adds to the team, and only its team changes a project.
+**Only checked as the server runs:** the quotas, and that a new project, work or judgment doesn't
+take an id that's in use.
 
-**Only tested:** which references mean the same work, moving citations in a merge, the ranking, that
-a trail is a shortest one, the recent rate, lookalikes, that outsiders see nothing, and what
-survives races, crashes and disk faults. The server is compared with a plain model over random
-steps, and test/run.stet fills a project to 50,000 works and 200,000 citations. At that size a
-claim, a report or a reversal takes 30 to 60 ms.
+**Only tested:** which references mean the same work, the ranking, that a trail is a shortest one,
+lookalikes, who may release a claim, that outsiders see nothing, and what survives races, crashes
+and disk faults.
+- The server is compared with a plain model (src/model.tests) over random steps. Those have
+  references with stray DOIs, authors and years, and claims that are held through merges and
+  reversals, released, or left to run out. The works, counts, queue, claims, trails, rate and
+  judgments all have to agree.
+- Every sequence of four references to two papers is tried against the model too, and so is a merge
+  of two works for each pair of eight histories of claims and judgments.
+- An outsider has to get the same replies whether or not another team's project exists.
+- test/run.stet fills a project to 50,000 works and 200,000 citations. At that size a claim, a
+  report or a reversal takes 30 to 60 ms.

@@ -1,4 +1,4 @@
-// Following the Footprojects: a reading queue that grows from the references of accepted papers.
+// Following the Footnotes: a reading queue that grows from the references of accepted papers.
 // NOTES.md lists the rules that must always hold, and README.md says what checks each one.
 
 import cores
