@@ -119,4 +119,4 @@ and disk faults.
   of two works for each pair of eight histories of claims and judgments.
 - An outsider has to get the same replies whether or not another team's project exists.
 - test/run.stet fills a project to 50,000 works and 200,000 citations. At that size a claim, a
-  report or a reversal takes 30 to 60 ms.
+  report or a reversal takes 30 to 80 ms.
