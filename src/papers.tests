@@ -68,3 +68,18 @@ test "a cited work waits, with a trail, until it's made a starting paper itself"
     expect team.counts() == [2, 0, 1, 0] and ids_at(team.show(2), "trail") == [2]
   })
 }
+
+test "two authors' editorials stay apart, and each is one work however its author is written" {
+  with_server(() => {
+    team = new_team()
+    _ = team.start("S", [])
+    style = each("NAME JA 3rd", "NAME JA", "NAME et. al.", "J. NAME (Ed.)")
+    authors = [style.replace("NAME", "SMITH"), style.replace("NAME", "JONES"), "Smith, J. A."]
+    citations = authors.map(author => {
+      `{"title":"Editorial","authors":["NAME"],"year":2001}`.replace("NAME", author)
+    })
+
+    entered = team.bo.post("{team.work(1)}/citations", "\{\"citations\":[{citations.join(",")}]}")
+    expect entered.json_at("cites") == "[2,3,2]"
+  })
+}
