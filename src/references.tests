@@ -59,6 +59,46 @@ test "a surname is found in each style of citation" {
   expect surname(author) == "berg"
 }
 
+fn in_each_case(text: Str) -> List<Text> { [text, unicode.upper(text), unicode.lower(text)] }
+
+// Whatever surrounds a surname, two authors then match exactly when their surnames do.
+test "a surname is found whatever its initials, its capitals and what follows it" {
+  (written, key) = each(
+    ("Smith", "smith"),
+    ("van der Berg", "berg"),
+    ("García-López", "lopez"),
+    ("Иванов", "иванов"),
+    ("Doe", "doe"),
+    ("Li", "li"),
+    ("O‘Neil", "oneil"),
+    ("Oʼneil", "oneil"),
+    ("O´Neil", "oneil"),
+    ("Mül\u{ad}ler", "muller"),
+    (`M{\"u}ller`, "muller"),
+  )
+
+  styles = ["@", "@, J. A.", "@ J", "@ JA", "@ FHC", "@ J.-A.", "J. A. @", "JA @", "Jan @"]
+  endings = [
+    "",
+    " Jr.",
+    " 3rd",
+    " III",
+    " ed.",
+    " (Eds.)",
+    " [editor]",
+    " et al.",
+    " et. al",
+    " Et Al.",
+    " and others",
+  ]
+
+  for name in styles.flat_map(style => in_each_case(style.replace("@", written))) {
+    for ending in endings.flat_map(ending => in_each_case(ending)) {
+      expect (name + ending, surname(name + ending)) == (name + ending, some(key))
+    }
+  }
+}
+
 expect surname("Li X") == "li" and surname("JOHN DOE") == "doe" and surname("WHO") == "who"
 expect surname("O’Neil, C.") == surname("Cathy ONeil")
 expect surname("...") is none
