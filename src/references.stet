@@ -98,15 +98,74 @@ fn plain_title(title: Str) -> Text {
 // Returns the surname's last word, which is "berg" in "van der Berg, J.", "Jan van der Berg" and
 // "van der Berg JA et al."
 fn surname(author: Str) -> Text? {
-  name = unicode.nfkc(author.cut(',').0)
-  words = split_words(name.cut_text(" et al").0).filter(word => fold(word) is not "jr" | "sr")
-  has_lower_case = name.chars.any(c => unicode.is_lower(c))
-  word = words.last_where(word => not is_initials(word, has_lower_case)) else words.first()
+  words = name_words(author)
+  letters = words.join("")
+  is_mixed_case =
+    letters.chars.any(c => unicode.is_lower(c)) and letters.chars.any(c => unicode.is_upper(c))
+  word = words.last_where(word => not is_initials(word, is_mixed_case))
+    else words.first_where(word => word.char_count() > 1)
+    else words.first()
   fold(try word)
 }
 
-// In a name that's all in capitals, "DOE" is more likely to be a surname than three initials.
-fn is_initials(word: Str, name_has_lower_case: Bool) -> Bool {
-  word.char_count() <= (if name_has_lower_case { 3 } else { 1 })
-    and word.chars.all(c => unicode.is_upper(c))
+// The words of the author's own name, as far as a comma, without "(Ed.)", "Jr." or "et al."
+fn name_words(author: Str) -> List<Text> {
+  name = unicode.nfkc(without(author.cut(',').0, c => is_inside_name(c)))
+  var words = split_words(outside_brackets(name))
+  if words.is_empty() { words = split_words(name) }
+
+  folded = words.map(word => fold(word))
+  for at in 1..folded.size {
+    if folded[at..] is ["et", "al" | "alii", ..] | ["and", "others", ..] {
+      words.truncate(at)
+      break
+    }
+  }
+
+  while words.size > 1 and suffixes.has(folded[words.size - 1]) { _ = words.pop() }
+  words
 }
+
+const suffixes: List<Text> = ["jr", "sr", "2nd", "3rd", "4th", "iii", "ed", "eds"]
+
+// Apostrophes, BibTeX's accents and soft hyphens don't end a word.
+fn is_inside_name(c: Char) -> Bool {
+  c is '‘' | 'ʼ' | '´' | '`' | '\\' | '"' | '^' | '{' | '}' or is_invisible(c)
+}
+
+fn is_invisible(c: Char) -> Bool { unicode.category(c).label == "Cf" }
+
+fn without(text: Str, is_dropped: fn(Char) -> Bool) -> Text {
+  unicode.split_where(text, c => is_dropped(c)).join("")
+}
+
+fn outside_brackets(text: Str) -> Text {
+  var outside = "", is_inside = false
+  for c in text.chars {
+    if not is_inside { outside.push_char(c) }
+    if c is '(' | '[' | ')' | ']' { is_inside = c is '(' | '[' }
+  }
+
+  outside
+}
+
+const short_surnames: List<Text> = [
+  "do", "du", "fu", "gu", "he", "ho", "hu", "ko", "le", "li", "lu", "ma", "ng", "oh", "qi", "su",
+  "vu", "wu", "xu", "ye", "yu",
+]
+
+// Where a name is all in one case, its capitals don't show which word is the initials. So "JA" and
+// "FHC" are taken for initials, and "LI" and "DOE" for surnames.
+fn is_initials(word: Str, name_is_mixed_case: Bool) -> Bool {
+  if not word.chars.all(c => unicode.is_upper(c) or unicode.is_lower(c)) { return false }
+
+  match word.char_count() {
+    1 => true
+    2 | 3 if name_is_mixed_case => word.chars.all(c => unicode.is_upper(c))
+    2 => not short_surnames.has(fold(word))
+    3 => word.is_ascii() and word.lower_ascii().find_in(vowels) is none
+    else => false
+  }
+}
+
+const vowels = ascii_set("aeiouy")

@@ -101,7 +101,9 @@ test "a surname is found whatever its initials, its capitals and what follows it
 
 expect surname("Li X") == "li" and surname("JOHN DOE") == "doe" and surname("WHO") == "who"
 expect surname("O’Neil, C.") == surname("Cathy ONeil")
-expect surname("...") is none
+expect surname("...") is none and surname("[Anonymous]") == "anonymous"
+expect surname("Jan (Hans) Berg") == "berg" and surname("Ed Berg") == "berg"
+expect surname("J. LO") == "lo" and surname("王 明") == "明"
 
 test "the same title in another year, or by another author, is another work" {
   report = Reference { title: "Annual Report", authors: ["WHO"], year: 2019 }
