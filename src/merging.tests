@@ -88,3 +88,17 @@ test "works with different DOIs stay apart, whichever title each DOI comes with"
     expect team.cite(1, ["A", "C"]).json_at("cites") == "[2,4]" and team.counts() == [1, 0, 3, 0]
   })
 }
+
+test "a mistyped DOI doesn't swap a paper on the reading list for one that nobody has read" {
+  with_server(() => {
+    team = new_team()
+    _ = team.start("S", [])
+    _ = enter(team, 1, `{"citations":[{"title":"Dreams of mice","doi":"10.1/a"}]}`)
+    _ = team.start("Why we nap", [])
+    _ = enter(team, 1, `{"citations":[{"title":"Why we nap","doi":"10.1/a"}]}`)
+
+    expect team.ann.get("{team.path}/reading-list").text_at("items.1.reference.title")
+      == "Why we nap"
+    expect ids_at(team.queue(), "items") == [2] and team.counts() == [2, 0, 1, 0]
+  })
+}
