@@ -14,11 +14,30 @@ const ways: List<Mention> = [
   Mention { paper: :c, form: :both, slip: :doi_of(:b) },
 ]
 
-// Every work that's known after `accepted_after` references is then accepted.
-fn expect_same_works(sequence: [Mention], accepted_after: Int) {
-  var state = State {}, model = Model {}
+fn each_sequence(check: fn([Mention])) {
+  for choice in 0..8 * 8 * 8 * 8 {
+    check([1, 8, 64, 512].map(place => ways[choice / place % 8]))
+  }
+}
+
+fn new_project() -> (State, Viewer) {
+  var state = State {}
   state.seats.insert(("p", "ann"), :researcher)
   viewer = access.writer_for(state, saved_state.fake_tx("ann", Moment.epoch()), "p")
+  (state, viewer)
+}
+
+fn enter(edit state: State, viewer: Viewer, mention: Mention) -> WorkId {
+  reference = json.decode<Reference>(json.encode(mention.written().parts))
+  identify(edit state, viewer, reference, Moment.epoch())
+}
+
+fn work_ids(state: State) -> List<WorkId> { state.works.all().keys().map(key => key.1) }
+
+// Every work that's known after `accepted_after` references is then accepted.
+fn expect_same_works(sequence: [Mention], accepted_after: Int) {
+  (empty, viewer) = new_project()
+  var state = empty, model = Model {}
   for at, mention in sequence {
     if at == accepted_after {
       for id in model.entries.map(entry => entry.id) {
@@ -27,9 +46,7 @@ fn expect_same_works(sequence: [Mention], accepted_after: Int) {
       }
     }
 
-    reference = json.decode<Reference>(json.encode(mention.written().parts))
-    expect identify(edit state, viewer, reference, Moment.epoch())
-      == model.identify(mention.written())
+    expect enter(edit state, viewer, mention) == model.identify(mention.written())
   }
 
   for id in 1..=model.last_id() { expect find(state, viewer, id) == model.current(id) }
@@ -38,8 +55,28 @@ fn expect_same_works(sequence: [Mention], accepted_after: Int) {
 test "any four references to two papers mean the works that the model says" {
   set_time_limit(120s)
   accepted_after = each(0, 2)
-  for choice in 0..8 * 8 * 8 * 8 {
-    sequence = [1, 8, 64, 512].map(place => ways[choice / place % 8])
-    expect_same_works(sequence, accepted_after)
-  }
+  each_sequence(sequence => expect_same_works(sequence, accepted_after))
+}
+
+// This doesn't ask the model, which shares the rule for merging.
+test "whatever references follow, a decision stays with the paper that it was made about" {
+  set_time_limit(120s)
+  (decided, decision) = (each(1, 2), each(work.Decision.all))
+  each_sequence(sequence => {
+    (empty, viewer) = new_project()
+    var state = empty
+    for mention in sequence {
+      titles = work_ids(state).map(id => (id, reference_of(state, viewer, id).title))
+      _ = enter(edit state, viewer, mention)
+      for (id, title) in titles {
+        now = find(state, viewer, id)
+        if title is none or work_of(state, viewer, now).decision is none { continue }
+        expect reference_of(state, viewer, now).title == title
+      }
+
+      if work_ids(state).has(decided) {
+        edit_work(edit state, viewer, decided, work => work.decide(decision))
+      }
+    }
+  })
 }

@@ -20,7 +20,8 @@ pub type Slip = doi_of(Paper) | author_of(Paper) | year_of(Paper)
 pub data Mention { paper: Paper, form: Form, is_ornate: Bool = false, slip: Slip? = none }
 
 pub fn Mention.written(self) -> Written {
-  title: Text? = if @form is :doi { none } else { @paper.name }
+  // No two papers' titles are within two typos of each other.
+  title: Text? = if @form is :doi { none } else { @paper.name.repeat(3) }
   surname = if @slip is some(:author_of(other)) { other.author } else { @paper.author }
   year = if @slip is some(:year_of(other)) { other.year } else { @paper.year }
   doi: Text? = match (@form, @slip) {
