@@ -31,7 +31,8 @@ SPEC.md is silent on these. Each says what the service does today.
 - Two references with different DOIs are different works, until the researcher merges them. One with
   their shared title and no DOI means the work that was first entered under that title.
 - A reference with one work's DOI and another's title, author and year merges the two, if the second
-  has no DOI and at least one is undecided.
+  has no DOI and at least one is undecided. If one is decided and both have titles, those have to
+  agree too, but for a subtitle or two typos. Otherwise the reference means the work with the DOI.
 - An accepted work can't be merged with a rejected one. The researcher makes them agree first.
 - A merged work keeps the lower id, and the other id still leads to it. It keeps the judgments of
   both, so it may show two by an assistant who read both before anyone knew that they were one.

@@ -3,6 +3,7 @@ import error
 import json { Json }
 import server/private_rows { Private }
 import ./access { Viewer }
+import ./lookalikes
 import ./merging
 import ./references { Reference }
 import ./state { Judgment, Spelling, State }
@@ -170,6 +171,20 @@ pub fn complete_reference(edit state: State, viewer: Viewer, id: WorkId, other: 
   if completed != known { state.references.put(viewer.key(id), viewer.seal(completed)) }
 }
 
+// A DOI may be mistyped, and that mustn't take a paper off the researcher's list or decide one that
+// nobody has read. So a decision only passes to an unread work that looks like the same paper.
+fn may_merge_unasked(state: State, viewer: Viewer, a: WorkId, b: WorkId) -> Bool {
+  match [a, b].count(id => work_of(state, viewer, id).decision is not none) {
+    0 => true
+    1 => {
+      ours = reference_of(state, viewer, a).title_key() else return true
+      theirs = reference_of(state, viewer, b).title_key() else return true
+      lookalikes.are_similar(ours, theirs)
+    }
+    else => false
+  }
+}
+
 // Returns the work that a reference means, and adds one if it's new.
 pub fn identify(edit state: State, viewer: Viewer, reference: Reference, now: Moment) -> WorkId {
   claim state.differs_only_in_catalog(old state, viewer.project())
@@ -192,10 +207,8 @@ pub fn identify(edit state: State, viewer: Viewer, reference: Reference, now: Mo
 
   var id = by_doi else namesake else add_work(edit state, viewer, reference)
 
-  // A reference with one work's DOI and another's name shows that they're one. If both are decided,
-  // that's left to the researcher, so that a mistyped DOI can't take a paper off her list.
-  if namesake is some(other)
-      and [id, other].any(one => work_of(state, viewer, one).decision is none) {
+  // A reference with one work's DOI and another's name shows that they're one.
+  if namesake is some(other) and may_merge_unasked(state, viewer, id, other) {
     id = merging.merge(edit state, viewer, id, other, now)
   }
 

@@ -22,7 +22,7 @@ fn is_within(a: [Char], b: [Char], edits: Size) -> Bool {
 }
 
 // This allows for a subtitle that's left out, or two typos.
-fn are_similar(a: Str, b: Str) -> Bool {
+pub fn are_similar(a: Str, b: Str) -> Bool {
   a.starts_with(b) or b.starts_with(a) or is_within(a.char_list(), b.char_list(), 2)
 }
 

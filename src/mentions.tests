@@ -1,5 +1,5 @@
 // The references that agreement.tests draws from.
-import ./model { Parts, Written }
+import ./model { Name, Parts, Written }
 
 // There are only six papers, so that random citations often repeat and form loops.
 pub table Paper | author: Text? | year: Int? {
@@ -41,5 +41,5 @@ pub fn Mention.written(self) -> Written {
     if surname is some(word) { parts.authors = ["{word}, J."] }
   }
 
-  Written { name: title.map(word => (word, surname, year)), doi, parts }
+  Written { name: Name { title, surname, year }, doi, parts }
 }

@@ -102,3 +102,16 @@ test "a mistyped DOI doesn't swap a paper on the reading list for one that nobod
     expect ids_at(team.queue(), "items") == [2] and team.counts() == [2, 0, 1, 0]
   })
 }
+
+test "a DOI still merges a decided work with one whose title lacks its subtitle or has a typo" {
+  with_server(() => {
+    team = new_team()
+    title = each("Why we nap", "Why we npa: a review")
+    _ = team.start("S", [title])
+    _ = enter(team, 1, `{"citations":[{"title":"Why we nap: a review","doi":"10.1/a"}]}`)
+    _ = team.judge(team.bo, 3, "reject")
+
+    expect enter(team, 1, doi_and_title.replace("A", title)).json_at("cites") == "[2]"
+    expect team.counts() == [1, 1, 0, 0]
+  })
+}

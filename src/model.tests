@@ -12,16 +12,17 @@ pub data Parts {
 
 pub Parts is Json { writes_null = true }
 
-// A title, a first author and a year.
-pub type Name = (Text, Text?, Int?)
+// A title, a first author and a year, in their plainest form.
+pub data Name { title: Text? = none, surname: Text? = none, year: Int? = none }
 
 // A reference. The test that wrote it says what its name and DOI are, so the model parses nothing.
-pub data Written { name: Name?, doi: Text?, parts: Parts }
+pub data Written { name: Name, doi: Text?, parts: Parts }
 
 pub data Hold { reader: Text, hours_left: Int = 24 }
 
 pub data Entry {
   id: Int,
+  name: Name = Name {},
   shown: Parts = Parts {},
   is_accepted: Bool? = none,
   is_start: Bool = false,
@@ -35,7 +36,13 @@ fn Entry.could_be_read_by(self, reader: Str) -> Bool {
   @is_accepted is none and @readers.size < 2 and not @readers.has(reader)
 }
 
-fn Entry.fill_in(edit self, parts: Parts) {
+fn Entry.fill_in(edit self, name: Name, parts: Parts) {
+  @name = Name {
+    title: @name.title else name.title,
+    surname: @name.surname else name.surname,
+    year: @name.year else name.year,
+  }
+
   if @shown.title is none { @shown.title = parts.title }
   if @shown.authors.is_empty() { @shown.authors = parts.authors }
   if @shown.year is none { @shown.year = parts.year }
@@ -81,7 +88,7 @@ pub fn Model.merge(edit self, a: Int, b: Int) {
   if low == high { return }
   gone = copy @entry(high)
   edit kept = @entry(low)
-  kept.fill_in(gone.shown)
+  kept.fill_in(gone.name, gone.shown)
   kept.is_accepted = kept.is_accepted else gone.is_accepted
   kept.is_start = kept.is_start or gone.is_start
   for reader in gone.readers { kept.readers.push_unique(reader) }
@@ -108,11 +115,14 @@ fn Model.add_entry(edit self) -> Int {
 
 pub fn Model.identify(edit self, written: Written) -> Int {
   by_doi = @first_meant(earlier => written.doi is not none and earlier.doi == written.doi)
-  by_name = @first_meant(earlier => written.name is not none and earlier.name == written.name)
+  by_name = @first_meant(earlier => written.name.title is not none and earlier.name == written.name)
   id = match (by_doi, by_name) {
     (some(known), some(named)) => {
-      is_settled = @entry(known).is_accepted is not none and @entry(named).is_accepted is not none
-      if not @has_doi(named) and not is_settled { @merge(known, named) }
+      (x, y) = (copy @entry(known), copy @entry(named))
+      is_settled = x.is_accepted is not none and y.is_accepted is not none
+      is_unread = x.is_accepted is none and y.is_accepted is none
+      is_alike = x.name.title is none or x.name.title == y.name.title
+      if not @has_doi(named) and not is_settled and (is_unread or is_alike) { @merge(known, named) }
       @current(known)
     }
     (some(known), none) => known
@@ -120,7 +130,7 @@ pub fn Model.identify(edit self, written: Written) -> Int {
     else => @add_entry()
   }
 
-  @entry(id).fill_in(written.parts)
+  @entry(id).fill_in(written.name, written.parts)
   @references.push((written, id))
   id
 }
