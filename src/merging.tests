@@ -115,3 +115,17 @@ test "a DOI still merges a decided work with one whose title lacks its subtitle 
     expect team.counts() == [1, 1, 0, 0]
   })
 }
+
+test "a reference that's written just as a merged work is shown means that work" {
+  with_server(() => {
+    team = new_team()
+    _ = team.start("S", [])
+    _ = enter(team, 1, `{"citations":[{"title":"A","authors":["Berg"]},{"title":"A","year":2001}]}`)
+    _ = team.merge(2, 3)
+    _ = team.judge(team.bo, 2, "reject")
+
+    shown = team.show(2).json_at("reference")
+    expect enter(team, 1, "\{\"citations\":[{shown}]}").json_at("cites") == "[2]"
+    expect team.claim_next(team.bo).status() == 204
+  })
+}
