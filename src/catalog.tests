@@ -80,3 +80,43 @@ test "whatever references follow, a decision stays with the paper that it was ma
     }
   })
 }
+
+// Each of the 20 references that have some of a title, an author, a year and a DOI.
+fn partial_references() -> List<Reference> {
+  var all = List<Reference>()
+  for title in [none, some("Naps"), some("Dreams")] {
+    for doi in [none, some("10.1/a")] {
+      if title is none and doi is none { continue }
+      for year in [none, some(2001)] {
+        all.push(Reference { title, year, doi })
+        all.push(Reference { title, authors: ["Berg"], year, doi })
+      }
+    }
+  }
+
+  all
+}
+
+test "however a work's parts were gathered, citing it as it's shown adds no work" {
+  set_time_limit(120s)
+  (partial, is_merged) = (partial_references(), each(false, true))
+  for choice in 0..20 * 20 * 20 {
+    (empty, viewer) = new_project()
+    var state = empty
+    for place in [1, 20, 400] {
+      _ = identify(edit state, viewer, partial[choice / place % 20], Moment.epoch())
+    }
+
+    if is_merged and work_ids(state) is [a, b, ..] {
+      _ = merging.merge(edit state, viewer, a, b, Moment.epoch())
+    }
+
+    ids = work_ids(state)
+    for id in ids {
+      shown = reference_of(state, viewer, id)
+      if shown.title is none { continue }
+      var later = copy state
+      expect ids.has(identify(edit later, viewer, Reference { ..shown, doi: none }, Moment.epoch()))
+    }
+  }
+}
