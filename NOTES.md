@@ -39,6 +39,7 @@ SPEC.md is silent on these. Each says what the service does today.
   A claim carries over if its holder could still judge the merged work, and if both could, the claim
   on the lower id stands.
 - A work is shown as it was first written, with any missing parts filled in from later references.
+  A reference matches it as it's shown, or by any of its spellings.
 - A citation counts once however often it's entered, and a paper's citation of itself is ignored.
   A citation can't be removed. The researcher rejects a work that was entered by mistake.
 - Starting papers count as accepted, and are left out of the recent rate. Making a known work a

@@ -157,6 +157,16 @@ fn with_name(state: State, viewer: Viewer, reference: Reference) -> WorkId? {
   first_work(state, viewer, state.spellings.all_with_key(it => it.name, key).limit(1).values())
 }
 
+// A work's parts may have come from several references, so that no spelling has its whole name.
+fn shown_with_name(state: State, viewer: Viewer, reference: Reference) -> WorkId? {
+  claim if result is some(id) { state.works.row(viewer.key(id)) is not none }
+
+  key = (copy viewer.project(), try reference.name_key())
+  (_, id) = try state.references.all_with_key(it => it.name, key).limit(1).keys().first()
+  if not state.works.has(viewer.key(id)) { panic("a reference has no work") }
+  id
+}
+
 fn add_work(edit state: State, viewer: Viewer, reference: Reference) -> WorkId {
   id = state.works.count_under(viewer.project()) + state.merges.count_under(viewer.project()) + 1
   if state.merges.has(viewer.key(id)) { panic("a new work has a merged one's id") }
@@ -198,7 +208,7 @@ pub fn identify(edit state: State, viewer: Viewer, reference: Reference, now: Mo
   by_name = with_name(state, viewer, reference)
 
   // Where each has a DOI, only the DOIs can say that they're the same work.
-  namesake = if by_name is some(named)
+  namesake = if (by_name else shown_with_name(state, viewer, reference)) is some(named)
       and (reference.doi is none or reference_of(state, viewer, named).doi is none) {
     some(named)
   } else {

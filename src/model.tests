@@ -116,6 +116,9 @@ fn Model.add_entry(edit self) -> Int {
 pub fn Model.identify(edit self, written: Written) -> Int {
   by_doi = @first_meant(earlier => written.doi is not none and earlier.doi == written.doi)
   by_name = @first_meant(earlier => written.name.title is not none and earlier.name == written.name)
+    else @entries.first_where(
+      entry => entry.name.title is not none and entry.name == written.name
+    )?.id
   id = match (by_doi, by_name) {
     (some(known), some(named)) => {
       (x, y) = (copy @entry(known), copy @entry(named))

@@ -38,13 +38,20 @@ MergeIndexes is store.Indexes<(Text, WorkId), WorkId> {
   fn add_keys(edit self, key: (Text, WorkId), kept: WorkId) { @kept.add((key.0, kept)) }
 }
 
-pub data ReferenceIndexes { title: store.Index<(Text, Text)>, surname: store.Index<(Text, Text)> }
+pub data ReferenceIndexes {
+  title: store.Index<(Text, Text)>,
+  surname: store.Index<(Text, Text)>,
+  name: store.Index<(Text, Text)>,
+}
 
 ReferenceIndexes is store.Indexes<(Text, WorkId), Private<Reference>> {
   fn add_keys(edit self, key: (Text, WorkId), stored: Private<Reference>) {
     reference = stored.read_for_index(@title)
     if reference.title_key() is some(title) { @title.add((key.0, title)) }
     if reference.surname_key() is some(surname) { @surname.add((key.0, surname)) }
+
+    // Parts that were gathered from several references may be too long for one key.
+    if reference.name_key() is some(name) and name.size <= 8_000 { @name.add((key.0, name)) }
   }
 }
 
