@@ -83,3 +83,17 @@ test "two authors' editorials stay apart, and each is one work however its autho
     expect entered.json_at("cites") == "[2,3,2]"
   })
 }
+
+test "a DOI that was copied from a browser or a PDF means the same work" {
+  with_server(() => {
+    team = new_team()
+    _ = team.start("S", [])
+    copied = each("https://doi.org/10.1/a-1?via=ihub", "10.1/\u{200b}a-1", "10.1/a–1")
+    citations = ["10.1/a-1", copied].map(doi => {
+      `{"title":"Naps","authors":["Berg"],"year":2001,"doi":"DOI"}`.replace("DOI", doi)
+    })
+
+    entered = team.bo.post("{team.work(1)}/citations", "\{\"citations\":[{citations.join(",")}]}")
+    expect entered.json_at("cites") == "[2,2]"
+  })
+}
