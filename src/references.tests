@@ -11,6 +11,24 @@ test "a DOI is the same with a label, a link, capitals or a full stop" {
   expect bare_doi(written) == "10.1000/ab(1)"
 }
 
+fn key_of(doi: Doi) -> Text? { Reference { doi }.doi_key() }
+
+// A ? or a # can be a DOI's own, and many of Wiley's end in #.
+test "each DOI has itself as its key, whatever was picked up in copying it" {
+  suffix = each("ab-1", "ab-2", "456#789", "a?b", "(sici)1:2<3::aid-x>3.0.co;2-#", "a%20b")
+  doi = "10.1000/{suffix}"
+  link = "https://doi.org/10.1000/{suffix.percent_encode()}"
+  extras = ["", "?via=ihub", "?via%3Dihub", "#sec1", "?a=1&b=2#c"]
+  for written in [doi, "doi:{doi}"] + extras.map(extra => link + extra) {
+    for dash in ["-", "‐", "‑", "–"] {
+      for unseen in ["", "\u{200b}", "\u{ad}", "\u{feff}"] {
+        copied = written.replace("-", dash).replace("1000/", "1000/{unseen}") + "." + unseen
+        expect (copied, key_of(copied)) == (copied, some(doi))
+      }
+    }
+  }
+}
+
 test "a placeholder isn't a DOI, or it would merge every work that has it" {
   expect bare_doi(each("", "n/a", "10.1000", "10.1000/", "10./x", "10.x/y", "10.1/a b")) is none
 }
