@@ -28,6 +28,8 @@ SPEC.md is silent on these. Each says what the service does today.
   word of the first author's surname counts. A missing author or year matches only a missing one.
 - An author's surname comes before any comma, and isn't initials, "Jr.", "3rd", "et al." or anything
   in brackets. Without a comma some names are misread: "Wei LI" as Wei, and "Berg JAMM" as Jamm.
+- DOIs match whatever their case, label, link, dashes, invisible characters and closing `.`, `,` or
+  `;`. A link's query or fragment, such as `?via=ihub`, isn't part of its DOI.
 - Two references with different DOIs are different works, until the researcher merges them. One with
   their shared title and no DOI means the work that was first entered under that title.
 - A reference with one work's DOI and another's title, author and year merges the two, if the second

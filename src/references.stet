@@ -21,7 +21,11 @@ pub data Reference {
 
 pub Reference is Json { writes_null = true }
 
-pub fn Reference.doi_key(self) -> Text? { bare_doi(try @doi) }
+// A DOI that has nothing but stray marks after its slash is kept as it was written.
+pub fn Reference.doi_key(self) -> Text? {
+  written = try @doi
+  bare_doi(without_stray_marks(written)) else bare_doi(written)
+}
 
 pub fn Reference.title_key(self) -> Text? { plain_title(try @title) }
 
@@ -63,6 +67,20 @@ fn bare_doi(written: Str) -> Text? {
   is_number = not registrant.is_empty() and registrant.bytes.all(b => b.is_digit() or b == '.')
   if not is_number or (try suffix).is_empty() or doi.chars.any(c => c.is_space()) { return none }
   doi
+}
+
+// Removes what copying adds to a DOI: invisible characters, typeset dashes, and a link's query or
+// fragment. Those two have to begin with a letter, since many DOIs end in a # of their own.
+fn without_stray_marks(written: Str) -> Text {
+  visible = without(written, c => is_invisible(c))
+  text = unicode.split_where(visible, c => unicode.category(c).label == "Pd").join("-")
+  if not text.lower_ascii().contains("doi.org/") { return text }
+
+  for at in 1..text.size {
+    if text[at - 1] is '?' | '#' and text[at].is_letter() { return text.first_bytes(at - 1) }
+  }
+
+  text
 }
 
 // Marks count because they're the vowels of some scripts, and + and # because C, C++ and C# differ.

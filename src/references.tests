@@ -29,6 +29,9 @@ test "each DOI has itself as its key, whatever was picked up in copying it" {
   }
 }
 
+expect key_of("https://doi.org/10.1/x;2-#") == "10.1/x;2-#"
+expect key_of("https://doi.org/10.1/?a") == "10.1/?a"
+
 test "a placeholder isn't a DOI, or it would merge every work that has it" {
   expect bare_doi(each("", "n/a", "10.1000", "10.1000/", "10./x", "10.x/y", "10.1/a b")) is none
 }
@@ -143,4 +146,5 @@ test "any title and author have keys" (title: Title, author: Author) {
 test "reading a DOI never panics" (written: Text) {
   _ = bare_doi(written)
   _ = bare_doi("https://doi.org/10.1/{written}")
+  _ = without_stray_marks("https://doi.org/10.1/{written}")
 }
