@@ -175,6 +175,17 @@ fn add_work(edit state: State, viewer: Viewer, reference: Reference) -> WorkId {
   id
 }
 
+fn add_spelling(edit state: State, viewer: Viewer, id: WorkId, reference: Reference) {
+  claim identical(state, State { ..old state, spellings: state.spellings })
+  claim state.differs_only_in_catalog(old state, viewer.project())
+  claim if (old state).has_sound_catalog() and state.works.row(viewer.key(id)) is not none {
+    state.has_sound_catalog()
+  }
+
+  number = state.spellings.count_under(viewer.project())
+  state.spellings.insert(viewer.key(number), viewer.seal(Spelling { work: id, reference }))
+}
+
 pub fn complete_reference(edit state: State, viewer: Viewer, id: WorkId, other: Reference) {
   known = reference_of(state, viewer, id)
   completed = known.completed_by(other)
@@ -216,20 +227,24 @@ pub fn identify(edit state: State, viewer: Viewer, reference: Reference, now: Mo
   }
 
   var id = by_doi else namesake else add_work(edit state, viewer, reference)
+  prove state.carries_on(old state, viewer.project(), now)
 
   // A reference with one work's DOI and another's name shows that they're one.
   if namesake is some(other) and may_merge_unasked(state, viewer, id, other) {
     id = merging.merge(edit state, viewer, id, other, now)
   }
 
+  prove state.carries_on(old state, viewer.project(), now)
   complete_reference(edit state, viewer, id, reference)
+  prove state.carries_on(old state, viewer.project(), now)
+  prove if (old state).has_sound_catalog() {
+    state.keeps_decisions(old state, viewer.project())
+      and state.works.row(viewer.key(id)) is not none
+  }
 
   has_new_key = (reference.doi is not none and by_doi is none)
     or (reference.title is not none and by_name is none)
-  if has_new_key {
-    number = state.spellings.count_under(viewer.project())
-    state.spellings.insert(viewer.key(number), viewer.seal(Spelling { work: id, reference }))
-  }
+  if has_new_key { add_spelling(edit state, viewer, id, reference) }
 
   id
 }
