@@ -98,6 +98,7 @@ fn judge(
 // Makes the researcher's decision, whatever was decided before and whoever has claimed the work.
 pub fn rule(edit state: State, tx: Tx, viewer: Viewer, id: WorkId, decision: Decision, note: Note) {
   claim state.has_same_readings(old state)
+  claim state.adds_only_rulings(old state, viewer.project())
   claim if succeeds { state.carries_on(old state, viewer.project(), tx.now) }
 
   viewer.require_researcher()

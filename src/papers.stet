@@ -37,6 +37,7 @@ data NewStart is Json { reference: Reference, citations: Bibliography = [] }
 
 fn enter_start(edit state: State, tx: Tx, viewer: Viewer, reference: Reference) -> WorkId {
   claim state.has_same_readings(old state)
+  claim state.adds_only_rulings(old state, viewer.project())
   claim if succeeds { state.carries_on(old state, viewer.project(), tx.now) }
 
   id = catalog.identify(edit state, viewer, reference, tx.now)

@@ -133,6 +133,17 @@ pub spec fn State.has_same_readings(self, was: State) -> Bool {
   }
 }
 
+// Any judgment that's new since `was` is a ruling in this project.
+pub spec fn State.adds_only_rulings(self, was: State, project: Str) -> Bool {
+  every key: (Text, Int) {
+    @judgments.row(key) == was.judgments.row(key)
+      or (key.0 == project
+        and @judgments.row(key) is some(stored)
+        and stored.read(private_rows.read_as(project)) is some(judgment)
+        and judgment.is_ruling)
+  }
+}
+
 // Whoever has a judgment of a work is among its readers, even after merges.
 spec fn State.lists_readers(self) -> Bool {
   opaque
