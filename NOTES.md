@@ -2,6 +2,10 @@
 
 ## Open questions
 SPEC.md is silent on these. Each says what the service does today.
+- **Who may sign up, and how much may one account store?** Anyone, and the quotas count rows and not
+  bytes. So one account can fill the server's memory: 75 requests of 2 MB did that at 512 MB. Every
+  team's new references then get 507, and nothing can be deleted. The alternatives are sign-up by
+  invitation, or an allowance in bytes with a way to delete a project.
 - **What becomes of an accepted paper that loses its trail?** It stays accepted and on the reading
   list, with no trail. Its citations give no trail and no rank to other works until it has one again.
 - **Is a work "unread" once someone was unsure of it, or has claimed it?** Yes. Anything that's
@@ -10,8 +14,20 @@ SPEC.md is silent on these. Each says what the service does today.
   She may reverse a starting paper too, which then begins no trail.
 - **What if the second reader is unsure too?** The work waits for the researcher to decide it.
 - **How alike must two references be?** A wrong merge hides a paper, and can't be undone. So only
-  the same DOI, or the same title, first author and year, merges by itself. A DOI is trusted, even
-  when the titles differ.
+  the same DOI, or the same title, first author and year, merges by itself. Only the last word of
+  the surname counts, so "Annual Report", 2019, is one work for the World Health Organization and
+  the International Labour Organization, as is "Editorial" for Li, X. and Li, Y. Comparing more of
+  the name would part those, and miss more duplicates.
+- **Is a DOI trusted when the titles differ?** Yes. So a paper that's cited with another's DOI is
+  taken for that one, and if both were in the queue, they merge. An assistant can also give an unread
+  work the decision of a DOI that has no title yet, by citing the two together, even if it was
+  waiting for the researcher. The alternatives are to refuse such a reference, or to let her undo a
+  merge.
+- **Should the researcher be told of duplicates that are left for her?** She isn't. She finds them
+  by asking for a work's lookalikes. Until she merges them they count twice, and one assistant may
+  judge both.
+- **Must someone agree to join a team?** No. Any researcher may add any account by its name, and add
+  it again after it leaves. The alternative is an invitation.
 
 ## Rules that must always hold
 1. An unread work is suspended exactly when no trail leads to it from a starting paper, even when
@@ -24,8 +40,9 @@ SPEC.md is silent on these. Each says what the service does today.
 7. Only a project's team can see it or change it.
 
 ## Other rules
-- Titles match whatever their case, accents, punctuation, spacing and first article. Only the last
-  word of the first author's surname counts. A missing author or year matches only a missing one.
+- Titles match whatever their case, accents, punctuation, spacing and first article. Of the
+  symbols only `+`, `#` and `&` count. Markup such as `<i>` is read as letters, and "10,000" isn't
+  "10000". A missing author or year matches only a missing one.
 - An author's surname comes before any comma, and isn't initials, "Jr.", "3rd", "et al." or anything
   in brackets. Without a comma some names are misread: "Wei LI" as Wei, and "Berg JAMM" as Jamm.
 - DOIs match whatever their case, label, link, dashes, invisible characters and closing `.`, `,` or
@@ -51,8 +68,7 @@ SPEC.md is silent on these. Each says what the service does today.
 - A reader may hold several claims. The researcher may release anyone's, and removing an assistant
   releases theirs and keeps their judgments.
 - The researcher may claim and judge as an assistant does, and so be the second reader.
-- Anyone may sign up, and a researcher may add any account to her team. Accounts and projects can't
-  be deleted. A session ends 30 days after its login.
+- Accounts and projects can't be deleted. A session ends 30 days after its login.
 - A researcher can have 100 projects. A project can have 100 members, 50,000 works, and 200,000 each
   of citations, spellings and judgments. A request can have 1,000 references, in 2 MB.
 - A work's title can have 500 characters, a project's 200, the criteria 10,000 and a note 4,000. A

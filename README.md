@@ -78,7 +78,8 @@ The proofs take the store library's word for how it saves, finds and counts rows
 - No judgment is changed or removed.
 - Nobody judges a work that they've already judged, under any id that it has had. Two entries that
   one reader judged can still be merged afterward, and the researcher's own rulings don't count.
-- Only the researcher changes a decision that has been made.
+- Only the researcher changes a decision that has been made. An assistant's reference can still
+  merge an unread work with a decided one, and that they look like the same paper is only tested.
 - A work's claim doesn't pass to someone else while it runs, unless its holder has judged the work.
   A merge can end a claim, as NOTES.md says.
 - Every citation joins two different works, and every spelling and merged id leads to a work.
@@ -108,15 +109,18 @@ a route passes them the right values, and puts their answers in its reply, is on
 **Only checked as the server runs:** the quotas, and that a new project, work or judgment doesn't
 take an id that's in use.
 
-**Only tested:** which references mean the same work, the ranking, that a trail is a shortest one,
-lookalikes, who may release a claim, that outsiders see nothing, and what survives races, crashes
-and disk faults.
+**Only tested:** which references mean the same work, that a verdict or a reversal changes the
+work's status, that the citations entered are saved and kept, the ranking, that a trail is a
+shortest one, lookalikes, who may release a claim, that outsiders see nothing, and what survives
+races, crashes and disk faults.
 - The server is compared with a plain model (src/model.tests) over random steps. Those have
   references with stray DOIs, authors and years, and claims that are held through merges and
   reversals, released, or left to run out. The works, counts, queue, claims, trails, rate and
   judgments all have to agree.
 - Every sequence of four references to two papers is tried against the model too, and so is a merge
   of two works for each pair of eight histories of claims and judgments.
+- Apart from the model, no four such references may move a decision to another paper, and citing a
+  work as it's shown may never add one. Authors and DOIs are tried in many styles.
 - An outsider has to get the same replies whether or not another team's project exists.
 - test/run.stet fills a project to 50,000 works and 200,000 citations. At that size a claim, a
   report or a reversal takes 30 to 80 ms.

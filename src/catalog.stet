@@ -227,6 +227,8 @@ pub fn identify(edit state: State, viewer: Viewer, reference: Reference, now: Mo
   }
 
   var id = by_doi else namesake else add_work(edit state, viewer, reference)
+
+  // Restating the claims after each edit keeps their proof quick.
   prove state.carries_on(old state, viewer.project(), now)
 
   // A reference with one work's DOI and another's name shows that they're one.
