@@ -59,11 +59,14 @@ test "titles that differ in a letter, a number or a sign stay apart" {
     ("睡眠与记忆", "睡眠与学习"),
     ("काम", "कम"),
     ("???", "!!!"),
+    ("´", "¨"),
     ("A", "The"),
   )
 
   expect plain_title(a) != plain_title(b)
 }
+
+expect plain_title("´") != ""
 
 test "a surname is found in each style of citation" {
   author = each(
