@@ -100,6 +100,7 @@ fn fold(text: Str) -> Text { text_search.fold(unicode.fold_full(unicode.nfkc(tex
 fn plain_title(title: Str) -> Text {
   folded = fold(title)
   var words = split_words(folded.replace("&amp;", "&").replace("&", " and "))
+  if unicode.trim(folded).is_empty() { return unicode.trim(title) }  // It's nothing but accents.
   if words.is_empty() { return unicode.trim(folded) }
   if words.size > 1 and words[0] is "a" | "an" | "the" { _ = words.remove(0) }
 
