@@ -1,5 +1,14 @@
-// The references that agreement.tests draws from.
+// The references that the scenes share, and those that agreement.tests draws from.
 import ./model { Name, Parts, Written }
+
+pub const mice = Parts {
+  title: "Dreams of mice",
+  authors: ["Berg, J."],
+  year: 2001,
+  doi: "10.1000/182",
+}
+
+pub const nurses = Parts { title: "Shift work in nurses", authors: ["Okafor, N."], year: 2010 }
 
 // There are only six papers, so that random citations often repeat and form loops.
 pub table Paper | author: Text? | year: Int? {

@@ -2,6 +2,7 @@
 import json
 import server/scenarios { Reply, TestClient, anonymous, as_user }
 import ./main
+import ./model { Parts }
 
 pub fn with_server(scene: fn()) { scenarios.run(main.main, scene) }
 
@@ -89,6 +90,11 @@ pub fn Team.merge(self, id: Int, duplicate: Int) -> Reply {
 
 pub fn Team.cite(self, id: Int, cites: [Str]) -> Reply {
   @bo.post("{@work(id)}/citations", json.object().put("citations", citing(cites)).finish())
+}
+
+// Like `cite`, for references that have more than a title.
+pub fn Team.enter(self, id: Int, citations: [Parts]) -> Reply {
+  @bo.post("{@work(id)}/citations", json.object().put("citations", citations).finish())
 }
 
 // The accepted, rejected, waiting and suspended counts, which have to add up.

@@ -1,0 +1,67 @@
+import json
+import server/scenarios { Reply }
+import ./mentions { mice, nurses }
+import ./model { Parts }
+import ./team { new_team, with_server }
+
+with scenarios
+
+const owls = Parts { title: "Owls" }
+const mistyped = Parts { ..nurses, doi: mice.doi }
+
+fn expect_conflict(reply: Reply, field: Str) {
+  expect reply.status() == 409 and reply.text_at("error") == "doi_conflict"
+  expect reply.text_at("field") == field and reply.text_at("message").contains("Dreams of mice")
+}
+
+test "a reference with another paper's DOI refuses the whole request, and is named" {
+  with_server(() => {
+    team = new_team()
+    _ = team.start("Why we nap", [])
+    expect team.enter(1, [mice, nurses]).json_at("cites") == "[2,3]"
+    expect_conflict(team.enter(1, [owls, mistyped]), "citations[1].doi")
+
+    start = json.object().put("reference", mistyped).finish()
+    expect_conflict(team.ann.post("{team.path}/starts", start), "reference.doi")
+    expect team.counts() == [1, 0, 2, 0]
+  })
+}
+
+fn accepting(cited: Parts) -> Text {
+  json.object().put("verdict", "accept").put("citations", [cited]).finish()
+}
+
+test "a judgment that's sent with a conflict isn't saved, and can be sent again without it" {
+  with_server(() => {
+    team = new_team()
+    _ = team.start("Why we nap", [])
+    _ = team.enter(1, [mice, owls])
+    _ = team.decide(2, "rejected")
+    _ = team.claim_work(team.bo, 3)
+
+    (bo, path) = (team.bo.with_header("idempotency-key", "k"), "{team.work(3)}/judgments")
+    expect_conflict(bo.post(path, accepting(mistyped)), "citations[0].doi")
+    expect team.show(3).int_at("judgments.size") == 0
+    expect team.bo.get("{team.path}/claims").int_at("items.0.id") == 3
+
+    corrected = bo.post(path, accepting(nurses))
+    expect corrected.status() == 201 and corrected.json_at("cites") == "[4]"
+    expect team.show(4).text_at("status") == "waiting"
+  })
+}
+
+test "a DOI is trusted with a like title, the same author and year, or a known spelling" {
+  with_server(() => {
+    team = new_team()
+    _ = team.start("Why we nap", [])
+    _ = team.enter(1, [mice])
+    subtitled = Parts { title: "Dreams of mice: a review", doi: mice.doi }
+    expect team.enter(1, [subtitled]).json_at("cites") == "[2]"
+
+    translated = Parts { title: "Träume der Mäuse", doi: mice.doi }
+    expect_conflict(team.enter(1, [translated]), "citations[0].doi")
+    expect team.enter(1, [Parts { ..translated, authors: ["Berg J"], year: 2001 }]).json_at("cites")
+      == "[2]"
+    expect team.enter(1, [translated]).json_at("cites") == "[2]"
+  })
+}
