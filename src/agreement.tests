@@ -35,10 +35,30 @@ fn citing(cites: [Mention]) -> json.Writer {
   json.object().put("citations", cites.map(mention => mention.written().parts))
 }
 
-// Enters a bibliography in the model, and expects that the server found the same works.
-fn expect_entered(reply: Reply, edit model: Model, from: Int, cites: [Mention]) {
-  cited = model.cite(from, cites.map(mention => mention.written()))
+fn expect_conflict(reply: Reply, field: Str) {
+  expect_refused(reply, ["doi_conflict"])
+  expect reply.text_at("field") == field
+}
+
+// Enters a bibliography in the model, and expects that the server found the same works. If one
+// conflicts, this expects a refusal and returns false.
+fn expect_entered(
+  reply: Reply,
+  status: Int,
+  edit model: Model,
+  from: Int,
+  cites: [Mention],
+) -> Bool {
+  references = cites.map(mention => mention.written())
+  if model.first_conflict(references) is some(at) {
+    expect_conflict(reply, "citations[{at}].doi")
+    return false
+  }
+
+  cited = model.cite(from, references)
+  expect reply.status() == status
   expect reply.json_at("cites") == json.encode(cited) and reply.int_at("id") == model.current(from)
+  true
 }
 
 fn Model.pick(self, choice: u8) -> Int { 1 + Int(choice) % @last_id() }
@@ -90,9 +110,9 @@ fn judge(team: Team, edit model: Model, reader: Str, id: Int, call: Call) {
   var reasons = model.refusals(reader, id)
   if reasons.is_empty() and model.entry(id).hold is none { reasons.push("not_claimed") }
   if not reasons.is_empty() { return expect_refused(reply, reasons) }
-  expect reply.status() == 201
-  model.judge(reader, id, verdict)
-  expect_entered(reply, edit model, id, cites)
+  var judged = copy model
+  judged.judge(reader, id, verdict)
+  if expect_entered(reply, 201, edit judged, id, cites) { model = judged }
 }
 
 fn release(team: Team, edit model: Model, reader: Str, id: Int) {
@@ -123,18 +143,20 @@ fn rejoin(team: Team, edit model: Model, reader: Str) {
 fn take_step(team: Team, edit model: Model, step: Step) {
   match step {
     :start(mention) => {
+      body = json.object().put("reference", mention.written().parts).finish()
+      reply = team.ann.post("{team.path}/starts", body)
+      if model.conflicts(mention.written()) { return expect_conflict(reply, "reference.doi") }
       id = model.identify(mention.written())
       model.decide(id, true)
       model.entry(id).is_start = true
-      body = json.object().put("reference", mention.written().parts).finish()
-      expect team.ann.post("{team.path}/starts", body).int_at("id") == id
+      expect reply.int_at("id") == id
     }
     :cite(choice, cites) => {
       id = model.pick(choice)
       is_allowed = cites.is_empty() or model.entry(id).is_accepted == true
       reply = team.bo.post("{team.work(id)}/citations", citing(cites).finish())
-      expect reply.status() == if is_allowed { 200 } else { 409 }
-      if is_allowed { expect_entered(reply, edit model, id, cites) }
+      if not is_allowed { return expect_refused(reply, ["not_accepted"]) }
+      _ = expect_entered(reply, 200, edit model, id, cites)
     }
     :judge_next(reader, call) => if claim_next(team, edit model, reader.name) is some(id) {
       judge(team, edit model, reader.name, id, call)

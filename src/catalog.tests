@@ -1,20 +1,20 @@
 import server/saved_state
-import ./mentions { Mention }
+import ./mentions { Mention, Paper }
 import ./model { Model }
 
-// Each way to write one of two titles, one of two DOIs, or a title and a DOI.
-const ways: List<Mention> = [
-  Mention { paper: :b, form: :title },
-  Mention { paper: :c, form: :title },
-  Mention { paper: :b, form: :doi },
-  Mention { paper: :c, form: :doi },
-  Mention { paper: :b, form: :both },
-  Mention { paper: :c, form: :both },
-  Mention { paper: :b, form: :both, slip: :doi_of(:c) },
-  Mention { paper: :c, form: :both, slip: :doi_of(:b) },
-]
+fn each_sequence(first: Paper, second: Paper, check: fn([Mention])) {
+  // Each way to write one of the two titles, one of the two DOIs, or a title and a DOI.
+  ways = [
+    Mention { paper: first, form: :title },
+    Mention { paper: second, form: :title },
+    Mention { paper: first, form: :doi },
+    Mention { paper: second, form: :doi },
+    Mention { paper: first, form: :both },
+    Mention { paper: second, form: :both },
+    Mention { paper: first, form: :both, slip: :doi_of(second) },
+    Mention { paper: second, form: :both, slip: :doi_of(first) },
+  ]
 
-fn each_sequence(check: fn([Mention])) {
   for choice in 0..8 * 8 * 8 * 8 {
     check([1, 8, 64, 512].map(place => ways[choice / place % 8]))
   }
@@ -27,9 +27,16 @@ fn new_project() -> (State, Viewer) {
   (state, viewer)
 }
 
-fn enter(edit state: State, viewer: Viewer, mention: Mention) -> WorkId {
-  reference = json.decode<Reference>(json.encode(mention.written().parts))
-  identify(edit state, viewer, reference, Moment.epoch())
+// Returns none if the reference conflicts.
+fn try_identify(edit state: State, viewer: Viewer, reference: Reference) -> WorkId? {
+  identify(edit state, viewer, reference, Moment.epoch()) catch e {
+    expect e.client_code() == "doi_conflict"
+    return none
+  }
+}
+
+fn enter(edit state: State, viewer: Viewer, mention: Mention) -> WorkId? {
+  try_identify(edit state, viewer, json.decode<Reference>(json.encode(mention.written().parts)))
 }
 
 fn work_ids(state: State) -> List<WorkId> { state.works.all().keys().map(key => key.1) }
@@ -46,7 +53,9 @@ fn expect_same_works(sequence: [Mention], accepted_after: Int) {
       }
     }
 
-    expect enter(edit state, viewer, mention) == model.identify(mention.written())
+    written = mention.written()
+    expected: WorkId? = if model.conflicts(written) { none } else { model.identify(written) }
+    expect enter(edit state, viewer, mention) == expected
   }
 
   for id in 1..=model.last_id() { expect find(state, viewer, id) == model.current(id) }
@@ -54,15 +63,15 @@ fn expect_same_works(sequence: [Mention], accepted_after: Int) {
 
 test "any four references to two papers mean the works that the model says" {
   set_time_limit(120s)
-  accepted_after = each(0, 2)
-  each_sequence(sequence => expect_same_works(sequence, accepted_after))
+  (second, accepted_after) = (each(Paper.c, Paper.d), each(0, 2))
+  each_sequence(:b, second, sequence => expect_same_works(sequence, accepted_after))
 }
 
 // This doesn't ask the model, which shares the rule for merging.
 test "whatever references follow, a decision stays with the paper that it was made about" {
   set_time_limit(120s)
   (decided, decision) = (each(1, 2), each(work.Decision.all))
-  each_sequence(sequence => {
+  each_sequence(:b, :c, sequence => {
     (empty, viewer) = new_project()
     var state = empty
     for mention in sequence {
@@ -77,6 +86,26 @@ test "whatever references follow, a decision stays with the paper that it was ma
       if work_ids(state).has(decided) {
         edit_work(edit state, viewer, decided, work => work.decide(decision))
       }
+    }
+  })
+}
+
+// Nor does this. These papers differ in their author or their year, or lack one.
+test "whichever DOIs two unlike papers are cited with, neither is ever taken for the other" {
+  set_time_limit(120s)
+  (first, second) =
+    each((Paper.b, Paper.d), (Paper.b, Paper.f), (Paper.d, Paper.e), (Paper.a, Paper.e))
+  each_sequence(first, second, sequence => {
+    (empty, viewer) = new_project()
+    var state = empty
+    for mention in sequence {
+      id = enter(edit state, viewer, mention) else {
+        expect mention.form is :both
+        continue
+      }
+
+      title = mention.written().parts.title else continue
+      expect reference_of(state, viewer, id).title == title
     }
   })
 }
@@ -104,7 +133,7 @@ test "however a work's parts were gathered, citing it as it's shown adds no work
     (empty, viewer) = new_project()
     var state = empty
     for place in [1, 20, 400] {
-      _ = identify(edit state, viewer, partial[choice / place % 20], Moment.epoch())
+      _ = try_identify(edit state, viewer, partial[choice / place % 20])
     }
 
     if is_merged and work_ids(state) is [a, b, ..] {
@@ -116,7 +145,8 @@ test "however a work's parts were gathered, citing it as it's shown adds no work
       shown = reference_of(state, viewer, id)
       if shown.title is none { continue }
       var later = copy state
-      expect ids.has(identify(edit later, viewer, Reference { ..shown, doi: none }, Moment.epoch()))
+      expect try_identify(edit later, viewer, Reference { ..shown, doi: none }) is some(meant)
+        and ids.has(meant)
     }
   }
 }

@@ -55,6 +55,7 @@ pub data Judged { id: Int, reader: Text, verdict: Text, is_ruling: Bool }
 pub data Model {
   entries: List<Entry> = [],
   references: List<(Written, Int)> = [],
+  spellings: List<(Name, Int)> = [],
   citations: List<(Int, Int)> = [],
   merges: List<(Int, Int)> = [],
   grants: List<(Text, Int)> = [],
@@ -113,9 +114,41 @@ fn Model.add_entry(edit self) -> Int {
   @last_id()
 }
 
+fn Model.with_doi(self, written: Written) -> Int? {
+  @first_meant(earlier => written.doi is not none and earlier.doi == written.doi)
+}
+
+// The tests' titles are either the same or nothing like each other.
+pub fn Model.conflicts(self, written: Written) -> Bool {
+  id = @with_doi(written) else return false
+  (ours, theirs) = (written.name, copy @entry(id).name)
+  is_spelled_so =
+    @spellings.any(((name, meant)) => @current(meant) == id and name.title == ours.title)
+  shares_surname = ours.surname is not none and ours.surname == theirs.surname
+  shares_year = ours.year is not none and ours.year == theirs.year
+  ours.title is not none
+    and theirs.title is not none
+    and ours.title != theirs.title
+    and not is_spelled_so
+    and not (shares_surname and shares_year)
+}
+
+// The place of the first reference that conflicts, once those before it have been entered.
+pub fn Model.first_conflict(self, references: [Written]) -> Int? {
+  var trial = copy self
+  for at, written in references {
+    if trial.conflicts(written) { return at }
+    _ = trial.identify(written)
+  }
+
+  none
+}
+
 pub fn Model.identify(edit self, written: Written) -> Int {
-  by_doi = @first_meant(earlier => written.doi is not none and earlier.doi == written.doi)
-  by_name = @first_meant(earlier => written.name.title is not none and earlier.name == written.name)
+  by_doi = @with_doi(written)
+  by_spelling =
+    @first_meant(earlier => written.name.title is not none and earlier.name == written.name)
+  by_name = by_spelling
     else @entries.first_where(
       entry => entry.name.title is not none and entry.name == written.name
     )?.id
@@ -135,6 +168,8 @@ pub fn Model.identify(edit self, written: Written) -> Int {
 
   @entry(id).fill_in(written.name, written.parts)
   @references.push((written, id))
+  is_new_doi = written.doi is not none and by_doi is none
+  if is_new_doi or by_spelling is none { @spellings.push((written.name, id)) }
   id
 }
 
