@@ -18,11 +18,6 @@ SPEC.md is silent on these. Each says what the service does today.
   the surname counts, so "Annual Report", 2019, is one work for the World Health Organization and
   the International Labour Organization, as is "Editorial" for Li, X. and Li, Y. Comparing more of
   the name would part those, and miss more duplicates.
-- **Is a DOI trusted when the titles differ?** Yes. So a paper that's cited with another's DOI is
-  taken for that one, and if both were in the queue, they merge. An assistant can also give an unread
-  work the decision of a DOI that has no title yet, by citing the two together, even if it was
-  waiting for the researcher. The alternatives are to refuse such a reference, or to let her undo a
-  merge.
 - **Should the researcher be told of duplicates that are left for her?** She isn't. She finds them
   by asking for a work's lookalikes. Until she merges them they count twice, and one assistant may
   judge both.
@@ -38,6 +33,7 @@ SPEC.md is silent on these. Each says what the service does today.
 5. Nobody is handed a work that someone else has claimed, or that's decided or suspended.
 6. No judgment is lost, and only the researcher changes a decision.
 7. Only a project's team can see it or change it.
+8. A refused request changes nothing.
 
 ## Other rules
 - Titles match whatever their case, accents, punctuation, spacing and first article. Of the
@@ -47,6 +43,12 @@ SPEC.md is silent on these. Each says what the service does today.
   in brackets. Without a comma some names are misread: "Wei LI" as Wei, and "Berg JAMM" as Jamm.
 - DOIs match whatever their case, label, link, dashes, invisible characters and closing `.`, `,` or
   `;`. A link's query or fragment, such as `?via=ihub`, isn't part of its DOI.
+- A reference conflicts if its DOI belongs to a titled work, its own title agrees with neither that
+  work's nor any of its spellings but for a subtitle or two typos, and it doesn't share both the first
+  author's surname and the year with the work as it's shown. A missing part is never shared. Works
+  entered earlier in the same request count. Any other DOI is trusted.
+- A work's spellings are those in its `written_as`: the references that brought a DOI, or a title,
+  author and year, that the project hadn't seen.
 - Two references with different DOIs are different works, until the researcher merges them. One with
   their shared title and no DOI means the work that was first entered under that title.
 - A reference with one work's DOI and another's title, author and year merges the two, if the second

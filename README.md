@@ -64,6 +64,10 @@ A reference is `{title?, authors?, year?, doi?}`, with at least a title or a DOI
 `limit` of up to 200. Pass its `next` as `from` for the following page, or `skip` for the queue and
 lookalikes. A write may carry an `idempotency-key` header, which makes it safe to retry.
 
+A request in which a reference has another paper's DOI gets 409 `doi_conflict`. Its `field` names the
+first such DOI, as in `citations[1].doi`, and its message gives the known work's title. Nothing is
+saved, not even a judgment, and the claim stays, so correct the reference and send it all again.
+
 **Ranking.** Uncertain calls come first. Otherwise a work scores, for each accepted paper that cites
 it and has a trail, 1000 × (accepted + 1) / (decided + 2), counted over that paper's references. So
 papers whose references keep being accepted draw the readers. Ties go to the shorter trail, and

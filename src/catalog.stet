@@ -206,8 +206,39 @@ fn may_merge_unasked(state: State, viewer: Viewer, a: WorkId, b: WorkId) -> Bool
   }
 }
 
-// Returns the work that a reference means, and adds one if it's new.
-pub fn identify(edit state: State, viewer: Viewer, reference: Reference, now: Moment) -> WorkId {
+// Refuses a reference that has this work's DOI, but seems to be about another paper.
+fn require_no_conflict(state: State, viewer: Viewer, id: WorkId, reference: Reference, field: Str) {
+  title = reference.title_key() else return
+  shown = reference_of(state, viewer, id)
+  known_title = shown.title else return
+  if has_title_like(shown, title)
+      or reference.shares_surname_and_year(shown)
+      or spellings(state, viewer, id).any(spelling => has_title_like(spelling, title)) {
+    return
+  }
+
+  // A sentence's values go to the sender, and stay out of the log.
+  conflict = error.conflict("the DOI belongs to another work", code: "doi_conflict")
+  fail error.with_sentence(
+    error.with_field(conflict, "{field}.doi"),
+    `the DOI belongs to "{title}"`,
+    [("title", known_title)],
+  )
+}
+
+fn has_title_like(reference: Reference, title_key: Str) -> Bool {
+  reference.title_key() is some(own) and lookalikes.are_similar(own, title_key)
+}
+
+// Returns the work that a reference means, and adds one if it's new. `field` is its place in the
+// request.
+pub fn identify(
+  edit state: State,
+  viewer: Viewer,
+  reference: Reference,
+  field: Str,
+  now: Moment,
+) -> WorkId {
   claim state.differs_only_in_catalog(old state, viewer.project())
   claim if succeeds { state.carries_on(old state, viewer.project(), now) }
   claim if succeeds and (old state).has_sound_catalog() {
@@ -217,6 +248,9 @@ pub fn identify(edit state: State, viewer: Viewer, reference: Reference, now: Mo
 
   by_doi = with_doi(state, viewer, reference)
   by_name = with_name(state, viewer, reference)
+  if by_doi is some(owner) and by_name != owner {
+    require_no_conflict(state, viewer, owner, reference, field)
+  }
 
   // Where each has a DOI, only the DOIs can say that they're the same work.
   namesake = if (by_name else shown_with_name(state, viewer, reference)) is some(named)
@@ -284,7 +318,7 @@ pub fn add_citations(
         and every id in cited { state.meant_by(viewer.project(), id) is not none }
     }
 
-    cited.push(identify(edit state, viewer, reference, now))
+    cited.push(identify(edit state, viewer, reference, "citations[{at}]", now))
   }
 
   // A later reference may have merged an earlier one's work, or the citing paper itself.

@@ -1,5 +1,6 @@
 import json
-import server/scenarios { Reply }
+import tasks
+import server/scenarios { Reply, checkpoint }
 import ./mentions { mice, nurses }
 import ./model { Parts }
 import ./team { new_team, with_server }
@@ -63,5 +64,50 @@ test "a DOI is trusted with a like title, the same author and year, or a known s
     expect team.enter(1, [Parts { ..translated, authors: ["Berg J"], year: 2001 }]).json_at("cites")
       == "[2]"
     expect team.enter(1, [translated]).json_at("cites") == "[2]"
+  })
+}
+
+test "the known work's title goes to the sender as it's written, and not to the log" {
+  with_server(() => {
+    (team, title) = (new_team(), `The "{title}" of <i>Mäuse</i>`)
+    _ = team.start("Why we nap", [])
+    since = checkpoint()
+    refused = team.enter(1, [Parts { ..mice, title }, mistyped, mistyped])
+    expect refused.text_at("message") == "the DOI belongs to \"{title}\""
+    expect refused.text_at("field") == "citations[1].doi" and team.counts() == [1, 0, 0, 0]
+    expect not since.was_logged("Mäuse")
+  })
+}
+
+test "a starting paper isn't saved if one of its citations has its DOI" {
+  with_server(() => {
+    team = new_team()
+    start = json.object().put("reference", mice).put("citations", [mistyped]).finish()
+    expect_conflict(team.ann.post("{team.path}/starts", start), "citations[0].doi")
+    expect team.counts() == [0, 0, 0, 0]
+  })
+}
+
+test "a title may have two typos in the spelling of a merged work, but not three" {
+  with_server(() => {
+    team = new_team()
+    _ = team.start("Why we nap", [])
+    _ = team.enter(1, [mice, Parts { title: "Souris qui dorment" }])
+    _ = team.merge(2, 3)
+    (two, three) = (Parts { title: "Sourix qui dormant" }, Parts { title: "Sourix qua dormant" })
+    expect_conflict(team.enter(1, [Parts { ..three, doi: mice.doi }]), "citations[0].doi")
+    expect team.enter(1, [Parts { ..two, doi: mice.doi }]).json_at("cites") == "[2]"
+  })
+}
+
+test "of two unlike papers that are sent at once with one new DOI, one is refused" {
+  with_server(() => {
+    team = new_team()
+    _ = team.start("Why we nap", [])
+    statuses = simulate(only: [], () => {
+      tasks.map_index(2, i => team.enter(1, [[mice, mistyped][i]]).status())
+    })
+
+    expect statuses.sorted() == [200, 409] and team.counts() == [1, 0, 1, 0]
   })
 }

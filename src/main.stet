@@ -18,6 +18,7 @@ import ./projects
 import ./reading
 import ./reports
 import ./state { database }
+import ./views
 
 // A project's texts can only be read for a member of its team, or by the rules on each change.
 claim never uses private_rows.read_as except [
@@ -59,7 +60,7 @@ fn main() {
         port,
         http_config,
         sign_in,
-        http.coded_errors,
+        views.show_error,
         add_routes,
         store: database.upkeep(),
       )

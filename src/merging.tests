@@ -1,4 +1,7 @@
+import json
 import server/scenarios { Reply }
+import ./mentions { mice }
+import ./model { Parts }
 import ./team { Team, ids_at, new_team, with_server }
 
 with scenarios
@@ -93,9 +96,13 @@ test "a mistyped DOI doesn't swap a paper on the reading list for one that nobod
   with_server(() => {
     team = new_team()
     _ = team.start("S", [])
-    _ = enter(team, 1, `{"citations":[{"title":"Dreams of mice","doi":"10.1/a"}]}`)
-    _ = team.start("Why we nap", [])
-    _ = enter(team, 1, `{"citations":[{"title":"Why we nap","doi":"10.1/a"}]}`)
+
+    // With the same author and year, the DOI isn't refused as a conflict.
+    (known, status) = each((Parts { title: "Dreams of mice", doi: mice.doi }, 409), (mice, 200))
+    naps = Parts { ..known, title: "Why we nap", doi: none }
+    _ = team.enter(1, [known])
+    _ = team.ann.post("{team.path}/starts", json.object().put("reference", naps).finish())
+    expect team.enter(1, [Parts { ..naps, doi: mice.doi }]).status() == status
 
     expect team.ann.get("{team.path}/reading-list").text_at("items.1.reference.title")
       == "Why we nap"

@@ -40,7 +40,7 @@ fn enter_start(edit state: State, tx: Tx, viewer: Viewer, reference: Reference) 
   claim state.adds_only_rulings(old state, viewer.project())
   claim if succeeds { state.carries_on(old state, viewer.project(), tx.now) }
 
-  id = catalog.identify(edit state, viewer, reference, tx.now)
+  id = catalog.identify(edit state, viewer, reference, "reference", tx.now)
   judging.rule(edit state, tx, viewer, id, :accepted, "a starting paper")
   catalog.edit_work(edit state, viewer, id, work => work.is_start = true)
   id

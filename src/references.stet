@@ -38,6 +38,14 @@ pub fn Reference.name_key(self) -> Text? {
   "{year}/{@surname_key() else ""}/{try @title_key()}"
 }
 
+// Here a part that's missing is never shared.
+pub fn Reference.shares_surname_and_year(self, other: Reference) -> Bool {
+  @year is not none
+    and @year == other.year
+    and @surname_key() is some(ours)
+    and other.surname_key() == ours
+}
+
 // Adds the parts that only `other` has.
 pub fn Reference.completed_by(self, other: Reference) -> Reference {
   Reference {

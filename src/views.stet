@@ -1,4 +1,5 @@
 // The shapes that several routes read or send.
+import error
 import json { Json }
 import server/http
 import server/store
@@ -36,4 +37,17 @@ pub fn trail(state: State, viewer: Viewer, survey: Survey, id: WorkId) -> List<T
 // The items that a request's `skip` and `limit` ask for.
 pub fn part<T>(items: [T], skip: Size, limit: PageSize) -> [T] {
   items[min(skip, items.size)..].first_items(limit)
+}
+
+// The library's reply to a failure would leave out a conflict's sentence, which quotes a title.
+pub fn show_error(request: http.Request, failure: error.Error) -> http.Response {
+  code = http.error_code(request, failure)
+  if code != "doi_conflict" { return http.coded_errors(request, failure) }
+
+  (sentence, values) = failure.sentence() else panic("a conflict has no sentence")
+  var message = sentence
+  for (name, value) in values { message = message.replace("\{{name}}", value) }
+  body =
+    json.object().put("error", code).put("message", message).put("field", error.field_of(failure))
+  http.json(failure.status, body.finish())
 }
