@@ -1,6 +1,6 @@
 import json
 import server/scenarios { Reply }
-import ./mentions { mice }
+import ./mentions { mice, nurses }
 import ./model { Parts }
 import ./team { Team, ids_at, new_team, with_server }
 
@@ -134,5 +134,23 @@ test "a reference that's written just as a merged work is shown means that work"
     shown = team.show(2).json_at("reference")
     expect enter(team, 1, "\{\"citations\":[{shown}]}").json_at("cites") == "[2]"
     expect team.claim_next(team.bo).status() == 204
+  })
+}
+
+test "a reference doesn't pass a decision to a work that's waiting for the researcher" {
+  with_server(() => {
+    team = new_team()
+    _ = team.start("Why we nap", [])
+    _ = team.enter(1, [nurses, Parts { doi: "10.1000/9" }])
+    for reader in [team.bo, team.cy] { _ = team.judge(reader, 2, "unsure") }
+    _ = team.judge(team.bo, 3, "reject")
+
+    body = json.object().put("citations", [Parts { ..nurses, doi: "10.1000/9" }]).finish()
+    sender = if each(false, true) { team.ann } else { team.bo }
+    expect sender.post("{team.work(1)}/citations", body).json_at("cites") == "[3]"
+    expect ids_at(team.queue("stage=researcher"), "items") == [2]
+    expect ids_at(team.ann.get("{team.work(2)}/lookalikes"), "items") == [3]
+
+    expect team.merge(2, 3).int_at("id") == 2 and team.show(2).text_at("status") == "rejected"
   })
 }
