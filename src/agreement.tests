@@ -376,3 +376,26 @@ test "claims and doubts agree with the model after a merge of any two works" {
     }
   })
 }
+
+// Work 3 has a title and work 5 a DOI, and then a reference has both.
+test "a reference that joins any two works merges them when the model does" {
+  set_time_limit(5m)
+  with_server(() => {
+    team = new_team()
+    (doi, both) = (Mention { paper: :c, form: :doi }, Mention { paper: :c, form: :both })
+    for first in standings(2) {
+      for second in standings(4) {
+        bare: List<Step> = [:cite(0, [doi])]
+        steps = bare + first + second + [:cite(0, [both]), :cite(0, [titled(:c), doi])]
+        compare(team.with_new_sessions().with_new_project(), steps)
+      }
+    }
+  })
+}
+
+// A work that's unread, or that one or two readers were unsure of, and that may then be decided.
+fn standings(work: u8) -> List<List<Step>> {
+  once: List<Step> = [:claim_chosen(:bo, work), :judge_chosen(:bo, work, :unsure)]
+  twice = once + [:claim_chosen(:cy, work), :judge_chosen(:cy, work, :unsure)]
+  [[], once, twice, [:decide(work, false)], twice + [:decide(work, true)]]
+}

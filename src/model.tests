@@ -158,7 +158,11 @@ pub fn Model.identify(edit self, written: Written) -> Int {
       is_settled = x.is_accepted is not none and y.is_accepted is not none
       is_unread = x.is_accepted is none and y.is_accepted is none
       is_alike = x.name.title is none or x.name.title == y.name.title
-      if not @has_doi(named) and not is_settled and (is_unread or is_alike) { @merge(known, named) }
+      is_hers = [x, y].any(entry => entry.is_accepted is none and entry.readers.size >= 2)
+      if not @has_doi(named) and not is_settled and (is_unread or (is_alike and not is_hers)) {
+        @merge(known, named)
+      }
+
       @current(known)
     }
     (some(known), none) => known

@@ -123,6 +123,14 @@ fn guard_reading(before: State, after: State, edit tx: Tx) {
 
   tx.guard_rule("only the researcher changes a decision", stands)
 
+  left_to_her = after.works.all_changes(before.works, (key, old_work, _) => {
+    was = old_work else return true
+    work = after.work_now(key) else return false
+    before.is_researcher(key.0, tx.user_id) or not was.awaits_researcher() or work.decision is none
+  })
+
+  tx.guard_rule("only the researcher decides a work that two readers were unsure of", left_to_her)
+
   // These are proved from a sound state, which every change leaves sound.
   if not tx.skips_proof {
     proved require if before.is_sound() { after.lists_readers() }
@@ -130,6 +138,7 @@ fn guard_reading(before: State, after: State, edit tx: Tx) {
     proved require if before.is_sound() { once }
     proved require if before.is_sound() { after.takes_no_claim(before, tx.now) }
     proved require if before.is_sound() { stands }
+    proved require if before.is_sound() { left_to_her }
   }
 }
 

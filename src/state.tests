@@ -30,7 +30,10 @@ fn sample_state() -> State {
 
 // Returns the name of the rule that `user_id` breaks by making this edit, or else "".
 fn broken_rule(user_id: Str, make_edit: fn(edit State)) -> Text {
-  before = sample_state()
+  broken_rule_from(sample_state(), user_id, make_edit)
+}
+
+fn broken_rule_from(before: State, user_id: Str, make_edit: fn(edit State)) -> Text {
   var after = copy before, tx = saved_state.fake_tx(user_id, Moment.epoch())
   make_edit(edit after)
   saved_state.run_rules(before, after, edit tx)
@@ -129,6 +132,24 @@ test "a merged id leads to a work, and is no longer one" {
     merge_2_into(edit state, 1)
     state.citations.put(("p", 1, 2), ())
   }) == rule
+}
+
+test "only the researcher decides a work that two readers were unsure of" {
+  her_rule = "only the researcher decides a work that two readers were unsure of"
+  (user, rule) = each(("ann", ""), ("bo", her_rule))
+  var doubted = sample_state()
+  judge_as(edit doubted, "bo")
+  expect broken_rule_from(doubted, user, state => {
+    _ = state.works.update(("p", 2), work => work.decide(:rejected))
+  }) == rule
+
+  expect broken_rule_from(doubted, user, state => {
+    merge_2_into(edit state, 1)
+    _ = state.works.update(("p", 1), work => work.readers.push("bo"))
+  }) == rule
+
+  // After one reader's doubt, anyone's merge may still decide it.
+  expect broken_rule(user, state => merge_2_into(edit state, 1)) == ""
 }
 
 // Expects that Ann can call `add_row` `room` times in one change, and no more.

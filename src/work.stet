@@ -58,6 +58,11 @@ pub fn Work.stage(self) -> Stage {
   }
 }
 
+// Two different readers were unsure of it, and nobody has decided it since.
+pub fn Work.awaits_researcher(self) -> Bool {
+  @decision is none and @readers.any(reader => reader != @readers[0])
+}
+
 // A claim is of use while it runs, if its holder could still judge the work.
 spec fn is_of_use(hold: Hold?, work: Work, now: Moment) -> Bool {
   hold is some(held)
