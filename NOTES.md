@@ -34,6 +34,7 @@ SPEC.md is silent on these. Each says what the service does today.
 6. No judgment is lost, and only the researcher changes a decision.
 7. Only a project's team can see it or change it.
 8. A refused request changes nothing.
+9. Only the researcher decides a work that two readers were unsure of.
 
 ## Other rules
 - Titles match whatever their case, accents, punctuation, spacing and first article. Of the
@@ -53,7 +54,9 @@ SPEC.md is silent on these. Each says what the service does today.
   their shared title and no DOI means the work that was first entered under that title.
 - A reference with one work's DOI and another's title, author and year merges the two, if the second
   has no DOI and at least one is undecided. If one is decided and both have titles, those have to
-  agree too, but for a subtitle or two typos. Otherwise the reference means the work with the DOI.
+  agree too, but for a subtitle or two typos. Whoever sends it, it never merges a decided work with
+  an undecided one that two readers were unsure of. Where it doesn't merge them, it means the work
+  with the DOI, and fills in that one's missing parts.
 - An accepted work can't be merged with a rejected one. The researcher makes them agree first.
 - A merged work keeps the lower id, and the other id still leads to it. It keeps the judgments of
   both, so it may show two by an assistant who read both before anyone knew that they were one.

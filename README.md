@@ -84,11 +84,12 @@ The proofs take the store library's word for how it saves, finds and counts rows
   one reader judged can still be merged afterward, and the researcher's own rulings don't count.
 - Only the researcher changes a decision that has been made. An assistant's reference can still
   merge an unread work with a decided one, and that they look like the same paper is only tested.
+- Only the researcher decides a work that two readers were unsure of, even by a merge.
 - A work's claim doesn't pass to someone else while it runs, unless its holder has judged the work.
   A merge can end a claim, as NOTES.md says.
 - Every citation joins two different works, and every spelling and merged id leads to a work.
 
-The last four are proved from an empty store onward, so they say nothing of rows that an earlier
+The last five are proved from an empty store onward, so they say nothing of rows that an earlier
 version saved. The rules also guard each change as it runs, apart from the one about spellings.
 
 **Proved of the functions that the routes call,** for any works and citations, loops included. That
@@ -106,6 +107,8 @@ a route passes them the right values, and puts their answers in its reply, is on
 - A reader gets a claim exactly when the work is waiting, they haven't judged it, fewer than two
   readers have, and nobody else has claimed it. Their judgment is recorded exactly when that's still
   so and their claim is running. Nobody is sent away while there's such a work with no claim.
+- Entering a reference, whoever sends it, leaves a work that two readers were unsure of undecided.
+  Making it a starting paper then accepts it.
 - Combining two entries for a work keeps the decision, the readers of both and the earlier first
   decision. It keeps the first of their claims whose holder could still judge it. Moving one entry's
   citations to the other loses none but those between the two, and adds no others.

@@ -193,8 +193,11 @@ pub fn complete_reference(edit state: State, viewer: Viewer, id: WorkId, other: 
 }
 
 // A DOI may be mistyped, and that mustn't take a paper off the researcher's list or decide one that
-// nobody has read. So a decision only passes to an unread work that looks like the same paper.
+// nobody has read. So a decision only passes to an unread work that looks like the same paper,
+// and never to one that's hers to decide.
 fn may_merge_unasked(state: State, viewer: Viewer, a: WorkId, b: WorkId) -> Bool {
+  if merging.settles_doubt(state, viewer, a, b) { return false }
+
   match [a, b].count(id => work_of(state, viewer, id).decision is not none) {
     0 => true
     1 => {
@@ -243,6 +246,7 @@ pub fn identify(
   claim if succeeds { state.carries_on(old state, viewer.project(), now) }
   claim if succeeds and (old state).has_sound_catalog() {
     state.keeps_decisions(old state, viewer.project())
+      and state.keeps_doubts(old state, viewer.project())
       and state.works.row(viewer.key(result)) is not none
   }
 
@@ -275,6 +279,7 @@ pub fn identify(
   prove state.carries_on(old state, viewer.project(), now)
   prove if (old state).has_sound_catalog() {
     state.keeps_decisions(old state, viewer.project())
+      and state.keeps_doubts(old state, viewer.project())
       and state.works.row(viewer.key(id)) is not none
   }
 
@@ -304,6 +309,7 @@ pub fn add_citations(
   claim if succeeds { state.carries_on(old state, viewer.project(), now) }
   claim if succeeds and (old state).has_sound_catalog() {
     state.keeps_decisions(old state, viewer.project())
+      and state.keeps_doubts(old state, viewer.project())
   }
 
   if not citations.is_empty() and not work_of(state, viewer, from).is_accepted() {
@@ -315,6 +321,7 @@ pub fn add_citations(
     invariant cited.size == at and state.carries_on(old state, viewer.project(), now)
     invariant if (old state).has_sound_catalog() {
       state.keeps_decisions(old state, viewer.project())
+        and state.keeps_doubts(old state, viewer.project())
         and every id in cited { state.meant_by(viewer.project(), id) is not none }
     }
 

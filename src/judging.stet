@@ -59,6 +59,7 @@ fn add_judgment(
   }
 
   claim if succeeds { state.carries_on(old state, viewer.project(), tx.now) }
+  claim if succeeds { state.keeps_doubts(old state, viewer.project()) }
 
   reading.require_open(survey, viewer, id, tx.now)
   if catalog.work_of(state, viewer, id).holder(tx.now) is none {

@@ -13,6 +13,12 @@ pub fn merge(edit state: State, viewer: Viewer, a: WorkId, b: WorkId, now: Momen
     state.keeps_decisions(old state, viewer.project())
   }
 
+  claim if succeeds
+      and (old state).has_sound_catalog()
+      and not settles_doubt(old state, viewer, a, b) {
+    state.keeps_doubts(old state, viewer.project())
+  }
+
   claim if succeeds {
     result == min(a, b) and (a == b or state.works.row((viewer.project(), result)) is not none)
   }
@@ -35,6 +41,13 @@ pub fn merge(edit state: State, viewer: Viewer, a: WorkId, b: WorkId, now: Momen
   redirect(edit state, viewer, gone, kept)
   prove if (old state).has_sound_citations() { state.has_sound_citations() }
   kept
+}
+
+// Whether merging these would decide a work that's waiting for the researcher.
+pub fn settles_doubt(state: State, viewer: Viewer, a: WorkId, b: WorkId) -> Bool {
+  (x, y) = (catalog.work_of(state, viewer, a), catalog.work_of(state, viewer, b))
+  (x.awaits_researcher() and y.decision is not none)
+    or (y.awaits_researcher() and x.decision is not none)
 }
 
 // Has `gone`, and each id that led to it, lead to `kept`.

@@ -125,8 +125,9 @@ fn guard_reading(before: State, after: State, edit tx: Tx) {
 
   left_to_her = after.works.all_changes(before.works, (key, old_work, _) => {
     was = old_work else return true
-    work = after.work_now(key) else return false
-    before.is_researcher(key.0, tx.user_id) or not was.awaits_researcher() or work.decision is none
+    before.is_researcher(key.0, tx.user_id)
+      or not was.awaits_researcher()
+      or after.work_now(key)?.decision is none
   })
 
   tx.guard_rule("only the researcher decides a work that two readers were unsure of", left_to_her)
@@ -138,7 +139,11 @@ fn guard_reading(before: State, after: State, edit tx: Tx) {
     proved require if before.is_sound() { once }
     proved require if before.is_sound() { after.takes_no_claim(before, tx.now) }
     proved require if before.is_sound() { stands }
-    proved require if before.is_sound() { left_to_her }
+    proved require if before.is_sound() {
+      every project: Text {
+        before.is_researcher(project, tx.user_id) or after.keeps_doubts(before, project)
+      }
+    }
   }
 }
 

@@ -92,6 +92,16 @@ pub spec fn State.keeps_decisions(self, was: State, project: Str) -> Bool {
   }
 }
 
+// Every id whose work was waiting for the researcher in `was` still means one that is.
+pub spec fn State.keeps_doubts(self, was: State, project: Str) -> Bool {
+  opaque
+  every id: WorkId {
+    if was.meant_by(project, id) is some(earlier) and earlier.awaits_researcher() {
+      @meant_by(project, id) is some(work) and work.awaits_researcher()
+    }
+  }
+}
+
 // No work that's still there has been taken from a reader since `was`.
 pub spec fn State.keeps_holds(self, was: State, now: Moment) -> Bool {
   opaque

@@ -60,6 +60,11 @@ pub fn Work.stage(self) -> Stage {
 
 // Two different readers were unsure of it, and nobody has decided it since.
 pub fn Work.awaits_researcher(self) -> Bool {
+  claim result
+    == (@decision is none and any a in @readers {
+      any b in @readers { a != b }
+    })
+
   @decision is none and @readers.any(reader => reader != @readers[0])
 }
 
@@ -123,6 +128,12 @@ pub fn Work.merged_with(self, other: Work, now: Moment) -> Work? {
 
   claim every reader: Text {
     if result is some(merged) and @is_safe_for(reader, now) { merged.is_safe_for(reader, now) }
+  }
+
+  claim if result is some(merged)
+      and merged.decision is none
+      and (@awaits_researcher() or other.awaits_researcher()) {
+    merged.awaits_researcher()
   }
 
   if @decision is some(ours) and other.decision is some(theirs) and ours != theirs { return none }
