@@ -1,4 +1,6 @@
+import json
 import server/scenarios
+import ./model { Parts }
 import ./team { ids_at, new_team, with_server }
 
 with scenarios
@@ -95,5 +97,20 @@ test "a DOI that was copied from a browser or a PDF means the same work" {
 
     entered = team.bo.post("{team.work(1)}/citations", "\{\"citations\":[{citations.join(",")}]}")
     expect entered.json_at("cites") == "[2,2]"
+  })
+}
+
+fn genome(author_count: Size) -> Parts {
+  authors = List.filled_by(author_count, i => "Author{i}, A.")
+  Parts { title: "The mouse genome", authors, year: 2002 }
+}
+
+test "a consortium's paper is taken, and shown with its first 100 authors" {
+  with_server(() => {
+    team = new_team()
+    _ = team.start("Why we nap", [])
+    expect team.enter(1, [genome(3_000)]).json_at("cites") == "[2]"
+    expect team.show(2).json_at("reference") == json.encode(genome(100))
+    expect team.enter(1, [genome(1)]).json_at("cites") == "[2]"
   })
 }
