@@ -114,3 +114,30 @@ test "a consortium's paper is taken, and shown with its first 100 authors" {
     expect team.enter(1, [genome(1)]).json_at("cites") == "[2]"
   })
 }
+
+test "wherever a reference is sent, it may have any number of authors, and the first 100 are kept" {
+  with_server(() => {
+    team = new_team()
+    for count in [0, 1, 99, 100, 101, 50_000] {
+      (sent, kept) = (genome(count), json.encode(genome(min(count, 100))))
+      start = json.object().put("reference", Parts { title: "S" })
+      for (route, body) in [
+        ("starts", json.object().put("reference", sent).finish()),
+        ("starts", start.put("citations", [sent]).finish()),
+        ("works/1/citations", json.object().put("citations", [sent]).finish()),
+        (
+          "works/2/judgments",
+          json.object().put("verdict", "accept").put("citations", [sent]).finish(),
+        ),
+      ] {
+        fresh = team.with_new_project()
+        _ = fresh.start("S", ["A"])
+        _ = fresh.claim_work(fresh.ann, 2)
+        status = if route.ends_with("citations") { 200 } else { 201 }
+        expect (count, fresh.ann.post("{fresh.path}/{route}", body).status()) == (count, status)
+        shown = fresh.show(3)
+        expect shown.json_at("reference") == kept and shown.json_at("written_as") == "[{kept}]"
+      }
+    }
+  })
+}
