@@ -77,4 +77,6 @@ SPEC.md is silent on these. Each says what the service does today.
 - A researcher can have 100 projects. A project can have 100 members, 50,000 works, and 200,000 each
   of citations, spellings and judgments. A request can have 1,000 references, in 2 MB.
 - A work's title can have 500 characters, a project's 200, the criteria 10,000 and a note 4,000. A
-  reference can have 100 authors. One that takes over 8 KB once its ligatures are expanded gets 413.
+  reference that takes over 8 KB once its ligatures are expanded gets 413.
+- A reference can have any number of authors, of whom the first 100 are kept. Each needs 1 to 200
+  characters, even one that isn't kept.

@@ -5,12 +5,12 @@ import server/private_rows { Private }
 import ./access { Viewer }
 import ./lookalikes
 import ./merging
-import ./references { Reference }
+import ./references { Reference, SentReference }
 import ./state { Judgment, Spelling, State }
 import ./trails { Graph, Survey }
 import ./work { Work, WorkId }
 
-pub type Bibliography = List<Reference> where it.size <= 1_000
+pub type Bibliography = List<SentReference> where it.size <= 1_000
 
 pub fn work_of(state: State, viewer: Viewer, id: WorkId) -> Work {
   state.works.get(viewer.key(id)) else panic("a work is missing")
@@ -302,7 +302,7 @@ pub fn add_citations(
   edit state: State,
   viewer: Viewer,
   from: WorkId,
-  citations: [Reference],
+  citations: [SentReference],
   now: Moment,
 ) -> Entered {
   claim state.differs_only_in_catalog(old state, viewer.project())
@@ -317,7 +317,7 @@ pub fn add_citations(
   }
 
   var cited = List<WorkId>()
-  for at, reference in citations {
+  for at, sent in citations {
     invariant cited.size == at and state.carries_on(old state, viewer.project(), now)
     invariant if (old state).has_sound_catalog() {
       state.keeps_decisions(old state, viewer.project())
@@ -325,7 +325,7 @@ pub fn add_citations(
         and every id in cited { state.meant_by(viewer.project(), id) is not none }
     }
 
-    cited.push(identify(edit state, viewer, reference, "citations[{at}]", now))
+    cited.push(identify(edit state, viewer, sent.kept(), "citations[{at}]", now))
   }
 
   // A later reference may have merged an earlier one's work, or the citing paper itself.

@@ -9,7 +9,7 @@ import ./judging
 import ./lookalikes
 import ./merging
 import ./projects
-import ./references { Reference }
+import ./references { Reference, SentReference }
 import ./state { database, State }
 import ./trails { Status }
 import ./views { PageSize, TrailStep }
@@ -33,7 +33,7 @@ pub fn add_routes(edit router: http.Router<Text>) {
   })
 }
 
-data NewStart is Json { reference: Reference, citations: Bibliography = [] }
+data NewStart is Json { reference: SentReference, citations: Bibliography = [] }
 
 fn enter_start(edit state: State, tx: Tx, viewer: Viewer, reference: Reference) -> WorkId {
   claim state.has_same_readings(old state)
@@ -50,7 +50,7 @@ fn add_start(caller: SignedIn<Text>, request: Request, project: Str, new: NewSta
   database.write(request, caller, (state, tx) => {
     viewer = access.writer_for(state, tx, project)
     viewer.require_researcher()
-    id = enter_start(edit state, tx, viewer, new.reference)
+    id = enter_start(edit state, tx, viewer, new.reference.kept())
     Created(catalog.add_citations(edit state, viewer, id, new.citations, tx.now)).respond()
   })
 }

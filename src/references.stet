@@ -3,12 +3,14 @@ import json { Json }
 import text_search
 import unicode
 
+const max_authors = 100
+
 pub type Title = Text
   where it.char_count() <= 500 and not unicode.trim(it).is_empty(),
     "must have 1 to 500 characters, and not be blank"
 
 pub type Author = Text where 1 <= it.char_count() <= 200
-pub type Authors = List<Author> where it.size <= 100
+pub type Authors = List<Author> where it.size <= max_authors
 pub type Year = Int where -9999 <= it <= 9999
 pub type Doi = Text where it.size <= 300 and bare_doi(it) is not none, "isn't a DOI"
 
@@ -20,6 +22,20 @@ pub data Reference {
 } where title is not none or doi is not none, "needs a title or a DOI"
 
 pub Reference is Json { writes_null = true }
+
+// A reference in a request, which may have more authors than are kept.
+pub data SentReference {
+  title: Title? = none,
+  authors: List<Author> = [],
+  year: Year? = none,
+  doi: Doi? = none,
+} where title is not none or doi is not none, "needs a title or a DOI"
+
+pub SentReference is Json
+
+pub fn SentReference.kept(self) -> Reference {
+  Reference { title: @title, authors: @authors.first_items(max_authors), year: @year, doi: @doi }
+}
 
 // A DOI that has nothing but stray marks after its slash is kept as it was written.
 pub fn Reference.doi_key(self) -> Text? {
