@@ -1,5 +1,6 @@
 import json
 import server/scenarios
+import ./mentions { mice }
 import ./model { Parts }
 import ./team { ids_at, new_team, with_server }
 
@@ -139,5 +140,26 @@ test "wherever a reference is sent, it may have any number of authors, and the f
         expect shown.json_at("reference") == kept and shown.json_at("written_as") == "[{kept}]"
       }
     }
+  })
+}
+
+test "a backslash, a closing slash or an unpaired bracket isn't part of a DOI" {
+  with_server(() => {
+    team = new_team()
+    _ = team.start("Why we nap", [])
+    _ = team.enter(1, [mice])
+    for (doi, id) in [
+      ("10.1000/182)", 2),
+      ("https://doi.org/10.1000/182/", 2),
+      (`10.1000/182\`, 2),
+      (`10.1000/a\_1`, 3),
+      ("10.1000/a_1", 3),
+      ("10.1000/b(1)", 4),
+      ("10.1000/b(1", 5),
+    ] {
+      expect (doi, team.enter(1, [Parts { doi }]).int_at("cites.0")) == (doi, id)
+    }
+
+    expect team.show(3).text_at("reference.doi") == `10.1000/a\_1`
   })
 }
