@@ -29,6 +29,37 @@ test "each DOI has itself as its key, whatever was picked up in copying it" {
   }
 }
 
+// Each run of up to three marks that may follow a DOI.
+fn endings() -> List<Text> {
+  marks = ["", ")", "/", `\`, ".", ",", ";"]
+  marks.flat_map(a => marks.flat_map(b => marks.map(c => "{a}{b}{c}")))
+}
+
+// Brackets and slashes can be a DOI's own too.
+test "each DOI has itself as its key, whatever marks follow it and wherever it's escaped" {
+  suffix = each("182", "a_1", "b(1)", "b((1))", "a)b", "a)(b)", "(a/)", "a/b", "s01(97)11-0", "é")
+  doi = "10.1000/{suffix}"
+  escaped = suffix.char_list().map(c => "\\{c}").join("")
+  for ending in endings() {
+    for copied in [suffix + ending, escaped + ending] {
+      for written in [
+        "10.1000/{copied}",
+        "https://doi.org/10.1000/{copied}?via=ihub",
+        "https://doi.org/10.1000/{copied}\\#\\sec1",
+        "https://doi.org/10.1000/{copied.percent_encode()}",
+      ] {
+        expect (written, key_of(written)) == (written, some(doi))
+      }
+    }
+  }
+}
+
+test "a DOI that's nothing but marks after its slash doesn't lose them" {
+  doi = each("10.1/)", "10.1//", `10.1/\`, "10.1/)/")
+  expect key_of(doi) == doi
+}
+
+expect key_of("10.1/b(1") == "10.1/b(1" and key_of("10.1/b((1)/") == "10.1/b((1)"
 expect key_of("https://doi.org/10.1/x;2-#") == "10.1/x;2-#"
 expect key_of("https://doi.org/10.1/?a") == "10.1/?a"
 
@@ -150,4 +181,5 @@ test "reading a DOI never panics" (written: Text) {
   _ = bare_doi(written)
   _ = bare_doi("https://doi.org/10.1/{written}")
   _ = without_stray_marks("https://doi.org/10.1/{written}")
+  if Doi.of("10.1/{written}") is some(doi) { expect key_of(doi) is not none }
 }
