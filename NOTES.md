@@ -42,8 +42,10 @@ SPEC.md is silent on these. Each says what the service does today.
   "10000". A missing author or year matches only a missing one.
 - An author's surname comes before any comma, and isn't initials, "Jr.", "3rd", "et al." or anything
   in brackets. Without a comma some names are misread: "Wei LI" as Wei, and "Berg JAMM" as Jamm.
-- DOIs match whatever their case, label, link, dashes, invisible characters and closing `.`, `,` or
-  `;`. A link's query or fragment, such as `?via=ihub`, isn't part of its DOI.
+- DOIs match whatever their case, label, link, dashes, invisible characters and backslashes, and any
+  closing `.`, `,`, `;`, `/` or `)` that has no `(` to pair with. A link's query or fragment, such as
+  `?via=ihub`, isn't part of its DOI. One with a stray mark before its first slash, such as
+  `10.1000\/182`, isn't a DOI, and gets 400.
 - A reference conflicts if its DOI belongs to a titled work, its own title agrees with neither that
   work's nor any of its spellings but for a subtitle or two typos, and it doesn't share both the first
   author's surname and the year with the work as it's shown. A missing part is never shared. Works

@@ -40,7 +40,11 @@ pub fn SentReference.kept(self) -> Reference {
 // A DOI that has nothing but stray marks after its slash is kept as it was written.
 pub fn Reference.doi_key(self) -> Text? {
   written = try @doi
-  bare_doi(without_stray_marks(written)) else bare_doi(written)
+  doi = try (bare_doi(without_stray_marks(written)) else bare_doi(written))
+
+  // A link may have had backslashes that were percent-encoded.
+  trimmed = without_stray_ending(doi.replace(`\`, ""))
+  if trimmed.has('/') { trimmed } else { doi }
 }
 
 pub fn Reference.title_key(self) -> Text? { plain_title(try @title) }
@@ -93,10 +97,11 @@ fn bare_doi(written: Str) -> Text? {
   doi
 }
 
-// Removes what copying adds to a DOI: invisible characters, typeset dashes, and a link's query or
-// fragment. Those two have to begin with a letter, since many DOIs end in a # of their own.
+// Removes what copying adds to a DOI: invisible characters, backslashes, typeset dashes, and a
+// link's query or fragment. Those two have to begin with a letter, since many DOIs end in a # of
+// their own.
 fn without_stray_marks(written: Str) -> Text {
-  visible = without(written, c => is_invisible(c))
+  visible = without(written, c => c == '\\' or is_invisible(c))
   text = unicode.split_where(visible, c => unicode.category(c).label == "Pd").join("-")
   if not text.lower_ascii().contains("doi.org/") { return text }
 
@@ -105,6 +110,19 @@ fn without_stray_marks(written: Str) -> Text {
   }
 
   text
+}
+
+// Removes any closing slashes, punctuation and brackets that weren't opened, in whatever order.
+fn without_stray_ending(doi: Str) -> Text {
+  var unclosed = 0, end: Size = 0
+  for at, byte in doi.bytes {
+    if byte == '/' or trailing_punctuation.has(byte) or (byte == ')' and unclosed == 0) { continue }
+    if byte == '(' { unclosed += 1 }
+    if byte == ')' { unclosed -= 1 }
+    end = at + 1
+  }
+
+  doi.first_bytes(end)
 }
 
 // Marks count because they're the vowels of some scripts, and + and # because C, C++ and C# differ.
