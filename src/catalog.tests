@@ -155,3 +155,28 @@ test "however a work's parts were gathered, citing it as it's shown adds no work
     }
   }
 }
+
+// A build that read tags and marks as letters saved each of these as a work of its own.
+test "duplicates that are already saved stay apart, however they're cited again" {
+  ways = [
+    Reference { title: "Sleep in <i>flies</i>" },
+    Reference { title: "Sleep in flies" },
+    Reference { title: "Sleep in <b>flies</b>", doi: "10.1/a" },
+    Reference { title: "Sleep in <em>flies</em>", doi: "10.1/a)" },
+    Reference { doi: "10.1/a/" },
+  ]
+
+  (first, second) = (each(0..ways.size), each(0..ways.size))
+  (empty, viewer) = new_project()
+  var state = empty
+  saved: List<Reference> = [ways[first], ways[second]]
+  for reference in saved {
+    add_spelling(edit state, viewer, add_work(edit state, viewer, reference), reference)
+  }
+
+  for reference in saved + saved {
+    expect try_identify(edit state, viewer, reference) is some(1 | 2)
+  }
+
+  expect work_ids(state) == [1, 2]
+}

@@ -99,6 +99,40 @@ test "titles that differ in a letter, a number or a sign stay apart" {
 
 expect plain_title("´") != ""
 
+fn key_of_title(title: Title) -> Text? { Reference { title }.title_key() }
+
+test "a plain tag around any part of a title, in any case, leaves its key as it was" {
+  title = each("The CO2 of mice", "10 2 &amp; é", "<5 and >9", "???", "´")
+  letters = title.char_list().map(c => "{c}")
+  for name in ["i", "b", "em", "strong", "sub", "sup", "scp"].flat_map(tag => in_each_case(tag))
+      + ["Sub"] {
+    for to in 0..=letters.size {
+      for from in 0..=to {
+        pieces = letters[..from] + ["<{name}>"] + letters[from..to] + ["</{name}>"] + letters[to..]
+        tagged = pieces.join("")
+        expect (tagged, key_of_title(tagged)) == (tagged, key_of_title(title))
+      }
+    }
+  }
+}
+
+test "anything else between < and > is still read as words" {
+  (title, key) = each(
+    ("x <u>y</u>", "xuyu"),
+    ("x <i class=a>y", "xiclassay"),
+    ("x <i/> < i> <i > <//i>", "xiiii"),
+    ("x <img> <i", "ximgi"),
+    ("x i> ＜i＞", "xii"),
+    ("x <<b>i>", "xi"),
+    ("x <5 and >9", "x5and9"),
+  )
+
+  expect key_of_title(title) == key
+}
+
+// An empty key would match, and look like, every other.
+expect key_of_title("<i></i>") == "ii" and key_of_title("<b> </b>") == "bb"
+
 test "a surname is found in each style of citation" {
   author = each(
     "van der Berg, J. A.",
