@@ -38,8 +38,9 @@ SPEC.md is silent on these. Each says what the service does today.
 
 ## Other rules
 - Titles match whatever their case, accents, punctuation, spacing and first article. Of the
-  symbols only `+`, `#` and `&` count. Markup such as `<i>` is read as letters, and "10,000" isn't
-  "10000". A missing author or year matches only a missing one.
+  symbols only `+`, `#` and `&` count. The plain opening and closing tags `i`, `b`, `em`, `strong`,
+  `sub`, `sup` and `scp` are ignored in either case, unless the title has nothing else. Other markup
+  is read as letters, and "10,000" isn't "10000". A missing author or year matches only a missing one.
 - An author's surname comes before any comma, and isn't initials, "Jr.", "3rd", "et al." or anything
   in brackets. Without a comma some names are misread: "Wei LI" as Wei, and "Berg JAMM" as Jamm.
 - DOIs match whatever their case, label, link, dashes, invisible characters and backslashes, and any
@@ -59,6 +60,8 @@ SPEC.md is silent on these. Each says what the service does today.
   agree too, but for a subtitle or two typos. Whoever sends it, it never merges a decided work with
   an undecided one that two readers were unsure of. Where it doesn't merge them, it means the work
   with the DOI, and fills in that one's missing parts.
+- Duplicates that were saved before their tags or DOI marks were ignored stay apart until the
+  researcher merges them. Meanwhile their shared title or DOI means the one that had it first.
 - An accepted work can't be merged with a rejected one. The researcher makes them agree first.
 - A merged work keeps the lower id, and the other id still leads to it. It keeps the judgments of
   both, so it may show two by an assistant who read both before anyone knew that they were one.

@@ -157,6 +157,13 @@ fn with_name(state: State, viewer: Viewer, reference: Reference) -> WorkId? {
   first_work(state, viewer, state.spellings.all_with_key(it => it.name, key).limit(1).values())
 }
 
+// Whether any of this work's spellings has the reference's name.
+fn has_name(state: State, viewer: Viewer, id: WorkId, reference: Reference) -> Bool {
+  key = (copy viewer.project(), reference.name_key() else return false)
+  rows = state.spellings.all_with_key(it => it.name, key).values()
+  rows.any(row => current(state, viewer, viewer.open(row).work) == id)
+}
+
 // A work's parts may have come from several references, so that no spelling has its whole name.
 fn shown_with_name(state: State, viewer: Viewer, reference: Reference) -> WorkId? {
   claim if result is some(id) { state.works.row(viewer.key(id)) is not none }
@@ -269,8 +276,12 @@ pub fn identify(
   // Restating the claims after each edit keeps their proof quick.
   prove state.carries_on(old state, viewer.project(), now)
 
-  // A reference with one work's DOI and another's name shows that they're one.
-  if namesake is some(other) and may_merge_unasked(state, viewer, id, other) {
+  // A reference with one work's DOI and another's name shows that they're one. If both have that
+  // name already, they were saved when titles matched less well, and are left for the researcher.
+  if namesake is some(other)
+      and other != id
+      and not has_name(state, viewer, id, reference)
+      and may_merge_unasked(state, viewer, id, other) {
     id = merging.merge(edit state, viewer, id, other, now)
   }
 

@@ -47,7 +47,12 @@ pub fn Reference.doi_key(self) -> Text? {
   if trimmed.has('/') { trimmed } else { doi }
 }
 
-pub fn Reference.title_key(self) -> Text? { plain_title(try @title) }
+// A title that's nothing but tags keeps them.
+pub fn Reference.title_key(self) -> Text? {
+  written = try @title
+  untagged = without_tags(written)
+  plain_title(if unicode.trim(untagged).is_empty() { written } else { untagged })
+}
 
 pub fn Reference.surname_key(self) -> Text? { surname(try @authors.first()) }
 
@@ -137,6 +142,25 @@ fn split_words(text: Str) -> List<Text> {
 }
 
 fn fold(text: Str) -> Text { text_search.fold(unicode.fold_full(unicode.nfkc(text))) }
+
+const tags: List<Text> = ["i", "b", "em", "strong", "sub", "sup", "scp"]
+
+// Removes the plain opening and closing tags that publishers put in titles.
+fn without_tags(title: Str) -> Text {
+  var untagged = ""
+  for at, piece in title.split('<').list() {
+    (inside, after) = piece.cut('>')
+    if at == 0 {
+      untagged.add(piece)
+    } else if after is some(text) and tags.has(inside.trim_prefix("/").lower_ascii()) {
+      untagged.add(text)
+    } else {
+      untagged.add("<{piece}")
+    }
+  }
+
+  untagged
+}
 
 // Spaces are left out, so that "data base", "data-base" and "database" agree.
 fn plain_title(title: Str) -> Text {
