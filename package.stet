@@ -8,3 +8,7 @@ limits src/main.stet
   may edit ($DATA or data) including $MORE_DATA
   // The rules in src/rules.stet are proved for every route, with none left out.
   nobody may use saved_state.Tx.skip_proof
+  // An account is only made by joining, which src/main.stet has a claim about.
+  nobody may use members.add_account, members.add_admin_from_env, members.add_admin_from_env_with
+  nobody may use members.sign_up, members.sign_up_and_log_in, members.sign_up_with_identity
+  nobody may use members.sign_up_as_guest

@@ -27,6 +27,9 @@ claim never uses private_rows.read_as except [
   state.State.rules,
 ]
 
+// Only `join` makes accounts. package.stet rules out the library's other ways.
+claim never uses members.sign_up_by_name except [accounts.join]
+
 fn add_routes(edit router: http.Router<Text>) {
   accounts.add_routes(edit router)
   projects.add_routes(edit router)
