@@ -2,10 +2,6 @@
 
 ## Open questions
 SPEC.md is silent on these. Each says what the service does today.
-- **Who may sign up, and how much may one account store?** Anyone, and the quotas count rows and not
-  bytes. So one account can fill the server's memory: 75 requests of 2 MB did that at 512 MB. Every
-  team's new references then get 507, and nothing can be deleted. The alternatives are sign-up by
-  invitation, or an allowance in bytes with a way to delete a project.
 - **What becomes of an accepted paper that loses its trail?** It stays accepted and on the reading
   list, with no trail. Its citations give no trail and no rank to other works until it has one again.
 - **Is a work "unread" once someone was unsure of it, or has claimed it?** Yes. Anything that's
@@ -35,6 +31,7 @@ SPEC.md is silent on these. Each says what the service does today.
 7. Only a project's team can see it or change it.
 8. A refused request changes nothing.
 9. Only the researcher decides a work that two readers were unsure of.
+10. While `JOIN_CODE` is set, nobody gets an account without it. It's never in a reply or the log.
 
 ## Other rules
 - Titles match whatever their case, accents, punctuation, spacing and first article. Of the
@@ -78,6 +75,10 @@ SPEC.md is silent on these. Each says what the service does today.
 - A reader may hold several claims. The researcher may release anyone's, and removing an assistant
   releases theirs and keeps their judgments.
 - The researcher may claim and judge as an assistant does, and so be the second reader.
+- A missing or wrong code gets 403 `wrong_code`, before the name and password are looked at. Wrong
+  codes aren't counted or slowed. Changing `JOIN_CODE` ends no account or session.
+- The quotas count rows and not bytes, so anyone who has an account can fill the server's memory.
+  Every team's new references then get 507.
 - Accounts and projects can't be deleted. A session ends 30 days after its login.
 - A researcher can have 100 projects. A project can have 100 members, 50,000 works, and 200,000 each
   of citations, spellings and judgments. A request can have 1,000 references, in 2 MB.

@@ -7,7 +7,13 @@ the recent rate of useful finds.
 
 ## Running it
 `stet build` writes tmp/main. It listens on `HOST`:`PORT` (127.0.0.1:8080), and keeps its data in
-the folder `DATA` (data/). With it running:
+the folder `DATA` (data/).
+
+**Set `JOIN_CODE` before anyone else can reach the server,** and give it only to people you trust.
+Without it anyone can make an account, and any account can fill the server's memory. It needs at
+least 16 characters, or the server doesn't start. Choose one that can't be guessed.
+
+With the server running, and no `JOIN_CODE`:
 
 ```sh
 url=127.0.0.1:8080
@@ -36,7 +42,8 @@ curl -s $project/progress -H "$ann"
 ```
 
 ## Routes
-`POST /join` and `/login` take `{name, password}` and return a token, which `POST /logout` ends.
+`POST /join` and `/login` take `{name, password}` and return a token, which `POST /logout` ends. If
+`JOIN_CODE` is set, `/join` also needs exactly that text in `code`, and otherwise answers 403.
 `POST /projects` takes `{title, criteria}`, and `GET /projects` lists yours. The rest are under
 `/projects/:project`, for its team. Those marked * are for the researcher alone.
 
@@ -94,6 +101,9 @@ version saved. The rules also guard each change as it runs, apart from the one a
 
 **Proved of the functions that the routes call,** for any works and citations, loops included. That
 a route passes them the right values, and puts their answers in its reply, is only tested.
+- The check of a join code passes exactly when there's no code or the text is that code. Only
+  `POST /join` makes an account, and only after that check has passed. Reading the code from the
+  setting and from the request is only tested, as is keeping it out of replies and the log.
 - The graph that's loaded has exactly the project's stored works and citations.
 - An unread work is suspended exactly when no trail leads to it. Given the graphs before and after a
   reversal, the works listed are exactly the unread ones that had a trail and now have none. Each

@@ -12,3 +12,5 @@ limits src/main.stet
   nobody may use members.add_account, members.add_admin_from_env, members.add_admin_from_env_with
   nobody may use members.sign_up, members.sign_up_and_log_in, members.sign_up_with_identity
   nobody may use members.sign_up_as_guest
+  // The code for joining is only read where it's checked.
+  only src/access may use settings.Secret.expose

@@ -1,5 +1,7 @@
 // Who may do what. Other modules look inside rows only through a Viewer, and don't test roles.
 import error
+import settings
+import sha256
 import server/http { SignedIn }
 import server/private_rows { Private, Reader }
 import server/saved_state { Tx }
@@ -48,4 +50,28 @@ pub fn Viewer.require_researcher(self) {
 
 pub fn Viewer.require_self_or_researcher(self, member: Str) {
   if member != @member { @require_researcher() }
+}
+
+// Who may make an account. Without a code, anyone may.
+pub type Joining { code: settings.Secret? }
+
+// An empty code is too short, though `settings` takes it for one that isn't set.
+pub fn Joining.from_settings() -> Joining {
+  code = settings.secret("JOIN_CODE")
+  is_long_enough = code is some(secret) and secret.expose().char_count() >= 16
+  if Env.names().has("JOIN_CODE") and not is_long_enough {
+    fail settings.invalid("JOIN_CODE", "must have at least 16 characters")
+  }
+
+  Joining { code }
+}
+
+pub fn Joining.require_code(self, sent: Text?) {
+  claim succeeds
+    == (@code is not some(secret) or (sent is some(text) and text.bytes == secret.expose().bytes))
+
+  code = @code else return
+  if not (sent is some(text) and sha256.constant_time_eq(code.expose(), text)) {
+    fail error.forbidden("joining needs the right code", code: "wrong_code")
+  }
 }

@@ -1,7 +1,10 @@
 // Signing up, and logging in and out.
+import settings
+import server/account
 import server/http { Anyone, NoLimit, Request, Response, SignedIn }
 import server/members
 import server/verbs { Verbs }
+import ./access { Joining }
 import ./state { database }
 
 pub fn add_routes(edit router: http.Router<Text>) {
@@ -16,6 +19,16 @@ pub fn add_routes(edit router: http.Router<Text>) {
 
 // server/members limits the rate of these two itself.
 fn join(_: Anyone<NoLimit>, request: Request) -> Response {
+  claim before members.sign_up_by_name(_, _) {
+    any settings.Given<Joining>.get() returned joining {
+      Joining.require_code(joining, _) returned _
+    }
+  }
+
+  // A code that can't be read is a wrong one. It's checked first, so that a stranger can't learn
+  // which names are taken.
+  sent = account.text_if_sent(request, "code") catch _ { none }
+  settings.Given<Joining>.get().require_code(sent)
   members.sign_up_by_name(request, database)
 }
 

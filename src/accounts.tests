@@ -33,8 +33,8 @@ test "once JOIN_CODE is set, joining needs it, and logging in doesn't" {
 
 test "the server doesn't start with a JOIN_CODE of fewer than 16 characters" {
   short = each("", "short", "fifteen-letters", "ééééééééééééééé")
-  scenarios.run(main.main, autostart: false, settings: ["JOIN_CODE={short}"], () => {
-    server = start_command("")
+  scenarios.run(main.main, autostart: false, () => {
+    server = start_command("JOIN_CODE={short}")
     expect server.wait_for_exit(10s) == 2
     expect server.stderr().contains("JOIN_CODE: must have at least 16 characters")
     expect short == "" or not (server.stdout() + server.stderr()).contains(short)
