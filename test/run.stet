@@ -99,7 +99,8 @@ fn try_full_project(api: web.Client, project: Str) {
   timed("reversal", 200, () => send(api, "PUT", "/projects/{project}/works/1/decision", rejected))
 }
 
-// The longest references that fit in one body, each of which then merges two works.
+// The longest references that fit in one body, each of which then merges two works, and the most
+// authors.
 fn try_largest_bodies(api: web.Client, project: Str) {
   _ = api.post("/projects/{project}/starts", :json(`{"reference":{"title":"Start"}}`))
   whole = List.filled_by(longest_bibliography, i => Reference {
@@ -118,11 +119,30 @@ fn try_largest_bodies(api: web.Client, project: Str) {
     )
   }
 
+  // Each of these has a typo, so its title has to be compared, and the last has the wrong DOI.
+  var mistyped = List.filled_by(longest_bibliography, i => Reference {
+    ..whole[i],
+    title: "x{"é ".repeat(247)}{i}",
+  })
+
+  mistyped[longest_bibliography - 1] = Reference { title: "Owls", doi: whole[0].doi }
+  consortium = Reference { title: "The mouse genome", authors: List.filled(499_000, "A") }
+  for (label, status, body) in [
+    ("a conflict", 409, citing(mistyped)),
+    ("499,000 authors", 200, citing([consortium])),
+  ] {
+    timed(
+      label,
+      u16(status),
+      () => send(api, "POST", "/projects/{project}/works/1/citations", body),
+    )
+  }
+
   expect_counts(api, project, Counts {
-    found: 1_001,
+    found: 1_002,
     accepted: 1,
     rejected: 0,
-    waiting: 1_000,
+    waiting: 1_001,
     suspended: 0,
   })
 }
