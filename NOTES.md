@@ -1,24 +1,7 @@
 # Notes
 
 ## Open questions
-SPEC.md is silent on these. Each says what the service does today.
-- **What becomes of an accepted paper that loses its trail?** It stays accepted and on the reading
-  list, with no trail. Its citations give no trail and no rank to other works until it has one again.
-- **Is a work "unread" once someone was unsure of it, or has claimed it?** Yes. Anything that's
-  neither accepted nor rejected is unread, so it counts as waiting and can be suspended.
-- **Who reverses an acceptance, and to what?** Only the researcher, and the work is then rejected.
-  She may reverse a starting paper too, which then begins no trail.
-- **What if the second reader is unsure too?** The work waits for the researcher to decide it.
-- **How alike must two references be?** A wrong merge hides a paper, and can't be undone. So only
-  the same DOI, or the same title, first author and year, merges by itself. Only the last word of
-  the surname counts, so "Annual Report", 2019, is one work for the World Health Organization and
-  the International Labour Organization, as is "Editorial" for Li, X. and Li, Y. Comparing more of
-  the name would part those, and miss more duplicates.
-- **Should the researcher be told of duplicates that are left for her?** She isn't. She finds them
-  by asking for a work's lookalikes. Until she merges them they count twice, and one assistant may
-  judge both.
-- **Must someone agree to join a team?** No. Any researcher may add any account by its name, and add
-  it again after it leaves. The alternative is an invitation.
+None.
 
 ## Rules that must always hold
 1. An unread work is suspended exactly when no trail leads to it from a starting paper, even when
@@ -26,6 +9,7 @@ SPEC.md is silent on these. Each says what the service does today.
 2. No assistant judges the same work twice.
 3. The accepted, rejected, waiting and suspended counts add up to the distinct works found.
 4. One work is one entry, however its references are written, and different works stay apart.
+   README.md gives the limits of that matching.
 5. Nobody is handed a work that someone else has claimed, or that's decided or suspended.
 6. No judgment is lost, and only the researcher changes a decision.
 7. Only a project's team can see it or change it.
@@ -34,20 +18,30 @@ SPEC.md is silent on these. Each says what the service does today.
 10. While `JOIN_CODE` is set, nobody gets an account without it. It's never in a reply or the log.
 
 ## Other rules
-- Titles match whatever their case, accents, punctuation, spacing and first article. Of the
-  symbols only `+`, `#` and `&` count. The plain opening and closing tags `i`, `b`, `em`, `strong`,
-  `sub`, `sup` and `scp` are ignored in either case, unless the title has nothing else. Other markup
-  is read as letters, and "10,000" isn't "10000". A missing author or year matches only a missing one.
+- Anything that's neither accepted nor rejected is unread, even if someone has claimed it or was
+  unsure of it. So it counts as waiting, and can be suspended.
+- If the second reader is unsure too, the work waits for the researcher to decide it.
+- Only the researcher reverses an acceptance, and the work is then rejected. She may reverse a
+  starting paper too, which then begins no trail.
+- An accepted paper that loses its trail stays accepted and on the reading list, with no trail. Its
+  citations give no trail and no rank to other works until it has one again.
+- Only the same DOI, or the same title, first author's surname and year, merges by itself. No merge
+  can be undone.
+- Titles match whatever their case, accents, punctuation, spacing and first article. Of the symbols
+  only `+`, `#` and `&` count. The plain opening and closing tags `i`, `b`, `em`, `strong`, `sub`,
+  `sup` and `scp` are ignored in either case, unless the title has nothing else. Other markup is
+  read as letters, and "10,000" isn't "10000". A missing author or year matches only a missing one.
 - An author's surname comes before any comma, and isn't initials, "Jr.", "3rd", "et al." or anything
-  in brackets. Without a comma some names are misread: "Wei LI" as Wei, and "Berg JAMM" as Jamm.
+  in brackets. Only its last word counts. Without a comma, "Wei LI" is read as Wei, and "Berg JAMM"
+  as Jamm.
 - DOIs match whatever their case, label, link, dashes, invisible characters and backslashes, and any
-  closing `.`, `,`, `;`, `/` or `)` that has no `(` to pair with. A link's query or fragment, such as
-  `?via=ihub`, isn't part of its DOI. One with a stray mark before its first slash, such as
+  closing `.`, `,`, `;`, `/` or `)` that has no `(` to pair with. A link's query or fragment, such
+  as `?via=ihub`, isn't part of its DOI. One with a stray mark before its first slash, such as
   `10.1000\/182`, isn't a DOI, and gets 400.
 - A reference conflicts if its DOI belongs to a titled work, its own title agrees with neither that
-  work's nor any of its spellings but for a subtitle or two typos, and it doesn't share both the first
-  author's surname and the year with the work as it's shown. A missing part is never shared. Works
-  entered earlier in the same request count. Any other DOI is trusted.
+  work's nor any of its spellings but for a subtitle or two typos, and it doesn't share both the
+  first author's surname and the year with the work as it's shown. A missing part is never shared.
+  Works entered earlier in the same request count. Any other DOI is trusted.
 - A work's spellings are those in its `written_as`: the references that brought a DOI, or a title,
   author and year, that the project hadn't seen.
 - Two references with different DOIs are different works, until the researcher merges them. One with
@@ -59,6 +53,8 @@ SPEC.md is silent on these. Each says what the service does today.
   with the DOI, and fills in that one's missing parts.
 - Duplicates that were saved before their tags or DOI marks were ignored stay apart until the
   researcher merges them. Meanwhile their shared title or DOI means the one that had it first.
+- The researcher isn't told of duplicates that are left for her. She finds them by asking for a
+  work's lookalikes. Until she merges them they count twice, and one assistant may judge both.
 - An accepted work can't be merged with a rejected one. The researcher makes them agree first.
 - A merged work keeps the lower id, and the other id still leads to it. It keeps the judgments of
   both, so it may show two by an assistant who read both before anyone knew that they were one.
@@ -71,9 +67,11 @@ SPEC.md is silent on these. Each says what the service does today.
 - Starting papers count as accepted, and are left out of the recent rate. Making a known work a
   starting paper accepts it. One that's reversed and then accepted again is still a starting paper.
 - The recent rate orders works by their first decision, and counts those that are accepted now.
-- A claim on a work that's suspended stays until it runs out, but the work can't be judged meanwhile.
+- A claim on a work that's suspended stays until it runs out, but the work can't be judged
+  meanwhile.
 - A reader may hold several claims. The researcher may release anyone's, and removing an assistant
   releases theirs and keeps their judgments.
+- A researcher may add any account to her team by its name, unasked, and again after it leaves.
 - The researcher may claim and judge as an assistant does, and so be the second reader.
 - A missing or wrong code gets 403 `wrong_code`, before the name and password are looked at. Wrong
   codes aren't counted or slowed. Changing `JOIN_CODE` ends no account or session.

@@ -67,18 +67,45 @@ curl -s $project/progress -H "$ann"
 | `GET /reading-list` | The accepted papers, each with a shortest trail from a starting paper |
 | `GET /progress?window=` | The counts, and how many of the last 50 (or `window`) works decided are accepted |
 
-A reference is `{title?, authors?, year?, doi?}`, with at least a title or a DOI. A list takes a
-`limit` of up to 200. Pass its `next` as `from` for the following page, or `skip` for the queue and
-lookalikes. A write may carry an `idempotency-key` header, which makes it safe to retry.
+A reference is `{title?, authors?, year?, doi?}`, with at least a title or a DOI. Its first 100
+authors are kept. A list takes a `limit` of up to 200. Pass its `next` as `from` for the following
+page, or `skip` for the queue and lookalikes. A write may carry an `idempotency-key` header, which
+makes it safe to retry.
 
-A request in which a reference has another paper's DOI gets 409 `doi_conflict`. Its `field` names the
-first such DOI, as in `citations[1].doi`, and its message gives the known work's title. Nothing is
-saved, not even a judgment, and the claim stays, so correct the reference and send it all again.
+A request in which a reference has another paper's DOI gets 409 `doi_conflict`. Its `field` names
+the first such DOI, as in `citations[1].doi`, and its message gives the known work's title. Nothing
+is saved, not even a judgment, and the claim stays, so correct the reference and send it all again.
 
 **Ranking.** Uncertain calls come first. Otherwise a work scores, for each accepted paper that cites
 it and has a trail, 1000 × (accepted + 1) / (decided + 2), counted over that paper's references. So
 papers whose references keep being accepted draw the readers. Ties go to the shorter trail, and
 then the earlier find.
+
+## The limits of matching
+Two references mean one work if they have the same DOI, or else the same title, first author's
+surname and year. NOTES.md says what's ignored in comparing them.
+
+**Different papers can be taken for one,** and no merge can be undone.
+- Only a surname's last word counts. So without DOIs, "Annual Report", 2019, is one work for the
+  World Health Organization and the International Labour Organization, as is "Editorial" for Li, X.
+  and Li, Y.
+- A wrong DOI is still trusted if the two papers have the same first author and year, if one title
+  begins with the other or is within two typos of it, or if either has no title. A DOI that has no
+  title yet takes the first that's cited with it.
+
+**One paper can be entered twice.** It then counts twice, and one assistant may judge both entries.
+Nobody tells the researcher, who finds most of them among a work's lookalikes, and merges them.
+- Without a shared DOI, a typo, a lost subtitle, a translation, or a missing or different author or
+  year makes another work. So does any markup but the plain tags `i`, `b`, `em`, `strong`, `sub`,
+  `sup` and `scp`.
+- A name with no comma may be misread, so "Wei LI" doesn't match "Li, W.".
+- Different DOIs, such as a preprint's and the journal's, are different works.
+- A reference never merges two decided works, or a decided one with one that's waiting for the
+  researcher. Nor does it merge duplicates that were saved before tags and DOI marks were ignored.
+
+A title that's unlike its DOI's work is compared with each of that work's spellings. A request with
+1,000 such titles, for one work with 1,000 long spellings, runs out of time and gets 422. Nothing is
+saved, and it can be sent in parts.
 
 ## What's proved, and what isn't
 The proofs take the store library's word for how it saves, finds and counts rows.
@@ -126,7 +153,8 @@ a route passes them the right values, and puts their answers in its reply, is on
 **Only checked as the server runs:** the quotas, and that a new project, work or judgment doesn't
 take an id that's in use.
 
-**Only tested:** which references mean the same work, that a verdict or a reversal changes the
+**Only tested:** which references mean the same work, which ones conflict, that a refused request
+changes nothing, that a verdict or a reversal changes the
 work's status, that the citations entered are saved and kept, the ranking, that a trail is a
 shortest one, lookalikes, who may release a claim, that outsiders see nothing, and what survives
 races, crashes and disk faults.
@@ -135,9 +163,11 @@ races, crashes and disk faults.
   reversals, released, or left to run out. The works, counts, queue, claims, trails, rate and
   judgments all have to agree.
 - Every sequence of four references to two papers is tried against the model too, and so is a merge
-  of two works for each pair of eight histories of claims and judgments.
-- Apart from the model, no four such references may move a decision to another paper, and citing a
-  work as it's shown may never add one. Authors and DOIs are tried in many styles.
+  of two works for each pair of eight histories of claims and judgments, and a reference that joins
+  two works for each pair of five histories of doubts and decisions.
+- Apart from the model, no four such references may move a decision to another paper, or have a
+  paper taken for a work with neither its title nor its author and year. Citing a work as it's shown
+  may never add one. Authors, DOIs, tags and wrong join codes are tried in many styles.
 - An outsider has to get the same replies whether or not another team's project exists.
 - test/run.stet fills a project to 50,000 works and 200,000 citations. At that size a claim, a
   report or a reversal takes 30 to 80 ms.
