@@ -154,10 +154,9 @@ a route passes them the right values, and puts their answers in its reply, is on
 take an id that's in use.
 
 **Only tested:** which references mean the same work, which ones conflict, that a refused request
-changes nothing, that a verdict or a reversal changes the
-work's status, that the citations entered are saved and kept, the ranking, that a trail is a
-shortest one, lookalikes, who may release a claim, that outsiders see nothing, and what survives
-races, crashes and disk faults.
+changes nothing, that a verdict or a reversal changes the work's status, that the citations entered
+are saved and kept, the ranking, that a trail is a shortest one, lookalikes, who may release a
+claim, that outsiders see nothing, and what survives races, crashes and disk faults.
 - The server is compared with a plain model (src/model.tests) over random steps. Those have
   references with stray DOIs, authors and years, and claims that are held through merges and
   reversals, released, or left to run out. The works, counts, queue, claims, trails, rate and

@@ -259,6 +259,8 @@ pub fn identify(
 
   by_doi = with_doi(state, viewer, reference)
   by_name = with_name(state, viewer, reference)
+
+  // If the DOI's work has been spelled with this very name, there are no titles to compare.
   if by_doi is some(owner) and by_name != owner {
     require_no_conflict(state, viewer, owner, reference, field)
   }
