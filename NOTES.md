@@ -16,6 +16,9 @@ None.
 8. A refused request changes nothing.
 9. Only the researcher decides a work that two readers were unsure of.
 10. While `JOIN_CODE` is set, nobody gets an account without it. It's never in a reply or the log.
+11. Two works that the researcher has kept apart never become one, by any request or chain of merges,
+    until she withdraws that.
+12. Nobody is sent away while there's an unclaimed work that they could read.
 
 ## Other rules
 - Anything that's neither accepted nor rejected is unread, even if someone has claimed it or was
@@ -49,12 +52,24 @@ None.
 - A reference with one work's DOI and another's title, author and year merges the two, if the second
   has no DOI and at least one is undecided. If one is decided and both have titles, those have to
   agree too, but for a subtitle or two typos. Whoever sends it, it never merges a decided work with
-  an undecided one that two readers were unsure of. Where it doesn't merge them, it means the work
-  with the DOI, and fills in that one's missing parts.
+  an undecided one that two readers were unsure of, or two works that are kept apart. Where it
+  doesn't merge them, it means the work with the DOI, and fills in that one's missing parts.
 - Duplicates that were saved before their tags or DOI marks were ignored stay apart until the
   researcher merges them. Meanwhile their shared title or DOI means the one that had it first.
-- The researcher isn't told of duplicates that are left for her. She finds them by asking for a
-  work's lookalikes. Until she merges them they count twice, and one assistant may judge both.
+- Two works are lookalikes if, as they're shown, they have the same title, or the same first
+  author's surname and titles that agree but for a subtitle or two typos. They're an open pair
+  unless the researcher has kept them apart. Until she merges duplicates they count twice.
+- The list of open pairs goes on from the ids that its last pair had when it was shown. So a pair
+  that a merge moves before that place is only seen by starting again. As in the other lists, a
+  `from` that isn't a `next` gets the first page.
+- The researcher may rule on any two works, even if they don't look alike. An id in a ruling means
+  the work that it leads to after the rulings before it.
+- What was apart from either entry is apart from the merged work. Pairs that a merge makes the same
+  are then one pair, which counts once and is withdrawn at once.
+- For a reader, a work is a likely repeat if it's in an open pair with one that's decided, that they
+  have judged, or that anyone has a running claim on, even they themselves or on a suspended work.
+  It's handed out after everything else, even if it's a second reading, but can be claimed by its id.
+  So one assistant may still judge both entries for a paper.
 - An accepted work can't be merged with a rejected one. The researcher makes them agree first.
 - A merged work keeps the lower id, and the other id still leads to it. It keeps the judgments of
   both, so it may show two by an assistant who read both before anyone knew that they were one.
@@ -79,7 +94,8 @@ None.
   Every team's new references then get 507.
 - Accounts and projects can't be deleted. A session ends 30 days after its login.
 - A researcher can have 100 projects. A project can have 100 members, 50,000 works, and 200,000 each
-  of citations, spellings and judgments. A request can have 1,000 references, in 2 MB.
+  of citations, spellings, judgments and pairs kept apart. A request can have 1,000 references, in
+  2 MB, or 200 rulings. The ruling that would keep one pair too many apart gets 409 `pairs_apart`.
 - A work's title can have 500 characters, a project's 200, the criteria 10,000 and a note 4,000. A
   reference that takes over 8 KB once its ligatures are expanded gets 413.
 - A reference can have any number of authors, of whom the first 100 are kept. Each needs 1 to 200
