@@ -3,6 +3,7 @@ import error
 import json { Json }
 import server/private_rows { Private }
 import ./access { Viewer }
+import ./apart
 import ./lookalikes
 import ./merging
 import ./references { Reference, SentReference }
@@ -203,7 +204,7 @@ pub fn complete_reference(edit state: State, viewer: Viewer, id: WorkId, other: 
 // nobody has read. So a decision only passes to an unread work that looks like the same paper,
 // and never to one that's hers to decide.
 fn may_merge_unasked(state: State, viewer: Viewer, a: WorkId, b: WorkId) -> Bool {
-  if merging.settles_doubt(state, viewer, a, b) { return false }
+  if apart.has(state, viewer, a, b) or merging.settles_doubt(state, viewer, a, b) { return false }
 
   match [a, b].count(id => work_of(state, viewer, id).decision is not none) {
     0 => true

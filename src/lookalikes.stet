@@ -1,6 +1,7 @@
 // Works that may be duplicates, but not surely enough to merge without the researcher. One letter
 // is a typo in most titles, and the whole difference between micro- and macroeconomics.
 import ./access { Viewer }
+import ./apart
 import ./catalog
 import ./state { State }
 import ./work { WorkId }
@@ -26,7 +27,8 @@ pub fn are_similar(a: Str, b: Str) -> Bool {
   a.starts_with(b) or b.starts_with(a) or is_within(a.char_list(), b.char_list(), 2)
 }
 
-// Returns the other works that have this one's title, or its first author and a similar title.
+// Returns the other works that have this one's title, or its first author and a similar title, and
+// that aren't kept apart from it.
 pub fn of(state: State, viewer: Viewer, id: WorkId) -> List<WorkId> {
   reference = catalog.reference_of(state, viewer, id)
   title = reference.title_key() else return []
@@ -39,5 +41,5 @@ pub fn of(state: State, viewer: Viewer, id: WorkId) -> List<WorkId> {
     }
   }
 
-  found.keys().filter(other => other != id).sorted()
+  found.keys().filter(other => other != id and not apart.has(state, viewer, id, other)).sorted()
 }

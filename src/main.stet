@@ -12,6 +12,7 @@ import server/private_rows
 import server/saved_state
 import ./access
 import ./accounts
+import ./duplicates
 import ./judging
 import ./papers
 import ./projects
@@ -34,6 +35,7 @@ fn add_routes(edit router: http.Router<Text>) {
   accounts.add_routes(edit router)
   projects.add_routes(edit router)
   papers.add_routes(edit router)
+  duplicates.add_routes(edit router)
   reading.add_routes(edit router)
   judging.add_routes(edit router)
   reports.add_routes(edit router)

@@ -4,7 +4,7 @@ import server/access_test { Customer }
 import server/request_search
 import server/scenarios { Reply, anonymous, kill, start }
 import server/two_worlds
-import ./team { Team, brief, new_team, sign_up, with_server }
+import ./team { Team, brief, different, new_team, same, sign_up, with_server }
 
 with scenarios
 
@@ -95,6 +95,7 @@ fn set_up_customer(name: Str) -> Customer {
   _ = team.decide(3, "rejected")
   _ = team.decide(3, "accepted")
   _ = team.merge(5, 6)
+  _ = team.rule([different(2, 3), same(5, 6)])
   Customer {
     people: [team.ann, team.bo],
     refused: [
@@ -102,6 +103,7 @@ fn set_up_customer(name: Str) -> Customer {
       (team.bo, "POST /projects/:project/assistants"),
       (team.bo, "POST /projects/:project/starts"),
       (team.bo, "POST /projects/:project/works/:id/merge"),
+      (team.bo, "POST /projects/:project/duplicates"),
     ],
     leavers: [(team.di, team.ann.new_request("DELETE", team.seat_of(team.di), ""))],
   }
@@ -128,6 +130,7 @@ test "an outsider can't tell that a project exists, or what's in it" {
       _ = hidden.start("S", ["A", "B", "C"])
       _ = hidden.judge(hidden.bo, 2, "accept", ["D"])
       _ = hidden.merge(3, 4)
+      _ = hidden.rule([different(2, 3)])
       _ = hidden.claim_next(hidden.bo)
       hidden.ann.get(hidden.path)
     })

@@ -10,6 +10,11 @@ pub const mice = Parts {
 
 pub const nurses = Parts { title: "Shift work in nurses", authors: ["Okafor, N."], year: 2010 }
 
+// Lookalikes of those two.
+pub const undated = Parts { ..mice, year: none, doi: none }
+pub const review = Parts { ..mice, title: "Dreams of mice: a review", doi: none }
+pub const typo = Parts { ..nurses, title: "Shift work in nurces" }
+
 // There are only six papers, so that random citations often repeat and form loops.
 pub table Paper | author: Text? | year: Int? {
   a             | none          | none

@@ -1,6 +1,7 @@
 // Making one work of two that turn out to be the same.
 import error
 import ./access { Viewer }
+import ./apart
 import ./catalog
 import ./state { State }
 import ./work { WorkId }
@@ -26,6 +27,9 @@ pub fn merge(edit state: State, viewer: Viewer, a: WorkId, b: WorkId, now: Momen
   claim if a == b { identical(state, old state) }
 
   if a == b { return a }
+  if apart.has(state, viewer, a, b) {
+    fail error.conflict("the researcher has kept the two apart", code: "kept_apart")
+  }
 
   (kept, gone) = (min(a, b), max(a, b))
   other = catalog.work_of(state, viewer, gone)
@@ -38,6 +42,7 @@ pub fn merge(edit state: State, viewer: Viewer, a: WorkId, b: WorkId, now: Momen
   catalog.complete_reference(edit state, viewer, kept, reference)
   state.references.remove(viewer.key(gone))
   move_citations(edit state, viewer, gone, kept)
+  apart.move(edit state, viewer, gone, kept)
   redirect(edit state, viewer, gone, kept)
   prove if (old state).has_sound_citations() { state.has_sound_citations() }
   kept

@@ -49,6 +49,8 @@ fn Entry.fill_in(edit self, name: Name, parts: Parts) {
   if @shown.doi is none { @shown.doi = parts.doi }
 }
 
+pub data Ruling is Json { a: Int, b: Int, same: Bool }
+
 pub data Judged { id: Int, reader: Text, verdict: Text, is_ruling: Bool }
 
 // All but `entries` are logs, which keep the ids that the works had at the time.

@@ -4,6 +4,7 @@ import server/http { Created, Reply, Request, Response, SignedIn }
 import server/saved_state { Tx }
 import server/verbs { Verbs }
 import ./access { Viewer }
+import ./apart
 import ./catalog { Bibliography }
 import ./judging
 import ./lookalikes
@@ -122,6 +123,7 @@ data WorkDetail {
   written_as: List<Reference>,
   cites: List<WorkId>,
   cited_by: List<WorkId>,
+  apart_from: List<WorkId>,
   judgments: List<JudgmentView>,
 }
 
@@ -141,6 +143,7 @@ fn show(caller: SignedIn<Text>, request: Request, project: Str, id: Int) -> Work
       written_as: catalog.spellings(state, viewer, found),
       cites: catalog.cites(state, viewer, found),
       cited_by: catalog.cited_by(state, viewer, found),
+      apart_from: apart.from(state, viewer, found),
       judgments: catalog.judgments(state, viewer, found).map(judgment => JudgmentView {
         reader: judgment.reader,
         verdict: judgment.verdict,

@@ -15,6 +15,7 @@ inline fn all_worked_on(before: State, after: State, rule: fn(Str) -> Bool) -> B
   after.works.all_changes(before.works, (key, _, _) => rule(key.0))
     and after.citations.all_changes(before.citations, (key, _, _) => rule(key.0))
     and after.merges.all_changes(before.merges, (key, _, _) => rule(key.0))
+    and after.apart.all_changes(before.apart, (key, _, _) => rule(key.0))
     and after.references.all_changes(before.references, (key, _, _) => rule(key.0))
     and after.spellings.all_changes(before.spellings, (key, _, _) => rule(key.0))
     and after.judgments.all_changes(before.judgments, (key, _, _) => rule(key.0))

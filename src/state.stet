@@ -82,6 +82,17 @@ CitationIndexes is store.Indexes<Citation, ()> {
   fn add_keys(edit self, key: Citation, _row: ()) { @cited.add((key.0, key.2)) }
 }
 
+// A project, and the lower and higher ids of two of its works.
+pub type PairKey = (Text, WorkId, WorkId)
+
+pub fn pair_key(project: Str, a: WorkId, b: WorkId) -> PairKey { (project, min(a, b), max(a, b)) }
+
+pub data PairIndexes { higher: store.Index<(Text, WorkId)> }
+
+PairIndexes is store.Indexes<PairKey, ()> {
+  fn add_keys(edit self, key: PairKey, _row: ()) { @higher.add((key.0, key.2)) }
+}
+
 pub type Note = Text where it.char_count() <= 4_000
 
 // A ruling is the researcher's own decision, which she may make as often as she likes.
@@ -115,6 +126,9 @@ pub type State {
   // The work that each merged id now means. Spellings and judgments keep the id that they had.
   pub merges: store.Table<(Text, WorkId), WorkId, store.InMemory, MergeIndexes> = store.Table(),
 
+  // The works that the researcher has said are different, by the ids that they have now.
+  pub apart: store.Table<PairKey, (), store.InMemory, PairIndexes> = store.Table(),
+
   // The fullest description that's known of each work.
   pub references: store.Table<(
     Text,
@@ -143,6 +157,7 @@ pub State is saved_state.Stored {
       works: _,
       citations: _,
       merges: _,
+      apart: _,
       references: _,
       spellings: _,
       judgments: _,

@@ -67,6 +67,7 @@ test "only its team changes a project's works" {
   (user, rule) = each(("bo", ""), ("eve", "only its team changes a project's works"))
   expect broken_rule(user, state => state.works.put(("p", 3), Work {})) == rule
   expect broken_rule(user, state => state.citations.put(("p", 2, 1), ())) == rule
+  expect broken_rule(user, state => state.apart.put(("p", 1, 2), ())) == rule
   expect broken_rule(user, state => state.references.put(("p", 2), Private("p", reference))) == rule
   expect broken_rule(user, state => state.spellings.put(("p", 0), Private("p", spelling))) == rule
 }

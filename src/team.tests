@@ -2,7 +2,7 @@
 import json
 import server/scenarios { Reply, TestClient, anonymous, as_user }
 import ./main
-import ./model { Parts }
+import ./model { Parts, Ruling }
 
 pub fn with_server(scene: fn()) { scenarios.run(main.main, scene) }
 
@@ -86,6 +86,13 @@ pub fn Team.decide(self, id: Int, decision: Str) -> Reply {
 
 pub fn Team.merge(self, id: Int, duplicate: Int) -> Reply {
   @ann.post("{@work(id)}/merge", json.object().put("duplicate", duplicate).finish())
+}
+
+pub fn same(a: Int, b: Int) -> Ruling { Ruling { a, b, same: true } }
+pub fn different(a: Int, b: Int) -> Ruling { Ruling { a, b, same: false } }
+
+pub fn Team.rule(self, rulings: [Ruling]) -> Reply {
+  @ann.post("{@path}/duplicates", json.object().put("rulings", rulings).finish())
 }
 
 pub fn Team.cite(self, id: Int, cites: [Str]) -> Reply {

@@ -1,0 +1,105 @@
+import json
+import server/scenarios { Reply, kill, start }
+import ./mentions { mice, nurses, review, typo, undated }
+import ./model { Parts }
+import ./team { Team, different, ids_at, new_team, same, with_server }
+
+with scenarios
+
+// Works 2, 4 and 6 look alike, and so do 3 and 5.
+fn team_with_duplicates() -> Team {
+  team = new_team()
+  _ = team.start("Why we nap", [])
+  citations = [Parts { ..mice, doi: none }, nurses, undated, typo, review, Parts { title: "Owls" }]
+  expect team.enter(1, citations).json_at("cites") == "[2,3,4,5,6,7]"
+  team
+}
+
+fn Team.lookalikes(self, id: Int) -> List<Int> {
+  ids_at(@ann.get("{@work(id)}/lookalikes"), "items")
+}
+
+fn expect_refused(reply: Reply, status: Int, code: Str, field: Str) {
+  expect reply.status() == status
+  expect reply.text_at("error") == code and reply.text_at("field") == field
+}
+
+test "the researcher's rulings are carried out in order, and outlast a restart" {
+  with_server(() => {
+    team = team_with_duplicates()
+    rulings = [same(2, 4), different(4, 6), same(5, 3), same(4, 2)]
+    body = json.object().put("rulings", rulings).finish()
+    expect team.bo.post("{team.path}/duplicates", body).status() == 403
+
+    reply = team.rule(rulings)
+    expect reply.status() == 200 and reply.body == `{"merged":2}`
+    for _ in 0..2 {
+      expect team.counts() == [1, 0, 4, 0]
+      expect team.show(2).json_at("apart_from") == "[6]"
+      expect team.show(6).json_at("apart_from") == "[2]"
+      expect team.lookalikes(2) == [] and team.lookalikes(6) == []
+      kill()
+      start([])
+    }
+  })
+}
+
+test "the first ruling that fails refuses them all" {
+  with_server(() => {
+    team = team_with_duplicates()
+    _ = team.decide(3, "accepted")
+    _ = team.decide(5, "rejected")
+    expect_refused(team.rule([same(2, 4), same(3, 5)]), 409, "decisions_differ", "rulings[1]")
+    expect_refused(team.rule([same(2, 4), different(4, 2)]), 409, "same_work", "rulings[1]")
+    expect_refused(team.rule([different(2, 6), same(2, 99)]), 404, "not_found", "rulings[1]")
+    expect_refused(team.rule([different(0, 2), same(3, 5)]), 404, "not_found", "rulings[0]")
+    expect_refused(team.rule([different(3, 5), same(3, 5)]), 409, "kept_apart", "rulings[1]")
+    for count in [0, 201] {
+      expect team.rule(List.filled(Size(count), same(2, 4))).status() == 400
+    }
+
+    expect team.ann.post("{team.path}/duplicates", `{"rulings":[{"a":2,"b":4}]}`).status() == 400
+
+    expect team.counts() == [2, 1, 4, 0]
+    expect team.lookalikes(2) == [4, 6] and team.lookalikes(3) == [5]
+    expect team.rule(List.filled(200, same(2, 4))).int_at("merged") == 1
+  })
+}
+
+test "keeping works apart changes no status or claim, and can be repeated" {
+  with_server(() => {
+    team = team_with_duplicates()
+    _ = team.claim_work(team.bo, 4)
+    queue = team.queue().body
+    rulings = [different(4, 7), different(4, 2), different(2, 4), different(1, 4)]
+    for _ in 0..2 { expect team.rule(rulings).int_at("merged") == 0 }
+    expect team.queue().body == queue and team.counts() == [1, 0, 6, 0]
+    expect team.show(4).json_at("apart_from") == "[1,2,7]" and team.lookalikes(4) == [6]
+  })
+}
+
+test "what was apart from either entry is apart from the merged work" {
+  with_server(() => {
+    team = team_with_duplicates()
+    expect team.rule([different(4, 6)]).status() == 200
+    expect_refused(team.rule([same(2, 4), same(2, 6)]), 409, "kept_apart", "rulings[1]")
+    expect team.merge(2, 4).status() == 200
+    refused = team.merge(6, 2)
+    expect refused.status() == 409 and refused.text_at("error") == "kept_apart"
+
+    _ = team.rule([different(2, 7), different(3, 5), same(6, 7), same(5, 6)])
+    expect team.show(7).json_at("apart_from") == "[2,3]"
+    expect team.show(4).json_at("apart_from") == "[5]"
+  })
+}
+
+test "a reference that would have merged two works that are apart means the one with the DOI" {
+  with_server(() => {
+    team = new_team()
+    _ = team.start("Why we nap", [])
+    _ = team.enter(1, [mice, review])
+    _ = team.rule([different(2, 3)])
+    expect team.enter(1, [Parts { ..review, doi: mice.doi }]).json_at("cites") == "[2]"
+    expect team.enter(1, [review]).json_at("cites") == "[3]" and team.counts() == [1, 0, 2, 0]
+  })
+}
