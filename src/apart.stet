@@ -23,6 +23,11 @@ pub fn keep(edit state: State, viewer: Viewer, a: WorkId, b: WorkId) {
   state.apart.put(pair_key(viewer.project(), a, b), ())
 }
 
+pub fn withdraw(edit state: State, viewer: Viewer, a: WorkId, b: WorkId) {
+  if not has(state, viewer, a, b) { fail error.not_found() }
+  state.apart.remove(pair_key(viewer.project(), a, b))
+}
+
 // What was apart from `gone` is now apart from `kept`.
 pub fn move(edit state: State, viewer: Viewer, gone: WorkId, kept: WorkId) {
   for other in from(state, viewer, gone) {

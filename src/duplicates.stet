@@ -10,6 +10,8 @@ import ./merging
 import ./state { database, State }
 
 pub fn add_routes(edit router: http.Router<Text>) {
+  router.write("DELETE /projects/:project/works/:id/apart/:other", withdraw)
+
   // Each merge moves every citation of one work.
   router.with(http.Options { cpu: 2s }, group => {
     group.write("POST /projects/:project/duplicates", settle)
@@ -47,5 +49,21 @@ fn settle(caller: SignedIn<Text>, request: Request, project: Str, new: NewRuling
     }
 
     http.json_of(200, Settled { merged })
+  })
+}
+
+fn withdraw(
+  caller: SignedIn<Text>,
+  request: Request,
+  project: Str,
+  id: Int,
+  other: Int,
+) -> Response {
+  database.write(request, caller, (state, tx) => {
+    viewer = access.writer_for(state, tx, project)
+    viewer.require_researcher()
+    (a, b) = (catalog.find(state, viewer, id), catalog.find(state, viewer, other))
+    apart.withdraw(edit state, viewer, a, b)
+    http.empty(204)
   })
 }

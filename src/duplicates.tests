@@ -93,6 +93,21 @@ test "what was apart from either entry is apart from the merged work" {
   })
 }
 
+test "the researcher can withdraw all that keeps two works apart, by any of their ids" {
+  with_server(() => {
+    team = team_with_duplicates()
+    _ = team.rule([different(4, 6), different(6, 7)])
+    if each(false, true) { _ = team.rule([different(2, 6)]) }
+    _ = team.merge(2, 4)
+
+    expect team.bo.delete("{team.work(6)}/apart/4").status() == 403
+    expect team.withdraw(6, 4).status() == 204
+    for other in [4, 2, 6, 99] { expect team.withdraw(6, other).status() == 404 }
+    expect team.lookalikes(2) == [6] and team.show(6).json_at("apart_from") == "[7]"
+    expect team.merge(2, 6).status() == 200
+  })
+}
+
 test "a reference that would have merged two works that are apart means the one with the DOI" {
   with_server(() => {
     team = new_team()

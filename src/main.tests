@@ -95,7 +95,8 @@ fn set_up_customer(name: Str) -> Customer {
   _ = team.decide(3, "rejected")
   _ = team.decide(3, "accepted")
   _ = team.merge(5, 6)
-  _ = team.rule([different(2, 3), same(5, 6)])
+  _ = team.rule([different(1, 2), different(2, 3), same(5, 6)])
+  _ = team.withdraw(2, 3)
   Customer {
     people: [team.ann, team.bo],
     refused: [
@@ -104,6 +105,7 @@ fn set_up_customer(name: Str) -> Customer {
       (team.bo, "POST /projects/:project/starts"),
       (team.bo, "POST /projects/:project/works/:id/merge"),
       (team.bo, "POST /projects/:project/duplicates"),
+      (team.bo, "DELETE /projects/:project/works/:id/apart/:other"),
     ],
     leavers: [(team.di, team.ann.new_request("DELETE", team.seat_of(team.di), ""))],
   }

@@ -95,6 +95,10 @@ pub fn Team.rule(self, rulings: [Ruling]) -> Reply {
   @ann.post("{@path}/duplicates", json.object().put("rulings", rulings).finish())
 }
 
+pub fn Team.withdraw(self, id: Int, other: Int) -> Reply {
+  @ann.delete("{@work(id)}/apart/{other}")
+}
+
 pub fn Team.cite(self, id: Int, cites: [Str]) -> Reply {
   @bo.post("{@work(id)}/citations", json.object().put("citations", citing(cites)).finish())
 }
