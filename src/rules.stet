@@ -5,10 +5,10 @@ fn State.is_researcher(self, project: Str, member: Str) -> Bool {
   @seats.get((project, member)) is some(:researcher)
 }
 
+fn State.id_now(self, key: (Text, WorkId)) -> WorkId { @merges.get(key) else key.1 }
+
 // The work that an id means, even if it has been merged.
-fn State.work_now(self, key: (Text, WorkId)) -> Work? {
-  @works.get((key.0, @merges.get(key) else key.1))
-}
+fn State.work_now(self, key: (Text, WorkId)) -> Work? { @works.get((key.0, @id_now(key))) }
 
 // Tests the project of each work, or anything about one, that a change has edited.
 inline fn all_worked_on(before: State, after: State, rule: fn(Str) -> Bool) -> Bool {
@@ -62,21 +62,40 @@ fn guard_catalog(before: State, after: State, edit tx: Tx) {
 
   tx.guard_rule("a citation joins two works", joins_works)
 
+  parts_works = after.apart.all_changes(before.apart, ((project, a, b), _, row) => {
+    row is none or (a < b and after.works.has((project, a)) and after.works.has((project, b)))
+  })
+
+  tx.guard_rule("a pair that's apart is two works", parts_works)
+
   is_gone = after.merges.all_changes(before.merges, (key, _, kept) => {
     kept is some(id)
       and after.works.has((key.0, id))
       and not after.works.has(key)
       and after.citations.count_under(key) == 0
       and after.citations.count_by(it => it.cited, key) == 0
+      and after.apart.count_under(key) == 0
+      and after.apart.count_by(it => it.higher, key) == 0
       and after.merges.count_by(it => it.kept, key) == 0
   })
 
   tx.guard_rule("a merged id leads to a work, and is no longer one", is_gone)
 
-  // Those two test the rows that changed. This says the same of every row, and is proved.
+  // Those three test the rows that changed. This says the same of every row, and is proved.
   if not tx.skips_proof {
     proved require if before.has_sound_catalog() { after.has_sound_catalog() }
   }
+}
+
+// A merge may move a pair to other ids. Only a change that merges nothing may withdraw one.
+fn guard_apart(before: State, after: State, edit tx: Tx) {
+  merges_nothing = after.merges.all_changes(before.merges, (_, _, _) => false)
+  stay_apart = after.apart.all_changes(before.apart, ((project, a, b), _, _) => {
+    after.apart.has(pair_key(project, after.id_now((project, a)), after.id_now((project, b))))
+      or (merges_nothing and before.is_researcher(project, tx.user_id))
+  })
+
+  tx.guard_rule("works stay apart until the researcher withdraws that", stay_apart)
 }
 
 fn guard_reading(before: State, after: State, edit tx: Tx) {
@@ -171,5 +190,8 @@ fn guard_quotas(before: State, after: State, edit tx: Tx) {
 
     few_judgments = after.judgments.count_under(project) <= 200_000
     tx.guard_rule("judgments", few_judgments, message: "A project can have 200,000 judgments.")
+
+    few_pairs = after.apart.count_under(project) <= most_pairs_apart
+    tx.guard_rule("pairs_apart", few_pairs, message: "A project can keep 200,000 pairs apart.")
   }
 }

@@ -87,6 +87,8 @@ pub type PairKey = (Text, WorkId, WorkId)
 
 pub fn pair_key(project: Str, a: WorkId, b: WorkId) -> PairKey { (project, min(a, b), max(a, b)) }
 
+pub const most_pairs_apart = 200_000
+
 pub data PairIndexes { higher: store.Index<(Text, WorkId)> }
 
 PairIndexes is store.Indexes<PairKey, ()> {
@@ -169,6 +171,7 @@ pub State is saved_state.Stored {
 
     guard_teams(before, after, edit tx)
     guard_catalog(before, after, edit tx)
+    guard_apart(before, after, edit tx)
     guard_reading(before, after, edit tx)
     guard_quotas(before, after, edit tx)
   }

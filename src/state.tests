@@ -135,6 +135,45 @@ test "a merged id leads to a work, and is no longer one" {
   }) == rule
 }
 
+test "a pair that's apart is two works" {
+  (a, b) = each((1, 1), (2, 1), (1, 9), (0, 1))
+  expect broken_rule("ann", state => state.apart.put(("p", a, b), ()))
+    == "a pair that's apart is two works"
+}
+
+// The sample has a third work, and two of the three are apart.
+fn state_with_apart(a: WorkId, b: WorkId) -> State {
+  var state = sample_state()
+  state.works.insert(("p", 3), Work {})
+  state.apart.insert(("p", a, b), ())
+  state
+}
+
+test "a merged id is no longer apart from anything" {
+  (a, b) = each((1, 2), (2, 3))
+  expect broken_rule_from(state_with_apart(a, b), "ann", state => merge_2_into(edit state, 1))
+    == "a merged id leads to a work, and is no longer one"
+}
+
+test "works stay apart until the researcher withdraws that" {
+  rule = "works stay apart until the researcher withdraws that"
+  before = state_with_apart(2, 3)
+  expect broken_rule_from(before, "ann", state => state.apart.remove(("p", 2, 3))) == ""
+  expect broken_rule_from(before, "bo", state => state.apart.remove(("p", 2, 3))) == rule
+
+  (user, is_moved) = (each("ann", "bo"), each(false, true))
+  expect broken_rule_from(before, user, state => {
+    merge_2_into(edit state, 1)
+    state.apart.remove(("p", 2, 3))
+    if is_moved { state.apart.put(("p", 1, 3), ()) }
+  }) == if is_moved { "" } else { rule }
+
+  expect broken_rule_from(state_with_apart(1, 2), user, state => {
+    merge_2_into(edit state, 1)
+    state.apart.remove(("p", 1, 2))
+  }) == rule
+}
+
 test "only the researcher decides a work that two readers were unsure of" {
   her_rule = "only the researcher decides a work that two readers were unsure of"
   (user, rule) = each(("ann", ""), ("bo", her_rule))
@@ -190,5 +229,17 @@ test "a project's works, citations, spellings and judgments have quotas" {
 
   expect_room(199_999, "A project can have 200,000 judgments.", (state, i) => {
     add_judgment(edit state, 1 + i, "ann", is_ruling: true)
+  })
+}
+
+test "the pairs that a project keeps apart have a quota" {
+  set_time_limit(120s)
+  expect_room(200_000, "A project can keep 200,000 pairs apart.", (state, i) => {
+    (a, b) = (3 + i / 500, 1_000 + i % 500)
+    for id in [a, b] {
+      if not state.works.has(("p", id)) { state.works.put(("p", id), Work {}) }
+    }
+
+    state.apart.put(("p", a, b), ())
   })
 }
