@@ -7,24 +7,31 @@ import ./state { State }
 import ./work { WorkId }
 
 // Returns whether at most `edits` insertions, deletions and substitutions turn `a` into `b`.
-fn is_within(a: [Char], b: [Char], edits: Size) -> Bool {
+fn is_within(a: Str, b: Str, edits: Size) -> Bool {
   claim terminates
   decreases edits
 
-  var same: Size = 0
-  while same < a.size and same < b.size and a[same] == b[same] { same += 1 }
-  if same == a.size or same == b.size { return (a.size - b.size).abs() <= edits }
-  if edits == 0 { return false }
+  if edits == 0 { return a == b }
+
+  same = a.common_prefix(b).size
+  (x, y) = (a[same..], b[same..])
+  if x.is_empty() or y.is_empty() { return x.char_count() + y.char_count() <= edits }
 
   // allow(deep-input): each level uses up one of the edits
-  is_within(a[same + 1..], b[same + 1..], edits - 1)
-    or is_within(a[same + 1..], b[same..], edits - 1)
-    or is_within(a[same..], b[same + 1..], edits - 1)
+  is_within(after_first(x), after_first(y), edits - 1)
+    or is_within(after_first(x), y, edits - 1)
+    or is_within(x, after_first(y), edits - 1)
+}
+
+fn after_first(text: Str) -> Str {
+  var rest = text
+  _ = rest.next_char()
+  rest
 }
 
 // This allows for a subtitle that's left out, or two typos.
 pub fn are_similar(a: Str, b: Str) -> Bool {
-  a.starts_with(b) or b.starts_with(a) or is_within(a.char_list(), b.char_list(), 2)
+  a.starts_with(b) or b.starts_with(a) or is_within(a, b, 2)
 }
 
 // Returns the other works that have this one's title, or its first author and a similar title, and

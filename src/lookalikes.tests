@@ -4,6 +4,42 @@ import ./team { ids_at, new_team, with_server }
 expect are_similar("memory", "memroy") and are_similar("memory", "emory")
 expect not are_similar("memory", "mammary") and not are_similar("sleep", "dreams")
 
+// The fewest insertions, deletions and substitutions, by the textbook's table.
+fn distance(a: [Char], b: [Char]) -> Int {
+  var row = List.filled_by(b.size + 1, j => Int(j))
+  for i, x in a {
+    var next: List<Int> = [i + 1]
+    for j, y in b {
+      next.push(min(row[j] + if x == y { 0 } else { 1 }, min(row[j + 1], next[j]) + 1))
+    }
+
+    row = next
+  }
+
+  row[b.size]
+}
+
+// Every text of up to four of these letters, of which two begin with the same byte.
+fn short_titles() -> List<Text> {
+  var all = List<Text>(), longest: List<Text> = [""]
+  for _ in 0..4 {
+    longest = longest.flat_map(title => ["a", "ж", "з", "睡"].map(letter => "{title}{letter}"))
+    all.extend(longest)
+  }
+
+  all
+}
+
+test "titles are similar exactly when one begins the other, or they're within two typos" {
+  titles = short_titles()
+  for a in titles {
+    for b in titles {
+      is_close = distance(a.char_list(), b.char_list()) <= 2
+      expect are_similar(a, b) == (is_close or a.starts_with(b) or b.starts_with(a))
+    }
+  }
+}
+
 test "a typo, a lost subtitle or another year is suggested, and not merged" with scenarios {
   with_server(() => {
     team = new_team()
