@@ -7,14 +7,52 @@ import ./access { Viewer }
 import ./apart
 import ./catalog
 import ./merging
+import ./pairs { Pair }
 import ./state { database, State }
+import ./views { Listing, WorkItem, WorksQuery }
 
 pub fn add_routes(edit router: http.Router<Text>) {
+  router.read("GET /projects/:project/duplicates", list)
   router.write("DELETE /projects/:project/works/:id/apart/:other", withdraw)
 
   // Each merge moves every citation of one work.
   router.with(http.Options { cpu: 2s }, group => {
     group.write("POST /projects/:project/duplicates", settle)
+  })
+}
+
+// A cursor is the last pair that was shown, which needn't still be open.
+fn cursor_at(pair: Pair) -> Text { "{pair.0}-{pair.1}" }
+
+fn read_cursor(cursor: Str) -> Pair? {
+  (a, b) = cursor.cut('-')
+  (try a.to_int(), try (try b).to_int())
+}
+
+data PairItem is Json { a: WorkItem, b: WorkItem }
+
+fn list(
+  caller: SignedIn<Text>,
+  request: Request,
+  project: Str,
+  wanted: WorksQuery,
+) -> Listing<PairItem> {
+  // As in the other lists, anything but a cursor gets the first page.
+  last = read_cursor(wanted.from) else (0, 0)
+  database.read(request, state => {
+    viewer = access.viewer_for(state, caller, project)
+    survey = catalog.survey(state, viewer)
+
+    // One more pair than fits shows that there's another page.
+    found =
+      pairs.after(state, viewer, last, wanted.limit + 1, id => wanted.keeps(survey.status(id)))
+    items = found.first_items(wanted.limit).map(((a, b)) => PairItem {
+      a: views.work_item(state, viewer, survey, a),
+      b: views.work_item(state, viewer, survey, b),
+    })
+
+    next: Text? = if found.size > wanted.limit { cursor_at(found[wanted.limit - 1]) } else { none }
+    Listing { items, next }
   })
 }
 

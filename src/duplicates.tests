@@ -2,7 +2,7 @@ import json
 import server/scenarios { Reply, kill, start }
 import ./mentions { mice, nurses, review, typo, undated }
 import ./model { Parts }
-import ./team { Team, different, ids_at, new_team, same, with_server }
+import ./team { Team, different, ids_at, new_team, pairs_in, same, sign_up, with_server }
 
 with scenarios
 
@@ -24,6 +24,52 @@ fn expect_refused(reply: Reply, status: Int, code: Str, field: Str) {
   expect reply.text_at("error") == code and reply.text_at("field") == field
 }
 
+const four_pairs: List<(Int, Int)> = [(2, 4), (2, 6), (3, 5), (4, 6)]
+
+test "the team gets each open pair once, and can ask for those with a status" {
+  with_server(() => {
+    team = team_with_duplicates()
+    all = team.duplicates()
+    expect pairs_in(all) == four_pairs and all.json_at("next") == "null"
+    expect all.json_at("items.0.b.reference") == json.encode(undated)
+    expect sign_up("eve").get("{team.path}/duplicates").status() == 404
+
+    _ = team.decide(5, "accepted")
+    accepted = team.duplicates("status=accepted")
+    expect pairs_in(accepted) == [(3, 5)]
+    expect accepted.text_at("items.0.a.status") == "waiting"
+    expect accepted.text_at("items.0.b.status") == "accepted"
+    expect pairs_in(team.duplicates("status=waiting")) == four_pairs
+    expect pairs_in(team.duplicates("status=rejected")) == []
+    for query in ["status=lost", "limit=0", "limit=201"] {
+      expect team.duplicates(query).status() == 400
+    }
+  })
+}
+
+test "the list goes on after the last pair shown, even if that has been settled" {
+  with_server(() => {
+    team = team_with_duplicates()
+    first = team.duplicates("limit=2")
+    expect pairs_in(first) == [(2, 4), (2, 6)]
+
+    // A merge leaves 2 and 4 as the only pair of those three works.
+    (ruling, rest) = each((different(2, 6), four_pairs[2..]), (same(2, 6), four_pairs[2..3]))
+    _ = team.rule([ruling])
+    second = team.duplicates("limit=2&from={first.text_at("next")}")
+    expect pairs_in(second) == rest and second.json_at("next") == "null"
+  })
+}
+
+test "a `from` that isn't a cursor gets the first page" {
+  with_server(() => {
+    team = team_with_duplicates()
+    for from in ["", "x", "3", "3-", "-3-5", "2--9", "99999999999999999999-1"] {
+      expect pairs_in(team.duplicates("from={from}")) == four_pairs
+    }
+  })
+}
+
 test "the researcher's rulings are carried out in order, and outlast a restart" {
   with_server(() => {
     team = team_with_duplicates()
@@ -34,7 +80,7 @@ test "the researcher's rulings are carried out in order, and outlast a restart" 
     reply = team.rule(rulings)
     expect reply.status() == 200 and reply.body == `{"merged":2}`
     for _ in 0..2 {
-      expect team.counts() == [1, 0, 4, 0]
+      expect team.counts() == [1, 0, 4, 0] and pairs_in(team.duplicates()) == []
       expect team.show(2).json_at("apart_from") == "[6]"
       expect team.show(6).json_at("apart_from") == "[2]"
       expect team.lookalikes(2) == [] and team.lookalikes(6) == []
@@ -60,7 +106,7 @@ test "the first ruling that fails refuses them all" {
 
     expect team.ann.post("{team.path}/duplicates", `{"rulings":[{"a":2,"b":4}]}`).status() == 400
 
-    expect team.counts() == [2, 1, 4, 0]
+    expect team.counts() == [2, 1, 4, 0] and pairs_in(team.duplicates()) == four_pairs
     expect team.lookalikes(2) == [4, 6] and team.lookalikes(3) == [5]
     expect team.rule(List.filled(200, same(2, 4))).int_at("merged") == 1
   })
@@ -104,6 +150,7 @@ test "the researcher can withdraw all that keeps two works apart, by any of thei
     expect team.withdraw(6, 4).status() == 204
     for other in [4, 2, 6, 99] { expect team.withdraw(6, other).status() == 404 }
     expect team.lookalikes(2) == [6] and team.show(6).json_at("apart_from") == "[7]"
+    expect pairs_in(team.duplicates()) == [(2, 6), (3, 5)]
     expect team.merge(2, 6).status() == 200
   })
 }

@@ -97,6 +97,7 @@ fn set_up_customer(name: Str) -> Customer {
   _ = team.merge(5, 6)
   _ = team.rule([different(1, 2), different(2, 3), same(5, 6)])
   _ = team.withdraw(2, 3)
+  _ = team.cite(1, ["{name} c"])  // a lookalike of work 4
   Customer {
     people: [team.ann, team.bo],
     refused: [

@@ -6,8 +6,8 @@ import ./access
 import ./catalog
 import ./references { Reference }
 import ./state { database }
-import ./trails { Counts, Status }
-import ./views { Listing, PageSize, Paging, TrailStep }
+import ./trails { Counts }
+import ./views { Listing, Paging, TrailStep, WorkItem, WorksQuery }
 import ./work { Work, WorkId }
 
 pub fn add_routes(edit router: http.Router<Text>) {
@@ -141,9 +141,6 @@ fn reading_list(
   })
 }
 
-data WorksQuery is http.Query { status: Status? = none, from: Text = "", limit: PageSize = 50 }
-data WorkItem is Json { id: WorkId, reference: Reference, status: Status }
-
 fn list_works(
   caller: SignedIn<Text>,
   request: Request,
@@ -155,9 +152,8 @@ fn list_works(
     survey = catalog.survey(state, viewer)
     works = state.works.all().under(viewer.project())
     Listing.of(works.page<WorkItem>(wanted.from, wanted.limit, ((_, id), _) => {
-      status = survey.status(id)
-      if wanted.status is not none and wanted.status != status { return none }
-      WorkItem { id, reference: catalog.reference_of(state, viewer, id), status }
+      if not wanted.keeps(survey.status(id)) { return none }
+      views.work_item(state, viewer, survey, id)
     }))
   })
 }

@@ -88,6 +88,8 @@ pub fn Team.merge(self, id: Int, duplicate: Int) -> Reply {
   @ann.post("{@work(id)}/merge", json.object().put("duplicate", duplicate).finish())
 }
 
+pub fn Team.duplicates(self, query: Str = "") -> Reply { @bo.get("{@path}/duplicates?{query}") }
+
 pub fn same(a: Int, b: Int) -> Ruling { Ruling { a, b, same: true } }
 pub fn different(a: Int, b: Int) -> Ruling { Ruling { a, b, same: false } }
 
@@ -120,4 +122,11 @@ pub fn Team.counts(self) -> List<Int> {
 // The `id` of each item of a list in the reply.
 pub fn ids_at(reply: Reply, list: Str) -> List<Int> {
   List.filled_by(Size(reply.int_at("{list}.size")), i => reply.int_at("{list}.{i}.id"))
+}
+
+// The ids of each pair on a page of duplicates.
+pub fn pairs_in(page: Reply) -> List<(Int, Int)> {
+  List.filled_by(Size(page.int_at("items.size")), i => {
+    (page.int_at("items.{i}.a.id"), page.int_at("items.{i}.b.id"))
+  })
 }

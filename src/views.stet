@@ -5,8 +5,9 @@ import server/http
 import server/store
 import ./access { Viewer }
 import ./catalog
+import ./references { Reference }
 import ./state { State }
-import ./trails { Survey }
+import ./trails { Status, Survey }
 import ./work { WorkId }
 
 pub type PageSize = Int where 1 <= it <= 200
@@ -18,6 +19,16 @@ pub Listing<T: Json> is Json { writes_null = true }
 
 pub fn Listing.of<T: Owned>(take page: store.Page<T>) -> Listing<T> {
   Listing { items: page.items, next: page.next }
+}
+
+pub data WorksQuery is http.Query { status: Status? = none, from: Text = "", limit: PageSize = 50 }
+
+pub fn WorksQuery.keeps(self, status: Status) -> Bool { @status is none or @status == status }
+
+pub data WorkItem is Json { id: WorkId, reference: Reference, status: Status }
+
+pub fn work_item(state: State, viewer: Viewer, survey: Survey, id: WorkId) -> WorkItem {
+  WorkItem { id, reference: catalog.reference_of(state, viewer, id), status: survey.status(id) }
 }
 
 // The limits for a route whose body may have a whole bibliography.
