@@ -77,6 +77,12 @@ fn expect_refused(reply: Reply, reasons: [Text]) {
   expect reply.status() == 409 and reasons.has(reply.text_at("error"))
 }
 
+fn expect_granted(reply: Reply, edit model: Model, reader: Str, id: Int) {
+  expect reply.int_at("id") == model.current(id)
+  expect reply.json_at("lookalikes") == json.encode(model.lookalikes(id).first_items(10))
+  model.grant(reader, id)
+}
+
 fn claim_next(team: Team, edit model: Model, reader: Str) -> Int? {
   reply = team.claim_next(client_of(team, reader))
   id = model.next_for(reader) else {
@@ -84,16 +90,14 @@ fn claim_next(team: Team, edit model: Model, reader: Str) -> Int? {
     return none
   }
 
-  expect reply.int_at("id") == id
-  model.grant(reader, id)
+  expect_granted(reply, edit model, reader, id)
   id
 }
 
 fn claim_chosen(team: Team, edit model: Model, reader: Str, id: Int) {
   (reply, reasons) = (team.claim_work(client_of(team, reader), id), model.refusals(reader, id))
   if not reasons.is_empty() { return expect_refused(reply, reasons) }
-  expect reply.int_at("id") == model.current(id)
-  model.grant(reader, id)
+  expect_granted(reply, edit model, reader, id)
 }
 
 fn judge(team: Team, edit model: Model, reader: Str, id: Int, call: Call) {

@@ -254,8 +254,24 @@ pub fn Model.refusals(self, reader: Str, id: Int) -> List<Text> {
   reasons
 }
 
+// The tests' titles are either the same or nothing like each other.
+pub fn Model.lookalikes(self, id: Int) -> List<Int> {
+  own = @entry(id)
+  alike =
+    @entries.filter(other => own.name.title is not none and other.name.title == own.name.title)
+  alike.map(other => other.id).filter(other => other != own.id)
+}
+
+fn Model.is_likely_repeat(self, reader: Str, id: Int) -> Bool {
+  @lookalikes(id).any(other => {
+    entry = @entry(other)
+    entry.is_accepted is not none or entry.hold is not none or entry.readers.has(reader)
+  })
+}
+
 pub fn Model.next_for(self, reader: Str) -> Int? {
-  @queue().filter(id => @entry(id).hold is none and @entry(id).could_be_read_by(reader)).first()
+  free = @queue().filter(id => @entry(id).hold is none and @entry(id).could_be_read_by(reader))
+  free.sorted_by(id => @is_likely_repeat(reader, id)).first()
 }
 
 pub fn Model.grant(edit self, reader: Str, id: Int) {

@@ -1,7 +1,7 @@
 // Which works a reader may claim, and which one they're handed next.
 import ./ranking
 import ./trails { has_trail, Survey }
-import ./work { WorkId }
+import ./work { Work, WorkId }
 
 pub table Refusal | message: Literal {
   already_judged  | "you have already judged the work"
@@ -35,8 +35,14 @@ pub fn refusal(survey: Survey, id: WorkId, reader: Str, now: Moment) -> Refusal?
   }
 }
 
-// Returns the first work in the queue that the reader may claim, and hasn't already.
-pub fn next(survey: Survey, reader: Str, now: Moment) -> WorkId? {
+// Whether this work makes a likely repeat, for the reader, of any that's in an open pair with it.
+pub fn is_covered(work: Work, reader: Str, now: Moment) -> Bool {
+  work.decision is not none or work.holder(now) is not none or work.readers.has(reader)
+}
+
+// Returns the first work in the queue that the reader may claim, and hasn't already. Likely repeats
+// come after all the others.
+pub fn next(survey: Survey, reader: Str, now: Moment, is_repeat: fn(WorkId) -> Bool) -> WorkId? {
   claim if result is some(id) { is_open_to(survey, id, reader, now) }
 
   // Nobody is sent away while there's a work that they could read.
@@ -48,10 +54,13 @@ pub fn next(survey: Survey, reader: Str, now: Moment) -> WorkId? {
     }
   }
 
+  var first_repeat: WorkId? = none
   for place in ranking.queue(survey) {
     is_free = survey.graph.works[place.id].holder(now) is none
-    if is_free and refusal(survey, place.id, reader, now) is none { return place.id }
+    if not is_free or refusal(survey, place.id, reader, now) is not none { continue }
+    if not is_repeat(place.id) { return place.id }
+    first_repeat = first_repeat else place.id
   }
 
-  none
+  first_repeat
 }

@@ -78,6 +78,19 @@ fn Shelf.partners(
   found
 }
 
+// Returns the lowest `limit` works on the shelf that are in an open pair with this one.
+pub fn Shelf.paired_with(
+  self,
+  state: State,
+  viewer: Viewer,
+  cards: [Card],
+  id: WorkId,
+  limit: Size,
+) -> List<WorkId> {
+  card = cards.get(cards.partition_point(card => card.id < id)) else return []
+  if card.id == id { @partners(state, viewer, card, 0, limit) } else { [] }
+}
+
 // The lower id is first.
 pub type Pair = (WorkId, WorkId)
 

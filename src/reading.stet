@@ -7,6 +7,7 @@ import server/verbs { Verbs }
 import ./access { Viewer }
 import ./catalog
 import ./offers
+import ./pairs { Card, Shelf }
 import ./projects
 import ./ranking
 import ./references { Reference }
@@ -79,9 +80,24 @@ pub fn require_open(survey: Survey, viewer: Viewer, id: WorkId, now: Moment) {
   }
 }
 
-data Claimed is Json { id: WorkId, reference: Reference, until: Moment, criteria: Text }
+data Claimed is Json {
+  id: WorkId,
+  reference: Reference,
+  until: Moment,
+  criteria: Text,
+  lookalikes: List<WorkId>,
+}
 
-fn hold(edit state: State, tx: Tx, viewer: Viewer, survey: Survey, id: WorkId) -> Response {
+const most_lookalikes = 10
+
+fn hold(
+  edit state: State,
+  tx: Tx,
+  viewer: Viewer,
+  survey: Survey,
+  cards: [Card],
+  id: WorkId,
+) -> Response {
   proved require catalog.is_graph_of(state, viewer.project(), survey.graph)
   claim succeeds == offers.is_open_to(survey, id, viewer.member, tx.now)
 
@@ -94,15 +110,20 @@ fn hold(edit state: State, tx: Tx, viewer: Viewer, survey: Survey, id: WorkId) -
 
   reference = catalog.reference_of(state, viewer, id)
   criteria = projects.project_of(state, viewer).criteria
-  Created(Claimed { id, reference, until, criteria }).respond()
+  lookalikes = Shelf(cards, _ => true).paired_with(state, viewer, cards, id, most_lookalikes)
+  Created(Claimed { id, reference, until, criteria, lookalikes }).respond()
 }
 
 fn claim_next(caller: SignedIn<Text>, request: Request, project: Str) -> Response {
   database.write(request, caller, (state, tx) => {
     viewer = access.writer_for(state, tx, project)
-    survey = catalog.survey(state, viewer)
-    id = offers.next(survey, viewer.member, tx.now) else return http.empty(204)
-    hold(edit state, tx, viewer, survey, id)
+    (survey, cards) = (catalog.survey(state, viewer), pairs.cards_of(state, viewer))
+    covered = Shelf(cards, id => offers.is_covered(survey.graph.works[id], viewer.member, tx.now))
+    next = offers.next(survey, viewer.member, tx.now, id => {
+      not covered.paired_with(state, viewer, cards, id, 1).is_empty()
+    })
+
+    hold(edit state, tx, viewer, survey, cards, next else return http.empty(204))
   })
 }
 
@@ -111,7 +132,8 @@ fn claim_chosen(caller: SignedIn<Text>, request: Request, project: Str, id: Int)
   database.write(request, caller, (state, tx) => {
     viewer = access.writer_for(state, tx, project)
     found = catalog.find(state, viewer, id)
-    hold(edit state, tx, viewer, catalog.survey(state, viewer), found)
+    (survey, cards) = (catalog.survey(state, viewer), pairs.cards_of(state, viewer))
+    hold(edit state, tx, viewer, survey, cards, found)
   })
 }
 

@@ -1,6 +1,8 @@
 import tasks
 import server/scenarios { wait }
-import ./team { ids_at, new_team, with_server }
+import ./mentions { mice, nurses, undated }
+import ./model { Parts }
+import ./team { Team, different, ids_at, new_team, with_server }
 
 with scenarios
 
@@ -78,5 +80,90 @@ test "a claim is freed by its holder, by the researcher, or by its holder's remo
     expect team.claim_next(team.bo).int_at("id") == 2
     _ = team.ann.delete(team.seat_of(team.bo))
     expect team.claim_next(team.cy).int_at("id") == 2
+  })
+}
+
+// Works 2 and 3 look alike.
+fn team_with_a_pair(others: [Str] = []) -> Team {
+  team = new_team()
+  _ = team.start("Why we nap", [])
+  _ = team.enter(1, [Parts { ..mice, doi: none }, undated, nurses])
+  _ = team.cite(1, others)
+  team
+}
+
+fn expect_handed(reply: scenarios.Reply, id: Int, lookalikes: Str) {
+  expect reply.int_at("id") == id and reply.json_at("lookalikes") == lookalikes
+}
+
+test "a lookalike of a claimed work is handed out last, and keeps its place in the queue" {
+  with_server(() => {
+    team = team_with_a_pair()
+    expect_handed(team.claim_next(team.bo), 2, "[3]")
+    expect ids_at(team.queue(), "items") == [2, 3, 4]
+
+    reader = if each(false, true) { team.bo } else { team.cy }
+    expect_handed(team.claim_next(reader), 4, "[]")
+    expect_handed(team.claim_next(reader), 3, "[2]")
+    expect team.claim_next(reader).status() == 204
+  })
+}
+
+test "a lookalike of a work that's judged or decided waits, until the two are kept apart" {
+  with_server(() => {
+    team = team_with_a_pair(["Owls", "Snoring"])
+    expect team.claim_next(team.bo).int_at("id") == 2
+    _ = team.judge(team.bo, 2, "unsure")
+    expect team.claim_next(team.bo).int_at("id") == 4
+
+    expect team.claim_next(team.cy).int_at("id") == 2
+    _ = team.judge(team.cy, 2, "reject")
+    expect team.claim_next(team.cy).int_at("id") == 5
+
+    _ = team.rule([different(2, 3)])
+    expect_handed(team.claim_next(team.bo), 3, "[]")
+  })
+}
+
+test "a second reading waits too if it's a likely repeat, which can still be claimed by its id" {
+  with_server(() => {
+    team = team_with_a_pair()
+    _ = team.judge(team.bo, 2, "unsure")
+    expect_handed(team.claim_work(team.bo, 3), 3, "[2]")
+    expect team.judge(team.bo, 3, "reject").status() == 201
+    expect ids_at(team.queue(), "items") == [2, 4]
+    for id in [4, 2] { expect team.claim_next(team.cy).int_at("id") == id }
+  })
+}
+
+test "a claim that has run out makes no likely repeat" {
+  with_server(() => {
+    team = team_with_a_pair()
+    _ = team.claim_work(team.bo, 3)
+    wait(24h)
+    expect team.claim_next(team.cy).int_at("id") == 2
+  })
+}
+
+test "a claim names the ten lowest lookalikes that aren't kept apart" {
+  with_server(() => {
+    team = new_team()
+    _ = team.start("Why we nap", [])
+    _ = team.enter(1, List.filled_by(14, i => match i % 2 {
+      0 => Parts { ..undated, year: 2000 + i }
+      else => Parts { ..undated, title: "Dreams of mice, part {i}" }
+    }))
+
+    _ = team.rule([different(3, 6)])
+    expect_handed(team.claim_work(team.bo, 6), 6, "[2,4,5,7,8,9,10,11,12,13]")
+  })
+}
+
+test "readers who claim at once aren't handed both of a pair while there's another work" {
+  with_server(() => {
+    team = team_with_a_pair()
+    readers = [team.bo, team.cy]
+    replies = simulate(only: [], () => tasks.map_index(2, i => team.claim_next(readers[i])))
+    expect replies.map(reply => reply.int_at("id")).sorted() == [2, 4]
   })
 }
