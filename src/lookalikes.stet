@@ -29,9 +29,33 @@ fn after_first(text: Str) -> Str {
   rest
 }
 
+fn one_begins_other(a: Str, b: Str) -> Bool {
+  if a.size < b.size { b.starts_with(a) } else { a.starts_with(b) }
+}
+
 // This allows for a subtitle that's left out, or two typos.
-pub fn are_similar(a: Str, b: Str) -> Bool {
-  a.starts_with(b) or b.starts_with(a) or is_within(a, b, 2)
+pub fn are_similar(a: Str, b: Str) -> Bool { one_begins_other(a, b) or is_within(a, b, 2) }
+
+// How often a title has each letter. Letters share the counts, which stop at 255 so that they're
+// quick to compare. Neither of those can make two tallies differ by more than their titles do.
+pub type Tally { counts: [u8; 32] }
+
+pub fn Tally.new(title: Str) -> Tally {
+  var counts = [u8(0); 32]
+  for c in title.chars { counts[Int(c) % 32] = counts[Int(c) % 32].saturating_add(1) }
+  Tally { counts }
+}
+
+// The same as `are_similar`, but most titles that aren't are ruled out by their tallies alone.
+pub fn are_similar_by(a: Str, a_tally: Tally, b: Str, b_tally: Tally) -> Bool {
+  var difference = 0
+  for i in 0..32 {
+    difference += (Int(a_tally.counts[i]) - Int(b_tally.counts[i])).abs()
+  }
+
+  // A typo changes two counts at most, and a subtitle adds no more than its size.
+  if difference <= 4 { return are_similar(a, b) }
+  difference <= (a.size - b.size).abs() and one_begins_other(a, b)
 }
 
 // Returns the other works that have this one's title, or its first author and a similar title, and

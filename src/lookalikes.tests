@@ -36,7 +36,23 @@ test "titles are similar exactly when one begins the other, or they're within tw
     for b in titles {
       is_close = distance(a.char_list(), b.char_list()) <= 2
       expect are_similar(a, b) == (is_close or a.starts_with(b) or b.starts_with(a))
+      expect are_similar_by(a, Tally(a), b, Tally(b)) == are_similar(a, b)
     }
+  }
+}
+
+// Longer than those above, so that a subtitle changes many counts, and one count may pass 255.
+test "tallies never rule out a title with a subtitle or two typos" (
+  start: Text,
+  subtitle: Text,
+  repeats: u8,
+  typos: [Char; 4],
+) {
+  stem = "{start}{"e".repeat(2 * Int(repeats))}"
+  title = "{typos[0]}{stem}{typos[1]}"
+  for other in ["{title}{subtitle}", "{typos[2]}{stem}{typos[3]}", "{stem}{typos[2]}", stem] {
+    expect are_similar_by(title, Tally(title), other, Tally(other))
+    expect are_similar_by(other, Tally(other), title, Tally(title))
   }
 }
 

@@ -4,12 +4,12 @@
 // None of this is stored, so it can't go stale when a merge or a reference changes a work.
 import ./access { Viewer }
 import ./apart
-import ./lookalikes
+import ./lookalikes { Tally }
 import ./state { State }
 import ./work { WorkId }
 
 // What's compared of a work.
-pub type Card { id: WorkId, title: Text, surname: Text? }
+pub type Card { id: WorkId, title: Text, tally: Tally, surname: Text? }
 
 // Returns a card for each work that has a title, lowest id first. The keys come from the indexes,
 // since working them out again takes far longer.
@@ -20,8 +20,8 @@ pub fn cards_of(state: State, viewer: Viewer) -> List<Card> {
   }
 
   var cards = state.references.all_by(it => it.title).under(viewer.project()).map(row => {
-    id = row.key().1
-    Card { id, title: row.walk_key().1, surname: surnames.swap_remove(id) }
+    (id, title) = (row.key().1, row.walk_key().1)
+    Card { id, tally: Tally(title), title, surname: surnames.swap_remove(id) }
   })
 
   cards.sort_by_int(card => card.id)
@@ -65,7 +65,7 @@ fn Shelf.partners(
     for other in others[others.partition_point(other => other.id <= above)..] {
       if by_surname.size == limit { break }
       if other.id != card.id
-          and lookalikes.are_similar(card.title, other.title)
+          and lookalikes.are_similar_by(card.title, card.tally, other.title, other.tally)
           and not apart.has(state, viewer, card.id, other.id) {
         by_surname.push(other.id)
       }
@@ -78,17 +78,10 @@ fn Shelf.partners(
   found
 }
 
-// Returns the lowest `limit` works on the shelf that are in an open pair with this one.
-pub fn Shelf.paired_with(
-  self,
-  state: State,
-  viewer: Viewer,
-  cards: [Card],
-  id: WorkId,
-  limit: Size,
-) -> List<WorkId> {
-  card = cards.get(cards.partition_point(card => card.id < id)) else return []
-  if card.id == id { @partners(state, viewer, card, 0, limit) } else { [] }
+// Whether this work is in an open pair with one on the shelf.
+pub fn Shelf.has_partner(self, state: State, viewer: Viewer, cards: [Card], id: WorkId) -> Bool {
+  card = cards.get(cards.partition_point(card => card.id < id)) else return false
+  card.id == id and not @partners(state, viewer, card, 0, 1).is_empty()
 }
 
 // The lower id is first.

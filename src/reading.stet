@@ -6,8 +6,9 @@ import server/saved_state { Tx }
 import server/verbs { Verbs }
 import ./access { Viewer }
 import ./catalog
+import ./lookalikes
 import ./offers
-import ./pairs { Card, Shelf }
+import ./pairs { Shelf }
 import ./projects
 import ./ranking
 import ./references { Reference }
@@ -19,9 +20,13 @@ import ./work { hold_time, Hold, Stage, WorkId }
 pub fn add_routes(edit router: http.Router<Text>) {
   router.read("GET /projects/:project/queue", show_queue)
   router.read("GET /projects/:project/claims", list_claims)
-  router.write("POST /projects/:project/claims", claim_next)
-  router.write("POST /projects/:project/works/:id/claim", claim_chosen)
   router.write("DELETE /projects/:project/works/:id/claim", release)
+
+  // A claim compares titles with those of every work by the same first author.
+  router.with(http.Options { cpu: 2s }, group => {
+    group.write("POST /projects/:project/claims", claim_next)
+    group.write("POST /projects/:project/works/:id/claim", claim_chosen)
+  })
 }
 
 // The order changes with every judgment, so there's no cursor that could keep a place in it.
@@ -90,14 +95,7 @@ data Claimed is Json {
 
 const most_lookalikes = 10
 
-fn hold(
-  edit state: State,
-  tx: Tx,
-  viewer: Viewer,
-  survey: Survey,
-  cards: [Card],
-  id: WorkId,
-) -> Response {
+fn hold(edit state: State, tx: Tx, viewer: Viewer, survey: Survey, id: WorkId) -> Response {
   proved require catalog.is_graph_of(state, viewer.project(), survey.graph)
   claim succeeds == offers.is_open_to(survey, id, viewer.member, tx.now)
 
@@ -110,8 +108,14 @@ fn hold(
 
   reference = catalog.reference_of(state, viewer, id)
   criteria = projects.project_of(state, viewer).criteria
-  lookalikes = Shelf(cards, _ => true).paired_with(state, viewer, cards, id, most_lookalikes)
-  Created(Claimed { id, reference, until, criteria, lookalikes }).respond()
+  alike = lookalikes.of(state, viewer, id)
+  Created(Claimed {
+    id,
+    reference,
+    until,
+    criteria,
+    lookalikes: alike.first_items(most_lookalikes),
+  }).respond()
 }
 
 fn claim_next(caller: SignedIn<Text>, request: Request, project: Str) -> Response {
@@ -119,11 +123,13 @@ fn claim_next(caller: SignedIn<Text>, request: Request, project: Str) -> Respons
     viewer = access.writer_for(state, tx, project)
     (survey, cards) = (catalog.survey(state, viewer), pairs.cards_of(state, viewer))
     covered = Shelf(cards, id => offers.is_covered(survey.graph.works[id], viewer.member, tx.now))
-    next = offers.next(survey, viewer.member, tx.now, id => {
-      not covered.paired_with(state, viewer, cards, id, 1).is_empty()
-    })
-
-    hold(edit state, tx, viewer, survey, cards, next else return http.empty(204))
+    next = offers.next(
+      survey,
+      viewer.member,
+      tx.now,
+      id => covered.has_partner(state, viewer, cards, id),
+    )
+    hold(edit state, tx, viewer, survey, next else return http.empty(204))
   })
 }
 
@@ -132,8 +138,7 @@ fn claim_chosen(caller: SignedIn<Text>, request: Request, project: Str, id: Int)
   database.write(request, caller, (state, tx) => {
     viewer = access.writer_for(state, tx, project)
     found = catalog.find(state, viewer, id)
-    (survey, cards) = (catalog.survey(state, viewer), pairs.cards_of(state, viewer))
-    hold(edit state, tx, viewer, survey, cards, found)
+    hold(edit state, tx, viewer, catalog.survey(state, viewer), found)
   })
 }
 
