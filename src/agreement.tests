@@ -3,17 +3,19 @@ import json
 import random
 import server/scenarios { Reply, TestClient, kill, start, wait }
 import ./mentions { Form, Mention, Paper, Slip }
-import ./model { Model }
-import ./team { Team, ids_at, new_team, with_server }
+import ./model { Model, Ruling }
+import ./team { Team, ids_at, new_team, pairs_in, same, with_server }
 
 with scenarios
 
 type Reader = bo | cy | di | ann
 type Call = accept(Three) | reject | unsure
 type Three = List<Mention> where it.size <= 3
+type Rulings = List<(u8, u8, Bool)> where 1 <= it.size <= 3
 
 // A `u8` picks one of the ids that have been given out, even one that was merged. In
 // `judge_claimed` and `release_claimed`, it picks one of the last claims, even one that has ended.
+// In `rule_on_listed`, it picks an open pair.
 type Step =
   | start(Mention)
   | cite(u8, Three)
@@ -27,6 +29,9 @@ type Step =
   | wait_13_hours
   | decide(u8, Bool)
   | merge(u8, u8)
+  | rule(Rulings)
+  | rule_on_listed(u8, Bool)
+  | withdraw(u8, u8)
   | crash
 
 type Steps = List<Step> where it.size <= 30
@@ -144,6 +149,19 @@ fn rejoin(team: Team, edit model: Model, reader: Str) {
   expect team.ann.post("{team.path}/assistants", body).status() == 201
 }
 
+fn rule(team: Team, edit model: Model, rulings: [Ruling]) {
+  reply = team.rule(rulings)
+  var ruled = copy model
+  for at, ruling in rulings {
+    code = ruled.rule(ruling) else continue
+    expect reply.text_at("field") == "rulings[{at}]"
+    return expect_refused(reply, [code])
+  }
+
+  expect reply.int_at("merged") == model.entries.size - ruled.entries.size
+  model = ruled
+}
+
 fn take_step(team: Team, edit model: Model, step: Step) {
   match step {
     :start(mention) => {
@@ -193,8 +211,29 @@ fn take_step(team: Team, edit model: Model, step: Step) {
     }
     :merge(first, second) => {
       (a, b) = (model.pick(first), model.pick(second))
-      expect team.merge(a, b).status() == if model.can_merge(a, b) { 200 } else { 409 }
-      if model.can_merge(a, b) { model.merge(a, b) }
+      reply = team.merge(a, b)
+      if model.rule(same(a, b)) is some(code) { return expect_refused(reply, [code]) }
+      expect reply.status() == 200
+    }
+    :rule(choices) => {
+      rulings = choices.map(((a, b, is_same)) => Ruling {
+        a: model.pick(a),
+        b: model.pick(b),
+        same: is_same,
+      })
+
+      rule(team, edit model, rulings)
+    }
+    :rule_on_listed(choice, is_same) => {
+      open = model.open_pairs()
+      if open.is_empty() { return }
+      (a, b) = open[Int(choice) % open.size]
+      rule(team, edit model, [Ruling { a, b, same: is_same }])
+    }
+    :withdraw(first, second) => {
+      (a, b) = (model.pick(first), model.pick(second))
+      expect team.withdraw(a, b).status() == if model.is_apart(a, b) { 204 } else { 404 }
+      model.withdraw(a, b)
     }
     :crash => {
       kill()
@@ -227,6 +266,27 @@ fn expect_same_queue(team: Team, model: Model) {
   for reader in Reader.all {
     held = model.entries.filter(entry => entry.is_held_by(reader.name)).map(entry => entry.id)
     expect ids_at(client_of(team, reader.name).get("{team.path}/claims"), "items") == held
+  }
+}
+
+// The pages are short, so that there are several.
+fn listed_pairs(team: Team, status: Str) -> List<(Int, Int)> {
+  var listed = List<(Int, Int)>(), from = ""
+  loop {
+    page = team.duplicates("status={status}&limit=2&from={from}")
+    listed.extend(pairs_in(page))
+    if page.json_at("next") == "null" { return listed }
+    from = page.text_at("next")
+  }
+}
+
+fn expect_same_pairs(team: Team, model: Model) {
+  open = model.open_pairs()
+  expect listed_pairs(team, "") == open
+  if open.is_empty() { return }
+  for status in ["accepted", "rejected", "waiting", "suspended"] {
+    expect listed_pairs(team, status)
+      == open.filter(((a, b)) => model.status(a) == status or model.status(b) == status)
   }
 }
 
@@ -267,6 +327,7 @@ fn expect_same_details(team: Team, model: Model, id: Int) {
   ids = model.entries.map(other => other.id)
   expect shown.json_at("cites") == json.encode(ids.filter(to => model.cites(entry.id, to)))
   expect shown.json_at("cited_by") == json.encode(ids.filter(from => model.cites(from, entry.id)))
+  expect shown.json_at("apart_from") == json.encode(ids.filter(other => model.is_apart(id, other)))
 
   judgments = model.judgments.filter(judged => model.current(judged.id) == entry.id)
   expect shown.int_at("judgments.size") == judgments.size
@@ -291,6 +352,7 @@ fn compare(team: Team, steps: [Step]) {
     expect_same_works(team, model)
     expect_same_queue(team, model)
     expect_same_reports(team, model)
+    expect_same_pairs(team, model)
   }
 
   // Judgments and citations are never removed, so a mistake in those still shows at the end.
@@ -323,7 +385,7 @@ fn random_step(edit rng: random.Rng) -> Step {
     else => :accept(cites)
   }
 
-  match rng.below(28) {
+  match rng.below(34) {
     0 => :start(random_mention(edit rng))
     1..=4 => :cite(work, cites)
     5..=8 => :judge_next(reader, call)
@@ -335,6 +397,14 @@ fn random_step(edit rng: random.Rng) -> Step {
     19 => :rejoin(reader)
     20 | 21 => :wait_13_hours
     22..=25 => :decide(work, rng.below(2) == 0)
+    26..=28 => :rule(
+      List.filled_by(
+        1 + rng.below(3),
+        _ => (u8(rng.below(256)), u8(rng.below(256)), rng.below(4) == 0),
+      )
+    )
+    29 | 30 => :rule_on_listed(work, rng.below(2) == 0)
+    31 => :withdraw(work, u8(rng.below(256)))
     else => :merge(work, u8(rng.below(256)))
   }
 }
@@ -347,7 +417,7 @@ test "many projects on one server each agree with the model" {
     var rng = random.new(2027)
     for _ in 0..60 {
       var steps = List<Step>()
-      for _ in 0..30 { steps.push(random_step(edit rng)) }
+      for _ in 0..36 { steps.push(random_step(edit rng)) }
       compare(team.with_new_sessions().with_new_project(), steps)
     }
   })
@@ -402,4 +472,25 @@ fn standings(work: u8) -> List<List<Step>> {
   once: List<Step> = [:claim_chosen(:bo, work), :judge_chosen(:bo, work, :unsure)]
   twice = once + [:claim_chosen(:cy, work), :judge_chosen(:cy, work, :unsure)]
   [[], once, twice, [:decide(work, false)], twice + [:decide(work, true)]]
+}
+
+// Random steps seldom leave a lookalike ahead of other works in the queue. Works 5 and 6 look
+// alike.
+test "likely repeats are handed out as the model says, however either work of a pair stands" {
+  set_time_limit(5m)
+  with_server(() => {
+    team = new_team()
+    undated = Mention { paper: :f, form: :title, slip: :year_of(:a) }
+    for first in histories(4) {
+      for second in histories(5) {
+        pair: List<Step> = [
+          :cite(1, [titled(:f), undated, titled(:e)]),
+          :decide(2, false),
+          :decide(3, false),
+        ]
+        steps = pair + first + second + [:claim_next(:bo), :claim_next(:cy), :claim_next(:bo)]
+        compare(team.with_new_sessions().with_new_project(), steps)
+      }
+    }
+  })
 }

@@ -180,3 +180,24 @@ test "duplicates that are already saved stay apart, however they're cited again"
 
   expect work_ids(state) == [1, 2]
 }
+
+// This doesn't ask the model either. Any two of the first works are kept apart as soon as they
+// exist.
+test "whatever references follow, works that are kept apart stay two" {
+  set_time_limit(120s)
+  (a, b) = each((1, 2), (1, 3), (2, 3))
+  each_sequence(:b, :c, sequence => {
+    (empty, viewer) = new_project()
+    var state = empty, is_kept = false
+    for mention in sequence + sequence {
+      _ = enter(edit state, viewer, mention)
+      if is_kept {
+        (x, y) = (find(state, viewer, a), find(state, viewer, b))
+        expect x != y and apart.from(state, viewer, x) == [y]
+      } else if work_ids(state).has(a) and work_ids(state).has(b) {
+        apart.keep(edit state, viewer, a, b)
+        is_kept = true
+      }
+    }
+  })
+}

@@ -1,4 +1,5 @@
 import json
+import tasks
 import server/scenarios { Reply, kill, start }
 import ./mentions { mice, nurses, review, typo, undated }
 import ./model { Parts }
@@ -163,5 +164,30 @@ test "a reference that would have merged two works that are apart means the one 
     _ = team.rule([different(2, 3)])
     expect team.enter(1, [Parts { ..review, doi: mice.doi }]).json_at("cites") == "[2]"
     expect team.enter(1, [review]).json_at("cites") == "[3]" and team.counts() == [1, 0, 2, 0]
+  })
+}
+
+test "rulings and a reference that race never merge two works that were kept apart" {
+  with_server(() => {
+    team = new_team()
+    _ = team.start("Why we nap", [])
+    _ = team.enter(1, [mice, review, undated])
+    replies = simulate(only: [], () => tasks.map_index(3, i => match i {
+      0 => team.rule([different(3, 4)])
+      1 => team.rule([same(2, 4)])
+      else => team.enter(1, [Parts { ..review, doi: mice.doi }])
+    }))
+
+    is_one = team.show(3).int_at("id") == team.show(4).int_at("id")
+    expect replies[0].status() == if is_one { 409 } else { 200 }
+  })
+}
+
+test "whatever fails, rulings are saved all together or not at all" {
+  with_server(() => {
+    team = team_with_duplicates()
+    reply = simulate(() => team.rule([same(2, 4), different(4, 6), same(3, 5)]))
+    open = pairs_in(team.duplicates())
+    expect open == [] or (open == four_pairs and reply.end is not :status(200))
   })
 }

@@ -60,6 +60,7 @@ pub data Model {
   spellings: List<(Name, Int)> = [],
   citations: List<(Int, Int)> = [],
   merges: List<(Int, Int)> = [],
+  apart: List<(Int, Int)> = [],
   grants: List<(Text, Int)> = [],
   judgments: List<Judged> = [],
 }
@@ -81,9 +82,32 @@ pub fn Model.entry(self, id: Int) -> edit Entry {
   @entries.first_where(entry => entry.id == current) else panic("no such entry")
 }
 
-pub fn Model.can_merge(self, a: Int, b: Int) -> Bool {
+fn Model.works_of(self, pair: (Int, Int)) -> List<Int> {
+  [@current(pair.0), @current(pair.1)].sorted()
+}
+
+pub fn Model.is_apart(self, a: Int, b: Int) -> Bool {
+  @apart.any(pair => @works_of(pair) == @works_of((a, b)))
+}
+
+pub fn Model.withdraw(edit self, a: Int, b: Int) {
+  @apart = @apart.filter(pair => @works_of(pair) != @works_of((a, b)))
+}
+
+// Returns the error's code if the researcher's ruling is refused.
+pub fn Model.rule(edit self, ruling: Ruling) -> Text? {
+  (a, b) = (ruling.a, ruling.b)
+  if not ruling.same {
+    if @current(a) == @current(b) { return "same_work" }
+    @apart.push((a, b))
+    return none
+  }
+
   (x, y) = (@entry(a).is_accepted, @entry(b).is_accepted)
-  x is none or y is none or x == y
+  if @is_apart(a, b) { return "kept_apart" }
+  if x is not none and y is not none and x != y { return "decisions_differ" }
+  @merge(a, b)
+  none
 }
 
 pub fn Model.merge(edit self, a: Int, b: Int) {
@@ -161,7 +185,10 @@ pub fn Model.identify(edit self, written: Written) -> Int {
       is_unread = x.is_accepted is none and y.is_accepted is none
       is_alike = x.name.title is none or x.name.title == y.name.title
       is_hers = [x, y].any(entry => entry.is_accepted is none and entry.readers.size >= 2)
-      if not @has_doi(named) and not is_settled and (is_unread or (is_alike and not is_hers)) {
+      if not @has_doi(named)
+          and not @is_apart(known, named)
+          and not is_settled
+          and (is_unread or (is_alike and not is_hers)) {
         @merge(known, named)
       }
 
@@ -259,7 +286,13 @@ pub fn Model.lookalikes(self, id: Int) -> List<Int> {
   own = @entry(id)
   alike =
     @entries.filter(other => own.name.title is not none and other.name.title == own.name.title)
-  alike.map(other => other.id).filter(other => other != own.id)
+  alike.map(other => other.id).filter(other => other != own.id and not @is_apart(id, other))
+}
+
+pub fn Model.open_pairs(self) -> List<(Int, Int)> {
+  @entries.flat_map(
+    entry => @lookalikes(entry.id).filter(b => entry.id < b).map(b => (entry.id, b))
+  )
 }
 
 fn Model.is_likely_repeat(self, reader: Str, id: Int) -> Bool {

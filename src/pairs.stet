@@ -30,7 +30,7 @@ pub fn cards_of(state: State, viewer: Viewer) -> List<Card> {
 
 // Some of a project's works, grouped so that only those that could look alike are compared. Each
 // group has its lowest id first.
-pub type Shelf { by_title: Map<Text, List<WorkId>>, by_surname: Map<Text, List<Card>> }
+pub type Shelf { by_title: Map<Str, List<WorkId>>, by_surname: Map<Str, List<read Card>> }
 
 pub fn Shelf.new(cards: [Card], is_included: fn(WorkId) -> Bool) -> Shelf {
   var shelf = Shelf { by_title: Map(), by_surname: Map() }
