@@ -15,8 +15,8 @@ pub fn add_routes(edit router: http.Router<Text>) {
   router.read("GET /projects/:project/duplicates", list)
   router.write("DELETE /projects/:project/works/:id/apart/:other", withdraw)
 
-  // Each merge moves every citation of one work.
-  router.with(http.Options { cpu: 2s }, group => {
+  // This is time enough for the merges to move all of a full project's citations once.
+  router.with(http.Options { cpu: 10s }, group => {
     group.write("POST /projects/:project/duplicates", settle)
   })
 }

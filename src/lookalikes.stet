@@ -59,18 +59,32 @@ pub fn are_similar_by(a: Str, a_tally: Tally, b: Str, b_tally: Tally) -> Bool {
 }
 
 // Returns the other works that have this one's title, or its first author and a similar title, and
-// that aren't kept apart from it.
-pub fn of(state: State, viewer: Viewer, id: WorkId) -> List<WorkId> {
+// that aren't kept apart from it. With a `limit`, it returns just the lowest.
+pub fn of(state: State, viewer: Viewer, id: WorkId, limit: Size? = none) -> List<WorkId> {
   reference = catalog.reference_of(state, viewer, id)
   title = reference.title_key() else return []
-  same_title = state.references.all_with_key(it => it.title, (viewer.project(), title))
-  var found = Set.of(same_title.map(row => row.key().1))
+  var found = List<WorkId>()
   if reference.surname_key() is some(surname) {
     for row in state.references.all_with_key(it => it.surname, (viewer.project(), surname)) {
-      other = viewer.open(row.value()).title_key() else continue
-      if are_similar(title, other) { found.add(row.key().1) }
+      if limit == found.size { break }
+      (other, other_title) = (row.key().1, viewer.open(row.value()).title_key() else continue)
+      if are_similar(title, other_title) and may_be_one(state, viewer, id, other) {
+        found.push(other)
+      }
     }
   }
 
-  found.keys().filter(other => other != id and not apart.has(state, viewer, id, other)).sorted()
+  same_title = state.references.all_with_key(it => it.title, (viewer.project(), title))
+  found.extend(
+    same_title.map(row => row.key().1).filter(other => may_be_one(state, viewer, id, other))
+  )
+  found.sort()
+  found.dedup()
+  if limit is some(most) { found.truncate(most) }
+  found
+}
+
+// Two entries may be for one work, unless the researcher has said that they aren't.
+pub fn may_be_one(state: State, viewer: Viewer, a: WorkId, b: WorkId) -> Bool {
+  a != b and not apart.has(state, viewer, a, b)
 }

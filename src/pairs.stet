@@ -3,7 +3,6 @@
 //
 // None of this is stored, so it can't go stale when a merge or a reference changes a work.
 import ./access { Viewer }
-import ./apart
 import ./lookalikes { Tally }
 import ./state { State }
 import ./work { WorkId }
@@ -57,16 +56,15 @@ fn Shelf.partners(
   if @by_title.get(card.title) is some(ids) {
     for id in ids[ids.partition_point(id => id <= above)..] {
       if by_title.size == limit { break }
-      if id != card.id and not apart.has(state, viewer, card.id, id) { by_title.push(id) }
+      if lookalikes.may_be_one(state, viewer, card.id, id) { by_title.push(id) }
     }
   }
 
   if card.surname is some(surname) and @by_surname.get(surname) is some(others) {
     for other in others[others.partition_point(other => other.id <= above)..] {
       if by_surname.size == limit { break }
-      if other.id != card.id
-          and lookalikes.are_similar_by(card.title, card.tally, other.title, other.tally)
-          and not apart.has(state, viewer, card.id, other.id) {
+      if lookalikes.are_similar_by(card.title, card.tally, other.title, other.tally)
+          and lookalikes.may_be_one(state, viewer, card.id, other.id) {
         by_surname.push(other.id)
       }
     }

@@ -1,5 +1,6 @@
 // The model's titles are never merely similar, so this compares the ways of finding such pairs.
 import server/saved_state
+import ./apart
 import ./catalog
 import ./references { Reference }
 
@@ -76,6 +77,7 @@ test "the pages, a shelf and a work's lookalikes all have just the open pairs" (
   for id in 1..=entries.size {
     others = open.filter(((a, b)) => a == id or b == id).map(((a, b)) => a + b - id)
     expect lookalikes.of(state, viewer, id) == others
+    expect lookalikes.of(state, viewer, id, limit: 2) == others.first_items(2)
     expect shelf.has_partner(state, viewer, cards, id)
       == others.any(other => entries[other - 1].is_wanted)
   }

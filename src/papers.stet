@@ -20,7 +20,7 @@ pub fn add_routes(edit router: http.Router<Text>) {
   router.read("GET /projects/:project/works/:id", show)
   router.read("GET /projects/:project/works/:id/lookalikes", list_lookalikes)
 
-  // A merge moves every citation of one work.
+  // A merge moves every citation of one work, and every pair that keeps it apart.
   router.with(http.Options { cpu: 2s }, group => {
     group.write("POST /projects/:project/works/:id/merge", merge)
   })

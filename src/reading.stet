@@ -93,8 +93,6 @@ data Claimed is Json {
   lookalikes: List<WorkId>,
 }
 
-const most_lookalikes = 10
-
 fn hold(edit state: State, tx: Tx, viewer: Viewer, survey: Survey, id: WorkId) -> Response {
   proved require catalog.is_graph_of(state, viewer.project(), survey.graph)
   claim succeeds == offers.is_open_to(survey, id, viewer.member, tx.now)
@@ -108,14 +106,8 @@ fn hold(edit state: State, tx: Tx, viewer: Viewer, survey: Survey, id: WorkId) -
 
   reference = catalog.reference_of(state, viewer, id)
   criteria = projects.project_of(state, viewer).criteria
-  alike = lookalikes.of(state, viewer, id)
-  Created(Claimed {
-    id,
-    reference,
-    until,
-    criteria,
-    lookalikes: alike.first_items(most_lookalikes),
-  }).respond()
+  alike = lookalikes.of(state, viewer, id, limit: 10)
+  Created(Claimed { id, reference, until, criteria, lookalikes: alike }).respond()
 }
 
 fn claim_next(caller: SignedIn<Text>, request: Request, project: Str) -> Response {

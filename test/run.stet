@@ -2,29 +2,15 @@
 // checks that it all survives a kill.
 import exec
 import json { Json }
-import settings
 import web
+import ./driving { citing, join, new_project, Reference, ruling, Ruling, send, start, timed }
 
-data Login is Json { name: Text, password: Text }
-data Joined is Json { token: Text }
-data Brief is Json { title: Text, criteria: Text }
-data Project is Json { id: Text }
-data Reference is Json { title: Text? = none, authors: List<Text> = [], doi: Text? = none }
 data Counts { found: Int, accepted: Int, rejected: Int, waiting: Int, suspended: Int }
 data Progress is Json { counts: Counts }
 
 const most_works = 50_000
 const papers = 200
 const longest_bibliography = 1_000
-
-// Starts the server, and waits until it says that it's ready.
-fn start() -> exec.Child {
-  program = settings.program("PROGRAM") else panic("PROGRAM isn't set")
-  options = exec.Start { output: :pipe, error: :inherit, overrides: exec.any_environment() }
-  :started(server) = exec.start(program, options) else panic("the server didn't start")
-  if Exec.stream(server, :output)?.next() is none { panic("the server didn't start") }
-  server
-}
 
 // Every work has the same first author, which is the worst case for finding lookalikes.
 fn numbered(number: Int) -> Reference {
@@ -40,26 +26,6 @@ fn bibliography(paper: Int) -> List<Reference> {
   first = (paper - 1) * longest_bibliography
   List.filled_by(longest_bibliography, i => numbered(2 + (first + i) % (most_works - 1)))
 }
-
-fn send(api: web.Client, method: Str, path: Url, body: Str = "") -> u16 {
-  request = web.Request { method, body: if body == "" { :empty } else { :json(body) } }
-  :response(response) = api.send(path, request) else panic("the server didn't answer")
-  response.status
-}
-
-fn timed(label: Str, expected: u16, call: fn() -> u16) {
-  began = Clock.monotonic()
-  status = call()
-  Console.print("{label}: {(Clock.monotonic() - began).ms()} ms")
-  if status != expected { panic("a request got {status}, and not {expected}") }
-}
-
-fn new_project(api: web.Client) -> Text {
-  brief = Brief { title: "Sleep", criteria: "Trials in people" }
-  api.post_json<Project>("/projects", json.encode(brief)).id
-}
-
-fn citing(citations: [Reference]) -> Text { json.object().put("citations", citations).finish() }
 
 fn fill(api: web.Client, project: Str) {
   first = json.object().put("reference", numbered(1)).put("citations", bibliography(1))
@@ -83,6 +49,7 @@ fn try_full_project(api: web.Client, project: Str) {
 
   timed("one work", 200, () => send(api, "GET", "/projects/{project}/works/200"))
   timed("lookalikes", 200, () => send(api, "GET", "/projects/{project}/works/200/lookalikes"))
+  timed("duplicates", 200, () => send(api, "GET", "/projects/{project}/duplicates?limit=200"))
   timed("claim", 201, () => send(api, "POST", "/projects/{project}/claims"))
 
   one_more = citing([numbered(most_works + 1)])
@@ -148,11 +115,8 @@ fn try_largest_bodies(api: web.Client, project: Str) {
 }
 
 fn main() {
-  url = settings.url("URL") else panic("URL isn't set")
-  var api = web.Client { site: web.site(url) }, server = start()
-  login = Login { name: "ann", password: "a long password" }
-  token = api.post_json<Joined>("/join", json.encode(login)).token
-  api.auth = web.bearer_from_secret(copy token, url)
+  var server = start()
+  api = join()
   try_largest_bodies(api, new_project(api))
 
   project = new_project(api)
@@ -177,6 +141,10 @@ fn main() {
     waiting: 0,
     suspended: unread,
   })
+
+  // Half of these are papers, which have half of the project's citations.
+  merges = ruling(List.filled_by(200, i => Ruling { a: 2, b: 101 + i, same: true }))
+  timed("200 merges", 200, () => send(api, "POST", "/projects/{project}/duplicates", merges))
 
   if exec.stop(server, :term, 10s) is not :exited(0) { panic("the server didn't stop cleanly") }
 }
