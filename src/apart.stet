@@ -10,8 +10,14 @@ pub fn has(state: State, viewer: Viewer, a: WorkId, b: WorkId) -> Bool {
 
 // Returns the works that this one is apart from, lowest first.
 pub fn from(state: State, viewer: Viewer, id: WorkId) -> List<WorkId> {
+  claim every other: WorkId {
+    result.has(other) == (has_row(state, viewer, other, id) or has_row(state, viewer, id, other))
+  }
+
   lower = state.apart.all_with_key(it => it.higher, viewer.key(id)).keys().map(key => key.1)
+  prove every other: WorkId { lower.has(other) == has_row(state, viewer, other, id) }
   higher = state.apart.all().under(viewer.key(id)).keys().map(key => key.2)
+  prove every other: WorkId { higher.has(other) == has_row(state, viewer, id, other) }
   lower + higher
 }
 
@@ -33,9 +39,38 @@ pub fn withdraw(edit state: State, viewer: Viewer, a: WorkId, b: WorkId) {
   state.apart.remove(pair_key(viewer.project(), a, b))
 }
 
+spec fn has_row(state: State, viewer: Viewer, a: WorkId, b: WorkId) -> Bool {
+  state.apart.row((viewer.project(), a, b)) is not none
+}
+
 // What was apart from `gone` is now apart from `kept`.
 pub fn move(edit state: State, viewer: Viewer, gone: WorkId, kept: WorkId) {
-  for other in from(state, viewer, gone) {
+  require gone != kept
+  claim identical(state, State { ..old state, apart: state.apart })
+  claim state.differs_only_in_catalog(old state, viewer.project())
+  spec project = viewer.project()
+  spec was = (old state).pairing()
+  claim if was.is_sound() and not was.has_pair(project, gone, kept) {
+    state.pairing().moves_pairs(was, project, gone, kept)
+  }
+
+  others = from(state, viewer, gone)
+  for at, other in others {
+    invariant if was.is_sound() and not was.has_pair(project, gone, kept) {
+      every a: WorkId {
+        every b: WorkId {
+          has_row(state, viewer, a, b)
+            == if (a == gone and others[..at].has(b)) or (b == gone and others[..at].has(a)) {
+              false
+            } else if (a == kept and others[..at].has(b)) or (b == kept and others[..at].has(a)) {
+              a < b
+            } else {
+              has_row(old state, viewer, a, b)
+            }
+        }
+      }
+    }
+
     state.apart.remove(pair_key(viewer.project(), gone, other))
     state.apart.put(pair_key(viewer.project(), kept, other), ())
   }

@@ -319,6 +319,7 @@ pub fn add_citations(
   citations: [SentReference],
   now: Moment,
 ) -> Entered {
+  claim state.leaves_others(old state, viewer.project())
   claim state.differs_only_in_catalog(old state, viewer.project())
   claim if succeeds { state.carries_on(old state, viewer.project(), now) }
   claim if succeeds and (old state).has_sound_catalog() {

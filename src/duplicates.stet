@@ -63,6 +63,19 @@ data Settled is Json { merged: Int }
 
 // Returns whether it merged two works.
 fn carry_out(edit state: State, viewer: Viewer, ruling: Ruling, now: Moment) -> Bool {
+  claim state.differs_only_in_catalog(old state, viewer.project())
+  claim if succeeds { state.carries_on(old state, viewer.project(), now) }
+
+  // The ids then mean one work, or two that are apart.
+  claim if succeeds and (old state).has_sound_catalog() and (old state).pairing().is_sound() {
+    if ruling.same {
+      state.pairing().current_id(viewer.project(), ruling.a)
+        == state.pairing().current_id(viewer.project(), ruling.b)
+    } else {
+      state.pairing().is_apart(viewer.project(), ruling.a, ruling.b)
+    }
+  }
+
   (a, b) = (catalog.find(state, viewer, ruling.a), catalog.find(state, viewer, ruling.b))
   if ruling.same {
     _ = merging.merge(edit state, viewer, a, b, now)
@@ -73,19 +86,40 @@ fn carry_out(edit state: State, viewer: Viewer, ruling: Ruling, now: Moment) -> 
   }
 }
 
+// Returns the number of merges.
+fn carry_out_all(edit state: State, viewer: Viewer, rulings: [Ruling], now: Moment) -> Int {
+  claim state.differs_only_in_catalog(old state, viewer.project())
+  claim if succeeds { state.carries_on(old state, viewer.project(), now) }
+  claim if succeeds and (old state).has_sound_catalog() and (old state).pairing().is_sound() {
+    every ruling in rulings {
+      ruling.same or state.pairing().is_apart(viewer.project(), ruling.a, ruling.b)
+    }
+  }
+
+  var merged = 0
+  for at, ruling in rulings {
+    invariant state.carries_on(old state, viewer.project(), now)
+    invariant if (old state).has_sound_catalog() and (old state).pairing().is_sound() {
+      every done in rulings[..at] {
+        done.same or state.pairing().is_apart(viewer.project(), done.a, done.b)
+      }
+    }
+
+    is_merged = carry_out(edit state, viewer, ruling, now) catch e {
+      fail error.with_field(e, "rulings[{at}]")
+    }
+
+    if is_merged { merged += 1 }
+  }
+
+  merged
+}
+
 fn settle(caller: SignedIn<Text>, request: Request, project: Str, new: NewRulings) -> Response {
   database.write(request, caller, (state, tx) => {
     viewer = access.writer_for(state, tx, project)
     viewer.require_researcher()
-    var merged = 0
-    for at, ruling in new.rulings {
-      is_merged = carry_out(edit state, viewer, ruling, tx.now) catch e {
-        fail error.with_field(e, "rulings[{at}]")
-      }
-
-      if is_merged { merged += 1 }
-    }
-
+    merged = carry_out_all(edit state, viewer, new.rulings, tx.now)
     http.json_of(200, Settled { merged })
   })
 }

@@ -8,7 +8,7 @@ import ./access { Viewer }
 import ./catalog { Bibliography }
 import ./offers
 import ./reading
-import ./state { database, Judgment, Note, State }
+import ./state { database, decisions_stand, Judgment, Note, State }
 import ./trails { Survey }
 import ./views
 import ./work { Decision, Verdict, WorkId }
@@ -60,6 +60,8 @@ fn add_judgment(
 
   claim if succeeds { state.carries_on(old state, viewer.project(), tx.now) }
   claim if succeeds { state.keeps_doubts(old state, viewer.project()) }
+  claim if succeeds { state.keeps_decisions(old state, viewer.project()) }
+  claim state.leaves_others(old state, viewer.project())
 
   reading.require_open(survey, viewer, id, tx.now)
   if catalog.work_of(state, viewer, id).holder(tx.now) is none {
@@ -91,8 +93,17 @@ fn judge(
   database.write(request, caller, (state, tx) => {
     viewer = access.writer_for(state, tx, project)
     found = catalog.find(state, viewer, id)
+    spec before = state
     add_judgment(edit state, tx, viewer, catalog.survey(state, viewer), found, new)
-    Created(catalog.add_citations(edit state, viewer, found, new.citations, tx.now)).respond()
+    entered = catalog.add_citations(edit state, viewer, found, new.citations, tx.now)
+    prove state.leaves_others(before, viewer.project())
+    prove if before.has_sound_catalog() {
+      state.keeps_works(before, viewer.project())
+        and state.keeps_decisions(before, viewer.project())
+    }
+
+    proof decisions_stand(before, state, viewer.project())
+    Created(entered).respond()
   })
 }
 

@@ -3,7 +3,7 @@ import error
 import ./access { Viewer }
 import ./apart
 import ./catalog
-import ./state { State }
+import ./state { merging_keeps_apart, State }
 import ./work { WorkId }
 
 // The work that was found first keeps its id, which is returned. The other's id leads to it.
@@ -45,6 +45,16 @@ pub fn merge(edit state: State, viewer: Viewer, a: WorkId, b: WorkId, now: Momen
   apart.move(edit state, viewer, gone, kept)
   redirect(edit state, viewer, gone, kept)
   prove if (old state).has_sound_citations() { state.has_sound_citations() }
+  spec was = (old state).pairing()
+  prove if (old state).has_sound_merges() and was.is_sound() {
+    state.pairing().keeps_apart(was)
+  } by {
+    prove state.pairing().moves_pairs(was, viewer.project(), gone, kept)
+    prove state.pairing().redirects(was, viewer.project(), gone, kept)
+    merging_keeps_apart(was, state.pairing(), viewer.project(), gone, kept)
+  }
+
+  prove if (old state).has_sound_merges() { state.pairing().keeps_apart(was) }
   kept
 }
 

@@ -54,6 +54,15 @@ pub fn next(survey: Survey, reader: Str, now: Moment, is_repeat: fn(WorkId) -> B
     }
   }
 
+  // A likely repeat is only handed out when every such work is one.
+  claim if result is some(handed) and is_repeat(handed) {
+    every id: WorkId {
+      if is_open_to(survey, id, reader, now) and survey.graph.works[id].holder(now) is none {
+        is_repeat(id)
+      }
+    }
+  }
+
   var first_repeat: WorkId? = none
   for place in ranking.queue(survey) {
     is_free = survey.graph.works[place.id].holder(now) is none

@@ -11,7 +11,7 @@ import ./lookalikes
 import ./merging
 import ./projects
 import ./references { Reference, SentReference }
-import ./state { database, State }
+import ./state { database, others_keep_doubts, State }
 import ./trails { Status }
 import ./views { PageSize, TrailStep }
 import ./work { Verdict, WorkId }
@@ -38,12 +38,18 @@ data NewStart is Json { reference: SentReference, citations: Bibliography = [] }
 
 fn enter_start(edit state: State, tx: Tx, viewer: Viewer, reference: Reference) -> WorkId {
   claim state.has_same_readings(old state)
+  claim state.leaves_others(old state, viewer.project())
   claim state.adds_only_rulings(old state, viewer.project())
   claim if succeeds { state.carries_on(old state, viewer.project(), tx.now) }
 
   id = catalog.identify(edit state, viewer, reference, "reference", tx.now)
   judging.rule(edit state, tx, viewer, id, :accepted, "a starting paper")
+
+  // Taking these one at a time keeps the proof of `carries_on` quick.
+  prove state.carries_on(old state, viewer.project(), tx.now)
+  spec ruled = state
   catalog.edit_work(edit state, viewer, id, work => work.is_start = true)
+  prove state.carries_on(ruled, viewer.project(), tx.now)
   id
 }
 
@@ -51,8 +57,12 @@ fn add_start(caller: SignedIn<Text>, request: Request, project: Str, new: NewSta
   database.write(request, caller, (state, tx) => {
     viewer = access.writer_for(state, tx, project)
     viewer.require_researcher()
+    spec before = state
     id = enter_start(edit state, tx, viewer, new.reference.kept())
-    Created(catalog.add_citations(edit state, viewer, id, new.citations, tx.now)).respond()
+    entered = catalog.add_citations(edit state, viewer, id, new.citations, tx.now)
+    prove before.seats.row((viewer.project(), tx.user_id)) is some(:researcher)
+    proof others_keep_doubts(before, state, viewer.project())
+    Created(entered).respond()
   })
 }
 

@@ -87,17 +87,6 @@ fn guard_catalog(before: State, after: State, edit tx: Tx) {
   }
 }
 
-// A merge may move a pair to other ids. Only a change that merges nothing may withdraw one.
-fn guard_apart(before: State, after: State, edit tx: Tx) {
-  merges_nothing = after.merges.all_changes(before.merges, (_, _, _) => false)
-  stay_apart = after.apart.all_changes(before.apart, ((project, a, b), _, _) => {
-    after.apart.has(pair_key(project, after.id_now((project, a)), after.id_now((project, b))))
-      or (merges_nothing and before.is_researcher(project, tx.user_id))
-  })
-
-  tx.guard_rule("works stay apart until the researcher withdraws that", stay_apart)
-}
-
 fn guard_reading(before: State, after: State, edit tx: Tx) {
   not_taken = after.works.all_changes(before.works, (_, old_work, new_work) => {
     if old_work is some(was)
@@ -163,6 +152,30 @@ fn guard_reading(before: State, after: State, edit tx: Tx) {
       every project: Text {
         before.is_researcher(project, tx.user_id) or after.keeps_doubts(before, project)
       }
+    }
+  }
+}
+
+// A merge may move a pair to other ids. Only a change that merges nothing may withdraw one.
+fn guard_apart(before: State, after: State, edit tx: Tx) {
+  merges_nothing = after.merges.all_changes(before.merges, (_, _, _) => false)
+  stay_apart = after.apart.all_changes(before.apart, ((project, a, b), _, row) => {
+    row is not none
+      or after.apart.has(pair_key(project, after.id_now((project, a)), after.id_now((project, b))))
+      or (merges_nothing and before.is_researcher(project, tx.user_id))
+  })
+
+  tx.guard_rule("works stay apart until the researcher withdraws that", stay_apart)
+
+  // That tests the rows that changed. These say the same of every pair of ids, and are proved.
+  if not tx.skips_proof {
+    proved require if before.has_sound_catalog() {
+      after.pairing().keeps_apart(before.pairing()) or after.only_withdraws(before, tx.user_id)
+    }
+
+    proof apart_is_never_joined(before, after, tx.user_id)
+    proved require if before.has_sound_catalog() and before.pairing().is_sound() {
+      after.pairing().is_sound() and after.pairing().joins_none_apart(before.pairing())
     }
   }
 }

@@ -2,7 +2,7 @@
 // and every change is proved to leave it so.
 part of state
 
-// Since `was`, only this project's works, references and citations have been edited.
+// Since `was`, only this project's works, references, citations and pairs have been edited.
 pub spec fn State.differs_only_in_catalog(self, was: State, project: Str) -> Bool {
   identical(@projects, was.projects)
     and identical(@seats, was.seats)
@@ -16,7 +16,9 @@ pub spec fn State.differs_only_in_catalog(self, was: State, project: Str) -> Boo
       }
     })
     and every key: Citation {
-      if key.0 != project { @citations.row(key) == was.citations.row(key) }
+      if key.0 != project {
+        @citations.row(key) == was.citations.row(key) and @apart.row(key) == was.apart.row(key)
+      }
     }
 }
 
@@ -98,6 +100,35 @@ pub spec fn State.keeps_doubts(self, was: State, project: Str) -> Bool {
   every id: WorkId {
     if was.meant_by(project, id) is some(earlier) and earlier.awaits_researcher() {
       @meant_by(project, id) is some(work) and work.awaits_researcher()
+    }
+  }
+}
+
+// The other projects' works and merged ids are as they were in `was`.
+pub spec fn State.leaves_others(self, was: State, project: Str) -> Bool {
+  opaque
+  every key: (Text, WorkId) {
+    if key.0 != project {
+      @works.row(key) == was.works.row(key) and @merges.row(key) == was.merges.row(key)
+    }
+  }
+}
+
+pub proof fn others_keep_doubts(before: State, after: State, project: Str) {
+  require after.leaves_others(before, project)
+  claim every other: Text { other == project or after.keeps_doubts(before, other) }
+}
+
+pub proof fn decisions_stand(before: State, after: State, project: Str) {
+  claim if before.has_sound_merges()
+      and after.leaves_others(before, project)
+      and after.keeps_works(before, project)
+      and after.keeps_decisions(before, project) {
+    every key: (Text, WorkId) {
+      if before.works.row(key) is some(was) {
+        after.works.row((key.0, after.merges.row(key) else key.1)) is some(work)
+          and (was.decision is none or was.decision == work.decision)
+      }
     }
   }
 }
@@ -184,13 +215,167 @@ spec fn State.repeats_no_judgment(self, was: State) -> Bool {
   }
 }
 
+// The two tables that say which works are apart. A proof then sees at once that an edit to any
+// other table leaves that as it was.
+pub spec data Pairing {
+  apart: store.Table<PairKey, (), store.InMemory, PairIndexes>,
+  merges: store.Table<(Text, WorkId), WorkId, store.InMemory, MergeIndexes>,
+}
+
+pub spec fn State.pairing(self) -> Pairing { Pairing { apart: @apart, merges: @merges } }
+
+// Each pair is two different ids, of which neither has been merged.
+pub spec fn Pairing.is_sound(self) -> Bool {
+  opaque
+  every project: Text {
+    every a: WorkId {
+      every b: WorkId {
+        if @apart.row((project, a, b)) is not none {
+          a < b and @merges.row((project, a)) is none and @merges.row((project, b)) is none
+        }
+      }
+    }
+  }
+}
+
+pub spec fn Pairing.current_id(self, project: Str, id: WorkId) -> WorkId {
+  @merges.row((project, id)) else id
+}
+
+pub spec fn Pairing.has_pair(self, project: Str, a: WorkId, b: WorkId) -> Bool {
+  @apart.row((project, min(a, b), max(a, b))) is not none
+}
+
+// The works that these ids mean are kept apart.
+pub spec fn Pairing.is_apart(self, project: Str, a: WorkId, b: WorkId) -> Bool {
+  @has_pair(project, @current_id(project, a), @current_id(project, b))
+}
+
+pub spec fn Pairing.keeps_apart(self, was: Pairing) -> Bool {
+  opaque
+  if was.is_sound() {
+    @is_sound() and every project: Text {
+      every a: WorkId {
+        every b: WorkId {
+          if was.is_apart(project, a, b) { @is_apart(project, a, b) }
+        }
+      }
+    }
+  }
+}
+
+// Since `was`, the pairs that had `gone` have been given `kept` in its place.
+pub spec fn Pairing.moves_pairs(
+  self,
+  was: Pairing,
+  project: Str,
+  gone: WorkId,
+  kept: WorkId,
+) -> Bool {
+  opaque
+  every key: PairKey {
+    (owner, a, b) = key
+    (@apart.row(key) is not none)
+      == if owner != project {
+        was.apart.row(key) is not none
+      } else {
+        a < b
+          and a != gone
+          and b != gone
+          and (was.apart.row(key) is not none
+            or (a == kept and was.has_pair(project, gone, b))
+            or (b == kept and was.has_pair(project, gone, a)))
+      }
+  }
+}
+
+// Since `was`, `gone` and the ids that led to it have come to lead to `kept`.
+pub spec fn Pairing.redirects(
+  self,
+  was: Pairing,
+  project: Str,
+  gone: WorkId,
+  kept: WorkId,
+) -> Bool {
+  opaque
+  every key: (Text, WorkId) {
+    @merges.row(key)
+      == if key.0 == project and (key.1 == gone or was.merges.row(key) == gone) {
+        some(kept)
+      } else {
+        was.merges.row(key)
+      }
+  }
+}
+
+pub proof fn merging_keeps_apart(
+  before: Pairing,
+  after: Pairing,
+  project: Str,
+  gone: WorkId,
+  kept: WorkId,
+) {
+  require gone != kept and not before.has_pair(project, gone, kept)
+  require before.merges.row((project, gone)) is none and before.merges.row((project, kept)) is none
+  require before.is_sound()
+    and after.moves_pairs(before, project, gone, kept)
+    and after.redirects(before, project, gone, kept)
+  claim after.keeps_apart(before)
+
+  prove after.is_sound()
+  prove every id: WorkId {
+    after.current_id(project, id)
+      == if before.current_id(project, id) == gone { kept } else { before.current_id(project, id) }
+  }
+
+  prove every a: WorkId {
+    every b: WorkId {
+      if before.has_pair(project, a, b) {
+        after.has_pair(project, if a == gone { kept } else { a }, if b == gone { kept } else { b })
+      }
+    }
+  }
+}
+
+// Ids whose works were apart in `was` still mean two works, whether or not those are still apart.
+spec fn Pairing.joins_none_apart(self, was: Pairing) -> Bool {
+  opaque
+  every project: Text {
+    every a: WorkId {
+      every b: WorkId {
+        if was.is_apart(project, a, b) { @current_id(project, a) != @current_id(project, b) }
+      }
+    }
+  }
+}
+
+// Since `was`, nothing has been merged, and any pair that has changed is one that this member
+// withdrew in their own project.
+spec fn State.only_withdraws(self, was: State, member: Str) -> Bool {
+  opaque
+  identical(@merges, was.merges) and every key: PairKey {
+    @apart.row(key) == was.apart.row(key)
+      or (@apart.row(key) is none and was.is_researcher(key.0, member))
+  }
+}
+
+proof fn apart_is_never_joined(before: State, after: State, member: Str) {
+  claim if before.pairing().is_sound()
+      and (after.pairing().keeps_apart(before.pairing()) or after.only_withdraws(before, member)) {
+    after.pairing().is_sound() and after.pairing().joins_none_apart(before.pairing())
+  }
+}
+
 spec fn State.is_sound(self) -> Bool { @has_sound_catalog() and @lists_readers() }
 
 // What each step of a route keeps true, if it was true before.
 pub spec fn State.carries_on(self, was: State, project: Str, now: Moment) -> Bool {
   (if was.has_sound_catalog() {
-    @has_sound_catalog() and @keeps_works(was, project) and @keeps_holds(was, now)
+    @has_sound_catalog()
+      and @keeps_works(was, project)
+      and @keeps_holds(was, now)
+      and @pairing().keeps_apart(was.pairing())
   }) and if was.is_sound() { @lists_readers() }
 }
 
-pub proof fn new_state_is_sound() { claim State {}.is_sound() }
+pub proof fn new_state_is_sound() { claim State {}.is_sound() and State {}.pairing().is_sound() }

@@ -171,8 +171,8 @@ pub State is saved_state.Stored {
 
     guard_teams(before, after, edit tx)
     guard_catalog(before, after, edit tx)
-    guard_apart(before, after, edit tx)
     guard_reading(before, after, edit tx)
+    guard_apart(before, after, edit tx)
     guard_quotas(before, after, edit tx)
   }
 }
