@@ -49,8 +49,6 @@ pub fn merge(edit state: State, viewer: Viewer, a: WorkId, b: WorkId, now: Momen
   prove if (old state).has_sound_merges() and was.is_sound() {
     state.pairing().keeps_apart(was)
   } by {
-    prove state.pairing().moves_pairs(was, viewer.project(), gone, kept)
-    prove state.pairing().redirects(was, viewer.project(), gone, kept)
     merging_keeps_apart(was, state.pairing(), viewer.project(), gone, kept)
   }
 

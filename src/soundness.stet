@@ -323,10 +323,6 @@ pub proof fn merging_keeps_apart(
   claim after.keeps_apart(before)
 
   prove after.is_sound()
-  prove every id: WorkId {
-    after.current_id(project, id)
-      == if before.current_id(project, id) == gone { kept } else { before.current_id(project, id) }
-  }
 
   prove every a: WorkId {
     every b: WorkId {
