@@ -16,8 +16,8 @@ None.
 8. A refused request changes nothing.
 9. Only the researcher decides a work that two readers were unsure of.
 10. While `JOIN_CODE` is set, nobody gets an account without it. It's never in a reply or the log.
-11. Two works that the researcher has kept apart never become one, by any request or chain of merges,
-    until she withdraws that.
+11. Two works that the researcher has kept apart never become one, by any request or chain of
+    merges, until she withdraws that.
 12. Nobody is sent away while there's an unclaimed work that they could read.
 
 ## Other rules
@@ -68,8 +68,8 @@ None.
   are then one pair, which counts once and is withdrawn at once.
 - For a reader, a work is a likely repeat if it's in an open pair with one that's decided, that they
   have judged, or that anyone has a running claim on, even they themselves or on a suspended work.
-  It's handed out after everything else, even if it's a second reading, but can be claimed by its id.
-  So one assistant may still judge both entries for a paper.
+  It's handed out after everything else, even if it's a second reading, but can be claimed by its
+  id. So one assistant may still judge both entries for a paper.
 - An accepted work can't be merged with a rejected one. The researcher makes them agree first.
 - A merged work keeps the lower id, and the other id still leads to it. It keeps the judgments of
   both, so it may show two by an assistant who read both before anyone knew that they were one.

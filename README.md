@@ -54,15 +54,18 @@ curl -s $project/progress -H "$ann"
 | `DELETE /assistants/:member` | Removes an assistant*, or leaves |
 | `POST /starts`* | Adds a starting paper: `{reference, citations?}` |
 | `GET /queue?stage=` | The waiting works, best first. A stage is `first_reading`, `second_reading` or `researcher` |
-| `POST /claims` | Claims the best work that you may read, for 24 hours. 204 if there's none |
+| `POST /claims` | Claims the best work that you may read, for 24 hours, leaving likely repeats until last. 204 if there's none |
 | `GET /claims` | Your claims |
 | `POST`, `DELETE /works/:id/claim` | Claims or renews a work of your choice, or releases it |
 | `POST /works/:id/judgments` | Judges a work that you've claimed: `{verdict, note?, citations?}`, with `accept`, `reject` or `unsure` |
 | `POST /works/:id/citations` | Adds `{citations}` to an accepted paper |
 | `PUT /works/:id/decision`* | Reverses or settles a call: `{decision, note?}`, with `accepted` or `rejected`. Lists the works that this suspended or restored |
-| `GET /works/:id/lookalikes` | Possible duplicates, such as a typo, a lost subtitle or another year |
+| `GET /works/:id/lookalikes` | Possible duplicates, such as a typo, a lost subtitle or another year, but for those kept apart |
 | `POST /works/:id/merge`* | Merges it with the work whose id is `{duplicate}` |
-| `GET /works/:id` | Its status, trail, spellings, citations and judgments |
+| `GET /duplicates?status=` | Each open pair once, as `{a, b}` with the lower id first. A status keeps those in which either work has it |
+| `POST /duplicates`* | Carries out 1 to 200 `{rulings: [{a, b, same}]}` in order, and counts those `merged` |
+| `DELETE /works/:id/apart/:other`* | Withdraws all that keeps the two apart |
+| `GET /works/:id` | Its status, trail, spellings, citations and judgments, and the works that it's `apart_from` |
 | `GET /works?status=` | The works that are `accepted`, `rejected`, `waiting` or `suspended`, or all of them |
 | `GET /reading-list` | The accepted papers, each with a shortest trail from a starting paper |
 | `GET /progress?window=` | The counts, and how many of the last 50 (or `window`) works decided are accepted |
@@ -75,6 +78,18 @@ makes it safe to retry.
 A request in which a reference has another paper's DOI gets 409 `doi_conflict`. Its `field` names
 the first such DOI, as in `citations[1].doi`, and its message gives the known work's title. Nothing
 is saved, not even a judgment, and the claim stays, so correct the reference and send it all again.
+
+**Duplicates.** An open pair is two lookalikes that the researcher hasn't kept apart. A ruling with
+`same: true` merges two works, and one with `same: false` keeps them apart, through any later
+merges. The first ruling that fails refuses the whole request, and `field` names it, as in
+`rulings[3]`. An unknown id gets 404, and the 409 errors are `kept_apart`, `decisions_differ`,
+`same_work` and, past 200,000 pairs, `pairs_apart`. A single merge of two works that are apart gets
+`kept_apart` too.
+
+For a reader, a work is a likely repeat if it's in an open pair with one that's decided, claimed or
+judged by them. It keeps its place in the queue, but they're only handed it when there's nothing
+else. A claim's reply has the ten lowest ids that are in an open pair with its work, as
+`lookalikes`.
 
 **Ranking.** Uncertain calls come first. Otherwise a work scores, for each accepted paper that cites
 it and has a trail, 1000 × (accepted + 1) / (decided + 2), counted over that paper's references. So
@@ -94,18 +109,28 @@ surname and year. NOTES.md says what's ignored in comparing them.
   title yet takes the first that's cited with it.
 
 **One paper can be entered twice.** It then counts twice, and one assistant may judge both entries.
-Nobody tells the researcher, who finds most of them among a work's lookalikes, and merges them.
+The researcher finds most of them in the list of open pairs, and merges them.
 - Without a shared DOI, a typo, a lost subtitle, a translation, or a missing or different author or
   year makes another work. So does any markup but the plain tags `i`, `b`, `em`, `strong`, `sub`,
   `sup` and `scp`.
 - A name with no comma may be misread, so "Wei LI" doesn't match "Li, W.".
 - Different DOIs, such as a preprint's and the journal's, are different works.
 - A reference never merges two decided works, or a decided one with one that's waiting for the
-  researcher. Nor does it merge duplicates that were saved before tags and DOI marks were ignored.
+  researcher. Nor does it merge works that are kept apart, or duplicates that were saved before tags
+  and DOI marks were ignored.
 
 A title that's unlike its DOI's work is compared with each of that work's spellings. A request with
 1,000 such titles, for one work with 1,000 long spellings, runs out of time and gets 422. Nothing is
 saved, and it can be sent in parts.
+
+A request's rulings have 10 s, while other writes wait. Each merge moves the citations and pairs of
+the work with the higher id. Moving all 200,000 of either takes about 5 s, and a chain of merges
+that moves them again and again gets 422. Those too can be sent in parts.
+
+Finding open pairs compares every two titles under one first author's surname. That's quick for
+1,000 works under each, but with all 50,000 under one, a page can take 5 s or more. A claim there
+compares each likely repeat that it passes over with the works that are decided, claimed or judged,
+and would get 422 if that took 2 s. A work can still be claimed by its id.
 
 ## What's proved, and what isn't
 The proofs take the store library's word for how it saves, finds and counts rows.
@@ -121,9 +146,11 @@ The proofs take the store library's word for how it saves, finds and counts rows
 - Only the researcher decides a work that two readers were unsure of, even by a merge.
 - A work's claim doesn't pass to someone else while it runs, unless its holder has judged the work.
   A merge can end a claim, as NOTES.md says.
+- Two works that are kept apart never become one, under any ids, and stay apart through every merge.
+  Only the researcher withdraws that, in a request that merges nothing.
 - Every citation joins two different works, and every spelling and merged id leads to a work.
 
-The last five are proved from an empty store onward, so they say nothing of rows that an earlier
+The last six are proved from an empty store onward, so they say nothing of rows that an earlier
 version saved. The rules also guard each change as it runs, apart from the one about spellings.
 
 **Proved of the functions that the routes call,** for any works and citations, loops included. That
@@ -143,7 +170,11 @@ a route passes them the right values, and puts their answers in its reply, is on
 - The queue has every waiting work, and no others.
 - A reader gets a claim exactly when the work is waiting, they haven't judged it, fewer than two
   readers have, and nobody else has claimed it. Their judgment is recorded exactly when that's still
-  so and their claim is running. Nobody is sent away while there's such a work with no claim.
+  so and their claim is running. Nobody is sent away while there's such a work with no claim,
+  and a likely repeat is only handed out if all of those are. Finding which works are likely repeats
+  is only tested, as is their order.
+- Once a request's rulings have been carried out, each pair that they call different is apart. After
+  each one that calls two works the same, their ids lead to one work.
 - Entering a reference, whoever sends it, leaves a work that two readers were unsure of undecided.
   Making it a starting paper then accepts it.
 - Combining two entries for a work keeps the decision, the readers of both and the earlier first
@@ -155,18 +186,23 @@ take an id that's in use.
 
 **Only tested:** which references mean the same work, which ones conflict, that a refused request
 changes nothing, that a verdict or a reversal changes the work's status, that the citations entered
-are saved and kept, the ranking, that a trail is a shortest one, lookalikes, who may release a
-claim, that outsiders see nothing, and what survives races, crashes and disk faults.
+are saved and kept, the ranking, that a trail is a shortest one, lookalikes, the list of open
+pairs, which rulings are refused, who may make them, who may release a claim, that outsiders see
+nothing, and what survives races, crashes and disk faults.
 - The server is compared with a plain model (src/model.tests) over random steps. Those have
   references with stray DOIs, authors and years, and claims that are held through merges and
-  reversals, released, or left to run out. The works, counts, queue, claims, trails, rate and
-  judgments all have to agree.
+  reversals, released, or left to run out. They also have rulings and withdrawals. The works,
+  counts, queue, claims, trails, rate, judgments and pairs all have to agree.
 - Every sequence of four references to two papers is tried against the model too, and so is a merge
   of two works for each pair of eight histories of claims and judgments, and a reference that joins
   two works for each pair of five histories of doubts and decisions.
 - Apart from the model, no four such references may move a decision to another paper, or have a
   paper taken for a work with neither its title nor its author and year. Citing a work as it's shown
   may never add one. Authors, DOIs, tags and wrong join codes are tried in many styles.
+- Works that are kept apart have to stay two through any such references. The pages of pairs, the
+  likely repeats and a work's lookalikes are compared with trying every two works.
 - An outsider has to get the same replies whether or not another team's project exists.
-- test/run.stet fills a project to 50,000 works and 200,000 citations. At that size a claim, a
-  report or a reversal takes 30 to 80 ms.
+- test/run.stet fills a project to 50,000 works and 200,000 citations. At that size a report or a
+  reversal takes 30 to 200 ms, and being handed a work 200 to 400 ms.
+- test/duplicates.stet has 50,000 works, of which 1,000 share a surname, and keeps 200,000 pairs
+  apart. A page of pairs and a claim each have to take under a second, and take about 200 ms.
