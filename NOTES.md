@@ -19,11 +19,20 @@ None.
 11. Two works that the researcher has kept apart never become one, by any request or chain of
     merges, until she withdraws that.
 12. Nobody is sent away while there's an unclaimed work that they could read.
+13. Only the researcher sends a rejected work back.
+14. Sending a work back loses no judgment, and changes no other work's status.
 
 ## Other rules
 - Anything that's neither accepted nor rejected is unread, even if someone has claimed it or was
-  unsure of it. So it counts as waiting, and can be suspended.
-- If the second reader is unsure too, the work waits for the researcher to decide it.
+  unsure of it, or it was sent back. So it counts as waiting, and can be suspended.
+- An unread work's stage goes by how many different readers were ever unsure of it, under any id
+  that it has had. With two or more it waits for the researcher to decide it. An acceptance or a
+  rejection isn't a doubt, and doesn't cancel its reader's doubt of an entry that's merged with it.
+- Any rejected work but a starting paper can be sent back, each time that it's rejected. It keeps
+  its judgments and citations, and gains no judgment. An assistant who tries gets 403, even for an
+  unknown id.
+- Whoever has judged a work can't claim it after it's sent back (rule 2). If that's every assistant,
+  it waits for a new one, or for the researcher. Her own decisions don't stop her from reading it.
 - Only the researcher reverses an acceptance, and the work is then rejected. She may reverse a
   starting paper too, which then begins no trail.
 - An accepted paper that loses its trail stays accepted and on the reading list, with no trail. Its
@@ -82,6 +91,8 @@ None.
 - Starting papers count as accepted, and are left out of the recent rate. Making a known work a
   starting paper accepts it. One that's reversed and then accepted again is still a starting paper.
 - The recent rate orders works by their first decision, and counts those that are accepted now.
+  Sending a work back takes it out of the rate and the scores, and its next decision counts as its
+  first. If it's merged with a decided work meanwhile, it takes that one's place in the rate.
 - A claim on a work that's suspended stays until it runs out, but the work can't be judged
   meanwhile.
 - A reader may hold several claims. The researcher may release anyone's, and removing an assistant
