@@ -15,7 +15,7 @@ pub spec fn is_open_to(survey: Survey, id: WorkId, reader: Str, now: Moment) -> 
   survey.graph.works.get(id) is some(work)
     and work.decision is none
     and not work.readers.has(reader)
-    and work.readers.size < 2
+    and not work.has_two_doubts()
     and has_trail(survey.graph, id)
     and not (work.hold is some(hold) and now < hold.until and hold.reader != reader)
 }

@@ -17,6 +17,10 @@ pub data Work {
   is_start: Bool = false,
   hold: Hold? = none,
   readers: List<Text> = [],  // everyone who has judged it
+
+  // While it's undecided, the readers who only ever accepted or rejected it, before it was sent
+  // back. Once it's decided, only its judgments say who was unsure.
+  sure_readers: List<Text> = [],
 }
 
 pub fn Work.is_accepted(self) -> Bool { @decision is some(:accepted) }
@@ -49,23 +53,31 @@ pub fn Work.judge(edit self, reader: Str, verdict: Verdict) {
 // Who an undecided work is waiting for. The queue has them in this order.
 pub type Stage = researcher | second_reading | first_reading
 
-// Every reader of an undecided work was unsure of it.
-pub fn Work.stage(self) -> Stage {
-  match @readers.size {
-    0 => :first_reading
-    1 => :second_reading
-    else => :researcher
+// Whether this reader was ever unsure of an undecided work.
+pub fn Work.is_doubted_by(self, reader: Str) -> Bool {
+  @readers.has(reader) and not @sure_readers.has(reader)
+}
+
+pub spec fn Work.has_two_doubts(self) -> Bool {
+  any a in @readers {
+    any b in @readers { a != b and @is_doubted_by(a) and @is_doubted_by(b) }
   }
+}
+
+pub fn Work.stage(self) -> Stage {
+  claim (result is :first_reading) == every reader in @readers { not @is_doubted_by(reader) }
+  claim (result is :researcher) == @has_two_doubts()
+
+  first = @readers.first_where(reader => @is_doubted_by(reader)) else return :first_reading
+  has_second = @readers.any(reader => reader != first and @is_doubted_by(reader))
+  if has_second { :researcher } else { :second_reading }
 }
 
 // Two different readers were unsure of it, and nobody has decided it since.
 pub fn Work.awaits_researcher(self) -> Bool {
-  claim result
-    == (@decision is none and any a in @readers {
-      any b in @readers { a != b }
-    })
+  claim result == (@decision is none and @has_two_doubts())
 
-  @decision is none and @readers.any(reader => reader != @readers[0])
+  @decision is none and @stage() is :researcher
 }
 
 // A claim is of use while it runs, if its holder could still judge the work.
@@ -73,7 +85,7 @@ spec fn is_of_use(hold: Hold?, work: Work, now: Moment) -> Bool {
   hold is some(held)
     and now < held.until
     and work.decision is none
-    and work.readers.size < 2
+    and not work.has_two_doubts()
     and not work.readers.has(held.reader)
 }
 
@@ -82,7 +94,7 @@ spec fn is_of_use(hold: Hold?, work: Work, now: Moment) -> Bool {
 pub spec fn Work.is_safe_for(self, reader: Str, now: Moment) -> Bool {
   @readers.has(reader) or match @hold {
     some(hold) => hold.reader == reader and now < hold.until
-    none => @decision is not none or @readers.size >= 2
+    none => @decision is not none or @has_two_doubts()
   }
 }
 
@@ -105,6 +117,13 @@ pub fn Work.merged_with(self, other: Work, now: Moment) -> Work? {
         and @readers.count_of(reader) <= 1
         and other.readers.count_of(reader) <= 1 {
       merged.readers.count_of(reader) <= 1
+    }
+  }
+
+  // A doubt of either entry stands, even if its reader was sure of the other.
+  claim every reader: Text {
+    if result is some(merged) {
+      merged.is_doubted_by(reader) == (@is_doubted_by(reader) or other.is_doubted_by(reader))
     }
   }
 
@@ -138,11 +157,15 @@ pub fn Work.merged_with(self, other: Work, now: Moment) -> Work? {
 
   if @decision is some(ours) and other.decision is some(theirs) and ours != theirs { return none }
 
+  readers = @readers + other.readers.filter(reader => not @readers.has(reader))
   var merged = Work {
     decision: @decision else other.decision,
     first_decision: [@first_decision, other.first_decision].filter_map(turn => turn).min(),
     is_start: @is_start or other.is_start,
-    readers: @readers + other.readers.filter(reader => not @readers.has(reader)),
+    readers,
+    sure_readers: readers.filter(
+      reader => not (@is_doubted_by(reader) or other.is_doubted_by(reader))
+    ),
   }
 
   // One claim carries over, if its holder could still judge the work.
