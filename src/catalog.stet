@@ -83,6 +83,19 @@ pub fn judgments(state: State, viewer: Viewer, id: WorkId) -> List<Judgment> {
   rows.map(((_, stored)) => viewer.open(stored))
 }
 
+// Everyone who was ever unsure of a work, under any id that it has had.
+pub fn doubters(state: State, viewer: Viewer, id: WorkId) -> Set<Text> {
+  var found = Set<Text>()
+  for each_id in all_ids(state, viewer, id) {
+    for row in state.judgments.all_with_key(it => it.work, viewer.key(each_id)) {
+      judgment = viewer.open(row.value())
+      if judgment.verdict is :unsure { found.add(judgment.reader) }
+    }
+  }
+
+  found
+}
+
 // The works that a member has claimed, including those whose claims have run out.
 pub fn held_by(state: State, viewer: Viewer, member: Str) -> List<WorkId> {
   state.works.all_with_key(it => it.holder, (viewer.project(), member)).map(row => row.key().1)

@@ -1,4 +1,4 @@
-// The routes that decide a work.
+// The routes that decide a work, or send it back to be decided again.
 import error
 import json { Json }
 import server/http { Created, Reply, Request, Response, SignedIn }
@@ -9,12 +9,13 @@ import ./catalog { Bibliography }
 import ./offers
 import ./reading
 import ./state { database, decisions_stand, Judgment, Note, State }
-import ./trails { Survey }
+import ./trails { Status, Survey }
 import ./views
 import ./work { Decision, Verdict, WorkId }
 
 pub fn add_routes(edit router: http.Router<Text>) {
   router.write("PUT /projects/:project/works/:id/decision", overrule)
+  router.write("POST /projects/:project/works/:id/reopen", reopen)
   router.with(views.with_bibliography, group => {
     // allow(mass-assignment): every part of a Reference is the sender's to give
     group.write("POST /projects/:project/works/:id/judgments", judge)
@@ -149,5 +150,31 @@ fn overrule(
       suspended: trails.cut_off(before, after),
       restored: trails.cut_off(after, before),
     })
+  })
+}
+
+fn send_back(edit state: State, viewer: Viewer, id: WorkId) {
+  work = catalog.work_of(state, viewer, id)
+  if work.decision is not some(:rejected) {
+    fail error.conflict("only a rejected work can be sent back", code: "not_rejected")
+  }
+
+  if work.is_start {
+    fail error.conflict("a starting paper can't be sent back", code: "starting_paper")
+  }
+
+  doubters = catalog.doubters(state, viewer, id)
+  catalog.edit_work(edit state, viewer, id, rejected => rejected.reopen(doubters))
+}
+
+data Reopened is Json { id: WorkId, status: Status }
+
+fn reopen(caller: SignedIn<Text>, request: Request, project: Str, id: Int) -> Response {
+  database.write(request, caller, (state, tx) => {
+    viewer = access.writer_for(state, tx, project)
+    viewer.require_researcher()
+    found = catalog.find(state, viewer, id)
+    send_back(edit state, viewer, found)
+    http.json_of(200, Reopened { id: found, status: catalog.survey(state, viewer).status(found) })
   })
 }

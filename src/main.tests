@@ -94,6 +94,8 @@ fn set_up_customer(name: Str) -> Customer {
   _ = team.judge(team.bo, 5, "unsure")
   _ = team.decide(3, "rejected")
   _ = team.decide(3, "accepted")
+  _ = team.decide(6, "rejected")
+  _ = team.reopen(6)
   _ = team.merge(5, 6)
   _ = team.rule([different(1, 2), different(2, 3), same(5, 6)])
   _ = team.withdraw(2, 3)
@@ -105,6 +107,7 @@ fn set_up_customer(name: Str) -> Customer {
       (team.bo, "POST /projects/:project/assistants"),
       (team.bo, "POST /projects/:project/starts"),
       (team.bo, "POST /projects/:project/works/:id/merge"),
+      (team.bo, "POST /projects/:project/works/:id/reopen"),
       (team.bo, "POST /projects/:project/duplicates"),
       (team.bo, "DELETE /projects/:project/works/:id/apart/:other"),
     ],
@@ -135,12 +138,15 @@ test "an outsider can't tell that a project exists, or what's in it" {
       _ = hidden.merge(3, 4)
       _ = hidden.rule([different(2, 3)])
       _ = hidden.claim_next(hidden.bo)
+      _ = hidden.decide(5, "rejected")
       hidden.ann.get(hidden.path)
     })
 
     _ = others.start("S", ["B", "A", "C"])
     _ = others.judge(others.bo, 2, "accept", ["D"])
     _ = others.claim_next(others.bo)
+    _ = others.decide(5, "rejected")
+    _ = others.reopen(5)
   })
 }
 

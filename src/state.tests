@@ -115,6 +115,12 @@ test "only the researcher changes a decision" {
   (user, rule) = each(("ann", ""), ("bo", "only the researcher changes a decision"))
   reversed = Work { decision: :rejected, is_start: true }
   expect broken_rule(user, state => state.works.put(("p", 1), reversed)) == rule
+
+  var rejected = sample_state()
+  _ = rejected.works.update(("p", 2), work => work.decide(:rejected))
+  expect broken_rule_from(rejected, user, state => {
+    _ = state.works.update(("p", 2), work => work.reopen(Set()))
+  }) == rule
 }
 
 fn merge_2_into(edit state: State, kept: WorkId) {

@@ -84,6 +84,8 @@ pub fn Team.decide(self, id: Int, decision: Str) -> Reply {
   @ann.put("{@work(id)}/decision", json.object().put("decision", decision).finish())
 }
 
+pub fn Team.reopen(self, id: Int) -> Reply { @ann.post("{@work(id)}/reopen", "") }
+
 pub fn Team.merge(self, id: Int, duplicate: Int) -> Reply {
   @ann.post("{@work(id)}/merge", json.object().put("duplicate", duplicate).finish())
 }

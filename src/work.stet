@@ -50,6 +50,13 @@ pub fn Work.judge(edit self, reader: Str, verdict: Verdict) {
   }
 }
 
+// Makes it unread again. Its readers stay, so that none of them judges it twice.
+pub fn Work.reopen(edit self, doubters: Set<Text>) {
+  @decision = none
+  @first_decision = none
+  @sure_readers = @readers.filter(reader => not doubters.has(reader))
+}
+
 // Who an undecided work is waiting for. The queue has them in this order.
 pub type Stage = researcher | second_reading | first_reading
 
