@@ -15,7 +15,7 @@ type Rulings = List<(u8, u8, Bool)> where 1 <= it.size <= 3
 
 // A `u8` picks one of the ids that have been given out, even one that was merged. In
 // `judge_claimed` and `release_claimed`, it picks one of the last claims, even one that has ended.
-// In `rule_on_listed`, it picks an open pair.
+// In `rule_on_listed`, it picks an open pair, and in `reopen_rejected`, a rejected work.
 type Step =
   | start(Mention)
   | cite(u8, Three)
@@ -28,6 +28,8 @@ type Step =
   | rejoin(Reader)
   | wait_13_hours
   | decide(u8, Bool)
+  | reopen(u8)
+  | reopen_rejected(u8)
   | merge(u8, u8)
   | rule(Rulings)
   | rule_on_listed(u8, Bool)
@@ -162,6 +164,13 @@ fn rule(team: Team, edit model: Model, rulings: [Ruling]) {
   model = ruled
 }
 
+fn reopen(team: Team, edit model: Model, id: Int) {
+  reply = team.reopen(id)
+  if model.reopen(id) is some(code) { return expect_refused(reply, [code]) }
+  expect reply.status() == 200 and reply.int_at("id") == model.current(id)
+  expect reply.text_at("status") == model.status(model.current(id))
+}
+
 fn take_step(team: Team, edit model: Model, step: Step) {
   match step {
     :start(mention) => {
@@ -208,6 +217,13 @@ fn take_step(team: Team, edit model: Model, step: Step) {
       reply = team.decide(id, if is_accepted { "accepted" } else { "rejected" })
       expect reply.json_at("suspended") == json.encode(suspended)
       expect reply.json_at("restored") == json.encode(restored)
+    }
+    :reopen(choice) => reopen(team, edit model, model.pick(choice))
+    :reopen_rejected(choice) => {
+      rejected = model.entries.filter(entry => entry.is_accepted == false).map(entry => entry.id)
+      if not rejected.is_empty() {
+        reopen(team, edit model, rejected[Int(choice) % rejected.size])
+      }
     }
     :merge(first, second) => {
       (a, b) = (model.pick(first), model.pick(second))
@@ -259,6 +275,8 @@ fn expect_same_queue(team: Team, model: Model) {
   queue = team.queue()
   expect ids_at(queue, "items") == model.queue()
   for at, id in model.queue() {
+    stage = ["first_reading", "second_reading", "researcher"][min(model.entry(id).doubters.size, 2)]
+    expect queue.text_at("items.{at}.stage") == stage
     expect queue.int_at("items.{at}.score") == model.score(id)
     expect queue.json_at("items.{at}.is_claimed") == "{model.entry(id).hold is not none}"
   }
@@ -385,7 +403,7 @@ fn random_step(edit rng: random.Rng) -> Step {
     else => :accept(cites)
   }
 
-  match rng.below(34) {
+  match rng.below(38) {
     0 => :start(random_mention(edit rng))
     1..=4 => :cite(work, cites)
     5..=8 => :judge_next(reader, call)
@@ -405,6 +423,8 @@ fn random_step(edit rng: random.Rng) -> Step {
     )
     29 | 30 => :rule_on_listed(work, rng.below(2) == 0)
     31 => :withdraw(work, u8(rng.below(256)))
+    32 => :reopen(work)
+    33..=35 => :reopen_rejected(work)
     else => :merge(work, u8(rng.below(256)))
   }
 }
@@ -417,7 +437,7 @@ test "many projects on one server each agree with the model" {
     var rng = random.new(2027)
     for _ in 0..60 {
       var steps = List<Step>()
-      for _ in 0..36 { steps.push(random_step(edit rng)) }
+      for _ in 0..40 { steps.push(random_step(edit rng)) }
       compare(team.with_new_sessions().with_new_project(), steps)
     }
   })
@@ -472,6 +492,42 @@ fn standings(work: u8) -> List<List<Step>> {
   once: List<Step> = [:claim_chosen(:bo, work), :judge_chosen(:bo, work, :unsure)]
   twice = once + [:claim_chosen(:cy, work), :judge_chosen(:cy, work, :unsure)]
   [[], once, twice, [:decide(work, false)], twice + [:decide(work, true)]]
+}
+
+fn read_by(reader: Reader, work: u8, call: Call) -> List<Step> {
+  [:claim_chosen(reader, work), :judge_chosen(reader, work, call)]
+}
+
+// Works that have been sent back, and some that haven't, for them to be merged with.
+fn returns(work: u8) -> List<List<Step>> {
+  back: List<Step> = [:reopen(work)]
+  doubted = read_by(:bo, work, :unsure)
+  [
+    doubted,
+    read_by(:cy, work, :reject),
+    read_by(:bo, work, :reject) + back,
+    read_by(:cy, work, :accept([]))
+      + [:decide(work, false), :reopen(work), :claim_chosen(:di, work)],
+    doubted + read_by(:cy, work, :reject) + back,
+    doubted + read_by(:cy, work, :unsure) + [:decide(work, false), :reopen(work)],
+  ]
+}
+
+// The researcher merges works 3 and 5, or a reference that has the title of one and the DOI of the
+// other may.
+test "works that were sent back are merged, and sent back again, as the model says" {
+  set_time_limit(5m)
+  with_server(() => {
+    team = new_team()
+    bare: List<Step> = [:cite(0, [Mention { paper: :c, form: :doi }])]
+    joining: Step = each(:merge(2, 4), :cite(0, [Mention { paper: :c, form: :both }]))
+    ending: List<Step> = [joining, :claim_next(:di), :decide(4, false), :reopen(4)]
+    for first in returns(2) {
+      for second in returns(4) {
+        compare(team.with_new_sessions().with_new_project(), bare + first + second + ending)
+      }
+    }
+  })
 }
 
 // Random steps seldom leave a lookalike ahead of other works in the queue. Works 5 and 6 look

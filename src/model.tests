@@ -27,13 +27,14 @@ pub data Entry {
   is_accepted: Bool? = none,
   is_start: Bool = false,
   readers: List<Text> = [],
+  doubters: Set<Text> = Set(),
   hold: Hold? = none,
 }
 
 pub fn Entry.is_held_by(self, reader: Str) -> Bool { @hold?.reader == reader }
 
 fn Entry.could_be_read_by(self, reader: Str) -> Bool {
-  @is_accepted is none and @readers.size < 2 and not @readers.has(reader)
+  @is_accepted is none and @doubters.size < 2 and not @readers.has(reader)
 }
 
 fn Entry.fill_in(edit self, name: Name, parts: Parts) {
@@ -51,7 +52,7 @@ fn Entry.fill_in(edit self, name: Name, parts: Parts) {
 
 pub data Ruling is Json { a: Int, b: Int, same: Bool }
 
-pub data Judged { id: Int, reader: Text, verdict: Text, is_ruling: Bool }
+pub data Judged { id: Int, reader: Text, verdict: Text, is_ruling: Bool, is_in_rate: Bool = true }
 
 // All but `entries` are logs, which keep the ids that the works had at the time.
 pub data Model {
@@ -119,6 +120,7 @@ pub fn Model.merge(edit self, a: Int, b: Int) {
   kept.is_accepted = kept.is_accepted else gone.is_accepted
   kept.is_start = kept.is_start or gone.is_start
   for reader in gone.readers { kept.readers.push_unique(reader) }
+  kept.doubters.add_all(gone.doubters)
   holds = [kept.hold, gone.hold].filter_map(held => held)
   kept.hold = holds.first_where(held => kept.could_be_read_by(held.reader))
 
@@ -184,7 +186,7 @@ pub fn Model.identify(edit self, written: Written) -> Int {
       is_settled = x.is_accepted is not none and y.is_accepted is not none
       is_unread = x.is_accepted is none and y.is_accepted is none
       is_alike = x.name.title is none or x.name.title == y.name.title
-      is_hers = [x, y].any(entry => entry.is_accepted is none and entry.readers.size >= 2)
+      is_hers = [x, y].any(entry => entry.is_accepted is none and entry.doubters.size >= 2)
       if not @has_doi(named)
           and not @is_apart(known, named)
           and not is_settled
@@ -266,7 +268,7 @@ pub fn Model.score(self, id: Int) -> Int {
 
 pub fn Model.queue(self) -> List<Int> {
   waiting = @entries.map(entry => entry.id).filter(id => @status(id) == "waiting")
-  waiting.sorted_by(id => (-min(@entry(id).readers.size, 2), -@score(id), @depth(id) else 0, id))
+  waiting.sorted_by(id => (-min(@entry(id).doubters.size, 2), -@score(id), @depth(id) else 0, id))
 }
 
 // Every reason why the reader may not claim the work, as the server's error codes.
@@ -276,7 +278,7 @@ pub fn Model.refusals(self, reader: Str, id: Int) -> List<Text> {
   if entry.readers.has(reader) { reasons.push("already_judged") }
   if entry.is_accepted is not none { reasons.push("decided") }
   if @status(entry.id) == "suspended" { reasons.push("suspended") }
-  if entry.is_accepted is none and entry.readers.size >= 2 { reasons.push("for_researcher") }
+  if entry.is_accepted is none and entry.doubters.size >= 2 { reasons.push("for_researcher") }
   if entry.hold is not none and not entry.is_held_by(reader) { reasons.push("claimed") }
   reasons
 }
@@ -325,7 +327,11 @@ pub fn Model.judge(edit self, reader: Str, id: Int, verdict: Str) {
   edit entry = @entry(id)
   entry.readers.push(reader)
   entry.hold = none
-  if verdict != "unsure" { entry.is_accepted = verdict == "accept" }
+  if verdict == "unsure" {
+    entry.doubters.add(reader)
+  } else {
+    entry.is_accepted = verdict == "accept"
+  }
 }
 
 // The researcher's own decision.
@@ -338,11 +344,24 @@ pub fn Model.decide(edit self, id: Int, is_accepted: Bool) {
   entry.hold = none
 }
 
+// Returns the error's code if the work can't be sent back.
+pub fn Model.reopen(edit self, id: Int) -> Text? {
+  if @entry(id).is_accepted != false { return "not_rejected" }
+  if @entry(id).is_start { return "starting_paper" }
+  @entry(id).is_accepted = none
+  @judgments = @judgments.map(judged => Judged {
+    ..judged,
+    is_in_rate: judged.is_in_rate and @current(judged.id) != @current(id),
+  })
+
+  none
+}
+
 // Whether each of the last works to be decided is accepted now.
 pub fn Model.recent(self, window: Size) -> List<Bool> {
   var decided = List<Int>()
   for judged in @judgments {
-    if judged.verdict != "unsure" { decided.push_unique(@current(judged.id)) }
+    if judged.verdict != "unsure" and judged.is_in_rate { decided.push_unique(@current(judged.id)) }
   }
 
   finds = decided.filter(id => not @entry(id).is_start)

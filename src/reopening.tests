@@ -1,4 +1,5 @@
 // Sending a rejected work back for a fresh reading.
+import tasks
 import server/scenarios { kill, start }
 import ./team { Team, ids_at, new_team, sign_up, with_server }
 
@@ -152,5 +153,33 @@ test "a doubt under a merged id still counts when the work is sent back" {
     for id in [3, 4] { _ = team.merge(2, id) }
     _ = team.reopen(2)
     expect places(team) == ["2 second_reading 500"]
+  })
+}
+
+test "a work that's sent back twice at once, while two readers claim it, goes to one at most" {
+  with_server(() => {
+    team = napping_team()
+    _ = team.judge(team.bo, 2, "reject")
+    readers = [team.cy, team.di]
+    statuses = simulate(only: [], () => tasks.map_index(4, i => {
+      if i < 2 { team.reopen(2).status() } else { team.claim_work(readers[i - 2], 2).status() }
+    }))
+
+    expect statuses[..2].sorted() == [200, 409] and statuses[2..].has(409)
+    expect team.queue().json_at("items.0.is_claimed") == "{statuses[2..].has(201)}"
+    expect team.counts() == [1, 0, 3, 0] and team.show(2).int_at("judgments.size") == 1
+  })
+}
+
+test "a retry with the same idempotency key doesn't take away a later rejection" {
+  with_server(() => {
+    team = napping_team()
+    ann = team.ann.with_header("idempotency-key", "k")
+    for reader in [team.bo, team.cy] {
+      expect team.judge(reader, 2, "reject").status() == 201
+      expect ann.post("{team.work(2)}/reopen", "").status() == 200
+    }
+
+    expect team.show(2).text_at("status") == "rejected"
   })
 }
