@@ -63,6 +63,12 @@ fn try_full_project(api: web.Client, project: Str) {
   timed("merge", 200, () => send(api, "POST", "/projects/{project}/works/2/merge", duplicate))
 
   rejected = `{"decision":"rejected"}`
+  timed(
+    "rejection",
+    200,
+    () => send(api, "PUT", "/projects/{project}/works/999/decision", rejected),
+  )
+  timed("sending back", 200, () => send(api, "POST", "/projects/{project}/works/999/reopen"))
   timed("reversal", 200, () => send(api, "PUT", "/projects/{project}/works/1/decision", rejected))
 }
 
