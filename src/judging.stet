@@ -9,7 +9,7 @@ import ./catalog { Bibliography }
 import ./offers
 import ./reading
 import ./state { database, decisions_stand, Judgment, Note, State }
-import ./trails { Status, Survey }
+import ./trails { Graph, has_trail, Status, Survey }
 import ./views
 import ./work { Decision, Verdict, WorkId }
 
@@ -154,6 +154,34 @@ fn overrule(
 }
 
 fn send_back(edit state: State, viewer: Viewer, id: WorkId) {
+  spec project = viewer.project()
+  spec was = (old state).works.row((project, id))
+  claim succeeds
+    == (was is some(earlier) and earlier.decision is some(:rejected) and not earlier.is_start)
+
+  // It's unread and out of the rate, and has the doubts that its judgments show.
+  claim if succeeds {
+    state.works.row((project, id)) is some(now)
+      and now.decision is none
+      and now.first_decision is none
+      and now.readers == was?.readers
+      and every reader in now.readers {
+        now.is_doubted_by(reader) == catalog.was_unsure(old state, project, id, reader)
+      }
+  }
+
+  // No judgment, citation or other work changes, and no work gains or loses a trail.
+  claim identical(state, State { ..old state, works: state.works })
+  claim state.works.differs_only_at(old state.works, (project, id))
+  claim every before: Graph {
+    every after: Graph {
+      if catalog.is_graph_of(old state, project, before)
+          and catalog.is_graph_of(state, project, after) {
+        every other: WorkId { has_trail(before, other) == has_trail(after, other) }
+      }
+    }
+  }
+
   work = catalog.work_of(state, viewer, id)
   if work.decision is not some(:rejected) {
     fail error.conflict("only a rejected work can be sent back", code: "not_rejected")

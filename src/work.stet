@@ -36,6 +36,7 @@ pub fn Work.decide(edit self, decision: Decision) {
 
 pub fn Work.judge(edit self, reader: Str, verdict: Verdict) {
   claim @readers == old @readers + [reader] and @hold is none
+  claim @sure_readers == old @sure_readers
   claim match verdict {
     :accept => @decision is some(:accepted)
     :reject => @decision is some(:rejected)
@@ -52,6 +53,12 @@ pub fn Work.judge(edit self, reader: Str, verdict: Verdict) {
 
 // Makes it unread again. Its readers stay, so that none of them judges it twice.
 pub fn Work.reopen(edit self, doubters: Set<Text>) {
+  claim @decision is none and @first_decision is none
+  claim @readers == old @readers and @is_start == old @is_start and @hold == old @hold
+  claim every reader: Text {
+    @is_doubted_by(reader) == (@readers.has(reader) and doubters.has(reader))
+  }
+
   @decision = none
   @first_decision = none
   @sure_readers = @readers.filter(reader => not doubters.has(reader))
