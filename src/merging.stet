@@ -45,6 +45,8 @@ pub fn merge(edit state: State, viewer: Viewer, a: WorkId, b: WorkId, now: Momen
   apart.move(edit state, viewer, gone, kept)
   redirect(edit state, viewer, gone, kept)
   prove if (old state).has_sound_citations() { state.has_sound_citations() }
+
+  // The pairs and the ids that led to `gone` have moved together, so what was apart still is.
   spec was = (old state).pairing()
   prove if (old state).has_sound_merges() and was.is_sound() {
     state.pairing().keeps_apart(was)

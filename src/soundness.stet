@@ -324,6 +324,7 @@ pub proof fn merging_keeps_apart(
 
   prove after.is_sound()
 
+  // Each pair is still there, with `kept` in place of `gone`.
   prove every a: WorkId {
     every b: WorkId {
       if before.has_pair(project, a, b) {
