@@ -32,7 +32,8 @@ None.
   its judgments and citations, and gains no judgment. An assistant who tries gets 403, even for an
   unknown id.
 - Whoever has judged a work can't claim it after it's sent back (rule 2). If that's every assistant,
-  it waits for a new one, or for the researcher. Her own decisions don't stop her from reading it.
+  it waits for a new one, or for the researcher. A decision that she made without a claim doesn't
+  stop her from claiming it.
 - Only the researcher reverses an acceptance, and the work is then rejected. She may reverse a
   starting paper too, which then begins no trail.
 - An accepted paper that loses its trail stays accepted and on the reading list, with no trail. Its

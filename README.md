@@ -60,6 +60,7 @@ curl -s $project/progress -H "$ann"
 | `POST /works/:id/judgments` | Judges a work that you've claimed: `{verdict, note?, citations?}`, with `accept`, `reject` or `unsure` |
 | `POST /works/:id/citations` | Adds `{citations}` to an accepted paper |
 | `PUT /works/:id/decision`* | Reverses or settles a call: `{decision, note?}`, with `accepted` or `rejected`. Lists the works that this suspended or restored |
+| `POST /works/:id/reopen`* | Sends a rejected work back to be read again, and answers `{id, status}` |
 | `GET /works/:id/lookalikes` | Possible duplicates, such as a typo, a lost subtitle or another year, but for those kept apart |
 | `POST /works/:id/merge`* | Merges it with the work whose id is `{duplicate}` |
 | `GET /duplicates?status=` | Each open pair once, as `{a, b}` with the lower id first. A status keeps those in which either work has it |
@@ -78,6 +79,11 @@ makes it safe to retry.
 A request in which a reference has another paper's DOI gets 409 `doi_conflict`. Its `field` names
 the first such DOI, as in `citations[1].doi`, and its message gives the known work's title. Nothing
 is saved, not even a judgment, and the claim stays, so correct the reference and send it all again.
+
+**Sending back.** A rejected work that's sent back is unread again, and leaves the scores and the
+recent rate until it's next decided. Its stage goes by how many readers were ever unsure of it. It
+keeps its judgments and citations, and goes only to readers who haven't judged it. The 409 errors
+are `not_rejected` and, for a starting paper that was reversed, `starting_paper`.
 
 **Duplicates.** An open pair is two lookalikes that the researcher hasn't kept apart. A ruling with
 `same: true` merges two works, and one with `same: false` keeps them apart, through any later
@@ -141,9 +147,11 @@ The proofs take the store library's word for how it saves, finds and counts rows
 - No judgment is changed or removed.
 - Nobody judges a work that they've already judged, under any id that it has had. Two entries that
   one reader judged can still be merged afterward, and the researcher's own rulings don't count.
-- Only the researcher changes a decision that has been made. An assistant's reference can still
-  merge an unread work with a decided one, and that they look like the same paper is only tested.
-- Only the researcher decides a work that two readers were unsure of, even by a merge.
+- Only the researcher changes a decision that has been made, or takes one away, so only she sends a
+  work back. An assistant's reference can still merge an unread work with a decided one, and that
+  they look like the same paper is only tested.
+- Only the researcher decides a work that has two readers' doubts, even by a merge. That a work's
+  doubts always match its unsure judgments is only tested, but for the steps that are listed below.
 - A work's claim doesn't pass to someone else while it runs, unless its holder has judged the work.
   A merge can end a claim, as NOTES.md says.
 - Two works that are kept apart never become one, under any ids, and stay apart through every merge.
@@ -168,18 +176,25 @@ a route passes them the right values, and puts their answers in its reply, is on
   starting papers, and rounds to the nearest percent. That assumes no two works share a place in the
   order of first decisions. Giving them their places is only tested.
 - The queue has every waiting work, and no others.
-- A reader gets a claim exactly when the work is waiting, they haven't judged it, fewer than two
-  readers have, and nobody else has claimed it. Their judgment is recorded exactly when that's still
-  so and their claim is running. Nobody is sent away while there's such a work with no claim,
-  and a likely repeat is only handed out if all of those are. Finding which works are likely repeats
-  is only tested, as is their order.
+- A reader gets a claim exactly when the work is waiting, they haven't judged it, it has fewer than
+  two readers' doubts, and nobody else has claimed it. Their judgment is recorded exactly when
+  that's still so and their claim is running. Nobody is sent away while there's such a work with no
+  claim, and a likely repeat is only handed out if all of those are. Finding which works are likely
+  repeats is only tested, as is their order.
+- A work can be sent back exactly when it's rejected and isn't a starting paper. It's then unread,
+  has no place in the recent rate, and keeps its readers. It has the doubts of just those who have
+  an unsure judgment of it, under any id. No judgment, citation or other work changes, and no work
+  gains or loses a trail, so every other work keeps its status.
+- An unread work is a first reading exactly when it has no doubts, and for the researcher exactly
+  when it has those of two different readers.
 - Once a request's rulings have been carried out, each pair that they call different is apart. After
   each one that calls two works the same, their ids lead to one work.
 - Entering a reference, whoever sends it, leaves a work that two readers were unsure of undecided.
   Making it a starting paper then accepts it.
-- Combining two entries for a work keeps the decision, the readers of both and the earlier first
-  decision. It keeps the first of their claims whose holder could still judge it. Moving one entry's
-  citations to the other loses none but those between the two, and adds no others.
+- Combining two entries for a work keeps the decision, the readers and doubts of both and the
+  earlier first decision. It keeps the first of their claims whose holder could still judge it.
+  Moving one entry's citations to the other loses none but those between the two, and adds no
+  others.
 
 **Only checked as the server runs:** the quotas, and that a new project, work or judgment doesn't
 take an id that's in use.
@@ -191,18 +206,20 @@ pairs, which rulings are refused, who may make them, who may release a claim, th
 nothing, and what survives races, crashes and disk faults.
 - The server is compared with a plain model (src/model.tests) over random steps. Those have
   references with stray DOIs, authors and years, and claims that are held through merges and
-  reversals, released, or left to run out. They also have rulings and withdrawals. The works,
-  counts, queue, claims, trails, rate, judgments and pairs all have to agree.
+  reversals, released, or left to run out. They also have rulings, withdrawals and works that are
+  sent back. The works, counts, queue, stages, claims, trails, rate, judgments and pairs all have to
+  agree.
 - Every sequence of four references to two papers is tried against the model too, and so is a merge
   of two works for each pair of eight histories of claims and judgments, and a reference that joins
-  two works for each pair of five histories of doubts and decisions.
+  two works for each pair of five histories of doubts and decisions. Both kinds of merge are tried
+  for each pair of six more histories, four of which send the work back.
 - Apart from the model, no four such references may move a decision to another paper, or have a
   paper taken for a work with neither its title nor its author and year. Citing a work as it's shown
   may never add one. Authors, DOIs, tags and wrong join codes are tried in many styles.
 - Works that are kept apart have to stay two through any such references. The pages of pairs, the
   likely repeats and a work's lookalikes are compared with trying every two works.
 - An outsider has to get the same replies whether or not another team's project exists.
-- test/run.stet fills a project to 50,000 works and 200,000 citations. At that size a report or a
-  reversal takes 30 to 200 ms, and being handed a work 200 to 400 ms.
+- test/run.stet fills a project to 50,000 works and 200,000 citations. At that size a report, a
+  reversal or sending a work back takes 30 to 200 ms, and being handed a work 200 to 400 ms.
 - test/duplicates.stet has 50,000 works, of which 1,000 share a surname, and keeps 200,000 pairs
   apart. A page of pairs and a claim each have to take under a second, and take about 200 ms.
