@@ -139,62 +139,66 @@ compares each likely repeat that it passes over with the works that are decided,
 and would get 422 if that took 2 s. A work can still be claimed by its id.
 
 ## What's proved, and what isn't
-The proofs take the store library's word for how it saves, finds and counts rows.
+The proofs take the store library's word for how it saves, finds and counts rows. Many also
+assume that the data began empty under this version, so they don't vouch for what an earlier one
+saved.
 
 **Proved of every route,** including any that's added later (src/rules.stet, src/soundness.stet):
 - Only its team changes a project's works. Only the researcher changes its title and criteria, adds
   to the team, or removes someone else from it.
 - No judgment is changed or removed.
-- Nobody judges a work that they've already judged, under any id that it has had. Two entries that
-  one reader judged can still be merged afterward, and the researcher's own rulings don't count.
-- Only the researcher changes a decision that has been made, or takes one away, so only she sends a
-  work back. An assistant's reference can still merge an unread work with a decided one, and that
-  they look like the same paper is only tested.
-- Only the researcher decides a work that has two readers' doubts, even by a merge. That a work's
-  doubts always match its unsure judgments is only tested, but for the steps that are listed below.
-- A work's claim doesn't pass to someone else while it runs, unless its holder has judged the work.
-  A merge can end a claim, as NOTES.md says.
+- Nobody judges a work that they've already judged, under any id that it has had. The researcher's
+  own rulings don't count, and one reader can still judge two entries that are merged later.
+- Only the researcher changes a decision or sends a work back. An assistant's reference can still
+  decide an unread work, even one that was sent back, by merging it with a decided one.
+- Only the researcher decides a work that has two readers' doubts, even by a merge.
+- No request takes a running claim from one reader and gives it to another, unless the first has
+  judged the work. When a claim may be ended early, by a release or a merge, is only tested.
 - Two works that are kept apart never become one, under any ids, and stay apart through every merge.
   Only the researcher withdraws that, in a request that merges nothing.
 - Every citation joins two different works, and every spelling and merged id leads to a work.
 
-The last six are proved from an empty store onward, so they say nothing of rows that an earlier
-version saved. The rules also guard each change as it runs, apart from the one about spellings.
+The server also checks each change against these rules, apart from the one about spellings.
 
-**Proved of the functions that the routes call,** for any works and citations, loops included. That
-a route passes them the right values, and puts their answers in its reply, is only tested.
-- The check of a join code passes exactly when there's no code or the text is that code. Only
+A work's *doubts* are its record of which readers were unsure of it. That this record always matches
+its `unsure` judgments is only tested, and the rules about doubts, above and below, rely on that.
+
+**Proved of single steps within a request,** for any works and citations, loops included. That a
+request takes the right steps with the right values, and saves or replies with their answers, is
+only tested.
+- The check of a join code passes exactly when no code is set or the text is that code. Only
   `POST /join` makes an account, and only after that check has passed. Reading the code from the
   setting and from the request is only tested, as is keeping it out of replies and the log.
-- The graph that's loaded has exactly the project's stored works and citations.
-- An unread work is suspended exactly when no trail leads to it. Given the graphs before and after a
-  reversal, the works listed are exactly the unread ones that had a trail and now have none. Each
-  trail that's found is a real one.
+- Trails and counts are worked out from exactly the project's stored works and citations.
+- An unread work is suspended exactly when no trail leads to it. A reversal lists as suspended
+  exactly the unread works that had a trail and now have none. Each trail that's found is real.
 - Each of the accepted, rejected, waiting and suspended counts is the number of such works, and they
   add up to the number of works stored.
-- The recent rate counts the accepted works among the last `window` to be first decided, without
-  starting papers, and rounds to the nearest percent. That assumes no two works share a place in the
-  order of first decisions. Giving them their places is only tested.
+- The recent rate counts the accepted works among the last `window` to be decided, without starting
+  papers, and rounds to the nearest percent. That each work has its own place in that order, and the
+  right one, is only tested.
 - The queue has every waiting work, and no others.
-- A reader gets a claim exactly when the work is waiting, they haven't judged it, it has fewer than
-  two readers' doubts, and nobody else has claimed it. Their judgment is recorded exactly when
-  that's still so and their claim is running. Nobody is sent away while there's such a work with no
-  claim, and a likely repeat is only handed out if all of those are. Finding which works are likely
-  repeats is only tested, as is their order.
-- A work can be sent back exactly when it's rejected and isn't a starting paper. It's then unread,
-  has no place in the recent rate, and keeps its readers. It has the doubts of just those who have
-  an unsure judgment of it, under any id. No judgment, citation or other work changes, and no work
-  gains or loses a trail, so every other work keeps its status.
-- An unread work is a first reading exactly when it has no doubts, and for the researcher exactly
-  when it has those of two different readers.
-- Once a request's rulings have been carried out, each pair that they call different is apart. After
-  each one that calls two works the same, their ids lead to one work.
-- Entering a reference, whoever sends it, leaves a work that two readers were unsure of undecided.
-  Making it a starting paper then accepts it.
-- Combining two entries for a work keeps the decision, the readers and doubts of both and the
-  earlier first decision. It keeps the first of their claims whose holder could still judge it.
-  Moving one entry's citations to the other loses none but those between the two, and adds no
-  others.
+- A reader may claim a work exactly when it's waiting, they haven't judged it, it has fewer than two
+  readers' doubts, and nobody else has claimed it. That the claim is then saved as theirs, for 24
+  hours, is only tested.
+- They may judge it exactly when all that is still so and their claim is running, and their verdict
+  is then recorded. Saving its note is only tested. The request can still be refused as a whole, for
+  its citations or a quota.
+- Nobody is sent away while there's an unclaimed work that they may claim, and they're only handed a
+  likely repeat if every such work is one. Finding and ordering the likely repeats is only tested.
+- A work can be sent back exactly when it's rejected and isn't a starting paper. It's then unread
+  and out of the recent rate. It remembers who has judged it, and has the doubts of just those who
+  were unsure of it, under any id. No judgment, citation or other work changes, and no work gains or
+  loses a trail, so every other work keeps its status.
+- An unread work is a first reading exactly when it has no doubts, and is for the researcher exactly
+  when it has two readers' doubts.
+- When a request's rulings succeed, each pair that they call different is apart. Carrying out a
+  ruling that calls two works the same makes both ids lead to one work.
+- A reference alone never decides a work that has two readers' doubts, even if the researcher sends
+  it. She can accept the work by making it a starting paper, which is only tested.
+- Combining two entries for a work keeps the decision, readers and doubts of both, and the earlier
+  place in the recent rate. It keeps the first of their claims whose holder could still judge it.
+- Moving one entry's citations to the other loses only those between the two, and adds no others.
 
 **Only checked as the server runs:** the quotas, and that a new project, work or judgment doesn't
 take an id that's in use.
