@@ -1,5 +1,90 @@
 # Reviews
 
+## 2027-01-09, a second look, at 387be0b
+
+I looked where the review below didn't, and found three bugs in reading a first author's surname.
+Each can take two papers for one, which can't be undone, and can also enter one paper twice. Both
+break rule 4 in NOTES.md. README.md warns only of names that have no comma, and all of these have
+one. The code hasn't changed since the review below, so its three bugs are still open.
+
+### Bugs, worst first
+Unless it says otherwise, each example is two references in one request's `citations`, both
+"Editorial", 2001, with no DOI. Where the program made one work, `written_as` showed only the first
+author, so nothing was left of the second paper. Where it made two, they were an open pair, and one
+assistant could reject 2 and accept 3.
+
+**1. A short surname in capitals is misread after "de" or "van".**
+- Input: "de WIT, J." and "de VOS, M.", or "DE SÁ, J." and "DE RÉ, M.", or "van DAM, J." and
+  "van WYK, J.".
+- Right answer: two works. NOTES.md says that the surname comes before the comma, and that its last
+  word counts. The program made one.
+- The other way round, "DE SÁ, J." and "de Sá, J." should be one work, and were two. So were
+  "de WIT, J." and "de Wit, J.".
+- It also lets a wrong DOI hide a paper. Bo rejects "Dreams of mice" (2), by "de WIT, J.", 2001, DOI
+  10.1000/182. "Shift work in nurses", by "de VOS, M.", 2001, is then cited with that DOI. That
+  should get 409 `doi_conflict`, as it does with "de Wit" and "de Vos". It got 200 and meant the
+  rejected work 2, and so did citing it again without the DOI.
+
+**2. Some of BibTeX's accents cut a surname short.**
+- Input: `Pe{\~n}a, J.` and `Acu{\~n}a, M.`, with the backslash doubled in JSON.
+- Right answer: two works, since Peña and Acuña are different surnames. The program made one. These
+  two names also let the wrong DOI through, as in bug 1.
+- The other way round, `Mu{\~n}oz, J.` and "Muñoz, J." should be one work, as `M{\"u}ller, J.` and
+  "Müller, J." are. They were two, and so were `Gon{\c{c}}alves, J.` and "Gonçalves, J.".
+
+**3. With a Chinese keyboard's comma, the given name is taken for the surname.**
+- Input: "王，伟" and "李，伟", or "Berg，Jan" and "Okafor，Jan". The comma is U+FF0C.
+- Right answer: two works, as with a plain comma. NOTES.md says that the surname comes before any
+  comma. The program made one.
+- The other way round, "Berg，Jan" and "Berg, Jan" should be one work, and were two.
+
+### More inputs for the earlier bugs
+- Bug 1, on DOIs: `https://doi.org/10.1000/182?q=a%20b` gets 400 "isn't a DOI", which refuses the
+  whole bibliography, though a link's query isn't part of its DOI. And `10.1000/a−b`, whose dash is
+  a minus sign (U+2212), is another work than `10.1000/a-b`.
+- Bug 2, on a title's first "A": "The A/B test" and "A/B test" are two works, though the first
+  article shouldn't count. So are "The a priori method" and "A priori method".
+
+### For the owner to decide
+I saw each of these. README.md or NOTES.md allows them, or says nothing.
+1. **A mistyped DOI that's new to the project can never be corrected.** "Owls" is entered with
+   10.1000/183, for 10.1000/182. The paper that really has /183 then gets 409 `doi_conflict`, and
+   that DOI alone means "Owls". Citing "Owls" with the right DOI makes a second work, and after Ann
+   merges them it's still shown with the wrong one. Rejecting it doesn't free the DOI. Should she be
+   able to edit a reference?
+2. **A short title lets a wrong DOI through, even in the middle of a word.** Bo rejects "Sleep", by
+   Berg, 2001. "Sleepwalking in nurses", by Okafor, 2010, is cited with its DOI, and is taken for
+   it. Without a DOI it then always means the rejected work, even after the right DOI has given it
+   an entry of its own. README.md allows any title that begins with the other, while NOTES.md says
+   "a subtitle".
+3. **Only "et al." and a few other endings are left out of a name.** Two papers with one title and
+   year are one work for "Иванов и др." and "Петров и др.", for "Berg & al." and "Okafor & al.", and
+   for "Silva Júnior, J." and "Santos Júnior, J.". Should more endings be ignored?
+4. **A symbol can be all that tells two papers apart.** With one author and year, "Sleep in children
+   <5 years" and "Sleep in children >5 years" are one work. "∆FosB and sleep", with the mathematical
+   delta, is one work with "FosB and sleep", and not with "ΔFosB and sleep", with the Greek one.
+5. **A full memory stops more than new references,** which is all that NOTES.md names. Once one
+   account had filled it, another team's plain rejection and its researcher's reversal got 507 too.
+
+### What else I tried, and found right
+- Data from three earlier builds (07158dc, 1be607f and 26b2bc3), with 40 random projects each. Their
+  works, trails, queues, claims and rates were the same under this build, and 3,600 further steps on
+  them gave no panic and no wrong stage.
+- A full memory, a limit on the files' size, and a simulated full disk. Writes got 507, reads went
+  on, and a restart had exactly the works that had been acknowledged.
+- Claims and sessions running out, on a simulated clock, with a renewal, a kill and a clock set
+  back.
+- Eight assistants claiming, judging and citing the same 300 papers at once, and then a kill. All
+  495 judgments and their citations were kept, and no DOI was on two works.
+- 49,990 works of which 48,819 were decided, a request at a time. Each report, claim, reversal and
+  sending back took under 0.2 s, a page of pairs up to 1.5 s, and a restart 1.3 s. With 49,000 works
+  under one surname a page of pairs took 5 to 8 s, as README.md warns.
+- About 230 pairs of titles, authors and DOIs, in several scripts. Also misspelled, doubled and null
+  fields, odd join codes, cursors after a restart or from another list, and correcting a conflict
+  under the same idempotency key.
+
+I didn't check again what README.md calls proved.
+
 ## 2027-01-09, at 9b7f461
 
 I found three bugs, each of which enters one paper twice. I found none in sending a work back.
