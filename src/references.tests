@@ -188,6 +188,61 @@ test "a surname is found whatever its initials, its capitals and what follows it
   }
 }
 
+// Each way that BibTeX can write a command, with the letter that it goes on, if any.
+fn bibtex_forms(command: Str, letter: Str) -> List<Text> {
+  forms: List<Text> = ["\\{command}\{{letter}}", "\\{command} {letter}", "\\{command}{letter}"]
+  forms + forms.map(form => "\{{form}}")
+}
+
+// These are typed and in BibTeX.
+fn accented_letters() -> List<(Text, Text)> {
+  var letters = List<(Text, Text)>()
+  for (typed, command, letter) in [
+    ("à", "`", "a"),
+    ("É", "'", "E"),
+    ("í", "'", `\i`),
+    ("ô", "^", "o"),
+    ("ü", `"`, "u"),
+    ("ñ", "~", "n"),
+    ("ễ", "~", `\^e`),
+    ("ā", "=", "a"),
+    ("Ż", ".", "Z"),
+    ("ğ", "u", "g"),
+    ("й", "u", "и"),
+    ("ř", "v", "r"),
+    ("ǰ", "v", `\j`),
+    ("ő", "H", "o"),
+    ("t͡s", "t", "ts"),
+    ("Ç", "c", "C"),
+    ("ṣ", "d", "s"),
+    ("ḵ", "b", "k"),
+    ("ů", "r", "u"),
+    ("ę", "k", "e"),
+  ] {
+    letters.extend(bibtex_forms(command, letter).map(form => (copy typed, copy form)))
+  }
+
+  commands = "aa AA ae AE oe OE o O l L ss i dh DH dj DJ ng NG th TH".words().list()
+  for at, typed in "å Å æ Æ œ Œ ø Ø ł Ł ß ı ð Ð đ Đ ŋ Ŋ þ Þ".words().list() {
+    letters.extend(bibtex_forms(commands[at], "").map(form => (copy typed, copy form)))
+  }
+
+  letters
+}
+
+test "a name has the same surname whether its letters are typed or in BibTeX" {
+  name = each("@berg", "Be@rg", "Ber@", "@o", "K@m", "Ko@@la", "van @berg")
+  for style in ["NAME", "NAME, J.", "NAME JA", "Jan NAME", "J.~NAME", "NAME et al.", "NAME (Ed.)"] {
+    for (typed, form) in accented_letters() {
+      // TeX reads `Ber\O JA` as one word, like `S\O RENSEN`.
+      if name == "Ber@" and typed != unicode.lower(typed) { continue }
+      written = style.replace("NAME", name.replace("@", form))
+      expected = surname(style.replace("NAME", name.replace("@", typed)))
+      expect (written, surname(written)) == (written, expected)
+    }
+  }
+}
+
 expect surname("Li X") == "li" and surname("JOHN DOE") == "doe" and surname("WHO") == "who"
 expect surname("O’Neil, C.") == surname("Cathy ONeil")
 expect surname("...") is none and surname("[Anonymous]") == "anonymous"
