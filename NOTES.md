@@ -21,6 +21,7 @@ None.
 12. Nobody is sent away while there's an unclaimed work that they could read.
 13. Only the researcher sends a rejected work back.
 14. Sending a work back loses no judgment, and changes no other work's status.
+15. A surname is the same whether its accents are typed or in BibTeX.
 
 ## Other rules
 - Anything that's neither accepted nor rejected is unread, even if someone has claimed it or was
@@ -47,6 +48,10 @@ None.
 - An author's surname comes before any comma, and isn't initials, "Jr.", "3rd", "et al." or anything
   in brackets. Only its last word counts. Without a comma, "Wei LI" is read as Wei, and "Berg JAMM"
   as Jamm.
+- In an author's name, BibTeX's standard accents and special letters, and `\dh`, `\dj`, `\ng` and
+  `\th`, count as the letters that they stand for, with or without braces. A space after a special
+  letter is dropped, as in `S\o rensen`, but not between a small letter and a capital, as in
+  `Wei\ss JA`, or before a number, "et al." or "and". A bare `~` is a space.
 - DOIs match whatever their case, label, link, dashes, invisible characters and backslashes, and any
   closing `.`, `,`, `;`, `/` or `)` that has no `(` to pair with. A link's query or fragment, such
   as `?via=ihub`, isn't part of its DOI. One with a stray mark before its first slash, such as

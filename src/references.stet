@@ -2,6 +2,7 @@
 import json { Json }
 import text_search
 import unicode
+import ./bibtex
 
 const max_authors = 100
 
@@ -195,7 +196,7 @@ fn surname(author: Str) -> Text? {
 
 // The words of the author's own name, as far as a comma, without "(Ed.)", "Jr." or "et al."
 fn name_words(author: Str) -> List<Text> {
-  name = unicode.nfkc(without(author.cut(',').0, c => is_inside_name(c)))
+  name = unicode.nfkc(without(bibtex.decode(author).cut(',').0, c => is_inside_name(c)))
   var words = split_words(outside_brackets(name))
   if words.is_empty() { words = split_words(name) }
 
@@ -213,9 +214,9 @@ fn name_words(author: Str) -> List<Text> {
 
 const suffixes: List<Text> = ["jr", "sr", "2nd", "3rd", "4th", "iii", "ed", "eds"]
 
-// Apostrophes, BibTeX's accents and soft hyphens don't end a word.
+// Apostrophes, stray accents and soft hyphens don't end a word.
 fn is_inside_name(c: Char) -> Bool {
-  c is '‘' | 'ʼ' | '´' | '`' | '\\' | '"' | '^' | '{' | '}' or is_invisible(c)
+  c is '‘' | 'ʼ' | '´' | '`' | '\\' | '"' | '^' or is_invisible(c)
 }
 
 fn is_invisible(c: Char) -> Bool { unicode.category(c).label == "Cf" }

@@ -243,6 +243,8 @@ test "a name has the same surname whether its letters are typed or in BibTeX" {
   }
 }
 
+expect surname(`S\O RENSEN, J.`) == "sorensen" and surname(`Micha\l \.Zak`) == "zak"
+expect surname(`Wei\ss 3rd`) == "weiss" and surname(`Jan\~{}Berg`) == "berg"
 expect surname("Li X") == "li" and surname("JOHN DOE") == "doe" and surname("WHO") == "who"
 expect surname("O’Neil, C.") == surname("Cathy ONeil")
 expect surname("...") is none and surname("[Anonymous]") == "anonymous"
