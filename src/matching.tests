@@ -46,8 +46,28 @@ test "BibTeX's accents and special letters count as the letters that they stand 
   expect_works(cases, editorial)
 }
 
+test "a short surname in capitals isn't taken for initials" {
+  cases = [
+    ("de WIT, J.", 2),
+    ("de VOS, M.", 3),
+    ("de Wit, J.", 2),
+    ("de WIT, Jan", 2),
+    ("DE SÁ, J.", 4),
+    ("DE RÉ, M.", 5),
+    ("de Sá, J.", 4),
+    ("van DAM, J.", 6),
+    ("van WYK, J.", 7),
+    ("Berg, J.", 8),
+    ("Berg JA", 8),
+    ("Berg JA, Jr.", 8),
+    ("Berg JA, Okafor M", 8),
+  ]
+
+  expect_works(cases, editorial)
+}
+
 test "a wrong DOI isn't let through by two surnames that are written alike" {
-  (ours, theirs) = (`Pe{\~n}a, J.`, `Acu{\~n}a, M.`)
+  (ours, theirs) = each((`Pe{\~n}a, J.`, `Acu{\~n}a, M.`), ("de WIT, J.", "de VOS, M."))
   with_server(() => {
     team = team_with_start()
     expect team.enter(1, [Parts { ..mice, authors: [ours] }]).json_at("cites") == "[2]"
