@@ -188,6 +188,66 @@ test "a surname is found whatever its initials, its capitals and what follows it
   }
 }
 
+// The name, with each choice of its words in capitals.
+fn in_any_capitals(name: Str) -> List<Text> {
+  var ways: List<Text> = [""]
+  for word in name.words() {
+    ways = ways.flat_map(way => ["{way} {word}", "{way} {unicode.upper(word)}"])
+  }
+
+  ways.map(way => copy way.trim())
+}
+
+fn expect_surname(names: [Text], style: Str, key: Str) {
+  for name in names {
+    author = style.replace("@", name)
+    expect (author, surname(author)) == (author, some(copy key))
+  }
+}
+
+test "capitals don't change a surname that comes before a given name" {
+  (name, key) = each(
+    ("de Wit", "wit"),
+    ("de Sá", "sa"),
+    ("Van Wyk", "wyk"),
+    ("van der Wal", "wal"),
+    ("Le Roy", "roy"),
+    ("St. Cyr", "cyr"),
+    ("da Silva Sá", "sa"),
+    ("García-Paz", "paz"),
+    ("Ek", "ek"),
+  )
+
+  for given in ["J.", "J. A.", "JA", "J.-A.", "Jan", "Jan Willem", "J. Willem", "Jr., J."] {
+    for style in ["@, {given}", "@ Jr.,{given}", "@, {given} et al.", "@, {given}, Okafor, M."] {
+      for cased in [style, unicode.upper(style)] {
+        expect_surname(in_any_capitals(name) + [unicode.lower(name)], cased, key)
+      }
+    }
+  }
+}
+
+test "capitals don't change a surname that comes after a particle" {
+  (particle, name) = (each("de", "van", "van der", "de la"), each("Wit", "Sá", "Wyk"))
+  expect_surname(in_any_capitals("{particle} {name}"), "@, Jan A.", fold(name))
+  for style in ["@", "@ JA", "J. @", "Jan @", "@ J, Okafor M", "@, Jr."] {
+    expect_surname(in_any_capitals(name).map(last => "{particle} {last}"), style, fold(name))
+  }
+}
+
+test "initials before a comma aren't a surname, unless a given name follows it" {
+  (name, key) = each(("Berg", "berg"), ("van der Berg", "berg"), ("Le", "le"), ("Du", "du"))
+  others = ["Okafor M", "Okafor MB.", "Li X, de Wit J", "Okafor M.B. et al.", "Jr., Okafor M"]
+  endings = ["", "Jr.", "3rd", "II", "et al.", "and others", "(Ed.)", "editors", "PhD", "2001"]
+  for initials in ["J", "JA", "FHC", "J.A."] {
+    for after in others[..] + endings {
+      for author in in_each_case("{name} {initials}, {after}") {
+        expect (author, surname(author)) == (author, some(key))
+      }
+    }
+  }
+}
+
 // Each way that BibTeX can write a command, with the letter that it goes on, if any.
 fn bibtex_forms(command: Str, letter: Str) -> List<Text> {
   forms: List<Text> = ["\\{command}\{{letter}}", "\\{command} {letter}", "\\{command}{letter}"]
