@@ -48,6 +48,10 @@ None.
 - An author's surname comes before any comma, and isn't initials, "Jr.", "3rd", "et al." or anything
   in brackets. Only its last word counts. Without a comma, "Wei LI" is read as Wei, and "Berg JAMM"
   as Jamm.
+- Two or three letters that look like initials are the surname if they follow a particle in lower
+  case (da, de, del, den, der, dos, la, ten, ter, van or von), or if a comma and a name follow them.
+  A name that ends in initials, such as "Okafor M", only counts if they follow a particle, in either
+  case. "Jr.", "et al.", "editor", "II", "MD", "PhD" and numbers aren't names.
 - In an author's name, BibTeX's standard accents and special letters, and `\dh`, `\dj`, `\ng` and
   `\th`, count as the letters that they stand for, with or without braces. A space after a special
   letter is dropped, as in `S\o rensen`, but not between a small letter and a capital, as in

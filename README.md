@@ -120,6 +120,10 @@ The researcher finds most of them in the list of open pairs, and merges them.
   year makes another work. So does any markup but the plain tags `i`, `b`, `em`, `strong`, `sub`,
   `sup` and `scp`.
 - A name with no comma may be misread, so "Wei LI" doesn't match "Li, W.".
+- Capitals just before a comma are the surname if a given name or initials follow it. But a name
+  and then initials are taken for a second author, as in "Berg JA, Okafor M", unless the capitals
+  follow a particle such as "de" or "van". So "Le ROY, Jean A." is read as Le, "Berg JA, Okafor" as
+  Ja, and "De AK, Okafor M" as Ak. Two authors who are misread alike are taken for one.
 - Different DOIs, such as a preprint's and the journal's, are different works.
 - A reference never merges two decided works, or a decided one with one that's waiting for the
   researcher. Nor does it merge works that are kept apart, or duplicates that were saved before tags

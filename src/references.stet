@@ -184,19 +184,60 @@ fn plain_title(title: Str) -> Text {
 // Returns the surname's last word, which is "berg" in "van der Berg, J.", "Jan van der Berg" and
 // "van der Berg JA et al."
 fn surname(author: Str) -> Text? {
-  words = name_words(author)
-  letters = words.join("")
-  is_mixed_case =
-    letters.chars.any(c => unicode.is_lower(c)) and letters.chars.any(c => unicode.is_upper(c))
-  word = words.last_where(word => not is_initials(word, is_mixed_case))
-    else words.first_where(word => word.char_count() > 1)
-    else words.first()
-  fold(try word)
+  typed = bibtex.decode(author)
+  parts = typed.split(',').list()
+  words = name_words(parts[0])
+  is_mixed = is_mixed_case(words)
+  for at, word in reverse words {
+    if not is_initials(word, is_mixed) or is_short_surname(words, at, parts[1..]) {
+      return fold(word)
+    }
+  }
+
+  fold(try (words.first_where(word => word.char_count() > 1) else words.first()))
 }
 
-// The words of the author's own name, as far as a comma, without "(Ed.)", "Jr." or "et al."
-fn name_words(author: Str) -> List<Text> {
-  name = unicode.nfkc(without(bibtex.decode(author).cut(',').0, c => is_inside_name(c)))
+// Those that are common surnames too, such as Le and Du, are left out.
+const particles: List<Text> = [
+  "da", "de", "del", "den", "der", "dos", "la", "ten", "ter", "van", "von",
+]
+
+// Whether a word that looks like initials is a surname, as in "de WIT J" and "LE ROY, Jean".
+// `later_parts` are what follows each comma.
+fn is_short_surname(words: [Text], at: Size, later_parts: [Str]) -> Bool {
+  if words[at].char_count() == 1 { return false }
+  previous = words[..at].last() else ""
+  if particles.has(previous) { return true }
+  if at < words.size - 1 { return false }
+
+  next =
+    later_parts.map(part => name_words(part)).first_where(part => is_name(part)) else return false
+  particles.has(fold(previous)) or not is_name_and_initials(next)
+}
+
+// Like a suffix, these may follow a comma without being anyone's name.
+const not_names: List<Text> = ["et", "and", "editor", "editors", "ii", "iv", "md", "phd"]
+
+fn is_name(words: [Text]) -> Bool {
+  first = fold(words.first() else return false)
+  not (suffixes.has(first) or not_names.has(first) or first.chars.any(c => c.is_digit()))
+}
+
+// After a comma, "Okafor M" is taken for a second author, and so is "Jan A."
+fn is_name_and_initials(words: [Text]) -> Bool {
+  is_mixed = is_mixed_case(words)
+  are_initials = words.map(word => is_initials(word, is_mixed))
+  are_initials.has(false) and are_initials.last() == true
+}
+
+fn is_mixed_case(words: [Text]) -> Bool {
+  letters = words.join("")
+  letters.chars.any(c => unicode.is_lower(c)) and letters.chars.any(c => unicode.is_upper(c))
+}
+
+// The words of one part of a name, without "(Ed.)", "Jr." or "et al."
+fn name_words(part: Str) -> List<Text> {
+  name = unicode.nfkc(without(part, c => is_inside_name(c)))
   var words = split_words(outside_brackets(name))
   if words.is_empty() { words = split_words(name) }
 
