@@ -66,6 +66,21 @@ test "a short surname in capitals isn't taken for initials" {
   expect_works(cases, editorial)
 }
 
+test "a full-width, ideographic or Arabic comma counts as a plain one" {
+  cases = [
+    ("王，伟", 2),
+    ("李，伟", 3),
+    ("王, 伟", 2),
+    ("王、伟", 2),
+    ("Berg，Jan", 4),
+    ("Okafor，Jan", 5),
+    ("Berg, Jan", 4),
+    ("Berg، Jan", 4),
+  ]
+
+  expect_works(cases, editorial)
+}
+
 test "a wrong DOI isn't let through by two surnames that are written alike" {
   (ours, theirs) = each((`Pe{\~n}a, J.`, `Acu{\~n}a, M.`), ("de WIT, J.", "de VOS, M."))
   with_server(() => {
