@@ -248,6 +248,18 @@ test "initials before a comma aren't a surname, unless a given name follows it" 
   }
 }
 
+// The last four are narrow and small forms of the others.
+test "a name has the same surname whichever comma it's written with" {
+  comma = each("，", "、", "،", "､", "﹐", "﹑", "︐")
+  pieces = ["王", "Berg JA", "de WIT", "LE ROY", `Wei\ss`, "Jan", "J.", "Jr.", "Okafor M", ""]
+  for (first, second) in pieces.flat_map(a => pieces.map(b => (a, b))) {
+    for plain in ["{first},{second}", "{first}, {second}, J."] {
+      author = plain.replace(",", comma)
+      expect (author, surname(author)) == (author, surname(plain))
+    }
+  }
+}
+
 // Each way that BibTeX can write a command, with the letter that it goes on, if any.
 fn bibtex_forms(command: Str, letter: Str) -> List<Text> {
   forms: List<Text> = ["\\{command}\{{letter}}", "\\{command} {letter}", "\\{command}{letter}"]
