@@ -21,7 +21,8 @@ None.
 12. Nobody is sent away while there's an unclaimed work that they could read.
 13. Only the researcher sends a rejected work back.
 14. Sending a work back loses no judgment, and changes no other work's status.
-15. A surname is the same whether its accents are typed or in BibTeX.
+15. A surname is the same whether its accents are typed or in BibTeX, and whichever comma
+    follows it: the plain, full-width, ideographic or Arabic one, in any width.
 
 ## Other rules
 - Anything that's neither accepted nor rejected is unread, even if someone has claimed it or was

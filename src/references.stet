@@ -184,8 +184,8 @@ fn plain_title(title: Str) -> Text {
 // Returns the surname's last word, which is "berg" in "van der Berg, J.", "Jan van der Berg" and
 // "van der Berg JA et al."
 fn surname(author: Str) -> Text? {
-  typed = bibtex.decode(author)
-  parts = typed.split(',').list()
+  typed = unicode.nfkc(without(bibtex.decode(author), c => is_inside_name(c)))
+  parts = unicode.split_where(typed, c => is_comma(c))
   words = name_words(parts[0])
   is_mixed = is_mixed_case(words)
   for at, word in reverse words {
@@ -196,6 +196,9 @@ fn surname(author: Str) -> Text? {
 
   fold(try (words.first_where(word => word.char_count() > 1) else words.first()))
 }
+
+// NFKC turns every other width of these, such as the full-width comma, into one of them.
+fn is_comma(c: Char) -> Bool { c is ',' | '、' | '،' }
 
 // Those that are common surnames too, such as Le and Du, are left out.
 const particles: List<Text> = [
@@ -236,8 +239,7 @@ fn is_mixed_case(words: [Text]) -> Bool {
 }
 
 // The words of one part of a name, without "(Ed.)", "Jr." or "et al."
-fn name_words(part: Str) -> List<Text> {
-  name = unicode.nfkc(without(part, c => is_inside_name(c)))
+fn name_words(name: Str) -> List<Text> {
   var words = split_words(outside_brackets(name))
   if words.is_empty() { words = split_words(name) }
 
