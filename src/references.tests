@@ -20,7 +20,7 @@ test "each DOI has itself as its key, whatever was picked up in copying it" {
   link = "https://doi.org/10.1000/{suffix.percent_encode()}"
   extras = ["", "?via=ihub", "?via%3Dihub", "#sec1", "?a=1&b=2#c"]
   for written in [doi, "doi:{doi}"] + extras.map(extra => link + extra) {
-    for dash in ["-", "‐", "‑", "–"] {
+    for dash in ["-", "‐", "‑", "–", "\u{2212}"] {
       for unseen in ["", "\u{200b}", "\u{ad}", "\u{feff}"] {
         copied = written.replace("-", dash).replace("1000/", "1000/{unseen}") + "." + unseen
         expect (copied, key_of(copied)) == (copied, some(doi))
@@ -51,6 +51,65 @@ test "each DOI has itself as its key, whatever marks follow it and wherever it's
         expect (written, key_of(written)) == (written, some(doi))
       }
     }
+  }
+}
+
+// The key of a DOI in a request, or none if it's refused.
+fn key_as_sent(doi: Str) -> Text? {
+  (try json.try_decode<SentReference>(json.object().put("doi", doi).finish())).kept().doi_key()
+}
+
+fn expect_same_key(link: Str, ending: Str) {
+  expect (link + ending, key_as_sent(link + ending)) == (link + ending, key_as_sent(link))
+}
+
+// The last three aren't DOIs, and nothing after them makes them one.
+const links: List<Text> = [
+  "https://doi.org/10.1000/182",
+  "DOI: HTTP://DX.DOI.ORG/10.1000%2FA%3Fb%23c",
+  "doi.org/10.1000/2-#",
+  "https://doi.org/10.1000/é(1)/",
+  "https://doi.org/10.1000/{"a".repeat(276)}",
+  "https://doi.org/10.1000/{"a".repeat(277)}",
+  "https://doi.org/10.1000/",
+  "https://doi.org/",
+]
+
+expect links.map(link => key_as_sent(link) is none).find(true) == links.size - 3
+
+test "no query or fragment changes what a link means" (text: Text) {
+  for link in links {
+    expect_same_key(link, "?{text}")
+    expect_same_key(link, "#_{text}")
+  }
+}
+
+test "a query may begin with anything, and a fragment with anything but a ? or a #" {
+  pieces = ["a", "1", ".", "/", ")", ":~:", " b", "%", "%20", "%ff", "%2F", "\\", "\u{200b}", "é"]
+  (link, first) = (each(links), each(pieces))
+  for rest in pieces[..] + ["", "?", "#", "#?", "x".repeat(300)] {
+    for ending in ["?{rest}", "?{first}{rest}", "#{first}x{rest}"] { expect_same_key(link, ending) }
+  }
+}
+
+test "a # is the DOI's own if it's last but for closing marks, or is just before a ? or a #" {
+  unseen = each("", "\\", "\u{200b}", "%E2%80%8B")
+  for ending in endings() + [" ", "?", "?a=1", "#a", "#1#2"] {
+    written = "https://doi.org/10.1/2-#{unseen}{ending}"
+    expect (written, key_as_sent(written)) == (written, some("10.1/2-#"))
+  }
+}
+
+test "a DOI that isn't in a link keeps its ? and #" {
+  doi = each("10.1/a?b", "10.1/a?", "10.1/a#1", "10.1/a#b", "10.1/doi.org/a?b", "10.1/doi.org/a#b")
+  expect key_as_sent(doi) == doi and key_as_sent("doi:{doi}") == doi
+}
+
+test "any character means the same in a DOI whether or not a link has encoded it" {
+  for code in 0x21..0x10000 {
+    doi = "10.1/a{Char.of(u32(code)) else continue}b"
+    link = "https://doi.org/{doi.percent_encode()}"
+    expect (link, key_as_sent(link)) == (link, key_as_sent(doi))
   }
 }
 
