@@ -23,6 +23,7 @@ None.
 14. Sending a work back loses no judgment, and changes no other work's status.
 15. A surname is the same whether its accents are typed or in BibTeX, and whichever comma
     follows it: the plain, full-width, ideographic or Arabic one, in any width.
+16. A link's query or fragment never changes which work it means.
 
 ## Other rules
 - Anything that's neither accepted nor rejected is unread, even if someone has claimed it or was
@@ -58,9 +59,15 @@ None.
   letter is dropped, as in `S\o rensen`, but not between a small letter and a capital, as in
   `Wei\ss JA`, or before a number, "et al." or "and". A bare `~` is a space.
 - DOIs match whatever their case, label, link, dashes, invisible characters and backslashes, and any
-  closing `.`, `,`, `;`, `/` or `)` that has no `(` to pair with. A link's query or fragment, such
-  as `?via=ihub`, isn't part of its DOI. One with a stray mark before its first slash, such as
+  closing `.`, `,`, `;`, `/` or `)` that has no `(` to pair with. A link may have encoded any of
+  those, and a minus sign is a dash. One with a stray mark before its first slash, such as
   `10.1000\/182`, isn't a DOI, and gets 400.
+- A doi.org link's query or fragment is never part of its DOI, so `https://doi.org/10.1000/?a` gets
+  400. A `#` begins no fragment if it's last but for those closing marks, or comes just before `?`
+  or `#`. Invisible characters and backslashes after it don't count. A DOI that isn't in a link
+  keeps its `?` and `#`.
+- A DOI or its link can have 300 bytes, not counting a query or fragment. A link that's longer with
+  those is saved and shown without them.
 - A reference conflicts if its DOI belongs to a titled work, its own title agrees with neither that
   work's nor any of its spellings but for a subtitle or two typos, and it doesn't share both the
   first author's surname and the year with the work as it's shown. A missing part is never shared.

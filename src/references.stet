@@ -5,6 +5,7 @@ import unicode
 import ./bibtex
 
 const max_authors = 100
+const max_doi_size = 300
 
 pub type Title = Text
   where it.char_count() <= 500 and not unicode.trim(it).is_empty(),
@@ -13,7 +14,14 @@ pub type Title = Text
 pub type Author = Text where 1 <= it.char_count() <= 200
 pub type Authors = List<Author> where it.size <= max_authors
 pub type Year = Int where -9999 <= it <= 9999
-pub type Doi = Text where it.size <= 300 and bare_doi(it) is not none, "isn't a DOI"
+
+// A link's query or fragment may hold anything, and be of any length.
+pub type SentDoi = Text where is_doi(without_query(it)), "isn't a DOI"
+
+// Earlier builds saved links that had nothing but a query after the slash, and those have no key.
+pub type Doi = Text
+  where it.size <= max_doi_size and (bare_doi(it) is not none or is_doi(without_query(it))),
+    "isn't a DOI"
 
 pub data Reference {
   title: Title? = none,
@@ -24,27 +32,26 @@ pub data Reference {
 
 pub Reference is Json { writes_null = true }
 
-// A reference in a request, which may have more authors than are kept.
+// A reference in a request, which may have more authors, or a longer link, than is kept.
 pub data SentReference {
   title: Title? = none,
   authors: List<Author> = [],
   year: Year? = none,
-  doi: Doi? = none,
+  doi: SentDoi? = none,
 } where title is not none or doi is not none, "needs a title or a DOI"
 
 pub SentReference is Json
 
 pub fn SentReference.kept(self) -> Reference {
-  Reference { title: @title, authors: @authors.first_items(max_authors), year: @year, doi: @doi }
+  doi = @doi.map(sent => Doi(if sent.size <= max_doi_size { sent } else { without_query(sent) }))
+  Reference { title: @title, authors: @authors.first_items(max_authors), year: @year, doi }
 }
 
 // A DOI that has nothing but stray marks after its slash is kept as it was written.
 pub fn Reference.doi_key(self) -> Text? {
-  written = try @doi
-  doi = try (bare_doi(without_stray_marks(written)) else bare_doi(written))
-
-  // A link may have had backslashes that were percent-encoded.
-  trimmed = without_stray_ending(doi.replace(`\`, ""))
+  decoded = try bare_doi(without_query(try @doi))
+  doi = bare_doi(without_stray_marks(decoded)) else decoded
+  trimmed = without_stray_ending(doi)
   if trimmed.has('/') { trimmed } else { doi }
 }
 
@@ -84,12 +91,24 @@ pub fn Reference.completed_by(self, other: Reference) -> Reference {
 
 const trailing_punctuation = ascii_set(".,;")
 
+fn is_doi(written: Str) -> Bool {
+  written.size <= max_doi_size and bare_doi(written) is not none
+}
+
+fn without_label(written: Str) -> Text {
+  unicode.trim(written).lower_ascii().trim_prefix("doi:").trim_prefix("doi ").trim()
+}
+
+// Returns none if it isn't a link to doi.org.
+fn link_path(text: Str) -> Str? {
+  host = text.trim_prefix("https://").trim_prefix("http://").trim_prefix("dx.").trim_prefix("www.")
+  host.strip_prefix("doi.org/")
+}
+
 // Returns a DOI in lower case, without its label, its link or the end of its sentence.
 fn bare_doi(written: Str) -> Text? {
-  lower = unicode.trim(written).lower_ascii()
-  text = lower.trim_prefix("doi:").trim_prefix("doi ").trim()
-  host = text.trim_prefix("https://").trim_prefix("http://").trim_prefix("dx.").trim_prefix("www.")
-  unlinked: Text = if host.strip_prefix("doi.org/") is some(path) {
+  text = without_label(written)
+  unlinked: Text = if link_path(text) is some(path) {
     (try (try path.percent_decode()).utf8()).lower_ascii()
   } else {
     text
@@ -103,20 +122,37 @@ fn bare_doi(written: Str) -> Text? {
   doi
 }
 
-// Removes what copying adds to a DOI: invisible characters, backslashes, typeset dashes, and a
-// link's query or fragment. Those two have to begin with a letter, since many DOIs end in a # of
-// their own.
-fn without_stray_marks(written: Str) -> Text {
-  visible = without(written, c => c == '\\' or is_invisible(c))
-  text = unicode.split_where(visible, c => unicode.category(c).label == "Pd").join("-")
-  if not text.lower_ascii().contains("doi.org/") { return text }
+// Removes a link's query and fragment. This comes before decoding, since a ? or a # that's encoded
+// is the DOI's own.
+fn without_query(written: Str) -> Str {
+  if link_path(without_label(written)) is none { return written }
 
-  for at in 1..text.size {
-    if text[at - 1] is '?' | '#' and text[at].is_letter() { return text.first_bytes(at - 1) }
+  link = unicode.trim(written)
+  for at, byte in link.bytes {
+    if byte == '?' or (byte == '#' and is_fragment(link[at + 1..])) { return link[..at] }
   }
 
-  text
+  written
 }
+
+const query_or_fragment = ascii_set("?#")
+
+// Many DOIs end in a # of their own, so this looks at what follows one.
+fn is_fragment(after: Str) -> Bool {
+  end = after.find_in(query_or_fragment)
+  text = after[..end else after.size].percent_decode() else return true
+  not text.chars.all(c => is_unseen(c) or (end is none and c is '.' | ',' | ';' | '/' | ')'))
+}
+
+fn is_unseen(c: Char) -> Bool { c == '\\' or is_invisible(c) }
+
+// Removes what copying adds to a DOI: invisible characters, backslashes and typeset dashes.
+fn without_stray_marks(doi: Str) -> Text {
+  unicode.split_where(without(doi, c => is_unseen(c)), c => is_dash(c)).join("-")
+}
+
+// The second is the minus sign.
+fn is_dash(c: Char) -> Bool { unicode.category(c).label == "Pd" or c == '\u{2212}' }
 
 // Removes any closing slashes, punctuation and brackets that weren't opened, in whatever order.
 fn without_stray_ending(doi: Str) -> Text {

@@ -120,7 +120,9 @@ test "a DOI that's nothing but marks after its slash doesn't lose them" {
 
 expect key_of("10.1/b(1") == "10.1/b(1" and key_of("10.1/b((1)/") == "10.1/b((1)"
 expect key_of("https://doi.org/10.1/x;2-#") == "10.1/x;2-#"
-expect key_of("https://doi.org/10.1/?a") == "10.1/?a"
+
+// An earlier build may have saved this.
+expect key_of("https://doi.org/10.1/?a") is none
 
 test "a placeholder isn't a DOI, or it would merge every work that has it" {
   expect bare_doi(each("", "n/a", "10.1000", "10.1000/", "10./x", "10.x/y", "10.1/a b")) is none
@@ -402,6 +404,7 @@ test "any title and author have keys" (title: Title, author: Author) {
 test "reading a DOI never panics" (written: Text) {
   _ = bare_doi(written)
   _ = bare_doi("https://doi.org/10.1/{written}")
-  _ = without_stray_marks("https://doi.org/10.1/{written}")
+  _ = without_stray_marks(written)
+  _ = key_as_sent("https://doi.org/10.1/{written}")
   if Doi.of("10.1/{written}") is some(doi) { expect key_of(doi) is not none }
 }
