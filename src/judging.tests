@@ -1,5 +1,5 @@
 import tasks
-import server/scenarios { wait }
+import server/scenarios { kill, start, wait }
 import ./team { ids_at, new_team, with_server }
 
 with scenarios
@@ -144,6 +144,40 @@ test "a judgment that races with a reversal is either refused or cut off" {
       expect replies[1].json_at("suspended") == "[3]" and team.counts() == [1, 1, 0, 1]
     } else {
       expect replies[0].text_at("error") == "suspended" and team.counts() == [0, 1, 0, 1]
+    }
+  })
+}
+
+test "a note on the decision that a work already has is saved as a ruling, and changes nothing" {
+  with_server(() => {
+    team = new_team()
+    _ = team.start("Why we nap", ["Owls", "Snoring"])
+    _ = team.judge(team.bo, 2, "reject")
+    _ = team.judge(team.bo, 3, "accept")
+    noted = team.decide_with_note(2, "rejected", "retracted")
+    expect noted.status() == 200 and noted.body == `{"id":2,"suspended":[],"restored":[]}`
+
+    shown = team.show(2)
+    expect shown.int_at("judgments.size") == 2 and shown.text_at("judgments.0.reader") == "bo"
+    expect shown.text_at("judgments.1.reader") == "ann"
+    expect shown.text_at("judgments.1.verdict") == "reject"
+    expect shown.json_at("judgments.1.is_ruling") == "true"
+
+    progress = team.ann.get("{team.path}/progress?window=1")
+    expect progress.int_at("recent.decided") == 1 and progress.int_at("recent.accepted") == 1
+
+    _ = team.decide(2, "rejected")
+    _ = team.decide_with_note(2, "rejected", "")
+    _ = team.decide_with_note(1, "accepted", "start here")
+
+    // Making it a starting paper again has no note of hers.
+    _ = team.start("Why we nap", [])
+
+    kill()
+    start([])
+    for (id, note) in [(2, "retracted"), (1, "start here")] {
+      expect team.show(id).int_at("judgments.size") == 2
+      expect team.show(id).text_at("judgments.1.note") == note
     }
   })
 }

@@ -84,6 +84,11 @@ pub fn Team.decide(self, id: Int, decision: Str) -> Reply {
   @ann.put("{@work(id)}/decision", json.object().put("decision", decision).finish())
 }
 
+pub fn Team.decide_with_note(self, id: Int, decision: Str, note: Str) -> Reply {
+  body = json.object().put("decision", decision).put("note", note)
+  @ann.put("{@work(id)}/decision", body.finish())
+}
+
 pub fn Team.reopen(self, id: Int) -> Reply { @ann.post("{@work(id)}/reopen", "") }
 
 pub fn Team.merge(self, id: Int, duplicate: Int) -> Reply {
