@@ -28,6 +28,7 @@ type Step =
   | rejoin(Reader)
   | wait_13_hours
   | decide(u8, Bool)
+  | decide_with_note(u8, Bool)
   | reopen(u8)
   | reopen_rejected(u8)
   | merge(u8, u8)
@@ -164,6 +165,16 @@ fn rule(team: Team, edit model: Model, rulings: [Ruling]) {
   model = ruled
 }
 
+fn decide(team: Team, edit model: Model, id: Int, is_accepted: Bool, note: Str) {
+  waiting = model.queue().sorted()
+  model.decide(id, is_accepted, note)
+  suspended = waiting.filter(other => model.status(other) == "suspended")
+  restored = model.queue().sorted().filter(other => not waiting.has(other))
+  reply = team.decide_with_note(id, if is_accepted { "accepted" } else { "rejected" }, note)
+  expect reply.json_at("suspended") == json.encode(suspended)
+  expect reply.json_at("restored") == json.encode(restored)
+}
+
 fn reopen(team: Team, edit model: Model, id: Int) {
   reply = team.reopen(id)
   if model.reopen(id) is some(code) { return expect_refused(reply, [code]) }
@@ -178,7 +189,7 @@ fn take_step(team: Team, edit model: Model, step: Step) {
       reply = team.ann.post("{team.path}/starts", body)
       if model.conflicts(mention.written()) { return expect_conflict(reply, "reference.doi") }
       id = model.identify(mention.written())
-      model.decide(id, true)
+      if model.entry(id).is_accepted != true { model.decide(id, true, "a starting paper") }
       model.entry(id).is_start = true
       expect reply.int_at("id") == id
     }
@@ -209,14 +220,9 @@ fn take_step(team: Team, edit model: Model, step: Step) {
       wait(13h)
       model.pass_hours(13)
     }
-    :decide(choice, is_accepted) => {
-      (id, waiting) = (model.pick(choice), model.queue().sorted())
-      model.decide(id, is_accepted)
-      suspended = waiting.filter(other => model.status(other) == "suspended")
-      restored = model.queue().sorted().filter(other => not waiting.has(other))
-      reply = team.decide(id, if is_accepted { "accepted" } else { "rejected" })
-      expect reply.json_at("suspended") == json.encode(suspended)
-      expect reply.json_at("restored") == json.encode(restored)
+    :decide(choice, is_accepted) => decide(team, edit model, model.pick(choice), is_accepted, "")
+    :decide_with_note(choice, is_accepted) => {
+      decide(team, edit model, model.pick(choice), is_accepted, "note {choice}")
     }
     :reopen(choice) => reopen(team, edit model, model.pick(choice))
     :reopen_rejected(choice) => {
@@ -352,6 +358,7 @@ fn expect_same_details(team: Team, model: Model, id: Int) {
   for at, judged in judgments {
     expect shown.text_at("judgments.{at}.reader") == judged.reader
     expect shown.text_at("judgments.{at}.verdict") == judged.verdict
+    expect shown.text_at("judgments.{at}.note") == judged.note
     expect shown.json_at("judgments.{at}.is_ruling") == "{judged.is_ruling}"
   }
 }
@@ -403,7 +410,7 @@ fn random_step(edit rng: random.Rng) -> Step {
     else => :accept(cites)
   }
 
-  match rng.below(38) {
+  match rng.below(41) {
     0 => :start(random_mention(edit rng))
     1..=4 => :cite(work, cites)
     5..=8 => :judge_next(reader, call)
@@ -425,6 +432,7 @@ fn random_step(edit rng: random.Rng) -> Step {
     31 => :withdraw(work, u8(rng.below(256)))
     32 => :reopen(work)
     33..=35 => :reopen_rejected(work)
+    36..=38 => :decide_with_note(work, rng.below(2) == 0)
     else => :merge(work, u8(rng.below(256)))
   }
 }

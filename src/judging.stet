@@ -114,6 +114,22 @@ pub fn rule(edit state: State, tx: Tx, viewer: Viewer, id: WorkId, decision: Dec
   claim state.adds_only_rulings(old state, viewer.project())
   claim if succeeds { state.carries_on(old state, viewer.project(), tx.now) }
 
+  // Her note is always saved, as the project's newest judgment.
+  claim if succeeds and not note.is_empty() {
+    state.ruling(viewer.project(), (old state).judgments.count_in(:under(viewer.project())))
+        is some(saved)
+      and saved.work == id
+      and saved.reader == viewer.member
+      and saved.note == note
+      and saved.verdict == if decision is :accepted { Verdict.accept } else { Verdict.reject }
+  }
+
+  // If the work has that decision already, nothing else changes.
+  claim if (old state).works.row((viewer.project(), id))?.decision == decision {
+    identical(state, State { ..old state, judgments: state.judgments })
+      and (not note.is_empty() or identical(state, old state))
+  }
+
   viewer.require_researcher()
   if catalog.work_of(state, viewer, id).decision == decision { return }
 

@@ -52,7 +52,14 @@ fn Entry.fill_in(edit self, name: Name, parts: Parts) {
 
 pub data Ruling is Json { a: Int, b: Int, same: Bool }
 
-pub data Judged { id: Int, reader: Text, verdict: Text, is_ruling: Bool, is_in_rate: Bool = true }
+pub data Judged {
+  id: Int,
+  reader: Text,
+  verdict: Text,
+  note: Text = "",
+  is_ruling: Bool,
+  is_in_rate: Bool = true,
+}
 
 // All but `entries` are logs, which keep the ids that the works had at the time.
 pub data Model {
@@ -334,11 +341,16 @@ pub fn Model.judge(edit self, reader: Str, id: Int, verdict: Str) {
   }
 }
 
-// The researcher's own decision.
-pub fn Model.decide(edit self, id: Int, is_accepted: Bool) {
-  if @entry(id).is_accepted == is_accepted { return }
+// The researcher's own decision. If the work has it already, all that's added is her note.
+pub fn Model.decide(edit self, id: Int, is_accepted: Bool, note: Str = "") {
   verdict = if is_accepted { "accept" } else { "reject" }
-  @judgments.push(Judged { id, reader: "ann", verdict, is_ruling: true })
+  ruling = Judged { id, reader: "ann", verdict, note, is_ruling: true }
+  if @entry(id).is_accepted == is_accepted {
+    if note != "" { @judgments.push(Judged { ..ruling, is_in_rate: false }) }
+    return
+  }
+
+  @judgments.push(ruling)
   edit entry = @entry(id)
   entry.is_accepted = is_accepted
   entry.hold = none

@@ -168,6 +168,11 @@ pub spec fn State.reading(self, project: Str, number: Int) -> Judgment? {
   if judgment.is_ruling { none } else { judgment }
 }
 
+pub spec fn State.ruling(self, project: Str, number: Int) -> Judgment? {
+  judgment = try (try @judgments.row((project, number))).read(private_rows.read_as(project))
+  if judgment.is_ruling { judgment } else { none }
+}
+
 pub spec fn State.has_same_readings(self, was: State) -> Bool {
   every project: Text {
     every number: Int { @reading(project, number) == was.reading(project, number) }
