@@ -24,6 +24,7 @@ None.
 15. A surname is the same whether its accents are typed or in BibTeX, and whichever comma
     follows it: the plain, full-width, ideographic or Arabic one, in any width.
 16. A link's query or fragment never changes which work it means.
+17. If the researcher's decision gets 200, its note is saved.
 
 ## Other rules
 - Anything that's neither accepted nor rejected is unread, even if someone has claimed it or was
@@ -39,6 +40,9 @@ None.
   stop her from claiming it.
 - Only the researcher reverses an acceptance, and the work is then rejected. She may reverse a
   starting paper too, which then begins no trail.
+- If her decision is the one that the work already has, a note that isn't empty is added as a ruling
+  each time, and counts toward the limit on judgments. Nothing else changes. With no note nothing is
+  added, and nor is anything when she makes an accepted work a starting paper.
 - An accepted paper that loses its trail stays accepted and on the reading list, with no trail. Its
   citations give no trail and no rank to other works until it has one again.
 - Only the same DOI, or the same title, first author's surname and year, merges by itself. No merge

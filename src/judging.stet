@@ -22,6 +22,12 @@ pub fn add_routes(edit router: http.Router<Text>) {
   })
 }
 
+fn append(edit state: State, viewer: Viewer, take judgment: Judgment) {
+  number = state.judgments.count_under(viewer.project())
+  state.judgments.insert(viewer.key(number), viewer.seal(judgment))
+}
+
+// Saves a judgment, and gives its work a place in the recent rate if it's the first to decide it.
 fn record(edit state: State, viewer: Viewer, take judgment: Judgment) {
   number = state.judgments.count_under(viewer.project())
   if judgment.verdict is not :unsure {
@@ -30,7 +36,7 @@ fn record(edit state: State, viewer: Viewer, take judgment: Judgment) {
     })
   }
 
-  state.judgments.insert(viewer.key(number), viewer.seal(judgment))
+  append(edit state, viewer, judgment)
 }
 
 data NewJudgment is Json { verdict: Verdict, note: Note = "", citations: Bibliography = [] }
@@ -131,18 +137,14 @@ pub fn rule(edit state: State, tx: Tx, viewer: Viewer, id: WorkId, decision: Dec
   }
 
   viewer.require_researcher()
-  if catalog.work_of(state, viewer, id).decision == decision { return }
-
-  catalog.edit_work(edit state, viewer, id, work => work.decide(decision))
   verdict: Verdict = if decision is :accepted { :accept } else { :reject }
-  record(edit state, viewer, Judgment {
-    work: id,
-    reader: viewer.member,
-    verdict,
-    note,
-    at: tx.now,
-    is_ruling: true,
-  })
+  ruling = Judgment { work: id, reader: viewer.member, verdict, note, at: tx.now, is_ruling: true }
+  if catalog.work_of(state, viewer, id).decision != decision {
+    catalog.edit_work(edit state, viewer, id, work => work.decide(decision))
+    record(edit state, viewer, ruling)
+  } else if not note.is_empty() {
+    append(edit state, viewer, ruling)
+  }
 }
 
 data NewDecision is Json { decision: Decision, note: Note = "" }

@@ -181,3 +181,15 @@ test "a note on the decision that a work already has is saved as a ruling, and c
     }
   })
 }
+
+test "of several notes that are sent at once, each is saved, even if it's the same" {
+  with_server(() => {
+    team = new_team()
+    _ = team.start("S", ["A"])
+    statuses = simulate(only: [], () => {
+      tasks.map_index(3, _ => team.decide_with_note(2, "rejected", "retracted").status())
+    })
+
+    expect statuses == [200, 200, 200] and team.show(2).int_at("judgments.size") == 3
+  })
+}

@@ -43,7 +43,9 @@ fn enter_start(edit state: State, tx: Tx, viewer: Viewer, reference: Reference) 
   claim if succeeds { state.carries_on(old state, viewer.project(), tx.now) }
 
   id = catalog.identify(edit state, viewer, reference, "reference", tx.now)
-  judging.rule(edit state, tx, viewer, id, :accepted, "a starting paper")
+  if not catalog.work_of(state, viewer, id).is_accepted() {
+    judging.rule(edit state, tx, viewer, id, :accepted, "a starting paper")
+  }
 
   // Taking these one at a time keeps the proof of `carries_on` quick.
   prove state.carries_on(old state, viewer.project(), tx.now)
