@@ -1,8 +1,9 @@
 // Which work a reference means, in the ways that people write authors and DOIs.
-import server/scenarios
-import ./mentions { mice, nurses }
+import json
+import server/scenarios { kill, start }
+import ./mentions { mice, nurses, review, undated }
 import ./model { Parts }
-import ./team { Team, new_team, with_server }
+import ./team { Team, different, new_team, same, with_server }
 
 with scenarios
 
@@ -127,5 +128,49 @@ test "a link is shown as it was written, unless its query makes it too long to k
     expect team.enter(1, dois.map(doi => Parts { doi })).json_at("cites") == "[2,3,2,3]"
     expect team.show(2).text_at("reference.doi") == short
     expect team.show(3).text_at("reference.doi") == "https://doi.org/10.1/b"
+  })
+}
+
+// Works 2 and 3 each have part of this, and work 4 is its review.
+const whole = Parts { ..mice, doi: none }
+
+fn team_with_parts() -> Team {
+  team = team_with_start()
+  parts = [undated, Parts { ..whole, authors: [] }, Parts { ..review, doi: mice.doi }]
+  expect team.enter(1, parts).json_at("cites") == "[2,3,4]"
+  team
+}
+
+test "a reference that means another work by its DOI doesn't take what a work is shown with" {
+  with_server(() => {
+    team = team_with_parts()
+    _ = team.rule([same(2, 3), different(2, 4)])
+    expect team.show(2).json_at("reference") == json.encode(whole)
+    expect team.enter(1, [mice]).json_at("cites") == "[4]"
+
+    kill()
+    start([])
+    expect team.enter(1, [whole]).json_at("cites") == "[2]"
+  })
+}
+
+test "nor does it keep that from a work that's only shown so later" {
+  with_server(() => {
+    team = team_with_parts()
+    expect team.enter(1, [mice]).json_at("cites") == "[4]"
+    _ = team.rule([same(2, 3), different(2, 4)])
+    expect team.enter(1, [whole, mice]).json_at("cites") == "[2,4]"
+  })
+}
+
+test "a work keeps what it's shown with from a new DOI, and when it's merged again" {
+  with_server(() => {
+    team = team_with_parts()
+    _ = team.rule([same(2, 3)])
+    _ = team.enter(1, [Parts { ..undated, doi: "10.1/own" }])
+    expect team.enter(1, [Parts { ..mice, doi: "10.1/new" }, whole]).json_at("cites") == "[5,2]"
+
+    _ = team.rule([same(1, 2)])
+    expect team.enter(1, [whole]).json_at("cites") == "[1]"
   })
 }
