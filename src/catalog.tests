@@ -1,6 +1,7 @@
+import random
 import server/saved_state
 import ./mentions { Mention, Paper }
-import ./model { Model }
+import ./model { Model, Name, Parts, Ruling, Written }
 
 fn each_sequence(first: Paper, second: Paper, check: fn([Mention])) {
   // Each way to write one of the two titles, one of the two DOIs, or a title and a DOI.
@@ -153,6 +154,111 @@ test "however a work's parts were gathered, citing it as it's shown adds no work
       expect try_identify(edit later, viewer, Reference { ..shown, doi: none }) is some(meant)
         and ids.has(meant)
     }
+  }
+}
+
+type Event = cite(Reference) | rule(Ruling)
+
+// References often lack a part or share a DOI, so that works gather their names from several.
+fn random_event(edit rng: random.Rng, state: State) -> Event {
+  ids = work_ids(state)
+  if ids.size > 1 and rng.below(4) == 0 {
+    (a, b) = (ids[rng.below(ids.size)], ids[rng.below(ids.size)])
+    if a != b { return :rule(Ruling { a, b, same: rng.below(3) > 0 }) }
+  }
+
+  dois: List<Text?> = [none, none, none, "10.1/a", "10.1/b", "10.1/c"]
+  partial = partial_references()
+  reference = partial[rng.below(partial.size)]
+  :cite(Reference {
+    ..reference,
+    doi: if reference.title is none { dois[3 + rng.below(3)] } else { dois[rng.below(6)] },
+  })
+}
+
+// Returns the work that a reference means, or that a merge leaves. It's none if that's refused.
+fn apply(edit state: State, viewer: Viewer, event: Event) -> WorkId? {
+  match event {
+    :cite(reference) => try_identify(edit state, viewer, reference)
+    :rule(Ruling { a, b, same: true }) if not apart.has(state, viewer, a, b) => {
+      merging.merge(edit state, viewer, a, b, Moment.epoch())
+    }
+    :rule(Ruling { a, b, .. }) => {
+      apart.keep(edit state, viewer, a, b)
+      none
+    }
+  }
+}
+
+fn meaning(state: State, viewer: Viewer, reference: Reference) -> WorkId? {
+  var trial = copy state
+  try_identify(edit trial, viewer, reference)
+}
+
+// What each titled work is shown with, but for its DOI, and the work that this means.
+fn shown_names(state: State, viewer: Viewer) -> List<(Reference, WorkId)> {
+  shown = work_ids(state).map(id => reference_of(state, viewer, id))
+  shown.filter(reference => reference.title is not none).map(reference => {
+    name = Reference { ..reference, doi: none }
+    (name, meaning(state, viewer, name) else panic("only a DOI can conflict"))
+  })
+}
+
+// This doesn't ask the model.
+test "whatever is cited or merged, a work keeps what it's shown with, and is found by it" {
+  set_time_limit(120s)
+  var rng = random.new(2027)
+  for _ in 0..3_000 {
+    (empty, viewer) = new_project()
+    var state = empty
+    for _ in 0..12 {
+      kept = shown_names(state, viewer).filter(((name, id)) => {
+        reference_of(state, viewer, id).name_key() == name.name_key()
+      })
+
+      touched = apply(edit state, viewer, random_event(edit rng, state))
+      names = shown_names(state, viewer)
+      for (name, id) in kept {
+        // Only a work that has just come to be shown otherwise may give way to one that's shown so.
+        now = find(state, viewer, id)
+        if touched == now and names.any(((other, meant)) => other == name and meant != now) {
+          expect reference_of(state, viewer, now).name_key() != name.name_key()
+        } else {
+          expect meaning(state, viewer, name) == now
+        }
+      }
+
+      for id in work_ids(state) {
+        shown = reference_of(state, viewer, id)
+        if shown.doi is not none { continue }
+        expect meaning(state, viewer, shown) is some(meant)
+          and reference_of(state, viewer, meant).name_key() == shown.name_key()
+      }
+    }
+  }
+}
+
+test "names that are gathered from several references mean the works that the model says" {
+  set_time_limit(120s)
+  var rng = random.new(2028)
+  for _ in 0..10_000 {
+    (empty, viewer) = new_project()
+    var state = empty, model = Model {}
+    for _ in 0..16 {
+      event = random_event(edit rng, state)
+      meant = apply(edit state, viewer, event)
+      match event {
+        :rule(ruling) => _ = model.rule(ruling)
+        :cite(reference) => {
+          parts = json.decode<Parts>(json.encode(reference))
+          name = Name { title: parts.title, surname: parts.authors.first(), year: parts.year }
+          written = Written { name, doi: parts.doi, parts }
+          expect meant == if model.conflicts(written) { none } else { model.identify(written) }
+        }
+      }
+    }
+
+    expect work_ids(state) == model.entries.map(entry => entry.id)
   }
 }
 

@@ -66,6 +66,7 @@ pub data Model {
   entries: List<Entry> = [],
   references: List<(Written, Int)> = [],
   spellings: List<(Name, Int)> = [],
+  names: List<(Name, Int)> = [],  // each time that a name came to mean a work
   citations: List<(Int, Int)> = [],
   merges: List<(Int, Int)> = [],
   apart: List<(Int, Int)> = [],
@@ -133,6 +134,25 @@ pub fn Model.merge(edit self, a: Int, b: Int) {
 
   @entries.retain(entry => entry.id != high)
   @merges.push((high, low))
+  @give_shown_names()
+}
+
+fn Model.with_name(self, name: Name) -> Int? {
+  @current((try @names.last_where(((given, _)) => given == name)).1)
+}
+
+// A work has the name that it's shown with, unless another had it first. Even then it does, if it
+// has no DOI to be cited by and the other isn't shown with that name.
+fn Model.give_shown_names(edit self) {
+  for entry in copy @entries {
+    if entry.name.title is none { continue }
+    if @with_name(entry.name) is some(other)
+        and (entry.shown.doi is not none or @entry(other).name == entry.name) {
+      continue
+    }
+
+    @names.push((entry.name, entry.id))
+  }
 }
 
 // The work that the earliest such reference meant.
@@ -181,12 +201,8 @@ pub fn Model.first_conflict(self, references: [Written]) -> Int? {
 
 pub fn Model.identify(edit self, written: Written) -> Int {
   by_doi = @with_doi(written)
-  by_spelling =
-    @first_meant(earlier => written.name.title is not none and earlier.name == written.name)
-  by_name = by_spelling
-    else @entries.first_where(
-      entry => entry.name.title is not none and entry.name == written.name
-    )?.id
+  by_name = @with_name(written.name)
+  spelled = @spellings.filter(((name, _)) => name == written.name).map(((_, id)) => @current(id))
   id = match (by_doi, by_name) {
     (some(known), some(named)) => {
       (x, y) = (copy @entry(known), copy @entry(named))
@@ -195,6 +211,7 @@ pub fn Model.identify(edit self, written: Written) -> Int {
       is_alike = x.name.title is none or x.name.title == y.name.title
       is_hers = [x, y].any(entry => entry.is_accepted is none and entry.doubters.size >= 2)
       if not @has_doi(named)
+          and not spelled.has(known)
           and not @is_apart(known, named)
           and not is_settled
           and (is_unread or (is_alike and not is_hers)) {
@@ -210,8 +227,12 @@ pub fn Model.identify(edit self, written: Written) -> Int {
 
   @entry(id).fill_in(written.name, written.parts)
   @references.push((written, id))
+  if written.name.title is not none and by_name is none { @names.push((written.name, id)) }
+  @give_shown_names()
+
   is_new_doi = written.doi is not none and by_doi is none
-  if is_new_doi or by_spelling is none { @spellings.push((written.name, id)) }
+  is_new_name = spelled.is_empty() and @with_name(written.name) == id
+  if is_new_doi or is_new_name { @spellings.push((written.name, id)) }
   id
 }
 
