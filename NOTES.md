@@ -1,7 +1,9 @@
 # Notes
 
 ## Open questions
-None.
+1. A title, author and year may be cited with one work's DOI *before* another work comes to be shown
+   with them. They then pass to the second work only if it has no DOI, since otherwise its DOI finds
+   it. Should they pass to it even if it has one?
 
 ## Rules that must always hold
 1. An unread work is suspended exactly when no trail leads to it from a starting paper, even when
@@ -25,6 +27,8 @@ None.
     follows it: the plain, full-width, ideographic or Arabic one, in any width.
 16. A link's query or fragment never changes which work it means.
 17. If the researcher's decision gets 200, its note is saved.
+18. A work keeps the title, author and year that it's shown with, just as if it had been entered with
+    all three. A reference that means another work by its DOI never takes them away.
 
 ## Other rules
 - Anything that's neither accepted nor rejected is unread, even if someone has claimed it or was
@@ -77,7 +81,7 @@ None.
   first author's surname and the year with the work as it's shown. A missing part is never shared.
   Works entered earlier in the same request count. Any other DOI is trusted.
 - A work's spellings are those in its `written_as`: the references that brought a DOI, or a title,
-  author and year, that the project hadn't seen.
+  author and year, that the project hadn't seen. What another work is shown with has been seen.
 - Two references with different DOIs are different works, until the researcher merges them. One with
   their shared title and no DOI means the work that was first entered under that title.
 - A reference with one work's DOI and another's title, author and year merges the two, if the second
@@ -107,7 +111,11 @@ None.
   A claim carries over if its holder could still judge the merged work, and if both could, the claim
   on the lower id stands.
 - A work is shown as it was first written, with any missing parts filled in from later references.
-  A reference matches it as it's shown, or by any of its spellings.
+  A reference matches it as it's shown or once was, or by any of its spellings.
+- A title, author and year mean the work that had them first. But if that work isn't shown with
+  them, they pass to one that is and that has no DOI.
+- Keeping a title, author and year for a work that wasn't spelled so may count as one spelling toward
+  the limit, even in a merge. It isn't listed in `written_as`.
 - A citation counts once however often it's entered, and a paper's citation of itself is ignored.
   A citation can't be removed. The researcher rejects a work that was entered by mistake.
 - Starting papers count as accepted, and are left out of the recent rate. Making a known work a

@@ -6,6 +6,7 @@ import ./access { Viewer }
 import ./apart
 import ./lookalikes
 import ./merging
+import ./names
 import ./references { Reference, SentReference }
 import ./state { Judgment, Spelling, State }
 import ./trails { Graph, Survey }
@@ -28,7 +29,7 @@ pub fn reference_of(state: State, viewer: Viewer, id: WorkId) -> Reference {
 }
 
 // Returns the id that a work has now, after any merges.
-fn current(state: State, viewer: Viewer, id: WorkId) -> WorkId {
+pub fn current(state: State, viewer: Viewer, id: WorkId) -> WorkId {
   state.merges.get(viewer.key(id)) else id
 }
 
@@ -194,7 +195,7 @@ pub fn survey(state: State, viewer: Viewer) -> Survey {
 }
 
 // The earliest spelling wins, so that a key goes on meaning the same work.
-fn first_work(state: State, viewer: Viewer, rows: [Private<Spelling>]) -> WorkId? {
+pub fn first_work(state: State, viewer: Viewer, rows: [Private<Spelling>]) -> WorkId? {
   current(state, viewer, viewer.open(try rows.first()).work)
 }
 
@@ -207,32 +208,6 @@ fn with_doi(state: State, viewer: Viewer, reference: Reference) -> WorkId? {
   first_work(state, viewer, state.spellings.all_with_key(it => it.doi, key).limit(1).values())
 }
 
-fn with_name(state: State, viewer: Viewer, reference: Reference) -> WorkId? {
-  claim if state.has_sound_catalog() and result is some(id) {
-    state.works.row(viewer.key(id)) is not none
-  }
-
-  key = (copy viewer.project(), try reference.name_key())
-  first_work(state, viewer, state.spellings.all_with_key(it => it.name, key).limit(1).values())
-}
-
-// Whether any of this work's spellings has the reference's name.
-fn has_name(state: State, viewer: Viewer, id: WorkId, reference: Reference) -> Bool {
-  key = (copy viewer.project(), reference.name_key() else return false)
-  rows = state.spellings.all_with_key(it => it.name, key).values()
-  rows.any(row => current(state, viewer, viewer.open(row).work) == id)
-}
-
-// A work's parts may have come from several references, so that no spelling has its whole name.
-fn shown_with_name(state: State, viewer: Viewer, reference: Reference) -> WorkId? {
-  claim if result is some(id) { state.works.row(viewer.key(id)) is not none }
-
-  key = (copy viewer.project(), try reference.name_key())
-  (_, id) = try state.references.all_with_key(it => it.name, key).limit(1).keys().first()
-  if not state.works.has(viewer.key(id)) { panic("a reference has no work") }
-  id
-}
-
 fn add_work(edit state: State, viewer: Viewer, reference: Reference) -> WorkId {
   id = state.works.count_under(viewer.project()) + state.merges.count_under(viewer.project()) + 1
   if state.merges.has(viewer.key(id)) { panic("a new work has a merged one's id") }
@@ -241,21 +216,24 @@ fn add_work(edit state: State, viewer: Viewer, reference: Reference) -> WorkId {
   id
 }
 
-fn add_spelling(edit state: State, viewer: Viewer, id: WorkId, reference: Reference) {
+pub fn add_spelling(edit state: State, viewer: Viewer, take spelling: Spelling) {
   claim identical(state, State { ..old state, spellings: state.spellings })
   claim state.differs_only_in_catalog(old state, viewer.project())
-  claim if (old state).has_sound_catalog() and state.works.row(viewer.key(id)) is not none {
+  claim if (old state).has_sound_catalog()
+      and state.works.row(viewer.key(spelling.work)) is not none {
     state.has_sound_catalog()
   }
 
   number = state.spellings.count_under(viewer.project())
-  state.spellings.insert(viewer.key(number), viewer.seal(Spelling { work: id, reference }))
+  state.spellings.insert(viewer.key(number), viewer.seal(spelling))
 }
 
-pub fn complete_reference(edit state: State, viewer: Viewer, id: WorkId, other: Reference) {
+fn complete_reference(edit state: State, viewer: Viewer, id: WorkId, other: Reference) {
   known = reference_of(state, viewer, id)
   completed = known.completed_by(other)
-  if completed != known { state.references.put(viewer.key(id), viewer.seal(completed)) }
+  if completed == known { return }
+  names.keep_all(edit state, viewer, [known, completed])
+  state.references.put(viewer.key(id), viewer.seal(completed))
 }
 
 // A DOI may be mistyped, and that mustn't take a paper off the researcher's list or decide one that
@@ -317,15 +295,16 @@ pub fn identify(
   }
 
   by_doi = with_doi(state, viewer, reference)
-  by_name = with_name(state, viewer, reference)
+  name = reference.name_key()
+  by_name = names.keep(edit state, viewer, name)
 
-  // If the DOI's work has been spelled with this very name, there are no titles to compare.
+  // If the DOI's work has this very name, there are no titles to compare.
   if by_doi is some(owner) and by_name != owner {
     require_no_conflict(state, viewer, owner, reference, field)
   }
 
   // Where each has a DOI, only the DOIs can say that they're the same work.
-  namesake = if (by_name else shown_with_name(state, viewer, reference)) is some(named)
+  namesake = if by_name is some(named)
       and (reference.doi is none or reference_of(state, viewer, named).doi is none) {
     some(named)
   } else {
@@ -337,11 +316,13 @@ pub fn identify(
   // Restating the claims after each edit keeps their proof quick.
   prove state.carries_on(old state, viewer.project(), now)
 
-  // A reference with one work's DOI and another's name shows that they're one. If both have that
-  // name already, they were saved when titles matched less well, and are left for the researcher.
+  // A reference with one work's DOI and another's name shows that they're one. If the DOI's work
+  // was spelled so before the other had that name, or when names matched less well, they're left
+  // for the researcher.
   if namesake is some(other)
       and other != id
-      and not has_name(state, viewer, id, reference)
+      and name is some(key)
+      and not names.is_spelled(state, viewer, id, key)
       and may_merge_unasked(state, viewer, id, other) {
     id = merging.merge(edit state, viewer, id, other, now)
   }
@@ -355,9 +336,13 @@ pub fn identify(
       and state.works.row(viewer.key(id)) is not none
   }
 
-  has_new_key = (reference.doi is not none and by_doi is none)
-    or (reference.title is not none and by_name is none)
-  if has_new_key { add_spelling(edit state, viewer, id, reference) }
+  // Another work's name doesn't become a spelling of this one.
+  is_new_name = name is some(key)
+    and (by_name is not some(named) or current(state, viewer, named) == id)
+    and names.first_spelled(state, viewer, key) is none
+  if is_new_name or (reference.doi is not none and by_doi is none) {
+    add_spelling(edit state, viewer, Spelling { work: id, reference })
+  }
 
   id
 }

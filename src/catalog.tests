@@ -277,7 +277,8 @@ test "duplicates that are already saved stay apart, however they're cited again"
   var state = empty
   saved: List<Reference> = [ways[first], ways[second]]
   for reference in saved {
-    add_spelling(edit state, viewer, add_work(edit state, viewer, reference), reference)
+    work = add_work(edit state, viewer, reference)
+    add_spelling(edit state, viewer, Spelling { work, reference })
   }
 
   for reference in saved + saved {

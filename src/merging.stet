@@ -3,6 +3,7 @@ import error
 import ./access { Viewer }
 import ./apart
 import ./catalog
+import ./names
 import ./state { merging_keeps_apart, State }
 import ./work { WorkId }
 
@@ -36,10 +37,14 @@ pub fn merge(edit state: State, viewer: Viewer, a: WorkId, b: WorkId, now: Momen
   merged = catalog.work_of(state, viewer, kept).merged_with(other, now)
     else fail error.conflict("one is accepted and the other rejected", code: "decisions_differ")
 
+  ours = catalog.reference_of(state, viewer, kept)
+  theirs = catalog.reference_of(state, viewer, gone)
+  shown = ours.completed_by(theirs)
+  names.keep_all(edit state, viewer, [ours, theirs, shown])
+
   state.works.put(viewer.key(kept), merged)
   state.works.remove(viewer.key(gone))
-  reference = catalog.reference_of(state, viewer, gone)
-  catalog.complete_reference(edit state, viewer, kept, reference)
+  if shown != ours { state.references.put(viewer.key(kept), viewer.seal(shown)) }
   state.references.remove(viewer.key(gone))
   move_citations(edit state, viewer, gone, kept)
   apart.move(edit state, viewer, gone, kept)

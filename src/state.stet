@@ -56,17 +56,29 @@ ReferenceIndexes is store.Indexes<(Text, WorkId), Private<Reference>> {
 }
 
 // A way that a work has been written, whose keys lead later references to it.
-pub data Spelling { work: WorkId, reference: Reference }
+pub data Spelling {
+  work: WorkId,
+  reference: Reference,
+
+  // Nobody need have written this one. It records a name that the work has by being shown with it.
+  is_kept_name: Bool = false,
+}
 
 pub data SpellingIndexes {
   work: store.Index<(Text, WorkId)>,
   doi: store.Index<(Text, Text)>,
   name: store.Index<(Text, Text)>,
+  kept_name: store.Index<(Text, Text)>,
 }
 
 SpellingIndexes is store.Indexes<(Text, Int), Private<Spelling>> {
   fn add_keys(edit self, key: (Text, Int), stored: Private<Spelling>) {
     spelling = stored.read_for_index(@work)
+    if spelling.is_kept_name {
+      if spelling.reference.name_key() is some(name) { @kept_name.add((key.0, name)) }
+      return
+    }
+
     @work.add((key.0, spelling.work))
     if spelling.reference.doi_key() is some(doi) { @doi.add((key.0, doi)) }
     if spelling.reference.name_key() is some(name) { @name.add((key.0, name)) }
