@@ -262,7 +262,35 @@ test "names that are gathered from several references mean the works that the mo
   }
 }
 
-// A build that read tags and marks as letters saved each of these as a work of its own.
+// Saves each as a work of its own, as a build that matched less well may have.
+fn save_apart(edit state: State, viewer: Viewer, saved: [Reference]) {
+  for reference in saved {
+    work = add_work(edit state, viewer, reference)
+    add_spelling(edit state, viewer, Spelling { work, reference })
+  }
+}
+
+fn by(title: references.Title, author: references.Author) -> Reference {
+  Reference { title, authors: [author], year: 2001 }
+}
+
+test "works that were saved with a misread surname are found by the right one, and stay apart" {
+  (empty, viewer) = new_project()
+  var state = empty
+  save_apart(edit state, viewer, [
+    Reference { title: "Why we nap" },
+    by("Editorial", `Mu{\~n}oz, J.`),
+    by("Editorial", "Muñoz, J."),
+    by("Owls", "de WIT, J."),
+  ])
+
+  expect try_identify(edit state, viewer, by("Editorial", "Muñoz, J.")) == 2
+  expect work_ids(state) == [1, 2, 3, 4] and lookalikes.of(state, viewer, 2) == [3]
+  expect try_identify(edit state, viewer, by("Owls", "de Wit, J.")) == 4
+  expect try_identify(edit state, viewer, by("Owls", "de VOS, M.")) == 5
+}
+
+// A build that matched less well saved each of these as a work of its own.
 test "duplicates that are already saved stay apart, however they're cited again" {
   ways = [
     Reference { title: "Sleep in <i>flies</i>" },
@@ -270,17 +298,17 @@ test "duplicates that are already saved stay apart, however they're cited again"
     Reference { title: "Sleep in <b>flies</b>", doi: "10.1/a" },
     Reference { title: "Sleep in <em>flies</em>", doi: "10.1/a)" },
     Reference { doi: "10.1/a/" },
+    Reference { doi: "https://doi.org/10.1/a?_ga=2" },
+    by("Owls", `Mu{\~n}oz, J.`),
+    Reference { ..by("Owls", "Muñoz，Jan"), doi: "10.1/b-c" },
+    Reference { ..by("Owls", "Muñoz, J."), doi: "https://doi.org/10.1/b%E2%80%93c" },
   ]
 
   (first, second) = (each(0..ways.size), each(0..ways.size))
   (empty, viewer) = new_project()
   var state = empty
   saved: List<Reference> = [ways[first], ways[second]]
-  for reference in saved {
-    work = add_work(edit state, viewer, reference)
-    add_spelling(edit state, viewer, Spelling { work, reference })
-  }
-
+  save_apart(edit state, viewer, saved)
   for reference in saved + saved {
     expect try_identify(edit state, viewer, reference) is some(1 | 2)
   }
