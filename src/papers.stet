@@ -40,12 +40,17 @@ fn enter_start(edit state: State, tx: Tx, viewer: Viewer, reference: Reference) 
   claim state.has_same_readings(old state)
   claim state.leaves_others(old state, viewer.project())
   claim state.adds_only_rulings(old state, viewer.project())
+  claim state.differs_only_in_catalog(
+    State { ..old state, judgments: state.judgments },
+    viewer.project(),
+  )
   claim if succeeds { state.carries_on(old state, viewer.project(), tx.now) }
 
   id = catalog.identify(edit state, viewer, reference, "reference", tx.now)
-  if not catalog.work_of(state, viewer, id).is_accepted() {
-    judging.rule(edit state, tx, viewer, id, :accepted, "a starting paper")
-  }
+
+  // With no note, a work that's already accepted gains no ruling.
+  note = if catalog.work_of(state, viewer, id).is_accepted() { "" } else { "a starting paper" }
+  judging.rule(edit state, tx, viewer, id, :accepted, note)
 
   // Taking these one at a time keeps the proof of `carries_on` quick.
   prove state.carries_on(old state, viewer.project(), tx.now)

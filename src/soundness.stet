@@ -179,11 +179,12 @@ pub spec fn State.has_same_readings(self, was: State) -> Bool {
   }
 }
 
-// Any judgment that's new since `was` is a ruling in this project.
+// Every judgment in `was` is still there, and any that's new is a ruling in this project.
 pub spec fn State.adds_only_rulings(self, was: State, project: Str) -> Bool {
   every key: (Text, Int) {
     @judgments.row(key) == was.judgments.row(key)
       or (key.0 == project
+        and was.judgments.row(key) is none
         and @judgments.row(key) is some(stored)
         and stored.read(private_rows.read_as(project)) is some(judgment)
         and judgment.is_ruling)
