@@ -40,17 +40,10 @@ fn holder_of(state: State, viewer: Viewer, name: Str) -> WorkId? {
 // that's shown otherwise, if it has no DOI to be cited by.
 fn new_holder(state: State, viewer: Viewer, name: Str, holder: WorkId?) -> WorkId? {
   key = (copy viewer.project(), copy name)
-  if holder is some(id)
-      and state.references.all_with_key(it => it.name, key).from(viewer.key(id)).limit(1).keys()
-        == [viewer.key(id)] {
-    return none
-  }
-
-  for row in state.references.all_with_key(it => it.name, key) {
-    if holder is none or viewer.open(row.value()).doi is none { return row.key().1 }
-  }
-
-  none
+  shown = state.references.all_with_key(it => it.name, key)
+  id = holder else return shown.limit(1).keys().first()?.1
+  if shown.from(viewer.key(id)).limit(1).keys() == [viewer.key(id)] { return none }
+  state.references.all_with_key(it => it.name_without_doi, key).limit(1).keys().first()?.1
 }
 
 // Returns the work that a name means, and sees that it goes on meaning that work.

@@ -42,6 +42,7 @@ pub data ReferenceIndexes {
   title: store.Index<(Text, Text)>,
   surname: store.Index<(Text, Text)>,
   name: store.Index<(Text, Text)>,
+  name_without_doi: store.Index<(Text, Text)>,
 }
 
 ReferenceIndexes is store.Indexes<(Text, WorkId), Private<Reference>> {
@@ -51,7 +52,10 @@ ReferenceIndexes is store.Indexes<(Text, WorkId), Private<Reference>> {
     if reference.surname_key() is some(surname) { @surname.add((key.0, surname)) }
 
     // Parts that were gathered from several references may be too long for one key.
-    if reference.name_key() is some(name) and name.size <= 8_000 { @name.add((key.0, name)) }
+    if reference.name_key() is some(name) and name.size <= 8_000 {
+      @name.add((key.0, name))
+      if reference.doi is none { @name_without_doi.add((key.0, name)) }
+    }
   }
 }
 

@@ -120,10 +120,35 @@ fn try_largest_bodies(api: web.Client, project: Str) {
   })
 }
 
+// The longest link, and many works with one name, which a work that's shown otherwise had first.
+fn try_hardest_matches(api: web.Client, project: Str) {
+  _ = api.post("/projects/{project}/starts", :json(`{"reference":{"title":"Start"}}`))
+  path: Url = "/projects/{project}/works/1/citations"
+  link = Reference { doi: "https://doi.org/10.1000/0?{"%".repeat(1_990_000)}" }
+  timed("the longest link", 200, () => send(api, "POST", path, citing([link])))
+
+  subtitled = Reference { title: "Editorial: sleep", authors: [`\o `.repeat(66)], doi: "10.1000/0" }
+  _ = api.post(path, :json(citing([subtitled])))
+  namesakes =
+    List.filled_by(10_000, i => Reference { ..subtitled, title: "Editorial", doi: "10.1000/{i}" })
+  for some_works in namesakes.chunks(longest_bibliography) {
+    timed("1,000 namesakes", 200, () => send(api, "POST", path, citing(some_works)))
+  }
+
+  expect_counts(api, project, Counts {
+    found: 10_001,
+    accepted: 1,
+    rejected: 0,
+    waiting: 10_000,
+    suspended: 0,
+  })
+}
+
 fn main() {
   var server = start()
   api = join()
   try_largest_bodies(api, new_project(api))
+  try_hardest_matches(api, new_project(api))
 
   project = new_project(api)
   fill(api, project)
