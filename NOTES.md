@@ -27,8 +27,8 @@
     follows it: the plain, full-width, ideographic or Arabic one, in any width.
 16. A link's query or fragment never changes which work it means.
 17. If the researcher's decision gets 200, its note is saved.
-18. A work keeps the title, author and year that it's shown with, just as if it had been entered with
-    all three. A reference that means another work by its DOI never takes them away.
+18. A work keeps the title, author and year that it's shown with, just as if it had been entered
+    with all three. A reference that means another work by its DOI never takes them away.
 
 ## Other rules
 - Anything that's neither accepted nor rejected is unread, even if someone has claimed it or was
@@ -89,8 +89,9 @@
   agree too, but for a subtitle or two typos. Whoever sends it, it never merges a decided work with
   an undecided one that two readers were unsure of, or two works that are kept apart. Where it
   doesn't merge them, it means the work with the DOI, and fills in that one's missing parts.
-- Duplicates that were saved before their tags or DOI marks were ignored stay apart until the
-  researcher merges them. Meanwhile their shared title or DOI means the one that had it first.
+- Saved works are matched by today's rules, which merge and split none of them. Duplicates that were
+  saved under earlier rules stay apart until the researcher merges them. Meanwhile their shared
+  title or DOI means the one that had it first.
 - Two works are lookalikes if, as they're shown, they have the same title, or the same first
   author's surname and titles that agree but for a subtitle or two typos. They're an open pair
   unless the researcher has kept them apart. Until she merges duplicates they count twice.
@@ -114,8 +115,8 @@
   A reference matches it as it's shown or once was, or by any of its spellings.
 - A title, author and year mean the work that had them first. But if that work isn't shown with
   them, they pass to one that is and that has no DOI.
-- Keeping a title, author and year for a work that wasn't spelled so may count as one spelling toward
-  the limit, even in a merge. It isn't listed in `written_as`.
+- Keeping a title, author and year for a work that wasn't spelled so may count as one spelling
+  toward the limit, even in a merge. It isn't listed in `written_as`.
 - A citation counts once however often it's entered, and a paper's citation of itself is ignored.
   A citation can't be removed. The researcher rejects a work that was entered by mistake.
 - Starting papers count as accepted, and are left out of the recent rate. Making a known work a

@@ -59,7 +59,7 @@ curl -s $project/progress -H "$ann"
 | `POST`, `DELETE /works/:id/claim` | Claims or renews a work of your choice, or releases it |
 | `POST /works/:id/judgments` | Judges a work that you've claimed: `{verdict, note?, citations?}`, with `accept`, `reject` or `unsure` |
 | `POST /works/:id/citations` | Adds `{citations}` to an accepted paper |
-| `PUT /works/:id/decision`* | Reverses or settles a call: `{decision, note?}`, with `accepted` or `rejected`. Lists the works that this suspended or restored |
+| `PUT /works/:id/decision`* | Reverses or settles a call: `{decision, note?}`, with `accepted` or `rejected`. Lists the works that this suspended or restored. A note is saved even if the work has that decision already |
 | `POST /works/:id/reopen`* | Sends a rejected work back to be read again, and answers `{id, status}` |
 | `GET /works/:id/lookalikes` | Possible duplicates, such as a typo, a lost subtitle or another year, but for those kept apart |
 | `POST /works/:id/merge`* | Merges it with the work whose id is `{duplicate}` |
@@ -104,7 +104,10 @@ then the earlier find.
 
 ## The limits of matching
 Two references mean one work if they have the same DOI, or else the same title, first author's
-surname and year. NOTES.md says what's ignored in comparing them.
+surname and year. NOTES.md says what's ignored in comparing them. A work is found by the title,
+author and year that it's shown with, even if they were gathered from several references. If several
+works have had them, they mean the first. But if that one is shown otherwise, they pass to a work
+that's shown with them and has no DOI.
 
 **Different papers can be taken for one,** and no merge can be undone.
 - Only a surname's last word counts. So without DOIs, "Annual Report", 2019, is one work for the
@@ -118,7 +121,8 @@ surname and year. NOTES.md says what's ignored in comparing them.
 The researcher finds most of them in the list of open pairs, and merges them.
 - Without a shared DOI, a typo, a lost subtitle, a translation, or a missing or different author or
   year makes another work. So does any markup but the plain tags `i`, `b`, `em`, `strong`, `sub`,
-  `sup` and `scp`.
+  `sup` and `scp`, a ™, or a first "A" that's set apart in only one of them, as in "A-beta" and
+  "Abeta". BibTeX's commands are only read in an author's name.
 - A name with no comma may be misread, so "Wei LI" doesn't match "Li, W.".
 - Capitals just before a comma are the surname if a given name or initials follow it. But a name
   and then initials are taken for a second author, as in "Berg JA, Okafor M", unless the capitals
@@ -126,8 +130,8 @@ The researcher finds most of them in the list of open pairs, and merges them.
   Ja, and "De AK, Okafor M" as Ak. Two authors who are misread alike are taken for one.
 - Different DOIs, such as a preprint's and the journal's, are different works.
 - A reference never merges two decided works, or a decided one with one that's waiting for the
-  researcher. Nor does it merge works that are kept apart, or duplicates that were saved before tags
-  and DOI marks were ignored.
+  researcher. Nor does it merge works that are kept apart, or duplicates that were saved under earlier
+  rules of matching. Two of those that share only a DOI aren't an open pair.
 
 A title that's unlike its DOI's work is compared with each of that work's spellings. A request with
 1,000 such titles, for one work with 1,000 long spellings, runs out of time and gets 422. Nothing is
@@ -190,6 +194,9 @@ only tested.
   its citations or a quota.
 - Nobody is sent away while there's an unclaimed work that they may claim, and they're only handed a
   likely repeat if every such work is one. Finding and ordering the likely repeats is only tested.
+- When the researcher's decision is carried out, a note that isn't empty is saved as her ruling on
+  that work. If the work has that decision already, nothing but the judgments changes, and with no
+  note nothing does.
 - A work can be sent back exactly when it's rejected and isn't a starting paper. It's then unread
   and out of the recent rate. It remembers who has judged it, and has the doubts of just those who
   were unsure of it, under any id. No judgment, citation or other work changes, and no work gains or
@@ -215,8 +222,8 @@ nothing, and what survives races, crashes and disk faults.
 - The server is compared with a plain model (src/model.tests) over random steps. Those have
   references with stray DOIs, authors and years, and claims that are held through merges and
   reversals, released, or left to run out. They also have rulings, withdrawals and works that are
-  sent back. The works, counts, queue, stages, claims, trails, rate, judgments and pairs all have to
-  agree.
+  sent back. The works, counts, queue, stages, claims, trails, rate, judgments, rulings' notes and
+  pairs all have to agree.
 - Every sequence of four references to two papers is tried against the model too, and so is a merge
   of two works for each pair of eight histories of claims and judgments, and a reference that joins
   two works for each pair of five histories of doubts and decisions. Both kinds of merge are tried
@@ -224,6 +231,10 @@ nothing, and what survives races, crashes and disk faults.
 - Apart from the model, no four such references may move a decision to another paper, or have a
   paper taken for a work with neither its title nor its author and year. Citing a work as it's shown
   may never add one. Authors, DOIs, tags and wrong join codes are tried in many styles.
+- A surname has to be the same typed or in BibTeX, and with each comma. A link has to mean the same
+  with any generated query or fragment.
+- Through random partial references and merges, a work has to keep the title, author and year that
+  it's shown with, and the server has to agree with the model.
 - Works that are kept apart have to stay two through any such references. The pages of pairs, the
   likely repeats and a work's lookalikes are compared with trying every two works.
 - An outsider has to get the same replies whether or not another team's project exists.
