@@ -52,12 +52,18 @@ fn enter_start(edit state: State, tx: Tx, viewer: Viewer, reference: Reference) 
   note = if catalog.work_of(state, viewer, id).is_accepted() { "" } else { "a starting paper" }
   judging.rule(edit state, tx, viewer, id, :accepted, note)
 
-  // Taking these one at a time keeps the proof of `carries_on` quick.
+  // Restating these between the edits keeps their proof quick.
+  prove state.leaves_others(old state, viewer.project())
   prove state.carries_on(old state, viewer.project(), tx.now)
-  spec ruled = state
-  catalog.edit_work(edit state, viewer, id, work => work.is_start = true)
-  prove state.carries_on(ruled, viewer.project(), tx.now)
+  mark_start(edit state, viewer, id, tx.now)
   id
+}
+
+fn mark_start(edit state: State, viewer: Viewer, id: WorkId, now: Moment) {
+  claim state.carries_on(old state, viewer.project(), now)
+  claim state.leaves_others(old state, viewer.project())
+
+  catalog.edit_work(edit state, viewer, id, work => work.is_start = true)
 }
 
 fn add_start(caller: SignedIn<Text>, request: Request, project: Str, new: NewStart) -> Response {
