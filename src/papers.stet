@@ -73,6 +73,8 @@ fn add_start(caller: SignedIn<Text>, request: Request, project: Str, new: NewSta
     spec before = state
     id = enter_start(edit state, tx, viewer, new.reference.kept())
     entered = catalog.add_citations(edit state, viewer, id, new.citations, tx.now)
+
+    // She may decide a doubted work in her own project, and the others keep their doubts.
     prove before.seats.row((viewer.project(), tx.user_id)) is some(:researcher)
     proof others_keep_doubts(before, state, viewer.project())
     Created(entered).respond()
