@@ -1,10 +1,5 @@
 # Notes
 
-## Open questions
-1. A title, author and year may be cited with one work's DOI *before* another work comes to be shown
-   with them. They then pass to the second work only if it has no DOI, since otherwise its DOI finds
-   it. Should they pass to it even if it has one?
-
 ## Rules that must always hold
 1. An unread work is suspended exactly when no trail leads to it from a starting paper, even when
    citations form loops. A trail is a chain of citations in which every citing paper is accepted.
@@ -55,6 +50,11 @@
   only `+`, `#` and `&` count. The plain opening and closing tags `i`, `b`, `em`, `strong`, `sub`,
   `sup` and `scp` are ignored in either case, unless the title has nothing else. Other markup is
   read as letters, and "10,000" isn't "10000". A missing author or year matches only a missing one.
+  There are exceptions. Only one first "a", "an" or "the" is dropped, even if it's no article, so
+  "The A/B test" isn't "A/B test". The signs ™ and ℠ and some emoji count, and so does a Greek delta
+  but not a mathematical one.
+- Two titles are alike if either begins with the other, even in the middle of a word, or if they're
+  within two typos.
 - An author's surname comes before any comma, and isn't initials, "Jr.", "3rd", "et al." or anything
   in brackets. Only its last word counts. Without a comma, "Wei LI" is read as Wei, and "Berg JAMM"
   as Jamm.
@@ -76,25 +76,25 @@
   keeps its `?` and `#`.
 - A DOI or its link can have 300 bytes, not counting a query or fragment. A link that's longer with
   those is saved and shown without them.
-- A reference conflicts if its DOI belongs to a titled work, its own title agrees with neither that
-  work's nor any of its spellings but for a subtitle or two typos, and it doesn't share both the
-  first author's surname and the year with the work as it's shown. A missing part is never shared.
-  Works entered earlier in the same request count. Any other DOI is trusted.
+- A reference conflicts if its DOI belongs to a titled work, its own title is like neither that
+  work's nor any of its spellings, and it doesn't share both the first author's surname and the year
+  with the work as it's shown. A missing part is never shared. Works entered earlier in the same
+  request count. Any other DOI is trusted.
 - A work's spellings are those in its `written_as`: the references that brought a DOI, or a title,
   author and year, that the project hadn't seen. What another work is shown with has been seen.
 - Two references with different DOIs are different works, until the researcher merges them. One with
   their shared title and no DOI means the work that was first entered under that title.
 - A reference with one work's DOI and another's title, author and year merges the two, if the second
   has no DOI and at least one is undecided. If one is decided and both have titles, those have to
-  agree too, but for a subtitle or two typos. Whoever sends it, it never merges a decided work with
-  an undecided one that two readers were unsure of, or two works that are kept apart. Where it
-  doesn't merge them, it means the work with the DOI, and fills in that one's missing parts.
+  be alike too. Whoever sends it, it never merges a decided work with an undecided one that two
+  readers were unsure of, or two works that are kept apart. Where it doesn't merge them, it means
+  the work with the DOI, and fills in that one's missing parts.
 - Saved works are matched by today's rules, which merge and split none of them. Duplicates that were
   saved under earlier rules stay apart until the researcher merges them. Meanwhile their shared
   title or DOI means the one that had it first.
 - Two works are lookalikes if, as they're shown, they have the same title, or the same first
-  author's surname and titles that agree but for a subtitle or two typos. They're an open pair
-  unless the researcher has kept them apart. Until she merges duplicates they count twice.
+  author's surname and titles that are alike. They're an open pair unless the researcher has kept
+  them apart. Until she merges duplicates they count twice.
 - The list of open pairs goes on from the ids that its last pair had when it was shown. So a pair
   that a merge moves before that place is only seen by starting again. As in the other lists, a
   `from` that isn't a `next` gets the first page.
@@ -114,7 +114,7 @@
 - A work is shown as it was first written, with any missing parts filled in from later references.
   A reference matches it as it's shown or once was, or by any of its spellings.
 - A title, author and year mean the work that had them first. But if that work isn't shown with
-  them, they pass to one that is and that has no DOI.
+  them, they pass to one that is and that has no DOI. They never pass to a work that has a DOI.
 - Keeping a title, author and year for a work that wasn't spelled so may count as one spelling
   toward the limit, even in a merge. It isn't listed in `written_as`.
 - A citation counts once however often it's entered, and a paper's citation of itself is ignored.
@@ -133,7 +133,7 @@
 - A missing or wrong code gets 403 `wrong_code`, before the name and password are looked at. Wrong
   codes aren't counted or slowed. Changing `JOIN_CODE` ends no account or session.
 - The quotas count rows and not bytes, so anyone who has an account can fill the server's memory.
-  Every team's new references then get 507.
+  Any write that adds data then gets 507 in every team, even a judgment or a reversal.
 - Accounts and projects can't be deleted. A session ends 30 days after its login.
 - A researcher can have 100 projects. A project can have 100 members, 50,000 works, and 200,000 each
   of citations, spellings, judgments and pairs kept apart. A request can have 1,000 references, in
