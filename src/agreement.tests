@@ -4,7 +4,9 @@ import random
 import server/scenarios { Reply, TestClient, kill, start, wait }
 import ./mentions { Form, Mention, Paper, Slip }
 import ./model { Model, Ruling }
-import ./team { Team, ids_at, new_team, pairs_in, same, with_server }
+import ./team {
+  Team, expect_conflict, expect_refused, ids_at, new_team, pairs_in, same, with_server,
+}
 
 with scenarios
 
@@ -43,11 +45,6 @@ fn citing(cites: [Mention]) -> json.Writer {
   json.object().put("citations", cites.map(mention => mention.written().parts))
 }
 
-fn expect_conflict(reply: Reply, field: Str) {
-  expect_refused(reply, ["doi_conflict"])
-  expect reply.text_at("field") == field
-}
-
 // Enters a bibliography in the model, and expects that the server found the same works. If one
 // conflicts, this expects a refusal and returns false.
 fn expect_entered(
@@ -81,7 +78,8 @@ fn client_of(team: Team, reader: Str) -> TestClient {
     else panic("they aren't on the team")
 }
 
-fn expect_refused(reply: Reply, reasons: [Text]) {
+// Where the model has several reasons for a 409, the server may give any one.
+fn expect_any_reason(reply: Reply, reasons: [Text]) {
   expect reply.status() == 409 and reasons.has(reply.text_at("error"))
 }
 
@@ -104,7 +102,7 @@ fn claim_next(team: Team, edit model: Model, reader: Str) -> Int? {
 
 fn claim_chosen(team: Team, edit model: Model, reader: Str, id: Int) {
   (reply, reasons) = (team.claim_work(client_of(team, reader), id), model.refusals(reader, id))
-  if not reasons.is_empty() { return expect_refused(reply, reasons) }
+  if not reasons.is_empty() { return expect_any_reason(reply, reasons) }
   expect_granted(reply, edit model, reader, id)
 }
 
@@ -121,7 +119,7 @@ fn judge(team: Team, edit model: Model, reader: Str, id: Int, call: Call) {
 
   var reasons = model.refusals(reader, id)
   if reasons.is_empty() and model.entry(id).hold is none { reasons.push("not_claimed") }
-  if not reasons.is_empty() { return expect_refused(reply, reasons) }
+  if not reasons.is_empty() { return expect_any_reason(reply, reasons) }
   var judged = copy model
   judged.judge(reader, id, verdict)
   if expect_entered(reply, 201, edit judged, id, cites) { model = judged }
@@ -157,8 +155,7 @@ fn rule(team: Team, edit model: Model, rulings: [Ruling]) {
   var ruled = copy model
   for at, ruling in rulings {
     code = ruled.rule(ruling) else continue
-    expect reply.text_at("field") == "rulings[{at}]"
-    return expect_refused(reply, [code])
+    return expect_refused(reply, 409, code, "rulings[{at}]")
   }
 
   expect reply.int_at("merged") == model.entries.size - ruled.entries.size
@@ -170,14 +167,14 @@ fn decide(team: Team, edit model: Model, id: Int, is_accepted: Bool, note: Str) 
   model.decide(id, is_accepted, note)
   suspended = waiting.filter(other => model.status(other) == "suspended")
   restored = model.queue().sorted().filter(other => not waiting.has(other))
-  reply = team.decide_with_note(id, if is_accepted { "accepted" } else { "rejected" }, note)
+  reply = team.decide(id, if is_accepted { "accepted" } else { "rejected" }, note)
   expect reply.json_at("suspended") == json.encode(suspended)
   expect reply.json_at("restored") == json.encode(restored)
 }
 
 fn reopen(team: Team, edit model: Model, id: Int) {
   reply = team.reopen(id)
-  if model.reopen(id) is some(code) { return expect_refused(reply, [code]) }
+  if model.reopen(id) is some(code) { return expect_any_reason(reply, [code]) }
   expect reply.status() == 200 and reply.int_at("id") == model.current(id)
   expect reply.text_at("status") == model.status(model.current(id))
 }
@@ -197,7 +194,7 @@ fn take_step(team: Team, edit model: Model, step: Step) {
       id = model.pick(choice)
       is_allowed = cites.is_empty() or model.entry(id).is_accepted == true
       reply = team.bo.post("{team.work(id)}/citations", citing(cites).finish())
-      if not is_allowed { return expect_refused(reply, ["not_accepted"]) }
+      if not is_allowed { return expect_any_reason(reply, ["not_accepted"]) }
       _ = expect_entered(reply, 200, edit model, id, cites)
     }
     :judge_next(reader, call) => if claim_next(team, edit model, reader.name) is some(id) {
@@ -234,7 +231,7 @@ fn take_step(team: Team, edit model: Model, step: Step) {
     :merge(first, second) => {
       (a, b) = (model.pick(first), model.pick(second))
       reply = team.merge(a, b)
-      if model.rule(same(a, b)) is some(code) { return expect_refused(reply, [code]) }
+      if model.rule(same(a, b)) is some(code) { return expect_any_reason(reply, [code]) }
       expect reply.status() == 200
     }
     :rule(choices) => {
@@ -451,9 +448,13 @@ test "many projects on one server each agree with the model" {
   })
 }
 
+fn read_by(reader: Reader, work: u8, call: Call) -> List<Step> {
+  [:claim_chosen(reader, work), :judge_chosen(reader, work, call)]
+}
+
 // Ways that a work may stand when it's merged. Random steps seldom merge two that are claimed.
 fn histories(work: u8) -> List<List<Step>> {
-  doubted: List<Step> = [:claim_chosen(:bo, work), :judge_chosen(:bo, work, :unsure)]
+  doubted = read_by(:bo, work, :unsure)
   [
     [],
     [:claim_chosen(:bo, work)],
@@ -461,7 +462,7 @@ fn histories(work: u8) -> List<List<Step>> {
     [:claim_chosen(:cy, work), :wait_13_hours],
     doubted,
     doubted + [:claim_chosen(:di, work)],
-    [:claim_chosen(:cy, work), :judge_chosen(:cy, work, :unsure)],
+    read_by(:cy, work, :unsure),
     [:decide(work, false)],
   ]
 }
@@ -497,13 +498,9 @@ test "a reference that joins any two works merges them when the model does" {
 
 // A work that's unread, or that one or two readers were unsure of, and that may then be decided.
 fn standings(work: u8) -> List<List<Step>> {
-  once: List<Step> = [:claim_chosen(:bo, work), :judge_chosen(:bo, work, :unsure)]
-  twice = once + [:claim_chosen(:cy, work), :judge_chosen(:cy, work, :unsure)]
+  once = read_by(:bo, work, :unsure)
+  twice = once + read_by(:cy, work, :unsure)
   [[], once, twice, [:decide(work, false)], twice + [:decide(work, true)]]
-}
-
-fn read_by(reader: Reader, work: u8, call: Call) -> List<Step> {
-  [:claim_chosen(reader, work), :judge_chosen(reader, work, call)]
 }
 
 // Works that have been sent back, and some that haven't, for them to be merged with.

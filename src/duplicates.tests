@@ -3,14 +3,16 @@ import tasks
 import server/scenarios { Reply, kill, start }
 import ./mentions { mice, nurses, review, typo, undated }
 import ./model { Parts }
-import ./team { Team, different, ids_at, new_team, pairs_in, same, sign_up, with_server }
+import ./team {
+  Team, different, expect_refused, ids_at, new_team, pairs_in, same, sign_up, team_with_start,
+  with_server,
+}
 
 with scenarios
 
 // Works 2, 4 and 6 look alike, and so do 3 and 5.
 fn team_with_duplicates() -> Team {
-  team = new_team()
-  _ = team.start("Why we nap", [])
+  team = team_with_start()
   citations = [Parts { ..mice, doi: none }, nurses, undated, typo, review, Parts { title: "Owls" }]
   expect team.enter(1, citations).json_at("cites") == "[2,3,4,5,6,7]"
   team
@@ -18,11 +20,6 @@ fn team_with_duplicates() -> Team {
 
 fn Team.lookalikes(self, id: Int) -> List<Int> {
   ids_at(@ann.get("{@work(id)}/lookalikes"), "items")
-}
-
-fn expect_refused(reply: Reply, status: Int, code: Str, field: Str) {
-  expect reply.status() == status
-  expect reply.text_at("error") == code and reply.text_at("field") == field
 }
 
 const four_pairs: List<(Int, Int)> = [(2, 4), (2, 6), (3, 5), (4, 6)]
@@ -158,8 +155,7 @@ test "the researcher can withdraw all that keeps two works apart, by any of thei
 
 test "a reference that would have merged two works that are apart means the one with the DOI" {
   with_server(() => {
-    team = new_team()
-    _ = team.start("Why we nap", [])
+    team = team_with_start()
     _ = team.enter(1, [mice, review])
     _ = team.rule([different(2, 3)])
     expect team.enter(1, [Parts { ..review, doi: mice.doi }]).json_at("cites") == "[2]"
@@ -169,8 +165,7 @@ test "a reference that would have merged two works that are apart means the one 
 
 test "rulings and a reference that race never merge two works that were kept apart" {
   with_server(() => {
-    team = new_team()
-    _ = team.start("Why we nap", [])
+    team = team_with_start()
     _ = team.enter(1, [mice, review, undated])
     replies = simulate(only: [], () => tasks.map_index(3, i => match i {
       0 => team.rule([different(3, 4)])

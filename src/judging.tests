@@ -1,6 +1,6 @@
 import tasks
 import server/scenarios { kill, start, wait }
-import ./team { ids_at, new_team, with_server }
+import ./team { ids_at, new_team, team_with_start, with_server }
 
 with scenarios
 
@@ -150,11 +150,10 @@ test "a judgment that races with a reversal is either refused or cut off" {
 
 test "a note on the decision that a work already has is saved as a ruling, and changes nothing" {
   with_server(() => {
-    team = new_team()
-    _ = team.start("Why we nap", ["Owls", "Snoring"])
+    team = team_with_start(["Owls", "Snoring"])
     _ = team.judge(team.bo, 2, "reject")
     _ = team.judge(team.bo, 3, "accept")
-    noted = team.decide_with_note(2, "rejected", "retracted")
+    noted = team.decide(2, "rejected", "retracted")
     expect noted.status() == 200 and noted.body == `{"id":2,"suspended":[],"restored":[]}`
 
     shown = team.show(2)
@@ -167,8 +166,8 @@ test "a note on the decision that a work already has is saved as a ruling, and c
     expect progress.int_at("recent.decided") == 1 and progress.int_at("recent.accepted") == 1
 
     _ = team.decide(2, "rejected")
-    _ = team.decide_with_note(2, "rejected", "")
-    _ = team.decide_with_note(1, "accepted", "start here")
+    _ = team.decide(2, "rejected", "")
+    _ = team.decide(1, "accepted", "start here")
 
     // Making it a starting paper again has no note of hers.
     _ = team.start("Why we nap", [])
@@ -187,7 +186,7 @@ test "of several notes that are sent at once, each is saved, even if it's the sa
     team = new_team()
     _ = team.start("S", ["A"])
     statuses = simulate(only: [], () => {
-      tasks.map_index(3, _ => team.decide_with_note(2, "rejected", "retracted").status())
+      tasks.map_index(3, _ => team.decide(2, "rejected", "retracted").status())
     })
 
     expect statuses == [200, 200, 200] and team.show(2).int_at("judgments.size") == 3

@@ -3,15 +3,9 @@ import json
 import server/scenarios { kill, start }
 import ./mentions { mice, nurses, review, undated }
 import ./model { Parts }
-import ./team { Team, different, new_team, same, with_server }
+import ./team { Team, different, new_team, same, team_with_start, with_server }
 
 with scenarios
-
-fn team_with_start() -> Team {
-  team = new_team()
-  _ = team.start("Why we nap", [])
-  team
-}
 
 // Work 1 cites these in one request, and each has to mean the work with the id beside it.
 fn expect_works(cases: [(Str, Int)], reference_of: fn(Str) -> Parts) {
@@ -154,7 +148,7 @@ test "a reference that means another work by its DOI doesn't take what a work is
   })
 }
 
-test "nor does it keep that from a work that's only shown so later" {
+test "a name that was cited with another work's DOI passes to a work that's later shown with it" {
   with_server(() => {
     team = team_with_parts()
     expect team.enter(1, [mice]).json_at("cites") == "[4]"

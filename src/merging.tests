@@ -2,7 +2,7 @@ import json
 import server/scenarios { Reply }
 import ./mentions { mice, nurses }
 import ./model { Parts }
-import ./team { Team, ids_at, new_team, with_server }
+import ./team { Team, ids_at, new_team, team_with_start, with_server }
 
 with scenarios
 
@@ -139,8 +139,7 @@ test "a reference that's written just as a merged work is shown means that work"
 
 test "a reference doesn't pass a decision to a work that's waiting for the researcher" {
   with_server(() => {
-    team = new_team()
-    _ = team.start("Why we nap", [])
+    team = team_with_start()
     _ = team.enter(1, [nurses, Parts { doi: "10.1000/9" }])
     for reader in [team.bo, team.cy] { _ = team.judge(reader, 2, "unsure") }
     _ = team.judge(team.bo, 3, "reject")

@@ -2,7 +2,7 @@ import json
 import server/scenarios
 import ./mentions { mice }
 import ./model { Parts }
-import ./team { ids_at, new_team, with_server }
+import ./team { ids_at, new_team, team_with_start, with_server }
 
 with scenarios
 
@@ -108,8 +108,7 @@ fn genome(author_count: Size) -> Parts {
 
 test "a consortium's paper is taken, and shown with its first 100 authors" {
   with_server(() => {
-    team = new_team()
-    _ = team.start("Why we nap", [])
+    team = team_with_start()
     expect team.enter(1, [genome(3_000)]).json_at("cites") == "[2]"
     expect team.show(2).json_at("reference") == json.encode(genome(100))
     expect team.enter(1, [genome(1)]).json_at("cites") == "[2]"
@@ -145,8 +144,7 @@ test "wherever a reference is sent, it may have any number of authors, and the f
 
 test "a backslash, a closing slash or an unpaired bracket isn't part of a DOI" {
   with_server(() => {
-    team = new_team()
-    _ = team.start("Why we nap", [])
+    team = team_with_start()
     _ = team.enter(1, [mice])
     for (doi, id) in [
       ("10.1000/182)", 2),
@@ -166,8 +164,7 @@ test "a backslash, a closing slash or an unpaired bracket isn't part of a DOI" {
 
 test "a publisher's tags aren't part of a title, though it's shown with them" {
   with_server(() => {
-    team = new_team()
-    _ = team.start("Why we nap", [])
+    team = team_with_start()
     titles = [
       "Sleep in <i>Drosophila</i>",
       "Sleep in Drosophila",

@@ -2,7 +2,7 @@ import tasks
 import server/scenarios { wait }
 import ./mentions { mice, nurses, undated }
 import ./model { Parts }
-import ./team { Team, different, ids_at, new_team, with_server }
+import ./team { Team, different, ids_at, new_team, team_with_start, with_server }
 
 with scenarios
 
@@ -85,8 +85,7 @@ test "a claim is freed by its holder, by the researcher, or by its holder's remo
 
 // Works 2 and 3 look alike.
 fn team_with_a_pair(others: [Str] = []) -> Team {
-  team = new_team()
-  _ = team.start("Why we nap", [])
+  team = team_with_start()
   _ = team.enter(1, [Parts { ..mice, doi: none }, undated, nurses])
   _ = team.cite(1, others)
   team
@@ -147,8 +146,7 @@ test "a claim that has run out makes no likely repeat" {
 
 test "a claim names the ten lowest lookalikes that aren't kept apart" {
   with_server(() => {
-    team = new_team()
-    _ = team.start("Why we nap", [])
+    team = team_with_start()
     _ = team.enter(1, List.filled_by(14, i => match i % 2 {
       0 => Parts { ..undated, year: 2000 + i }
       else => Parts { ..undated, title: "Dreams of mice, part {i}" }

@@ -1,16 +1,12 @@
 // Sending a rejected work back for a fresh reading.
 import tasks
 import server/scenarios { kill, start }
-import ./team { Team, ids_at, new_team, sign_up, with_server }
+import ./team { Team, ids_at, new_team, sign_up, team_with_start, with_server }
 
 with scenarios
 
 // Work 1 is the starting paper, and cites 2, 3 and 4.
-fn napping_team() -> Team {
-  team = new_team()
-  _ = team.start("Why we nap", ["Dreams of mice", "Owls", "Snoring"])
-  team
-}
+fn napping_team() -> Team { team_with_start(["Dreams of mice", "Owls", "Snoring"]) }
 
 // The id, stage and score of each work in the queue.
 fn places(team: Team) -> List<Text> {

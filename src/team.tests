@@ -73,6 +73,13 @@ pub fn Team.start(self, title: Str, cites: [Str]) -> Reply {
   @ann.post("{@path}/starts", body.finish())
 }
 
+// The starting paper "Why we nap" is work 1, and the works that it cites are numbered from 2.
+pub fn team_with_start(cites: [Str] = []) -> Team {
+  team = new_team()
+  _ = team.start("Why we nap", cites)
+  team
+}
+
 // Tries to claim the work first.
 pub fn Team.judge(self, reader: TestClient, id: Int, verdict: Str, cites: [Str] = []) -> Reply {
   _ = @claim_work(reader, id)
@@ -80,13 +87,11 @@ pub fn Team.judge(self, reader: TestClient, id: Int, verdict: Str, cites: [Str] 
   reader.post("{@work(id)}/judgments", body.finish())
 }
 
-pub fn Team.decide(self, id: Int, decision: Str) -> Reply {
-  @ann.put("{@work(id)}/decision", json.object().put("decision", decision).finish())
-}
+// A note that's none is left out of the request.
+data NewDecision is json.Json { decision: Text, note: Text? }
 
-pub fn Team.decide_with_note(self, id: Int, decision: Str, note: Str) -> Reply {
-  body = json.object().put("decision", decision).put("note", note)
-  @ann.put("{@work(id)}/decision", body.finish())
+pub fn Team.decide(self, id: Int, decision: Str, note: Text? = none) -> Reply {
+  @ann.put("{@work(id)}/decision", json.encode(NewDecision { decision, note }))
 }
 
 pub fn Team.reopen(self, id: Int) -> Reply { @ann.post("{@work(id)}/reopen", "") }
@@ -136,4 +141,14 @@ pub fn pairs_in(page: Reply) -> List<(Int, Int)> {
   List.filled_by(Size(page.int_at("items.size")), i => {
     (page.int_at("items.{i}.a.id"), page.int_at("items.{i}.b.id"))
   })
+}
+
+pub fn expect_refused(reply: Reply, status: Int, code: Str, field: Str) {
+  expect reply.status() == status
+  expect reply.text_at("error") == code and reply.text_at("field") == field
+}
+
+// The request was refused for the DOI at `field`.
+pub fn expect_conflict(reply: Reply, field: Str) {
+  expect_refused(reply, 409, "doi_conflict", field)
 }
