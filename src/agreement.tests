@@ -3,7 +3,7 @@ import json
 import random
 import server/scenarios { Reply, TestClient, kill, start, wait }
 import ./mentions { Form, Mention, Paper, Slip }
-import ./model { Model, Ruling }
+import ./model { Model, Parts, Ruling }
 import ./team {
   Team, expect_conflict, expect_refused, ids_at, new_team, pairs_in, same, with_server,
 }
@@ -41,9 +41,7 @@ type Step =
 
 type Steps = List<Step> where it.size <= 30
 
-fn citing(cites: [Mention]) -> json.Writer {
-  json.object().put("citations", cites.map(mention => mention.written().parts))
-}
+fn parts_of(cites: [Mention]) -> List<Parts> { cites.map(mention => mention.written().parts) }
 
 // Enters a bibliography in the model, and expects that the server found the same works. If one
 // conflicts, this expects a refusal and returns false.
@@ -114,7 +112,7 @@ fn judge(team: Team, edit model: Model, reader: Str, id: Int, call: Call) {
     :unsure => "unsure"
   }
 
-  body = citing(cites).put("verdict", verdict).finish()
+  body = json.object().put("verdict", verdict).put("citations", parts_of(cites)).finish()
   reply = client_of(team, reader).post("{team.work(id)}/judgments", body)
 
   var reasons = model.refusals(reader, id)
@@ -182,8 +180,7 @@ fn reopen(team: Team, edit model: Model, id: Int) {
 fn take_step(team: Team, edit model: Model, step: Step) {
   match step {
     :start(mention) => {
-      body = json.object().put("reference", mention.written().parts).finish()
-      reply = team.ann.post("{team.path}/starts", body)
+      reply = team.enter_start(mention.written().parts)
       if model.conflicts(mention.written()) { return expect_conflict(reply, "reference.doi") }
       id = model.identify(mention.written())
       if model.entry(id).is_accepted != true { model.decide(id, true, "a starting paper") }
@@ -193,7 +190,7 @@ fn take_step(team: Team, edit model: Model, step: Step) {
     :cite(choice, cites) => {
       id = model.pick(choice)
       is_allowed = cites.is_empty() or model.entry(id).is_accepted == true
-      reply = team.bo.post("{team.work(id)}/citations", citing(cites).finish())
+      reply = team.enter(id, parts_of(cites))
       if not is_allowed { return expect_any_reason(reply, ["not_accepted"]) }
       _ = expect_entered(reply, 200, edit model, id, cites)
     }

@@ -1,9 +1,8 @@
-import json
 import tasks
 import server/scenarios { Reply, checkpoint }
 import ./mentions { mice, nurses }
 import ./model { Parts }
-import ./team { expect_conflict, new_team, team_with_start, with_server }
+import ./team { accepting, expect_conflict, new_team, team_with_start, with_server }
 
 with scenarios
 
@@ -20,15 +19,9 @@ test "a reference with another paper's DOI refuses the whole request, and is nam
     team = team_with_start()
     expect team.enter(1, [mice, nurses]).json_at("cites") == "[2,3]"
     expect_conflict_with_mice(team.enter(1, [owls, mistyped]), "citations[1].doi")
-
-    start = json.object().put("reference", mistyped).finish()
-    expect_conflict_with_mice(team.ann.post("{team.path}/starts", start), "reference.doi")
+    expect_conflict_with_mice(team.enter_start(mistyped), "reference.doi")
     expect team.counts() == [1, 0, 2, 0]
   })
-}
-
-fn accepting(cited: Parts) -> Text {
-  json.object().put("verdict", "accept").put("citations", [cited]).finish()
 }
 
 test "a judgment that's sent with a conflict isn't saved, and can be sent again without it" {
@@ -39,11 +32,11 @@ test "a judgment that's sent with a conflict isn't saved, and can be sent again 
     _ = team.claim_work(team.bo, 3)
 
     (bo, path) = (team.bo.with_header("idempotency-key", "k"), "{team.work(3)}/judgments")
-    expect_conflict_with_mice(bo.post(path, accepting(mistyped)), "citations[0].doi")
+    expect_conflict_with_mice(bo.post(path, accepting([mistyped])), "citations[0].doi")
     expect team.show(3).int_at("judgments.size") == 0
     expect team.bo.get("{team.path}/claims").int_at("items.0.id") == 3
 
-    corrected = bo.post(path, accepting(nurses))
+    corrected = bo.post(path, accepting([nurses]))
     expect corrected.status() == 201 and corrected.json_at("cites") == "[4]"
     expect team.show(4).text_at("status") == "waiting"
   })
@@ -79,8 +72,7 @@ test "the known work's title goes to the sender as it's written, and not to the 
 test "a starting paper isn't saved if one of its citations has its DOI" {
   with_server(() => {
     team = new_team()
-    start = json.object().put("reference", mice).put("citations", [mistyped]).finish()
-    expect_conflict_with_mice(team.ann.post("{team.path}/starts", start), "citations[0].doi")
+    expect_conflict_with_mice(team.enter_start(mice, [mistyped]), "citations[0].doi")
     expect team.counts() == [0, 0, 0, 0]
   })
 }

@@ -18,10 +18,6 @@ fn team_with_duplicates() -> Team {
   team
 }
 
-fn Team.lookalikes(self, id: Int) -> List<Int> {
-  ids_at(@ann.get("{@work(id)}/lookalikes"), "items")
-}
-
 const four_pairs: List<(Int, Int)> = [(2, 4), (2, 6), (3, 5), (4, 6)]
 
 test "the team gets each open pair once, and can ask for those with a status" {

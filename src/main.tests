@@ -4,6 +4,7 @@ import server/access_test { Customer }
 import server/request_search
 import server/scenarios { Reply, anonymous, kill, start }
 import server/two_worlds
+import ./model { Parts }
 import ./team { Team, brief, different, new_team, same, sign_up, with_server }
 
 with scenarios
@@ -86,9 +87,9 @@ test "whatever fails, an acknowledged judgment is kept whole, and a retry doesn'
 fn set_up_customer(name: Str) -> Customer {
   team = new_team(name)
   _ = team.start("{name} start", ["{name} a", "{name} b"])
-  full = `{"title":"NAME c","authors":["NAME"],"year":2001,"doi":"10.1/NAME"}`.replace("NAME", name)
-  _ = team.ann.post("{team.path}/starts", "\{\"reference\":{full},\"citations\":[{full}]}")
-  _ = team.bo.post("{team.work(1)}/citations", "\{\"citations\":[{full},{full}]}")
+  full = Parts { title: "{name} c", authors: [name], year: 2001, doi: "10.1/{name}" }
+  _ = team.enter_start(full, [full])
+  _ = team.enter(1, [full, full])
   _ = team.claim_work(team.ann, 2)
   _ = team.judge(team.bo, 3, "accept", ["{name} d", "{name} e"])
   _ = team.judge(team.bo, 5, "unsure")

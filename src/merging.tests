@@ -2,26 +2,22 @@ import json
 import server/scenarios { Reply }
 import ./mentions { mice, nurses }
 import ./model { Parts }
-import ./team { Team, ids_at, new_team, team_with_start, with_server }
+import ./team { accepting, ids_at, new_team, team_with_start, with_server }
 
 with scenarios
 
-const doi_only = `{"citations":[{"doi":"10.1/a"}]}`
-const doi_and_title = `{"citations":[{"title":"A","doi":"10.1/a"}]}`
-
-fn enter(team: Team, from: Int, body: Str) -> Reply {
-  team.bo.post("{team.work(from)}/citations", body)
-}
+const doi_only = Parts { doi: "10.1/a" }
+const doi_and_title = Parts { title: "A", doi: "10.1/a" }
 
 test "a reference with one work's DOI and another's title merges them" {
   with_server(() => {
     team = new_team()
     _ = team.start("S", ["A"])
     _ = team.start("T", [])
-    expect enter(team, 3, doi_only).json_at("cites") == "[4]"
+    expect team.enter(3, [doi_only]).json_at("cites") == "[4]"
     _ = team.judge(team.bo, 4, "unsure")
 
-    expect enter(team, 1, doi_and_title).json_at("cites") == "[2]"
+    expect team.enter(1, [doi_and_title]).json_at("cites") == "[2]"
     expect team.counts() == [2, 0, 1, 0] and team.queue().int_at("items.0.score") == 1000
 
     merged = team.show(4)
@@ -36,10 +32,9 @@ test "a paper can be merged by its own bibliography" {
   with_server(() => {
     team = new_team()
     _ = team.start("S", ["A"])
-    _ = enter(team, 1, doi_only)
+    _ = team.enter(1, [doi_only])
     _ = team.claim_work(team.bo, 3)
-    citations = `[{"doi":"10.1/a"},{"title":"B"},{"title":"A","doi":"10.1/a"}]`
-    body = `{"verdict":"accept","citations":LIST}`.replace("LIST", citations)
+    body = accepting([doi_only, Parts { title: "B" }, doi_and_title])
     expect team.bo.post("{team.work(3)}/judgments", body).body == `{"id":2,"cites":[2,4,2]}`
     expect team.counts() == [2, 0, 1, 0] and team.show(2).json_at("cites") == "[4]"
   })
@@ -49,10 +44,10 @@ test "two decided works are merged only by the researcher, and only if they agre
   with_server(() => {
     team = new_team()
     _ = team.start("S", ["A"])
-    _ = enter(team, 1, doi_only)
+    _ = team.enter(1, [doi_only])
     _ = team.judge(team.bo, 2, "reject")
     _ = team.judge(team.cy, 3, "accept", ["B"])
-    expect enter(team, 1, doi_and_title).json_at("cites") == "[3]"
+    expect team.enter(1, [doi_and_title]).json_at("cites") == "[3]"
     expect team.counts() == [2, 1, 1, 0]
 
     expect team.merge(2, 3).text_at("error") == "decisions_differ"
@@ -82,12 +77,12 @@ test "works with different DOIs stay apart, whichever title each DOI comes with"
   with_server(() => {
     team = new_team()
     _ = team.start("S", [])
-    namesakes = `{"citations":[{"title":"A","doi":"10.1/a"},{"title":"A","doi":"10.1/b"}]}`
-    expect enter(team, 1, namesakes).json_at("cites") == "[2,3]"
-    _ = enter(team, 1, `{"citations":[{"title":"C","doi":"10.1/c"}]}`)
+    namesakes = [doi_and_title, Parts { title: "A", doi: "10.1/b" }]
+    expect team.enter(1, namesakes).json_at("cites") == "[2,3]"
+    _ = team.enter(1, [Parts { title: "C", doi: "10.1/c" }])
 
-    crossed = `{"citations":[{"title":"C","doi":"10.1/a"},{"title":"A","doi":"10.1/c"}]}`
-    expect enter(team, 1, crossed).json_at("cites") == "[2,4]"
+    crossed = [Parts { title: "C", doi: "10.1/a" }, Parts { title: "A", doi: "10.1/c" }]
+    expect team.enter(1, crossed).json_at("cites") == "[2,4]"
     expect team.cite(1, ["A", "C"]).json_at("cites") == "[2,4]" and team.counts() == [1, 0, 3, 0]
   })
 }
@@ -101,7 +96,7 @@ test "a mistyped DOI doesn't swap a paper on the reading list for one that nobod
     (known, status) = each((Parts { title: "Dreams of mice", doi: mice.doi }, 409), (mice, 200))
     naps = Parts { ..known, title: "Why we nap", doi: none }
     _ = team.enter(1, [known])
-    _ = team.ann.post("{team.path}/starts", json.object().put("reference", naps).finish())
+    _ = team.enter_start(naps)
     expect team.enter(1, [Parts { ..naps, doi: mice.doi }]).status() == status
 
     expect team.ann.get("{team.path}/reading-list").text_at("items.1.reference.title")
@@ -115,10 +110,10 @@ test "a DOI still merges a decided work with one whose title lacks its subtitle 
     team = new_team()
     title = each("Why we nap", "Why we npa: a review")
     _ = team.start("S", [title])
-    _ = enter(team, 1, `{"citations":[{"title":"Why we nap: a review","doi":"10.1/a"}]}`)
+    _ = team.enter(1, [Parts { ..doi_only, title: "Why we nap: a review" }])
     _ = team.judge(team.bo, 3, "reject")
 
-    expect enter(team, 1, doi_and_title.replace("A", title)).json_at("cites") == "[2]"
+    expect team.enter(1, [Parts { ..doi_only, title }]).json_at("cites") == "[2]"
     expect team.counts() == [1, 1, 0, 0]
   })
 }
@@ -127,12 +122,12 @@ test "a reference that's written just as a merged work is shown means that work"
   with_server(() => {
     team = new_team()
     _ = team.start("S", [])
-    _ = enter(team, 1, `{"citations":[{"title":"A","authors":["Berg"]},{"title":"A","year":2001}]}`)
+    _ = team.enter(1, [Parts { title: "A", authors: ["Berg"] }, Parts { title: "A", year: 2001 }])
     _ = team.merge(2, 3)
     _ = team.judge(team.bo, 2, "reject")
 
-    shown = team.show(2).json_at("reference")
-    expect enter(team, 1, "\{\"citations\":[{shown}]}").json_at("cites") == "[2]"
+    shown = json.decode<Parts>(team.show(2).json_at("reference"))
+    expect team.enter(1, [shown]).json_at("cites") == "[2]"
     expect team.claim_next(team.bo).status() == 204
   })
 }
@@ -148,7 +143,7 @@ test "a reference doesn't pass a decision to a work that's waiting for the resea
     sender = if each(false, true) { team.ann } else { team.bo }
     expect sender.post("{team.work(1)}/citations", body).json_at("cites") == "[3]"
     expect ids_at(team.queue("stage=researcher"), "items") == [2]
-    expect ids_at(team.ann.get("{team.work(2)}/lookalikes"), "items") == [3]
+    expect team.lookalikes(2) == [3]
 
     expect team.merge(2, 3).int_at("id") == 2 and team.show(2).text_at("status") == "rejected"
   })

@@ -2,10 +2,11 @@ import json
 import server/scenarios
 import ./mentions { mice }
 import ./model { Parts }
-import ./team { ids_at, new_team, team_with_start, with_server }
+import ./team { accepting, ids_at, new_team, team_with_start, with_server }
 
 with scenarios
 
+// This body is written out, as a client would send it, with its missing parts left out.
 test "differently written references are one work, which gathers their details" {
   with_server(() => {
     team = new_team()
@@ -78,12 +79,8 @@ test "two authors' editorials stay apart, and each is one work however its autho
     _ = team.start("S", [])
     style = each("NAME JA 3rd", "NAME JA", "NAME et. al.", "J. NAME (Ed.)")
     authors = [style.replace("NAME", "SMITH"), style.replace("NAME", "JONES"), "Smith, J. A."]
-    citations = authors.map(author => {
-      `{"title":"Editorial","authors":["NAME"],"year":2001}`.replace("NAME", author)
-    })
-
-    entered = team.bo.post("{team.work(1)}/citations", "\{\"citations\":[{citations.join(",")}]}")
-    expect entered.json_at("cites") == "[2,3,2]"
+    citations = authors.map(author => Parts { title: "Editorial", authors: [author], year: 2001 })
+    expect team.enter(1, citations).json_at("cites") == "[2,3,2]"
   })
 }
 
@@ -92,12 +89,8 @@ test "a DOI that was copied from a browser or a PDF means the same work" {
     team = new_team()
     _ = team.start("S", [])
     copied = each("https://doi.org/10.1/a-1?via=ihub", "10.1/\u{200b}a-1", "10.1/a–1")
-    citations = ["10.1/a-1", copied].map(doi => {
-      `{"title":"Naps","authors":["Berg"],"year":2001,"doi":"DOI"}`.replace("DOI", doi)
-    })
-
-    entered = team.bo.post("{team.work(1)}/citations", "\{\"citations\":[{citations.join(",")}]}")
-    expect entered.json_at("cites") == "[2,2]"
+    citations = ["10.1/a-1", copied].map(doi => Parts { ..mice, doi })
+    expect team.enter(1, citations).json_at("cites") == "[2,2]"
   })
 }
 
@@ -125,10 +118,7 @@ test "wherever a reference is sent, it may have any number of authors, and the f
         ("starts", json.object().put("reference", sent).finish()),
         ("starts", start.put("citations", [sent]).finish()),
         ("works/1/citations", json.object().put("citations", [sent]).finish()),
-        (
-          "works/2/judgments",
-          json.object().put("verdict", "accept").put("citations", [sent]).finish(),
-        ),
+        ("works/2/judgments", accepting([sent])),
       ] {
         fresh = team.with_new_project()
         _ = fresh.start("S", ["A"])

@@ -64,12 +64,19 @@ pub fn Team.claim_work(self, reader: TestClient, id: Int) -> Reply {
   reader.post("{@work(id)}/claim", "")
 }
 
+// The helpers that take titles send no other part, where those that take `Parts` send nulls.
 data Titled is json.Json { title: Text }
 
 fn citing(titles: [Str]) -> List<Titled> { titles.map(title => Titled { title }) }
 
 pub fn Team.start(self, title: Str, cites: [Str]) -> Reply {
   body = json.object().put("reference", Titled { title }).put("citations", citing(cites))
+  @ann.post("{@path}/starts", body.finish())
+}
+
+// Like `start`, for references that have more than a title.
+pub fn Team.enter_start(self, reference: Parts, citations: [Parts] = []) -> Reply {
+  body = json.object().put("reference", reference).put("citations", citations)
   @ann.post("{@path}/starts", body.finish())
 }
 
@@ -87,6 +94,11 @@ pub fn Team.judge(self, reader: TestClient, id: Int, verdict: Str, cites: [Str] 
   reader.post("{@work(id)}/judgments", body.finish())
 }
 
+// The body of a judgment that accepts a work.
+pub fn accepting(citations: [Parts]) -> Text {
+  json.object().put("verdict", "accept").put("citations", citations).finish()
+}
+
 // A note that's none is left out of the request.
 data NewDecision is json.Json { decision: Text, note: Text? }
 
@@ -98,6 +110,10 @@ pub fn Team.reopen(self, id: Int) -> Reply { @ann.post("{@work(id)}/reopen", "")
 
 pub fn Team.merge(self, id: Int, duplicate: Int) -> Reply {
   @ann.post("{@work(id)}/merge", json.object().put("duplicate", duplicate).finish())
+}
+
+pub fn Team.lookalikes(self, id: Int) -> List<Int> {
+  ids_at(@ann.get("{@work(id)}/lookalikes"), "items")
 }
 
 pub fn Team.duplicates(self, query: Str = "") -> Reply { @bo.get("{@path}/duplicates?{query}") }
