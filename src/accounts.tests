@@ -1,7 +1,7 @@
 import json
-import server/scenarios { Reply, anonymous, checkpoint, start, start_command }
+import server/scenarios { Reply, anonymous, checkpoint, kill, start, start_command }
 import ./main
-import ./team { sign_up, with_server }
+import ./team { new_session, sign_up, team_with_start, with_server }
 
 with scenarios
 
@@ -104,5 +104,18 @@ test "a code of 16 characters will do, and none is needed without the setting" {
     start(["JOIN_CODE=sixteen letters "])
     expect join_with("bo", "sixteen letters").status() == 403
     expect join_with("bo", "sixteen letters ").status() == 200
+  })
+}
+
+test "logging out ends just that session, even after a restart" {
+  with_server(() => {
+    team = team_with_start()
+    second = new_session("bo")
+    expect team.bo.post("/logout", "").status() == 204
+    for _ in 0..2 {
+      expect team.bo.get(team.path).status() == 401 and second.get(team.path).status() == 200
+      kill()
+      start([])
+    }
   })
 }

@@ -1,3 +1,4 @@
+import json
 import tasks
 import server/scenarios { kill, start, wait }
 import ./team { ids_at, new_team, team_with_start, with_server }
@@ -33,6 +34,21 @@ test "a judgment needs the reader's own claim, which hasn't run out" {
     expect team.cy.post(path, body).text_at("error") == "claimed"
     wait(24h)
     expect team.bo.post(path, body).text_at("error") == "not_claimed"
+  })
+}
+
+test "a note can have 4,000 characters, and a longer one leaves the work claimed and waiting" {
+  with_server(() => {
+    team = team_with_start(["Owls"])
+    _ = team.claim_work(team.bo, 2)
+    (path, rejection) = ("{team.work(2)}/judgments", json.object().put("verdict", "reject"))
+    refused = team.bo.post(path, rejection.put("note", "é".repeat(4_001)).finish())
+    expect refused.status() == 400 and refused.text_at("field") == "note"
+    expect team.show(2).text_at("status") == "waiting"
+
+    longest = "é".repeat(4_000)
+    expect team.bo.post(path, rejection.put("note", longest).finish()).status() == 201
+    expect team.show(2).text_at("judgments.0.note") == longest
   })
 }
 

@@ -1,6 +1,6 @@
 import server/scenarios
 import ./model { Parts }
-import ./team { new_team, with_server }
+import ./team { ids_at, new_team, team_with_start, with_server }
 
 expect are_similar("memory", "memroy") and are_similar("memory", "emory")
 expect not are_similar("memory", "mammary") and not are_similar("sleep", "dreams")
@@ -75,5 +75,18 @@ test "a typo, a lost subtitle or another year is suggested, and not merged" with
 
     _ = team.merge(2, 3)
     expect team.lookalikes(2) == [4, 5]
+  })
+}
+
+test "a work's lookalikes can be read in parts, each of which has the total" with scenarios {
+  with_server(() => {
+    team = team_with_start()
+    owls = List.filled_by(4, i => Parts { title: "Owls", authors: ["Berg, J."], year: 2001 + i })
+    expect team.enter(1, owls).json_at("cites") == "[2,3,4,5]"
+
+    part = team.ann.get("{team.work(2)}/lookalikes?skip=1&limit=1")
+    expect ids_at(part, "items") == [4] and part.int_at("total") == 3
+    past_end = team.ann.get("{team.work(2)}/lookalikes?skip=9")
+    expect ids_at(past_end, "items") == [] and past_end.int_at("total") == 3
   })
 }

@@ -168,3 +168,30 @@ test "a work keeps what it's shown with from a new DOI, and when it's merged aga
     expect team.enter(1, [whole]).json_at("cites") == "[1]"
   })
 }
+
+fn spelling_counts(team: Team, ids: [Int]) -> List<Int> {
+  ids.map(id => team.show(id).int_at("written_as.size"))
+}
+
+test "a name that a work gathered is among its spellings only once it's cited for that work" {
+  with_server(() => {
+    team = team_with_parts()
+    _ = team.rule([same(2, 3), different(2, 4)])
+    expect spelling_counts(team, [2, 4]) == [2, 1]
+    expect team.enter(1, [mice]).json_at("cites") == "[4]"
+    expect spelling_counts(team, [2, 4]) == [2, 1]
+    expect team.enter(1, [whole]).json_at("cites") == "[2]"
+    expect spelling_counts(team, [2, 4]) == [3, 1]
+  })
+}
+
+test "a name doesn't pass to a work that has a DOI, even one that's shown with it" {
+  with_server(() => {
+    team = team_with_start()
+    other = Parts { ..mice, doi: "10.1000/183" }
+    citations = [Parts { ..review, doi: mice.doi }, mice, Parts { doi: other.doi }, other]
+    expect team.enter(1, citations).json_at("cites") == "[2,2,3,3]"
+    expect team.show(3).json_at("reference") == json.encode(other)
+    expect team.enter(1, [whole]).json_at("cites") == "[2]"
+  })
+}

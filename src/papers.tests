@@ -59,6 +59,30 @@ test "one bad reference refuses the whole bibliography, and is named" {
   })
 }
 
+// The longest title, the longest author after those that are kept, and the longest bibliography.
+fn bibliographies_past_limits_by(excess: Size) -> List<List<Parts>> {
+  authors = List<Text>.filled(100, "Berg, J.") + ["a".repeat(200 + excess)]
+  [
+    [Parts { title: "é".repeat(500 + excess) }],
+    [Parts { title: "Owls", authors }],
+    List.filled(1_000 + excess, Parts { title: "Owls" }),
+  ]
+}
+
+test "a title, any author and a bibliography are taken up to their limits, and no further" {
+  with_server(() => {
+    team = team_with_start()
+    for citations in bibliographies_past_limits_by(1) {
+      expect team.enter(1, citations).status() == 400
+    }
+
+    expected: List<List<Int>> = [[2], [3], List.filled(1_000, 4)]
+    for at, citations in bibliographies_past_limits_by(0) {
+      expect team.enter(1, citations).json_at("cites") == json.encode(expected[at])
+    }
+  })
+}
+
 test "a cited work waits, with a trail, until it's made a starting paper itself" {
   with_server(() => {
     team = new_team()

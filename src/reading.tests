@@ -38,6 +38,18 @@ test "each claim hands over the best free work, with the criteria" {
   })
 }
 
+test "a reader's claims are listed by id, a page at a time" {
+  with_server(() => {
+    team = team_with_start(["Owls", "Snoring", "Jet lag"])
+    for id in [4, 2, 3] { expect team.claim_work(team.bo, id).status() == 201 }
+
+    first = team.bo.get("{team.path}/claims?limit=2")
+    expect ids_at(first, "items") == [2, 3]
+    rest = team.bo.get("{team.path}/claims?limit=2&from={first.text_at("next")}")
+    expect ids_at(rest, "items") == [4] and rest.json_at("next") == "null"
+  })
+}
+
 test "readers who claim at once never get the same work" {
   with_server(() => {
     team = new_team()

@@ -12,6 +12,8 @@ fn enter_by(route: Str, name: Str) -> TestClient {
 
 pub fn sign_up(name: Str) -> TestClient { enter_by("/join", name) }
 
+pub fn new_session(name: Str) -> TestClient { enter_by("/login", name) }
+
 pub const brief = `{"title":"Sleep","criteria":"Trials in people"}`
 
 // Ann is the researcher, and the others are her assistants. `path` is the project's.
@@ -35,8 +37,8 @@ pub fn Team.with_new_project(self, title: Str = "Sleep") -> Team {
 
 // A session ends after some weeks.
 pub fn Team.with_new_sessions(self) -> Team {
-  (ann, bo) = (enter_by("/login", @ann.name), enter_by("/login", @bo.name))
-  (cy, di) = (enter_by("/login", @cy.name), enter_by("/login", @di.name))
+  (ann, bo) = (new_session(@ann.name), new_session(@bo.name))
+  (cy, di) = (new_session(@cy.name), new_session(@di.name))
   Team { ..self, ann, bo, cy, di }
 }
 
