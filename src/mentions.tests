@@ -1,4 +1,5 @@
 // The references that the scenes share, and those that agreement.tests draws from.
+import unicode
 import ./model { Name, Parts, Written }
 
 pub const mice = Parts {
@@ -57,3 +58,5 @@ pub fn Mention.written(self) -> Written {
 
   Written { name: Name { title, surname, year }, doi, parts }
 }
+
+pub fn in_each_case(text: Str) -> List<Text> { [text, unicode.upper(text), unicode.lower(text)] }

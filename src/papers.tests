@@ -175,21 +175,3 @@ test "a backslash, a closing slash or an unpaired bracket isn't part of a DOI" {
     expect team.show(3).text_at("reference.doi") == `10.1000/a\_1`
   })
 }
-
-test "a publisher's tags aren't part of a title, though it's shown with them" {
-  with_server(() => {
-    team = team_with_start()
-    titles = [
-      "Sleep in <i>Drosophila</i>",
-      "Sleep in Drosophila",
-      "CO<SUB>2</SUB> and sleep",
-      "CO2 and sleep",
-      "Sleep at <5 and >9 hours",
-      "Sleep at 9 hours",
-    ]
-
-    entered = team.enter(1, titles.map(title => Parts { ..mice, title, doi: none }))
-    expect entered.json_at("cites") == "[2,2,3,3,4,5]"
-    expect team.show(2).text_at("reference.title") == "Sleep in <i>Drosophila</i>"
-  })
-}

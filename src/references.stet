@@ -1,8 +1,9 @@
 // A reference as someone wrote it, and the keys that say which work it means.
 import json { Json }
-import text_search
 import unicode
 import ./bibtex
+import ./plain_text { fold, is_invisible, split_words, without }
+import ./titles
 
 const max_authors = 100
 const max_doi_size = 300
@@ -55,12 +56,7 @@ pub fn Reference.doi_key(self) -> Text? {
   if trimmed.has('/') { trimmed } else { doi }
 }
 
-// A title that's nothing but tags keeps them.
-pub fn Reference.title_key(self) -> Text? {
-  written = try @title
-  untagged = without_tags(written)
-  plain_title(if unicode.trim(untagged).is_empty() { written } else { untagged })
-}
+pub fn Reference.title_key(self) -> Text? { titles.key(try @title) }
 
 pub fn Reference.surname_key(self) -> Text? { surname(try @authors.first()) }
 
@@ -167,56 +163,6 @@ fn without_stray_ending(doi: Str) -> Text {
   doi.first_bytes(end)
 }
 
-// Marks count because they're the vowels of some scripts, and + and # because C, C++ and C# differ.
-fn is_part_of_word(c: Char) -> Bool {
-  c is '+' | '#' or unicode.category(c).label[0] is 'L' | 'M' | 'N'
-}
-
-fn split_words(text: Str) -> List<Text> {
-  joined = text.replace("'", "").replace("’", "")
-  parts = unicode.split_where(joined, c => not is_part_of_word(c))
-  parts.filter(part => not part.is_empty()).map(part => copy part)
-}
-
-fn fold(text: Str) -> Text { text_search.fold(unicode.fold_full(unicode.nfkc(text))) }
-
-const tags: List<Text> = ["i", "b", "em", "strong", "sub", "sup", "scp"]
-
-// Removes the plain opening and closing tags that publishers put in titles.
-fn without_tags(title: Str) -> Text {
-  var untagged = ""
-  for at, piece in title.split('<').list() {
-    (inside, after) = piece.cut('>')
-    if at == 0 {
-      untagged.add(piece)
-    } else if after is some(text) and tags.has(inside.trim_prefix("/").lower_ascii()) {
-      untagged.add(text)
-    } else {
-      untagged.add("<{piece}")
-    }
-  }
-
-  untagged
-}
-
-// Spaces are left out, so that "data base", "data-base" and "database" agree.
-fn plain_title(title: Str) -> Text {
-  folded = fold(title)
-  var words = split_words(folded.replace("&amp;", "&").replace("&", " and "))
-  if unicode.trim(folded).is_empty() { return unicode.trim(title) }  // It's nothing but accents.
-  if words.is_empty() { return unicode.trim(folded) }
-  if words.size > 1 and words[0] is "a" | "an" | "the" { _ = words.remove(0) }
-
-  var key = ""
-  for word in words {
-    // "Version 1.5" isn't "version 15".
-    if key.bytes.last() is some(last) and last.is_digit() and word[0].is_digit() { key.push(' ') }
-    key.add(word)
-  }
-
-  key
-}
-
 // Returns the surname's last word, which is "berg" in "van der Berg, J.", "Jan van der Berg" and
 // "van der Berg JA et al."
 fn surname(author: Str) -> Text? {
@@ -296,12 +242,6 @@ const suffixes: List<Text> = ["jr", "sr", "2nd", "3rd", "4th", "iii", "ed", "eds
 // Apostrophes, stray accents and soft hyphens don't end a word.
 fn is_inside_name(c: Char) -> Bool {
   c is '‘' | 'ʼ' | '´' | '`' | '\\' | '"' | '^' or is_invisible(c)
-}
-
-fn is_invisible(c: Char) -> Bool { unicode.category(c).label == "Cf" }
-
-fn without(text: Str, is_dropped: fn(Char) -> Bool) -> Text {
-  unicode.split_where(text, c => is_dropped(c)).join("")
 }
 
 fn outside_brackets(text: Str) -> Text {

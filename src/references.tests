@@ -1,3 +1,5 @@
+import ./mentions { in_each_case }
+
 test "a DOI is the same with a label, a link, capitals or a full stop" {
   written = each(
     "10.1000/ab(1)",
@@ -128,72 +130,6 @@ test "a placeholder isn't a DOI, or it would merge every work that has it" {
   expect bare_doi(each("", "n/a", "10.1000", "10.1000/", "10./x", "10.x/y", "10.1/a b")) is none
 }
 
-test "titles agree whatever their case, accents, punctuation and first article" {
-  (a, b) = each(
-    ("The Naïve Classifier: A Review.", "naive classifier - a review"),
-    ("Sleep & Memory", "Sleep and memory"),
-    ("Sleep &amp; Memory", "Sleep and memory"),
-    ("Data-base eﬃciency", "Database efficiency"),
-    ("Alzheimer’s disease", `{Alzheimers} Disease`),
-    ("Cafe\u{301} Straße", "CAFÉ STRASSE"),
-    ("COVID-19", "Covid 19"),
-  )
-
-  expect plain_title(a) == plain_title(b)
-}
-
-test "titles that differ in a letter, a number or a sign stay apart" {
-  (a, b) = each(
-    ("Principles of Microeconomics", "Principles of Macroeconomics"),
-    ("Sleep, Part I", "Sleep, Part II"),
-    ("Version 1.5", "Version 15"),
-    ("Programming in C", "Programming in C++"),
-    ("睡眠与记忆", "睡眠与学习"),
-    ("काम", "कम"),
-    ("???", "!!!"),
-    ("´", "¨"),
-    ("A", "The"),
-  )
-
-  expect plain_title(a) != plain_title(b)
-}
-
-expect plain_title("´") != ""
-
-fn key_of_title(title: Title) -> Text? { Reference { title }.title_key() }
-
-test "a plain tag around any part of a title, in any case, leaves its key as it was" {
-  title = each("The CO2 of mice", "10 2 &amp; é", "<5 and >9", "???", "´")
-  letters = title.char_list().map(c => "{c}")
-  for name in ["i", "b", "em", "strong", "sub", "sup", "scp"].flat_map(tag => in_each_case(tag))
-      + ["Sub"] {
-    for to in 0..=letters.size {
-      for from in 0..=to {
-        pieces = letters[..from] + ["<{name}>"] + letters[from..to] + ["</{name}>"] + letters[to..]
-        tagged = pieces.join("")
-        expect (tagged, key_of_title(tagged)) == (tagged, key_of_title(title))
-      }
-    }
-  }
-}
-
-test "anything else between < and > is still read as words" {
-  (title, key) = each(
-    ("x <u>y</u>", "xuyu"),
-    ("x <i class=a>y", "xiclassay"),
-    ("x <i/> < i> <i > <//i>", "xiiii"),
-    ("x <img> <i", "ximgi"),
-    ("x i> ＜i＞", "xii"),
-    ("x <<b>i>", "xi"),
-    ("x <5 and >9", "x5and9"),
-  )
-
-  expect key_of_title(title) == key
-}
-
-// An empty key would match, and look like, every other.
-expect key_of_title("<i></i>") == "ii" and key_of_title("<b> </b>") == "bb"
-
 test "a surname is found in each style of citation" {
   author = each(
     "van der Berg, J. A.",
@@ -208,8 +144,6 @@ test "a surname is found in each style of citation" {
 
   expect surname(author) == "berg"
 }
-
-fn in_each_case(text: Str) -> List<Text> { [text, unicode.upper(text), unicode.lower(text)] }
 
 // Whatever surrounds a surname, two authors then match exactly when their surnames do.
 test "a surname is found whatever its initials, its capitals and what follows it" {
