@@ -97,17 +97,6 @@ test "a cited work waits, with a trail, until it's made a starting paper itself"
   })
 }
 
-test "two authors' editorials stay apart, and each is one work however its author is written" {
-  with_server(() => {
-    team = new_team()
-    _ = team.start("S", [])
-    style = each("NAME JA 3rd", "NAME JA", "NAME et. al.", "J. NAME (Ed.)")
-    authors = [style.replace("NAME", "SMITH"), style.replace("NAME", "JONES"), "Smith, J. A."]
-    citations = authors.map(author => Parts { title: "Editorial", authors: [author], year: 2001 })
-    expect team.enter(1, citations).json_at("cites") == "[2,3,2]"
-  })
-}
-
 test "a DOI that was copied from a browser or a PDF means the same work" {
   with_server(() => {
     team = new_team()

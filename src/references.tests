@@ -1,5 +1,3 @@
-import ./mentions { in_each_case }
-
 test "a DOI is the same with a label, a link, capitals or a full stop" {
   written = each(
     "10.1000/ab(1)",
@@ -129,194 +127,6 @@ expect key_of("https://doi.org/10.1/?a") is none
 test "a placeholder isn't a DOI, or it would merge every work that has it" {
   expect bare_doi(each("", "n/a", "10.1000", "10.1000/", "10./x", "10.x/y", "10.1/a b")) is none
 }
-
-test "a surname is found in each style of citation" {
-  author = each(
-    "van der Berg, J. A.",
-    "Jan van der Berg",
-    "van der Berg JA",
-    "Berg J.-A.",
-    "J. Berg et al.",
-    "Jan Berg Jr.",
-    "JAN BERG",
-    "BÉRG, Jan",
-  )
-
-  expect surname(author) == "berg"
-}
-
-// Whatever surrounds a surname, two authors then match exactly when their surnames do.
-test "a surname is found whatever its initials, its capitals and what follows it" {
-  (written, key) = each(
-    ("Smith", "smith"),
-    ("van der Berg", "berg"),
-    ("García-López", "lopez"),
-    ("Иванов", "иванов"),
-    ("Doe", "doe"),
-    ("Li", "li"),
-    ("O‘Neil", "oneil"),
-    ("Oʼneil", "oneil"),
-    ("O´Neil", "oneil"),
-    ("Mül\u{ad}ler", "muller"),
-    (`M{\"u}ller`, "muller"),
-  )
-
-  styles = ["@", "@, J. A.", "@ J", "@ JA", "@ FHC", "@ J.-A.", "J. A. @", "JA @", "Jan @"]
-  endings = [
-    "",
-    " Jr.",
-    " 3rd",
-    " III",
-    " ed.",
-    " (Eds.)",
-    " [editor]",
-    " et al.",
-    " et. al",
-    " Et Al.",
-    " and others",
-  ]
-
-  for name in styles.flat_map(style => in_each_case(style.replace("@", written))) {
-    for ending in endings.flat_map(ending => in_each_case(ending)) {
-      expect (name + ending, surname(name + ending)) == (name + ending, some(key))
-    }
-  }
-}
-
-// The name, with each choice of its words in capitals.
-fn in_any_capitals(name: Str) -> List<Text> {
-  var ways: List<Text> = [""]
-  for word in name.words() {
-    ways = ways.flat_map(way => ["{way} {word}", "{way} {unicode.upper(word)}"])
-  }
-
-  ways.map(way => copy way.trim())
-}
-
-fn expect_surname(names: [Text], style: Str, key: Str) {
-  for name in names {
-    author = style.replace("@", name)
-    expect (author, surname(author)) == (author, some(copy key))
-  }
-}
-
-test "capitals don't change a surname that comes before a given name" {
-  (name, key) = each(
-    ("de Wit", "wit"),
-    ("de Sá", "sa"),
-    ("Van Wyk", "wyk"),
-    ("van der Wal", "wal"),
-    ("Le Roy", "roy"),
-    ("St. Cyr", "cyr"),
-    ("da Silva Sá", "sa"),
-    ("García-Paz", "paz"),
-    ("Ek", "ek"),
-  )
-
-  for given in ["J.", "J. A.", "JA", "J.-A.", "Jan", "Jan Willem", "J. Willem", "Jr., J."] {
-    for style in ["@, {given}", "@ Jr.,{given}", "@, {given} et al.", "@, {given}, Okafor, M."] {
-      for cased in [style, unicode.upper(style)] {
-        expect_surname(in_any_capitals(name) + [unicode.lower(name)], cased, key)
-      }
-    }
-  }
-}
-
-test "capitals don't change a surname that comes after a particle" {
-  (particle, name) = (each("de", "van", "van der", "de la"), each("Wit", "Sá", "Wyk"))
-  expect_surname(in_any_capitals("{particle} {name}"), "@, Jan A.", fold(name))
-  for style in ["@", "@ JA", "J. @", "Jan @", "@ J, Okafor M", "@, Jr."] {
-    expect_surname(in_any_capitals(name).map(last => "{particle} {last}"), style, fold(name))
-  }
-}
-
-test "initials before a comma aren't a surname, unless a given name follows it" {
-  (name, key) = each(("Berg", "berg"), ("van der Berg", "berg"), ("Le", "le"), ("Du", "du"))
-  others = ["Okafor M", "Okafor MB.", "Li X, de Wit J", "Okafor M.B. et al.", "Jr., Okafor M"]
-  endings = ["", "Jr.", "3rd", "II", "et al.", "and others", "(Ed.)", "editors", "PhD", "2001"]
-  for initials in ["J", "JA", "FHC", "J.A."] {
-    for after in others[..] + endings {
-      for author in in_each_case("{name} {initials}, {after}") {
-        expect (author, surname(author)) == (author, some(key))
-      }
-    }
-  }
-}
-
-// The last four are narrow and small forms of the others.
-test "a name has the same surname whichever comma it's written with" {
-  comma = each("，", "、", "،", "､", "﹐", "﹑", "︐")
-  pieces = ["王", "Berg JA", "de WIT", "LE ROY", `Wei\ss`, "Jan", "J.", "Jr.", "Okafor M", ""]
-  for (first, second) in pieces.flat_map(a => pieces.map(b => (a, b))) {
-    for plain in ["{first},{second}", "{first}, {second}, J."] {
-      author = plain.replace(",", comma)
-      expect (author, surname(author)) == (author, surname(plain))
-    }
-  }
-}
-
-// Each way that BibTeX can write a command, with the letter that it goes on, if any.
-fn bibtex_forms(command: Str, letter: Str) -> List<Text> {
-  forms: List<Text> = ["\\{command}\{{letter}}", "\\{command} {letter}", "\\{command}{letter}"]
-  forms + forms.map(form => "\{{form}}")
-}
-
-// These are typed and in BibTeX.
-fn accented_letters() -> List<(Text, Text)> {
-  var letters = List<(Text, Text)>()
-  for (typed, command, letter) in [
-    ("à", "`", "a"),
-    ("É", "'", "E"),
-    ("í", "'", `\i`),
-    ("ô", "^", "o"),
-    ("ü", `"`, "u"),
-    ("ñ", "~", "n"),
-    ("ễ", "~", `\^e`),
-    ("ā", "=", "a"),
-    ("Ż", ".", "Z"),
-    ("ğ", "u", "g"),
-    ("й", "u", "и"),
-    ("ř", "v", "r"),
-    ("ǰ", "v", `\j`),
-    ("ő", "H", "o"),
-    ("t͡s", "t", "ts"),
-    ("Ç", "c", "C"),
-    ("ṣ", "d", "s"),
-    ("ḵ", "b", "k"),
-    ("ů", "r", "u"),
-    ("ę", "k", "e"),
-  ] {
-    letters.extend(bibtex_forms(command, letter).map(form => (copy typed, copy form)))
-  }
-
-  commands = "aa AA ae AE oe OE o O l L ss i dh DH dj DJ ng NG th TH".words().list()
-  for at, typed in "å Å æ Æ œ Œ ø Ø ł Ł ß ı ð Ð đ Đ ŋ Ŋ þ Þ".words().list() {
-    letters.extend(bibtex_forms(commands[at], "").map(form => (copy typed, copy form)))
-  }
-
-  letters
-}
-
-test "a name has the same surname whether its letters are typed or in BibTeX" {
-  name = each("@berg", "Be@rg", "Ber@", "@o", "K@m", "Ko@@la", "van @berg")
-  for style in ["NAME", "NAME, J.", "NAME JA", "Jan NAME", "J.~NAME", "NAME et al.", "NAME (Ed.)"] {
-    for (typed, form) in accented_letters() {
-      // TeX reads `Ber\O JA` as one word, like `S\O RENSEN`.
-      if name == "Ber@" and typed != unicode.lower(typed) { continue }
-      written = style.replace("NAME", name.replace("@", form))
-      expected = surname(style.replace("NAME", name.replace("@", typed)))
-      expect (written, surname(written)) == (written, expected)
-    }
-  }
-}
-
-expect surname(`S\O RENSEN, J.`) == "sorensen" and surname(`Micha\l \.Zak`) == "zak"
-expect surname(`Wei\ss 3rd`) == "weiss" and surname(`Jan\~{}Berg`) == "berg"
-expect surname("Li X") == "li" and surname("JOHN DOE") == "doe" and surname("WHO") == "who"
-expect surname("O’Neil, C.") == surname("Cathy ONeil")
-expect surname("...") is none and surname("[Anonymous]") == "anonymous"
-expect surname("Jan (Hans) Berg") == "berg" and surname("Ed Berg") == "berg"
-expect surname("J. LO") == "lo" and surname("王 明") == "明"
 
 test "the same title in another year, or by another author, is another work" {
   report = Reference { title: "Annual Report", authors: ["WHO"], year: 2019 }

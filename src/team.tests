@@ -170,3 +170,14 @@ pub fn expect_refused(reply: Reply, status: Int, code: Str, field: Str) {
 pub fn expect_conflict(reply: Reply, field: Str) {
   expect_refused(reply, 409, "doi_conflict", field)
 }
+
+// Work 1 cites these in one request, and each has to mean the work with the id beside it.
+pub fn expect_works(cases: [(Str, Int)], reference_of: fn(Str) -> Parts) {
+  with_server(() => {
+    entered = team_with_start().enter(1, cases.map(((written, _)) => reference_of(written)))
+    expect entered.status() == 200
+    for at, (written, id) in cases {
+      expect (written, entered.int_at("cites.{at}")) == (written, id)
+    }
+  })
+}
