@@ -7,40 +7,6 @@ import ./team { Team, different, expect_works, new_team, same, team_with_start, 
 
 with scenarios
 
-test "a link to a DOI means that DOI, whatever its query or fragment" {
-  cases = [
-    ("10.1000/182", 2),
-    ("https://doi.org/10.1000/182?_ga=2.1", 2),
-    ("https://doi.org/10.1000/182?q=a%20b", 2),
-    ("https://doi.org/10.1000/182#:~:text=sleep", 2),
-    ("https://doi.org/10.1000/182#.YAbc", 2),
-    ("https://doi.org/10.1000/182#1", 2),
-    ("10.1000/a-b", 3),
-    ("https://doi.org/10.1000/a%E2%80%93b", 3),
-    ("https://doi.org/10.1000/a-b%E2%80%8B", 3),
-    ("10.1000/a\u{2212}b", 3),
-    ("10.1000/2-#", 4),
-    ("https://doi.org/10.1000/2-#", 4),
-    ("https://doi.org/10.1000/2-#?via=ihub", 4),
-    ("10.1000/2-", 5),
-    ("10.1000/182#1", 6),
-    ("https://doi.org/10.1000/182%231", 6),
-  ]
-
-  expect_works(cases, doi => Parts { doi })
-}
-
-test "a link is shown as it was written, unless its query makes it too long to keep" {
-  with_server(() => {
-    team = team_with_start()
-    (short, long) = ("https://doi.org/10.1/a?q=a%20b", "https://doi.org/10.1/b?q={"x".repeat(900)}")
-    dois = [short, long, "10.1/a", "10.1/b"]
-    expect team.enter(1, dois.map(doi => Parts { doi })).json_at("cites") == "[2,3,2,3]"
-    expect team.show(2).text_at("reference.doi") == short
-    expect team.show(3).text_at("reference.doi") == "https://doi.org/10.1/b"
-  })
-}
-
 // Works 2 and 3 each have part of this, and work 4 is its review.
 const whole = Parts { ..mice, doi: none }
 

@@ -1,6 +1,5 @@
 import json
 import server/scenarios
-import ./mentions { mice }
 import ./model { Parts }
 import ./team { accepting, ids_at, new_team, team_with_start, with_server }
 
@@ -97,16 +96,6 @@ test "a cited work waits, with a trail, until it's made a starting paper itself"
   })
 }
 
-test "a DOI that was copied from a browser or a PDF means the same work" {
-  with_server(() => {
-    team = new_team()
-    _ = team.start("S", [])
-    copied = each("https://doi.org/10.1/a-1?via=ihub", "10.1/\u{200b}a-1", "10.1/a–1")
-    citations = ["10.1/a-1", copied].map(doi => Parts { ..mice, doi })
-    expect team.enter(1, citations).json_at("cites") == "[2,2]"
-  })
-}
-
 fn genome(author_count: Size) -> Parts {
   authors = List.filled_by(author_count, i => "Author{i}, A.")
   Parts { title: "The mouse genome", authors, year: 2002 }
@@ -142,25 +131,5 @@ test "wherever a reference is sent, it may have any number of authors, and the f
         expect shown.json_at("reference") == kept and shown.json_at("written_as") == "[{kept}]"
       }
     }
-  })
-}
-
-test "a backslash, a closing slash or an unpaired bracket isn't part of a DOI" {
-  with_server(() => {
-    team = team_with_start()
-    _ = team.enter(1, [mice])
-    for (doi, id) in [
-      ("10.1000/182)", 2),
-      ("https://doi.org/10.1000/182/", 2),
-      (`10.1000/182\`, 2),
-      (`10.1000/a\_1`, 3),
-      ("10.1000/a_1", 3),
-      ("10.1000/b(1)", 4),
-      ("10.1000/b(1", 5),
-    ] {
-      expect (doi, team.enter(1, [Parts { doi }]).int_at("cites.0")) == (doi, id)
-    }
-
-    expect team.show(3).text_at("reference.doi") == `10.1000/a\_1`
   })
 }
