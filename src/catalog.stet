@@ -4,15 +4,13 @@ import json { Json }
 import server/private_rows { Private }
 import ./access { Viewer }
 import ./apart
+import ./conflicts
 import ./lookalikes
 import ./merging
 import ./names
 import ./references { Reference, SentReference }
 import ./state { Judgment, Spelling, State }
-import ./trails { Graph, Survey }
 import ./work { Work, WorkId }
-
-pub type Bibliography = List<SentReference> where it.size <= 1_000
 
 pub fn work_of(state: State, viewer: Viewer, id: WorkId) -> Work {
   state.works.get(viewer.key(id)) else panic("a work is missing")
@@ -84,114 +82,9 @@ pub fn judgments(state: State, viewer: Viewer, id: WorkId) -> List<Judgment> {
   rows.map(((_, stored)) => viewer.open(stored))
 }
 
-// The judgment with this number is the reader's doubt, and was saved under this id.
-spec fn is_doubt(state: State, project: Str, number: Int, id: WorkId, reader: Str) -> Bool {
-  state.judgments.row((project, number)) is some(stored)
-    and stored.read(private_rows.read_as(project)) is some(judgment)
-    and judgment.work == id
-    and judgment.reader == reader
-    and judgment.verdict is :unsure
-}
-
-spec fn has_doubt(state: State, project: Str, id: WorkId, reader: Str) -> Bool {
-  any number: Int { is_doubt(state, project, number, id, reader) }
-}
-
-// The reader was unsure of this work, under any id that it has had.
-pub spec fn was_unsure(state: State, project: Str, id: WorkId, reader: Str) -> Bool {
-  any other: WorkId {
-    (other == id or state.merges.row((project, other)) == id)
-      and has_doubt(state, project, other, reader)
-  }
-}
-
-pub fn doubters(state: State, viewer: Viewer, id: WorkId) -> Set<Text> {
-  spec project = viewer.project()
-  claim every reader: Text { result.has(reader) == was_unsure(state, project, id, reader) }
-
-  var found = Set<Text>()
-  ids = all_ids(state, viewer, id)
-  for at, each_id in ids {
-    invariant every reader: Text {
-      found.has(reader) == any done in ids[..at] { has_doubt(state, project, done, reader) }
-    }
-
-    found.add_all(doubters_under(state, viewer, each_id))
-  }
-
-  found
-}
-
-fn doubters_under(state: State, viewer: Viewer, id: WorkId) -> Set<Text> {
-  spec project = viewer.project()
-  claim every reader: Text { result.has(reader) == has_doubt(state, project, id, reader) }
-
-  var found = Set<Text>()
-  for row in state.judgments.all_with_key(it => it.work, viewer.key(id)) {
-    invariant every reader: Text {
-      found.has(reader) == any number: Int {
-        is_doubt(state, project, number, id, reader)
-          and not _rest.rows_left().has((project, number))
-      }
-    }
-
-    judgment = viewer.open(row.value())
-    if judgment.verdict is :unsure { found.add(judgment.reader) }
-  }
-
-  found
-}
-
 // The works that a member has claimed, including those whose claims have run out.
 pub fn held_by(state: State, viewer: Viewer, member: Str) -> List<WorkId> {
   state.works.all_with_key(it => it.holder, (viewer.project(), member)).map(row => row.key().1)
-}
-
-spec fn has_citation(graph: Graph, from: WorkId, to: WorkId) -> Bool {
-  graph.cites.get(from) is some(cited) and cited.has(to)
-}
-
-// The graph has all of the project's stored works and citations, and nothing else.
-pub spec fn is_graph_of(state: State, project: Str, graph: Graph) -> Bool {
-  (every id: WorkId { graph.works.get(id) == state.works.row((project, id)) })
-    and every from: WorkId {
-      every to: WorkId {
-        has_citation(graph, from, to) == (state.citations.row((project, from, to)) is not none)
-      }
-    }
-}
-
-pub fn survey(state: State, viewer: Viewer) -> Survey {
-  claim is_graph_of(state, viewer.project(), result.graph)
-  claim result.graph.works.size == state.works.count_under(viewer.project())
-
-  project = viewer.project()
-  var graph = Graph { works: Map(), cites: Map() }
-  for row in state.works.all().under(project) {
-    invariant graph.cites.is_empty()
-    invariant graph.works.size + _rest.rows_left().size() == state.works.count_under(project)
-    invariant every id: WorkId {
-      graph.works.get(id)
-        == if _rest.rows_left().has((project, id)) { none } else { state.works.row((project, id)) }
-    }
-
-    graph.works[row.key().1] = row.value()
-  }
-
-  for row in state.citations.all().under(project) {
-    invariant every from: WorkId {
-      every to: WorkId {
-        has_citation(graph, from, to)
-          == (state.citations.row((project, from, to)) is not none
-            and not _rest.rows_left().has((project, from, to)))
-      }
-    }
-
-    (_, from, to) = row.key()
-    graph.cites.get_or_insert(from, []).push(to)
-  }
-
-  Survey(graph)
 }
 
 // The earliest spelling wins, so that a key goes on meaning the same work.
@@ -253,30 +146,6 @@ fn may_merge_unasked(state: State, viewer: Viewer, a: WorkId, b: WorkId) -> Bool
   }
 }
 
-// Refuses a reference that has this work's DOI, but seems to be about another paper.
-fn require_no_conflict(state: State, viewer: Viewer, id: WorkId, reference: Reference, field: Str) {
-  title = reference.title_key() else return
-  shown = reference_of(state, viewer, id)
-  known_title = shown.title else return
-  if has_title_like(shown, title)
-      or reference.shares_surname_and_year(shown)
-      or spellings(state, viewer, id).any(spelling => has_title_like(spelling, title)) {
-    return
-  }
-
-  // A sentence's values go to the sender, and stay out of the log.
-  conflict = error.conflict("the DOI belongs to another work", code: "doi_conflict")
-  fail error.with_sentence(
-    error.with_field(conflict, "{field}.doi"),
-    `the DOI belongs to "{title}"`,
-    [("title", known_title)],
-  )
-}
-
-fn has_title_like(reference: Reference, title_key: Str) -> Bool {
-  reference.title_key() is some(own) and lookalikes.are_similar(own, title_key)
-}
-
 // Returns the work that a reference means, and adds one if it's new. `field` is its place in the
 // request.
 pub fn identify(
@@ -300,7 +169,7 @@ pub fn identify(
 
   // If the DOI's work has this very name, there are no titles to compare.
   if by_doi is some(owner) and by_name != owner {
-    require_no_conflict(state, viewer, owner, reference, field)
+    conflicts.require_none(state, viewer, owner, reference, field)
   }
 
   // Where each has a DOI, only the DOIs can say that they're the same work.
@@ -350,48 +219,4 @@ pub fn identify(
 // A citation counts once however often it's entered, and a paper can't vouch for itself.
 pub fn add_citation(edit state: State, viewer: Viewer, from: WorkId, to: WorkId) {
   if from != to { state.citations.put((viewer.project(), from, to), ()) }
-}
-
-// A paper, and the work that each of the references just entered for it means.
-pub data Entered is Json { id: WorkId, cites: List<WorkId> }
-
-pub fn add_citations(
-  edit state: State,
-  viewer: Viewer,
-  from: WorkId,
-  citations: [SentReference],
-  now: Moment,
-) -> Entered {
-  claim state.leaves_others(old state, viewer.project())
-  claim state.differs_only_in_catalog(old state, viewer.project())
-  claim if succeeds { state.carries_on(old state, viewer.project(), now) }
-  claim if succeeds and (old state).has_sound_catalog() {
-    state.keeps_decisions(old state, viewer.project())
-      and state.keeps_doubts(old state, viewer.project())
-  }
-
-  if not citations.is_empty() and not work_of(state, viewer, from).is_accepted() {
-    fail error.conflict("only an accepted paper's citations are entered", code: "not_accepted")
-  }
-
-  var cited = List<WorkId>()
-  for at, sent in citations {
-    invariant cited.size == at and state.carries_on(old state, viewer.project(), now)
-    invariant if (old state).has_sound_catalog() {
-      state.keeps_decisions(old state, viewer.project())
-        and state.keeps_doubts(old state, viewer.project())
-        and every id in cited { state.meant_by(viewer.project(), id) is not none }
-    }
-
-    cited.push(identify(edit state, viewer, sent.kept(), "citations[{at}]", now))
-  }
-
-  // A later reference may have merged an earlier one's work, or the citing paper itself.
-  entered = Entered {
-    id: current(state, viewer, from),
-    cites: cited.map(id => current(state, viewer, id)),
-  }
-
-  for to in entered.cites { add_citation(edit state, viewer, entered.id, to) }
-  entered
 }

@@ -9,6 +9,7 @@ import ./catalog
 import ./merging
 import ./pairs { Pair }
 import ./state { database, State }
+import ./surveys
 import ./views { Listing, WorkItem, WorksQuery }
 
 pub fn add_routes(edit router: http.Router<Text>) {
@@ -41,7 +42,7 @@ fn list(
   last = read_cursor(wanted.from) else (0, 0)
   database.read(request, state => {
     viewer = access.viewer_for(state, caller, project)
-    survey = catalog.survey(state, viewer)
+    survey = surveys.of(state, viewer)
 
     // One more pair than fits shows that there's another page.
     found =

@@ -5,10 +5,13 @@ import server/http { Created, Reply, Request, Response, SignedIn }
 import server/saved_state { Tx }
 import server/verbs { Verbs }
 import ./access { Viewer }
-import ./catalog { Bibliography }
+import ./bibliographies { Bibliography }
+import ./catalog
+import ./doubts
 import ./offers
 import ./reading
 import ./state { database, decisions_stand, Judgment, Note, State }
+import ./surveys
 import ./trails { Graph, has_trail, Status, Survey }
 import ./views
 import ./work { Decision, Verdict, WorkId }
@@ -49,7 +52,7 @@ fn add_judgment(
   id: WorkId,
   new: NewJudgment,
 ) {
-  proved require catalog.is_graph_of(state, viewer.project(), survey.graph)
+  proved require surveys.is_graph_of(state, viewer.project(), survey.graph)
 
   // A reader is refused only if the work isn't theirs to judge, and otherwise the judgment is
   // saved.
@@ -101,8 +104,8 @@ fn judge(
     viewer = access.writer_for(state, tx, project)
     found = catalog.find(state, viewer, id)
     spec before = state
-    add_judgment(edit state, tx, viewer, catalog.survey(state, viewer), found, new)
-    entered = catalog.add_citations(edit state, viewer, found, new.citations, tx.now)
+    add_judgment(edit state, tx, viewer, surveys.of(state, viewer), found, new)
+    entered = bibliographies.add_citations(edit state, viewer, found, new.citations, tx.now)
     prove state.leaves_others(before, viewer.project())
     prove if before.has_sound_catalog() {
       state.keeps_works(before, viewer.project())
@@ -160,9 +163,9 @@ fn overrule(
   database.write(request, caller, (state, tx) => {
     viewer = access.writer_for(state, tx, project)
     found = catalog.find(state, viewer, id)
-    before = catalog.survey(state, viewer)
+    before = surveys.of(state, viewer)
     rule(edit state, tx, viewer, found, new.decision, new.note)
-    after = catalog.survey(state, viewer)
+    after = surveys.of(state, viewer)
     http.json_of(200, Ruled {
       id: found,
       suspended: trails.cut_off(before, after),
@@ -184,7 +187,7 @@ fn send_back(edit state: State, viewer: Viewer, id: WorkId) {
       and now.first_decision is none
       and now.readers == was?.readers
       and every reader in now.readers {
-        now.is_doubted_by(reader) == catalog.was_unsure(old state, project, id, reader)
+        now.is_doubted_by(reader) == doubts.was_unsure(old state, project, id, reader)
       }
   }
 
@@ -193,8 +196,8 @@ fn send_back(edit state: State, viewer: Viewer, id: WorkId) {
   claim state.works.differs_only_at(old state.works, (project, id))
   claim every before: Graph {
     every after: Graph {
-      if catalog.is_graph_of(old state, project, before)
-          and catalog.is_graph_of(state, project, after) {
+      if surveys.is_graph_of(old state, project, before)
+          and surveys.is_graph_of(state, project, after) {
         every other: WorkId { has_trail(before, other) == has_trail(after, other) }
       }
     }
@@ -209,7 +212,7 @@ fn send_back(edit state: State, viewer: Viewer, id: WorkId) {
     fail error.conflict("a starting paper can't be sent back", code: "starting_paper")
   }
 
-  doubters = catalog.doubters(state, viewer, id)
+  doubters = doubts.doubters(state, viewer, id)
   catalog.edit_work(edit state, viewer, id, rejected => rejected.reopen(doubters))
 }
 
@@ -221,6 +224,6 @@ fn reopen(caller: SignedIn<Text>, request: Request, project: Str, id: Int) -> Re
     viewer.require_researcher()
     found = catalog.find(state, viewer, id)
     send_back(edit state, viewer, found)
-    http.json_of(200, Reopened { id: found, status: catalog.survey(state, viewer).status(found) })
+    http.json_of(200, Reopened { id: found, status: surveys.of(state, viewer).status(found) })
   })
 }

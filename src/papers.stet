@@ -5,13 +5,15 @@ import server/saved_state { Tx }
 import server/verbs { Verbs }
 import ./access { Viewer }
 import ./apart
-import ./catalog { Bibliography }
+import ./bibliographies { Bibliography }
+import ./catalog
 import ./judging
 import ./lookalikes
 import ./merging
 import ./projects
 import ./references { Reference, SentReference }
 import ./state { database, others_keep_doubts, State }
+import ./surveys
 import ./trails { Status }
 import ./views { PageSize, TrailStep }
 import ./work { Verdict, WorkId }
@@ -72,7 +74,7 @@ fn add_start(caller: SignedIn<Text>, request: Request, project: Str, new: NewSta
     viewer.require_researcher()
     spec before = state
     id = enter_start(edit state, tx, viewer, new.reference.kept())
-    entered = catalog.add_citations(edit state, viewer, id, new.citations, tx.now)
+    entered = bibliographies.add_citations(edit state, viewer, id, new.citations, tx.now)
 
     // She may decide a doubted work in her own project, and the others keep their doubts.
     prove before.seats.row((viewer.project(), tx.user_id)) is some(:researcher)
@@ -93,7 +95,7 @@ fn add_citations(
   database.write(request, caller, (state, tx) => {
     viewer = access.writer_for(state, tx, project)
     from = catalog.find(state, viewer, id)
-    http.json_of(200, catalog.add_citations(edit state, viewer, from, new.citations, tx.now))
+    http.json_of(200, bibliographies.add_citations(edit state, viewer, from, new.citations, tx.now))
   })
 }
 
@@ -158,7 +160,7 @@ fn show(caller: SignedIn<Text>, request: Request, project: Str, id: Int) -> Work
   var detail = database.read(request, state => {
     viewer = access.viewer_for(state, caller, project)
     found = catalog.find(state, viewer, id)
-    survey = catalog.survey(state, viewer)
+    survey = surveys.of(state, viewer)
     WorkDetail {
       id: found,
       reference: catalog.reference_of(state, viewer, found),

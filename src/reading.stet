@@ -13,6 +13,7 @@ import ./projects
 import ./ranking
 import ./references { Reference }
 import ./state { database, State }
+import ./surveys
 import ./trails { Survey }
 import ./views { Listing, PageSize, Paging }
 import ./work { hold_time, Hold, Stage, WorkId }
@@ -40,7 +41,7 @@ fn show_queue(caller: SignedIn<Text>, request: Request, project: Str, wanted: Qu
   now = Clock.now()
   database.read(request, state => {
     viewer = access.viewer_for(state, caller, project)
-    survey = catalog.survey(state, viewer)
+    survey = surveys.of(state, viewer)
     places =
       ranking.queue(survey).filter(place => wanted.stage is none or wanted.stage == place.stage)
     items = views.part(places, wanted.skip, wanted.limit).map(place => {
@@ -94,7 +95,7 @@ data Claimed is Json {
 }
 
 fn hold(edit state: State, tx: Tx, viewer: Viewer, survey: Survey, id: WorkId) -> Response {
-  proved require catalog.is_graph_of(state, viewer.project(), survey.graph)
+  proved require surveys.is_graph_of(state, viewer.project(), survey.graph)
   claim succeeds == offers.is_open_to(survey, id, viewer.member, tx.now)
 
   require_open(survey, viewer, id, tx.now)
@@ -113,7 +114,7 @@ fn hold(edit state: State, tx: Tx, viewer: Viewer, survey: Survey, id: WorkId) -
 fn claim_next(caller: SignedIn<Text>, request: Request, project: Str) -> Response {
   database.write(request, caller, (state, tx) => {
     viewer = access.writer_for(state, tx, project)
-    (survey, cards) = (catalog.survey(state, viewer), pairs.cards_of(state, viewer))
+    (survey, cards) = (surveys.of(state, viewer), pairs.cards_of(state, viewer))
     covered = Shelf(cards, id => offers.is_covered(survey.graph.works[id], viewer.member, tx.now))
     next = offers.next(
       survey,
@@ -130,7 +131,7 @@ fn claim_chosen(caller: SignedIn<Text>, request: Request, project: Str, id: Int)
   database.write(request, caller, (state, tx) => {
     viewer = access.writer_for(state, tx, project)
     found = catalog.find(state, viewer, id)
-    hold(edit state, tx, viewer, catalog.survey(state, viewer), found)
+    hold(edit state, tx, viewer, surveys.of(state, viewer), found)
   })
 }
 

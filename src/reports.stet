@@ -6,6 +6,7 @@ import ./access
 import ./catalog
 import ./references { Reference }
 import ./state { database }
+import ./surveys
 import ./trails { Counts }
 import ./views { Listing, Paging, TrailStep, WorkItem, WorksQuery }
 import ./work { Work, WorkId }
@@ -108,7 +109,7 @@ fn progress(
   wanted: ProgressQuery,
 ) -> Progress {
   database.read(request, state => {
-    survey = catalog.survey(state, access.viewer_for(state, caller, project))
+    survey = surveys.of(state, access.viewer_for(state, caller, project))
     Progress {
       counts: survey.counts(),
       recent: recent_rate(survey.graph.works.values(), wanted.window),
@@ -127,7 +128,7 @@ fn reading_list(
 ) -> Listing<Entry> {
   database.read(request, state => {
     viewer = access.viewer_for(state, caller, project)
-    survey = catalog.survey(state, viewer)
+    survey = surveys.of(state, viewer)
     works = state.works.all().under(viewer.project())
     Listing.of(works.page<Entry>(paging.from, paging.limit, ((_, id), work) => {
       if not work.is_accepted() { return none }
@@ -149,7 +150,7 @@ fn list_works(
 ) -> Listing<WorkItem> {
   database.read(request, state => {
     viewer = access.viewer_for(state, caller, project)
-    survey = catalog.survey(state, viewer)
+    survey = surveys.of(state, viewer)
     works = state.works.all().under(viewer.project())
     Listing.of(works.page<WorkItem>(wanted.from, wanted.limit, ((_, id), _) => {
       if not wanted.keeps(survey.status(id)) { return none }
