@@ -3,6 +3,7 @@ import error
 import json { Json }
 import ./access { Viewer }
 import ./catalog
+import ./matching
 import ./references { SentReference }
 import ./state { State }
 import ./work { WorkId }
@@ -40,7 +41,7 @@ pub fn add_citations(
         and every id in cited { state.meant_by(viewer.project(), id) is not none }
     }
 
-    cited.push(catalog.identify(edit state, viewer, sent.kept(), "citations[{at}]", now))
+    cited.push(matching.identify(edit state, viewer, sent.kept(), "citations[{at}]", now))
   }
 
   // A later reference may have merged an earlier one's work, or the citing paper itself.

@@ -1,14 +1,8 @@
-// A project's works and citations, and which work each reference means.
+// Reading and writing the rows of a project's works. matching.stet decides which ones to add.
 import error
-import json { Json }
 import server/private_rows { Private }
 import ./access { Viewer }
-import ./apart
-import ./conflicts
-import ./lookalikes
-import ./merging
-import ./names
-import ./references { Reference, SentReference }
+import ./references { Reference }
 import ./state { Judgment, Spelling, State }
 import ./work { Work, WorkId }
 
@@ -92,16 +86,7 @@ pub fn first_work(state: State, viewer: Viewer, rows: [Private<Spelling>]) -> Wo
   current(state, viewer, viewer.open(try rows.first()).work)
 }
 
-fn with_doi(state: State, viewer: Viewer, reference: Reference) -> WorkId? {
-  claim if state.has_sound_catalog() and result is some(id) {
-    state.works.row(viewer.key(id)) is not none
-  }
-
-  key = (copy viewer.project(), try reference.doi_key())
-  first_work(state, viewer, state.spellings.all_with_key(it => it.doi, key).limit(1).values())
-}
-
-fn add_work(edit state: State, viewer: Viewer, reference: Reference) -> WorkId {
+pub fn add_work(edit state: State, viewer: Viewer, reference: Reference) -> WorkId {
   id = state.works.count_under(viewer.project()) + state.merges.count_under(viewer.project()) + 1
   if state.merges.has(viewer.key(id)) { panic("a new work has a merged one's id") }
   state.works.insert(viewer.key(id), Work {})
@@ -119,101 +104,6 @@ pub fn add_spelling(edit state: State, viewer: Viewer, take spelling: Spelling) 
 
   number = state.spellings.count_under(viewer.project())
   state.spellings.insert(viewer.key(number), viewer.seal(spelling))
-}
-
-fn complete_reference(edit state: State, viewer: Viewer, id: WorkId, other: Reference) {
-  known = reference_of(state, viewer, id)
-  completed = known.completed_by(other)
-  if completed == known { return }
-  names.keep_all(edit state, viewer, [known, completed])
-  state.references.put(viewer.key(id), viewer.seal(completed))
-}
-
-// A DOI may be mistyped, and that mustn't take a paper off the researcher's list or decide one that
-// nobody has read. So a decision only passes to an unread work that looks like the same paper,
-// and never to one that's hers to decide.
-fn may_merge_unasked(state: State, viewer: Viewer, a: WorkId, b: WorkId) -> Bool {
-  if apart.has(state, viewer, a, b) or merging.settles_doubt(state, viewer, a, b) { return false }
-
-  match [a, b].count(id => work_of(state, viewer, id).decision is not none) {
-    0 => true
-    1 => {
-      ours = reference_of(state, viewer, a).title_key() else return true
-      theirs = reference_of(state, viewer, b).title_key() else return true
-      lookalikes.are_similar(ours, theirs)
-    }
-    else => false
-  }
-}
-
-// Returns the work that a reference means, and adds one if it's new. `field` is its place in the
-// request.
-pub fn identify(
-  edit state: State,
-  viewer: Viewer,
-  reference: Reference,
-  field: Str,
-  now: Moment,
-) -> WorkId {
-  claim state.differs_only_in_catalog(old state, viewer.project())
-  claim if succeeds { state.carries_on(old state, viewer.project(), now) }
-  claim if succeeds and (old state).has_sound_catalog() {
-    state.keeps_decisions(old state, viewer.project())
-      and state.keeps_doubts(old state, viewer.project())
-      and state.works.row(viewer.key(result)) is not none
-  }
-
-  by_doi = with_doi(state, viewer, reference)
-  name = reference.name_key()
-  by_name = names.keep(edit state, viewer, name)
-
-  // If the DOI's work has this very name, there are no titles to compare.
-  if by_doi is some(owner) and by_name != owner {
-    conflicts.require_none(state, viewer, owner, reference, field)
-  }
-
-  // Where each has a DOI, only the DOIs can say that they're the same work.
-  namesake = if by_name is some(named)
-      and (reference.doi is none or reference_of(state, viewer, named).doi is none) {
-    some(named)
-  } else {
-    none
-  }
-
-  var id = by_doi else namesake else add_work(edit state, viewer, reference)
-
-  // Restating the claims after each edit keeps their proof quick.
-  prove state.carries_on(old state, viewer.project(), now)
-
-  // A reference with one work's DOI and another's name shows that they're one. If the DOI's work
-  // was spelled so before the other had that name, or when names matched less well, they're left
-  // for the researcher.
-  if namesake is some(other)
-      and other != id
-      and name is some(key)
-      and not names.is_spelled(state, viewer, id, key)
-      and may_merge_unasked(state, viewer, id, other) {
-    id = merging.merge(edit state, viewer, id, other, now)
-  }
-
-  prove state.carries_on(old state, viewer.project(), now)
-  complete_reference(edit state, viewer, id, reference)
-  prove state.carries_on(old state, viewer.project(), now)
-  prove if (old state).has_sound_catalog() {
-    state.keeps_decisions(old state, viewer.project())
-      and state.keeps_doubts(old state, viewer.project())
-      and state.works.row(viewer.key(id)) is not none
-  }
-
-  // Another work's name doesn't become a spelling of this one.
-  is_new_name = name is some(key)
-    and (by_name is not some(named) or current(state, viewer, named) == id)
-    and names.first_spelled(state, viewer, key) is none
-  if is_new_name or (reference.doi is not none and by_doi is none) {
-    add_spelling(edit state, viewer, Spelling { work: id, reference })
-  }
-
-  id
 }
 
 // A citation counts once however often it's entered, and a paper can't vouch for itself.

@@ -1,7 +1,7 @@
 // The model's titles are never merely similar, so this compares the ways of finding such pairs.
 import server/saved_state
 import ./apart
-import ./catalog
+import ./matching
 import ./references { Reference }
 
 table Title | text: Text? {
@@ -49,7 +49,7 @@ test "the pages, a shelf and a work's lookalikes all have just the open pairs" (
 
   for viewer in viewers {
     for reference in written {
-      _ = catalog.identify(edit state, viewer, reference, "", Moment.epoch())
+      _ = matching.identify(edit state, viewer, reference, "", Moment.epoch())
     }
   }
 

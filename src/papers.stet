@@ -9,6 +9,7 @@ import ./bibliographies { Bibliography }
 import ./catalog
 import ./judging
 import ./lookalikes
+import ./matching
 import ./merging
 import ./projects
 import ./references { Reference, SentReference }
@@ -48,7 +49,7 @@ fn enter_start(edit state: State, tx: Tx, viewer: Viewer, reference: Reference) 
   )
   claim if succeeds { state.carries_on(old state, viewer.project(), tx.now) }
 
-  id = catalog.identify(edit state, viewer, reference, "reference", tx.now)
+  id = matching.identify(edit state, viewer, reference, "reference", tx.now)
 
   // With no note, a work that's already accepted gains no ruling.
   note = if catalog.work_of(state, viewer, id).is_accepted() { "" } else { "a starting paper" }
