@@ -81,9 +81,9 @@ pub fn held_by(state: State, viewer: Viewer, member: Str) -> List<WorkId> {
   state.works.all_with_key(it => it.holder, (viewer.project(), member)).map(row => row.key().1)
 }
 
-// The earliest spelling wins, so that a key goes on meaning the same work.
-pub fn first_work(state: State, viewer: Viewer, rows: [Private<Spelling>]) -> WorkId? {
-  current(state, viewer, viewer.open(try rows.first()).work)
+// The work that a saved spelling leads to, after any merges.
+pub fn spelled_work(state: State, viewer: Viewer, stored: Private<Spelling>) -> WorkId {
+  current(state, viewer, viewer.open(stored).work)
 }
 
 pub fn add_work(edit state: State, viewer: Viewer, reference: Reference) -> WorkId {

@@ -9,60 +9,75 @@ import ./references { Reference }
 import ./state { Spelling, State }
 import ./work { WorkId }
 
-// The work that was first spelled with this name.
+// The work that a name means. `is_saved` is false if no row says so yet, and the work only has the
+// name by being shown with it.
+pub data Holder { work: WorkId, is_saved: Bool }
+
+pub fn holder_of(state: State, viewer: Viewer, name: Str) -> Holder? {
+  claim if state.has_sound_catalog() and result is some(holder) {
+    state.works.row(viewer.key(holder.work)) is not none
+  }
+
+  saved = last_kept(state, viewer, name) else first_spelled(state, viewer, name)
+  if new_holder(state, viewer, name, saved) is some(work) {
+    if not state.works.has(viewer.key(work)) { panic("a reference has no work") }
+    return Holder { work, is_saved: false }
+  }
+
+  Holder { work: try saved, is_saved: true }
+}
+
+// A name is kept again each time that it passes to another work, so the latest row wins.
+fn last_kept(state: State, viewer: Viewer, name: Str) -> WorkId? {
+  claim if state.has_sound_catalog() and result is some(id) {
+    state.works.row(viewer.key(id)) is not none
+  }
+
+  rows = state.spellings.all_with_key(it => it.kept_name, (viewer.project(), name))
+  catalog.spelled_work(state, viewer, try rows.reversed().limit(1).values().first())
+}
+
+// The earliest spelling wins, so that a later one doesn't change what the name means.
 pub fn first_spelled(state: State, viewer: Viewer, name: Str) -> WorkId? {
   claim if state.has_sound_catalog() and result is some(id) {
     state.works.row(viewer.key(id)) is not none
   }
 
   rows = state.spellings.all_with_key(it => it.name, (viewer.project(), name))
-  catalog.first_work(state, viewer, rows.limit(1).values())
+  catalog.spelled_work(state, viewer, try rows.limit(1).values().first())
+}
+
+// A work that's shown with the name gets it if no row gives it to any work. It also gets it from a
+// `saved` holder that's shown otherwise, if it has no DOI to be cited by.
+fn new_holder(state: State, viewer: Viewer, name: Str, saved: WorkId?) -> WorkId? {
+  key = (copy viewer.project(), copy name)
+  shown = state.references.all_with_key(it => it.name, key)
+  id = saved else return shown.limit(1).keys().first()?.1
+  is_shown_so = shown.from(viewer.key(id)).limit(1).keys() == [viewer.key(id)]
+  if is_shown_so { return none }
+  state.references.all_with_key(it => it.name_without_doi, key).limit(1).keys().first()?.1
 }
 
 // Whether any of this work's spellings has the name.
 pub fn is_spelled(state: State, viewer: Viewer, id: WorkId, name: Str) -> Bool {
   rows = state.spellings.all_with_key(it => it.name, (viewer.project(), name)).values()
-  rows.any(row => catalog.current(state, viewer, viewer.open(row).work) == id)
+  rows.any(row => catalog.spelled_work(state, viewer, row) == id)
 }
 
-// The work that the saved rows give this name to.
-fn holder_of(state: State, viewer: Viewer, name: Str) -> WorkId? {
-  claim if state.has_sound_catalog() and result is some(id) {
-    state.works.row(viewer.key(id)) is not none
-  }
-
-  rows = state.spellings.all_with_key(it => it.kept_name, (viewer.project(), name))
-  catalog.first_work(state, viewer, rows.reversed().limit(1).values())
-    else first_spelled(state, viewer, name)
-}
-
-// A work that's shown with the name gets it if nothing holds it. It also gets it from a holder
-// that's shown otherwise, if it has no DOI to be cited by.
-fn new_holder(state: State, viewer: Viewer, name: Str, holder: WorkId?) -> WorkId? {
-  key = (copy viewer.project(), copy name)
-  shown = state.references.all_with_key(it => it.name, key)
-  id = holder else return shown.limit(1).keys().first()?.1
-  if shown.from(viewer.key(id)).limit(1).keys() == [viewer.key(id)] { return none }
-  state.references.all_with_key(it => it.name_without_doi, key).limit(1).keys().first()?.1
-}
-
-// Returns the work that a name means, and sees that it goes on meaning that work.
-pub fn keep(edit state: State, viewer: Viewer, name: Text?) -> WorkId? {
+// Saves the holder's name if it isn't saved yet, so that it goes on meaning that work.
+pub fn keep(edit state: State, viewer: Viewer, holder: Holder) {
   claim identical(state, State { ..old state, spellings: state.spellings })
   claim state.differs_only_in_catalog(old state, viewer.project())
-  claim if (old state).has_sound_catalog() {
+  claim if (old state).has_sound_catalog()
+      and state.works.row(viewer.key(holder.work)) is not none {
     state.has_sound_catalog()
-      and if result is some(id) { state.works.row(viewer.key(id)) is not none }
   }
 
-  key = try name
-  holder = holder_of(state, viewer, key)
-  id = new_holder(state, viewer, key, holder) else return holder
-  if not state.works.has(viewer.key(id)) { panic("a reference has no work") }
-  shown = catalog.reference_of(state, viewer, id)
+  if holder.is_saved { return }
+  shown = catalog.reference_of(state, viewer, holder.work)
   reference = Reference { ..shown, authors: shown.authors.first_items(1) }
-  catalog.add_spelling(edit state, viewer, Spelling { work: id, reference, is_kept_name: true })
-  id
+  kept = Spelling { work: holder.work, reference, is_kept_name: true }
+  catalog.add_spelling(edit state, viewer, kept)
 }
 
 // Call this before a work is shown differently, or is merged.
@@ -71,5 +86,8 @@ pub fn keep_all(edit state: State, viewer: Viewer, affected: [Reference]) {
   claim state.differs_only_in_catalog(old state, viewer.project())
   claim if (old state).has_sound_catalog() { state.has_sound_catalog() }
 
-  for reference in affected { _ = keep(edit state, viewer, reference.name_key()) }
+  for reference in affected {
+    name = reference.name_key() else continue
+    if holder_of(state, viewer, name) is some(holder) { keep(edit state, viewer, holder) }
+  }
 }
