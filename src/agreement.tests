@@ -3,7 +3,7 @@ import json
 import random
 import server/scenarios { Reply, TestClient, kill, start, wait }
 import ./mentions { Form, Mention, Paper, Slip }
-import ./model { Model, Parts, Ruling }
+import ./model { Model, Parts, PairAnswer }
 import ./team {
   Team, expect_conflict, expect_refused, ids_at, new_team, pairs_in, same, with_server,
 }
@@ -13,11 +13,11 @@ with scenarios
 type Reader = bo | cy | di | ann
 type Call = accept(Three) | reject | unsure
 type Three = List<Mention> where it.size <= 3
-type Rulings = List<(u8, u8, Bool)> where 1 <= it.size <= 3
+type PairAnswers = List<(u8, u8, Bool)> where 1 <= it.size <= 3
 
 // A `u8` picks one of the ids that have been given out, even one that was merged. In
 // `judge_claimed` and `release_claimed`, it picks one of the last claims, even one that has ended.
-// In `rule_on_listed`, it picks an open pair, and in `reopen_rejected`, a rejected work.
+// In `settle_listed`, it picks an open pair, and in `reopen_rejected`, a rejected work.
 type Step =
   | start(Mention)
   | cite(u8, Three)
@@ -34,8 +34,8 @@ type Step =
   | reopen(u8)
   | reopen_rejected(u8)
   | merge(u8, u8)
-  | rule(Rulings)
-  | rule_on_listed(u8, Bool)
+  | settle(PairAnswers)
+  | settle_listed(u8, Bool)
   | withdraw(u8, u8)
   | crash
 
@@ -148,16 +148,16 @@ fn rejoin(team: Team, edit model: Model, reader: Str) {
   expect team.ann.post("{team.path}/assistants", body).status() == 201
 }
 
-fn rule(team: Team, edit model: Model, rulings: [Ruling]) {
-  reply = team.rule(rulings)
-  var ruled = copy model
-  for at, ruling in rulings {
-    code = ruled.rule(ruling) else continue
+fn settle(team: Team, edit model: Model, answers: [PairAnswer]) {
+  reply = team.settle(answers)
+  var settled = copy model
+  for at, answer in answers {
+    code = settled.settle(answer) else continue
     return expect_refused(reply, 409, code, "rulings[{at}]")
   }
 
-  expect reply.int_at("merged") == model.entries.size - ruled.entries.size
-  model = ruled
+  expect reply.int_at("merged") == model.entries.size - settled.entries.size
+  model = settled
 }
 
 fn decide(team: Team, edit model: Model, id: Int, is_accepted: Bool, note: Str) {
@@ -228,23 +228,23 @@ fn take_step(team: Team, edit model: Model, step: Step) {
     :merge(first, second) => {
       (a, b) = (model.pick(first), model.pick(second))
       reply = team.merge(a, b)
-      if model.rule(same(a, b)) is some(code) { return expect_any_reason(reply, [code]) }
+      if model.settle(same(a, b)) is some(code) { return expect_any_reason(reply, [code]) }
       expect reply.status() == 200
     }
-    :rule(choices) => {
-      rulings = choices.map(((a, b, is_same)) => Ruling {
+    :settle(choices) => {
+      answers = choices.map(((a, b, is_same)) => PairAnswer {
         a: model.pick(a),
         b: model.pick(b),
         same: is_same,
       })
 
-      rule(team, edit model, rulings)
+      settle(team, edit model, answers)
     }
-    :rule_on_listed(choice, is_same) => {
+    :settle_listed(choice, is_same) => {
       open = model.open_pairs()
       if open.is_empty() { return }
       (a, b) = open[Int(choice) % open.size]
-      rule(team, edit model, [Ruling { a, b, same: is_same }])
+      settle(team, edit model, [PairAnswer { a, b, same: is_same }])
     }
     :withdraw(first, second) => {
       (a, b) = (model.pick(first), model.pick(second))
@@ -416,13 +416,13 @@ fn random_step(edit rng: random.Rng) -> Step {
     19 => :rejoin(reader)
     20 | 21 => :wait_13_hours
     22..=25 => :decide(work, rng.below(2) == 0)
-    26..=28 => :rule(
+    26..=28 => :settle(
       List.filled_by(
         1 + rng.below(3),
         _ => (u8(rng.below(256)), u8(rng.below(256)), rng.below(4) == 0),
       )
     )
-    29 | 30 => :rule_on_listed(work, rng.below(2) == 0)
+    29 | 30 => :settle_listed(work, rng.below(2) == 0)
     31 => :withdraw(work, u8(rng.below(256)))
     32 => :reopen(work)
     33..=35 => :reopen_rejected(work)

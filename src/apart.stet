@@ -28,7 +28,7 @@ pub fn keep(edit state: State, viewer: Viewer, a: WorkId, b: WorkId) {
 
   state.apart.put(pair_key(viewer.project(), a, b), ())
 
-  // The rules would refuse this too, but couldn't say which ruling it was.
+  // The rules would refuse this too, but couldn't say which pair it was.
   if state.apart.count_under(viewer.project()) > most_pairs_apart {
     fail error.conflict("A project can keep 200,000 pairs apart.", code: "pairs_apart")
   }

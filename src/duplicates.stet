@@ -57,28 +57,32 @@ fn list(
   })
 }
 
-data Ruling { a: Int, b: Int, same: Bool }
-type Rulings = List<Ruling> where 1 <= it.size <= 200
-data NewRulings is Json { rulings: Rulings }
+// What the researcher says of two works: that they're the same, or different.
+data PairAnswer { a: Int, b: Int, same: Bool }
+type PairAnswers = List<PairAnswer> where 1 <= it.size <= 200
+
+// The API calls these rulings. In the code, a ruling is only ever her decision about a work.
+data NewAnswers is Json { rulings: PairAnswers }
+
 data Settled is Json { merged: Int }
 
 // Returns whether it merged two works.
-fn carry_out(edit state: State, viewer: Viewer, ruling: Ruling, now: Moment) -> Bool {
+fn carry_out(edit state: State, viewer: Viewer, answer: PairAnswer, now: Moment) -> Bool {
   claim state.differs_only_in_catalog(old state, viewer.project())
   claim if succeeds { state.carries_on(old state, viewer.project(), now) }
 
   // The ids then mean one work, or two that are apart.
   claim if succeeds and (old state).has_sound_catalog() and (old state).pairing().is_sound() {
-    if ruling.same {
-      state.pairing().current_id(viewer.project(), ruling.a)
-        == state.pairing().current_id(viewer.project(), ruling.b)
+    if answer.same {
+      state.pairing().current_id(viewer.project(), answer.a)
+        == state.pairing().current_id(viewer.project(), answer.b)
     } else {
-      state.pairing().is_apart(viewer.project(), ruling.a, ruling.b)
+      state.pairing().is_apart(viewer.project(), answer.a, answer.b)
     }
   }
 
-  (a, b) = (catalog.find(state, viewer, ruling.a), catalog.find(state, viewer, ruling.b))
-  if ruling.same {
+  (a, b) = (catalog.find(state, viewer, answer.a), catalog.find(state, viewer, answer.b))
+  if answer.same {
     _ = merging.merge(edit state, viewer, a, b, now)
     a != b
   } else {
@@ -88,25 +92,25 @@ fn carry_out(edit state: State, viewer: Viewer, ruling: Ruling, now: Moment) -> 
 }
 
 // Returns the number of merges.
-fn carry_out_all(edit state: State, viewer: Viewer, rulings: [Ruling], now: Moment) -> Int {
+fn carry_out_all(edit state: State, viewer: Viewer, answers: [PairAnswer], now: Moment) -> Int {
   claim state.differs_only_in_catalog(old state, viewer.project())
   claim if succeeds { state.carries_on(old state, viewer.project(), now) }
   claim if succeeds and (old state).has_sound_catalog() and (old state).pairing().is_sound() {
-    every ruling in rulings {
-      ruling.same or state.pairing().is_apart(viewer.project(), ruling.a, ruling.b)
+    every answer in answers {
+      answer.same or state.pairing().is_apart(viewer.project(), answer.a, answer.b)
     }
   }
 
   var merged = 0
-  for at, ruling in rulings {
+  for at, answer in answers {
     invariant state.carries_on(old state, viewer.project(), now)
     invariant if (old state).has_sound_catalog() and (old state).pairing().is_sound() {
-      every done in rulings[..at] {
+      every done in answers[..at] {
         done.same or state.pairing().is_apart(viewer.project(), done.a, done.b)
       }
     }
 
-    is_merged = carry_out(edit state, viewer, ruling, now) catch e {
+    is_merged = carry_out(edit state, viewer, answer, now) catch e {
       fail error.with_field(e, "rulings[{at}]")
     }
 
@@ -116,7 +120,7 @@ fn carry_out_all(edit state: State, viewer: Viewer, rulings: [Ruling], now: Mome
   merged
 }
 
-fn settle(caller: SignedIn<Text>, request: Request, project: Str, new: NewRulings) -> Response {
+fn settle(caller: SignedIn<Text>, request: Request, project: Str, new: NewAnswers) -> Response {
   database.write(request, caller, (state, tx) => {
     viewer = access.writer_for(state, tx, project)
     viewer.require_researcher()

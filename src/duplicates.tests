@@ -48,8 +48,8 @@ test "the list goes on after the last pair shown, even if that has been settled"
     expect pairs_in(first) == [(2, 4), (2, 6)]
 
     // A merge leaves 2 and 4 as the only pair of those three works.
-    (ruling, rest) = each((different(2, 6), four_pairs[2..]), (same(2, 6), four_pairs[2..3]))
-    _ = team.rule([ruling])
+    (answer, rest) = each((different(2, 6), four_pairs[2..]), (same(2, 6), four_pairs[2..3]))
+    _ = team.settle([answer])
     second = team.duplicates("limit=2&from={first.text_at("next")}")
     expect pairs_in(second) == rest and second.json_at("next") == "null"
   })
@@ -64,14 +64,14 @@ test "a `from` that isn't a cursor gets the first page" {
   })
 }
 
-test "the researcher's rulings are carried out in order, and outlast a restart" {
+test "the researcher's answers are carried out in order, and outlast a restart" {
   with_server(() => {
     team = team_with_duplicates()
-    rulings = [same(2, 4), different(4, 6), same(5, 3), same(4, 2)]
-    body = json.object().put("rulings", rulings).finish()
+    answers = [same(2, 4), different(4, 6), same(5, 3), same(4, 2)]
+    body = json.object().put("rulings", answers).finish()
     expect team.bo.post("{team.path}/duplicates", body).status() == 403
 
-    reply = team.rule(rulings)
+    reply = team.settle(answers)
     expect reply.status() == 200 and reply.body == `{"merged":2}`
     for _ in 0..2 {
       expect team.counts() == [1, 0, 4, 0] and pairs_in(team.duplicates()) == []
@@ -84,25 +84,25 @@ test "the researcher's rulings are carried out in order, and outlast a restart" 
   })
 }
 
-test "the first ruling that fails refuses them all" {
+test "the first answer that fails refuses them all" {
   with_server(() => {
     team = team_with_duplicates()
     _ = team.decide(3, "accepted")
     _ = team.decide(5, "rejected")
-    expect_refused(team.rule([same(2, 4), same(3, 5)]), 409, "decisions_differ", "rulings[1]")
-    expect_refused(team.rule([same(2, 4), different(4, 2)]), 409, "same_work", "rulings[1]")
-    expect_refused(team.rule([different(2, 6), same(2, 99)]), 404, "not_found", "rulings[1]")
-    expect_refused(team.rule([different(0, 2), same(3, 5)]), 404, "not_found", "rulings[0]")
-    expect_refused(team.rule([different(3, 5), same(3, 5)]), 409, "kept_apart", "rulings[1]")
+    expect_refused(team.settle([same(2, 4), same(3, 5)]), 409, "decisions_differ", "rulings[1]")
+    expect_refused(team.settle([same(2, 4), different(4, 2)]), 409, "same_work", "rulings[1]")
+    expect_refused(team.settle([different(2, 6), same(2, 99)]), 404, "not_found", "rulings[1]")
+    expect_refused(team.settle([different(0, 2), same(3, 5)]), 404, "not_found", "rulings[0]")
+    expect_refused(team.settle([different(3, 5), same(3, 5)]), 409, "kept_apart", "rulings[1]")
     for count in [0, 201] {
-      expect team.rule(List.filled(Size(count), same(2, 4))).status() == 400
+      expect team.settle(List.filled(Size(count), same(2, 4))).status() == 400
     }
 
     expect team.ann.post("{team.path}/duplicates", `{"rulings":[{"a":2,"b":4}]}`).status() == 400
 
     expect team.counts() == [2, 1, 4, 0] and pairs_in(team.duplicates()) == four_pairs
     expect team.lookalikes(2) == [4, 6] and team.lookalikes(3) == [5]
-    expect team.rule(List.filled(200, same(2, 4))).int_at("merged") == 1
+    expect team.settle(List.filled(200, same(2, 4))).int_at("merged") == 1
   })
 }
 
@@ -111,8 +111,8 @@ test "keeping works apart changes no status or claim, and can be repeated" {
     team = team_with_duplicates()
     _ = team.claim_work(team.bo, 4)
     queue = team.queue().body
-    rulings = [different(4, 7), different(4, 2), different(2, 4), different(1, 4)]
-    for _ in 0..2 { expect team.rule(rulings).int_at("merged") == 0 }
+    answers = [different(4, 7), different(4, 2), different(2, 4), different(1, 4)]
+    for _ in 0..2 { expect team.settle(answers).int_at("merged") == 0 }
     expect team.queue().body == queue and team.counts() == [1, 0, 6, 0]
     expect team.show(4).json_at("apart_from") == "[1,2,7]" and team.lookalikes(4) == [6]
   })
@@ -121,13 +121,13 @@ test "keeping works apart changes no status or claim, and can be repeated" {
 test "what was apart from either entry is apart from the merged work" {
   with_server(() => {
     team = team_with_duplicates()
-    expect team.rule([different(4, 6)]).status() == 200
-    expect_refused(team.rule([same(2, 4), same(2, 6)]), 409, "kept_apart", "rulings[1]")
+    expect team.settle([different(4, 6)]).status() == 200
+    expect_refused(team.settle([same(2, 4), same(2, 6)]), 409, "kept_apart", "rulings[1]")
     expect team.merge(2, 4).status() == 200
     refused = team.merge(6, 2)
     expect refused.status() == 409 and refused.text_at("error") == "kept_apart"
 
-    _ = team.rule([different(2, 7), different(3, 5), same(6, 7), same(5, 6)])
+    _ = team.settle([different(2, 7), different(3, 5), same(6, 7), same(5, 6)])
     expect team.show(7).json_at("apart_from") == "[2,3]"
     expect team.show(4).json_at("apart_from") == "[5]"
   })
@@ -136,8 +136,8 @@ test "what was apart from either entry is apart from the merged work" {
 test "the researcher can withdraw all that keeps two works apart, by any of their ids" {
   with_server(() => {
     team = team_with_duplicates()
-    _ = team.rule([different(4, 6), different(6, 7)])
-    if each(false, true) { _ = team.rule([different(2, 6)]) }
+    _ = team.settle([different(4, 6), different(6, 7)])
+    if each(false, true) { _ = team.settle([different(2, 6)]) }
     _ = team.merge(2, 4)
 
     expect team.bo.delete("{team.work(6)}/apart/4").status() == 403
@@ -153,19 +153,19 @@ test "a reference that would have merged two works that are apart means the one 
   with_server(() => {
     team = team_with_start()
     _ = team.enter(1, [mice, review])
-    _ = team.rule([different(2, 3)])
+    _ = team.settle([different(2, 3)])
     expect team.enter(1, [Parts { ..review, doi: mice.doi }]).json_at("cites") == "[2]"
     expect team.enter(1, [review]).json_at("cites") == "[3]" and team.counts() == [1, 0, 2, 0]
   })
 }
 
-test "rulings and a reference that race never merge two works that were kept apart" {
+test "answers about pairs and a reference that race never merge two works that were kept apart" {
   with_server(() => {
     team = team_with_start()
     _ = team.enter(1, [mice, review, undated])
     replies = simulate(only: [], () => tasks.map_index(3, i => match i {
-      0 => team.rule([different(3, 4)])
-      1 => team.rule([same(2, 4)])
+      0 => team.settle([different(3, 4)])
+      1 => team.settle([same(2, 4)])
       else => team.enter(1, [Parts { ..review, doi: mice.doi }])
     }))
 
@@ -174,10 +174,10 @@ test "rulings and a reference that race never merge two works that were kept apa
   })
 }
 
-test "whatever fails, rulings are saved all together or not at all" {
+test "whatever fails, answers are saved all together or not at all" {
   with_server(() => {
     team = team_with_duplicates()
-    reply = simulate(() => team.rule([same(2, 4), different(4, 6), same(3, 5)]))
+    reply = simulate(() => team.settle([same(2, 4), different(4, 6), same(3, 5)]))
     open = pairs_in(team.duplicates())
     expect open == [] or (open == four_pairs and reply.end is not :status(200))
   })

@@ -98,7 +98,7 @@ fn set_up_customer(name: Str) -> Customer {
   _ = team.decide(6, "rejected")
   _ = team.reopen(6)
   _ = team.merge(5, 6)
-  _ = team.rule([different(1, 2), different(2, 3), same(5, 6)])
+  _ = team.settle([different(1, 2), different(2, 3), same(5, 6)])
   _ = team.withdraw(2, 3)
   _ = team.cite(1, ["{name} c"])  // a lookalike of work 4
   Customer {
@@ -137,7 +137,7 @@ test "an outsider can't tell that a project exists, or what's in it" {
       _ = hidden.start("S", ["A", "B", "C"])
       _ = hidden.judge(hidden.bo, 2, "accept", ["D"])
       _ = hidden.merge(3, 4)
-      _ = hidden.rule([different(2, 3)])
+      _ = hidden.settle([different(2, 3)])
       _ = hidden.claim_next(hidden.bo)
       _ = hidden.decide(5, "rejected")
       hidden.ann.get(hidden.path)

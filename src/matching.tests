@@ -4,7 +4,7 @@ import random
 import server/saved_state
 import ./catalog { add_spelling, add_work, edit_work, find, reference_of, work_of }
 import ./mentions { Mention, Paper }
-import ./model { Model, Name, Parts, Ruling, Written }
+import ./model { Model, Name, Parts, PairAnswer, Written }
 
 fn each_sequence(first: Paper, second: Paper, check: fn([Mention])) {
   // Each way to write one of the two titles, one of the two DOIs, or a title and a DOI.
@@ -160,14 +160,14 @@ test "however a work's parts were gathered, citing it as it's shown adds no work
   }
 }
 
-type Event = cite(Reference) | rule(Ruling)
+type Event = cite(Reference) | settle(PairAnswer)
 
 // References often lack a part or share a DOI, so that works gather their names from several.
 fn random_event(edit rng: random.Rng, state: State) -> Event {
   ids = work_ids(state)
   if ids.size > 1 and rng.below(4) == 0 {
     (a, b) = (ids[rng.below(ids.size)], ids[rng.below(ids.size)])
-    if a != b { return :rule(Ruling { a, b, same: rng.below(3) > 0 }) }
+    if a != b { return :settle(PairAnswer { a, b, same: rng.below(3) > 0 }) }
   }
 
   dois: List<Text?> = [none, none, none, "10.1/a", "10.1/b", "10.1/c"]
@@ -183,10 +183,10 @@ fn random_event(edit rng: random.Rng, state: State) -> Event {
 fn apply(edit state: State, viewer: Viewer, event: Event) -> WorkId? {
   match event {
     :cite(reference) => try_identify(edit state, viewer, reference)
-    :rule(Ruling { a, b, same: true }) if not apart.has(state, viewer, a, b) => {
+    :settle(PairAnswer { a, b, same: true }) if not apart.has(state, viewer, a, b) => {
       merging.merge(edit state, viewer, a, b, Moment.epoch())
     }
-    :rule(Ruling { a, b, .. }) => {
+    :settle(PairAnswer { a, b, .. }) => {
       apart.keep(edit state, viewer, a, b)
       none
     }
@@ -251,7 +251,7 @@ test "names that are gathered from several references mean the works that the mo
       event = random_event(edit rng, state)
       meant = apply(edit state, viewer, event)
       match event {
-        :rule(ruling) => _ = model.rule(ruling)
+        :settle(answer) => _ = model.settle(answer)
         :cite(reference) => {
           parts = json.decode<Parts>(json.encode(reference))
           name = Name { title: parts.title, surname: parts.authors.first(), year: parts.year }

@@ -50,7 +50,7 @@ fn Entry.fill_in(edit self, name: Name, parts: Parts) {
   if @shown.doi is none { @shown.doi = parts.doi }
 }
 
-pub data Ruling is Json { a: Int, b: Int, same: Bool }
+pub data PairAnswer is Json { a: Int, b: Int, same: Bool }
 
 pub data Judged {
   id: Int,
@@ -103,10 +103,10 @@ pub fn Model.withdraw(edit self, a: Int, b: Int) {
   @apart = @apart.filter(pair => @works_of(pair) != @works_of((a, b)))
 }
 
-// Returns the error's code if the researcher's ruling is refused.
-pub fn Model.rule(edit self, ruling: Ruling) -> Text? {
-  (a, b) = (ruling.a, ruling.b)
-  if not ruling.same {
+// Returns the error's code if the researcher's answer about a pair is refused.
+pub fn Model.settle(edit self, answer: PairAnswer) -> Text? {
+  (a, b) = (answer.a, answer.b)
+  if not answer.same {
     if @current(a) == @current(b) { return "same_work" }
     @apart.push((a, b))
     return none

@@ -19,7 +19,7 @@ fn team_with_parts() -> Team {
 test "a reference that means another work by its DOI doesn't take what a work is shown with" {
   with_server(() => {
     team = team_with_parts()
-    _ = team.rule([same(2, 3), different(2, 4)])
+    _ = team.settle([same(2, 3), different(2, 4)])
     expect team.show(2).json_at("reference") == json.encode(whole)
     expect team.enter(1, [mice]).json_at("cites") == "[4]"
 
@@ -33,7 +33,7 @@ test "a name that was cited with another work's DOI passes to a work that's late
   with_server(() => {
     team = team_with_parts()
     expect team.enter(1, [mice]).json_at("cites") == "[4]"
-    _ = team.rule([same(2, 3), different(2, 4)])
+    _ = team.settle([same(2, 3), different(2, 4)])
     expect team.enter(1, [whole, mice]).json_at("cites") == "[2,4]"
   })
 }
@@ -41,11 +41,11 @@ test "a name that was cited with another work's DOI passes to a work that's late
 test "a work keeps what it's shown with from a new DOI, and when it's merged again" {
   with_server(() => {
     team = team_with_parts()
-    _ = team.rule([same(2, 3)])
+    _ = team.settle([same(2, 3)])
     _ = team.enter(1, [Parts { ..undated, doi: "10.1/own" }])
     expect team.enter(1, [Parts { ..mice, doi: "10.1/new" }, whole]).json_at("cites") == "[5,2]"
 
-    _ = team.rule([same(1, 2)])
+    _ = team.settle([same(1, 2)])
     expect team.enter(1, [whole]).json_at("cites") == "[1]"
   })
 }
@@ -57,7 +57,7 @@ fn spelling_counts(team: Team, ids: [Int]) -> List<Int> {
 test "a name that a work gathered is among its spellings only once it's cited for that work" {
   with_server(() => {
     team = team_with_parts()
-    _ = team.rule([same(2, 3), different(2, 4)])
+    _ = team.settle([same(2, 3), different(2, 4)])
     expect spelling_counts(team, [2, 4]) == [2, 1]
     expect team.enter(1, [mice]).json_at("cites") == "[4]"
     expect spelling_counts(team, [2, 4]) == [2, 1]

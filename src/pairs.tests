@@ -54,11 +54,11 @@ test "the pages, a shelf and a work's lookalikes all have just the open pairs" (
   }
 
   viewer = viewers[1]
-  ruled = different.first_items(20).map(((a, b)) => (1 + Int(a) % 12, 1 + Int(b) % 12))
+  kept_apart = different.first_items(20).map(((a, b)) => (1 + Int(a) % 12, 1 + Int(b) % 12))
   var open = List<Pair>()
   for a in 1..=entries.size {
     for b in a + 1..=entries.size {
-      if ruled.has((a, b)) or ruled.has((b, a)) {
+      if kept_apart.has((a, b)) or kept_apart.has((b, a)) {
         apart.keep(edit state, viewer, b, a)
       } else if are_alike(written[a - 1], written[b - 1]) {
         open.push((a, b))
@@ -67,7 +67,7 @@ test "the pages, a shelf and a work's lookalikes all have just the open pairs" (
   }
 
   wanted = open.filter(((a, b)) => entries[a - 1].is_wanted or entries[b - 1].is_wanted)
-  for last in [(0, 0)] + open + ruled {
+  for last in [(0, 0)] + open + kept_apart {
     expect after(state, viewer, last, 3, id => entries[id - 1].is_wanted)
       == wanted.filter(pair => pair > last).first_items(3)
   }

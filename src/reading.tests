@@ -131,7 +131,7 @@ test "a lookalike of a work that's judged or decided waits, until the two are ke
     _ = team.judge(team.cy, 2, "reject")
     expect team.claim_next(team.cy).int_at("id") == 5
 
-    _ = team.rule([different(2, 3)])
+    _ = team.settle([different(2, 3)])
     expect_handed(team.claim_next(team.bo), 3, "[]")
   })
 }
@@ -164,7 +164,7 @@ test "a claim names the ten lowest lookalikes that aren't kept apart" {
       else => Parts { ..undated, title: "Dreams of mice, part {i}" }
     }))
 
-    _ = team.rule([different(3, 6)])
+    _ = team.settle([different(3, 6)])
     expect_handed(team.claim_work(team.bo, 6), 6, "[2,4,5,7,8,9,10,11,12,13]")
   })
 }

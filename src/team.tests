@@ -2,7 +2,7 @@
 import json
 import server/scenarios { Reply, TestClient, anonymous, as_user }
 import ./main
-import ./model { Parts, Ruling }
+import ./model { Parts, PairAnswer }
 
 pub fn with_server(scene: fn()) { scenarios.run(main.main, scene) }
 
@@ -120,11 +120,11 @@ pub fn Team.lookalikes(self, id: Int) -> List<Int> {
 
 pub fn Team.duplicates(self, query: Str = "") -> Reply { @bo.get("{@path}/duplicates?{query}") }
 
-pub fn same(a: Int, b: Int) -> Ruling { Ruling { a, b, same: true } }
-pub fn different(a: Int, b: Int) -> Ruling { Ruling { a, b, same: false } }
+pub fn same(a: Int, b: Int) -> PairAnswer { PairAnswer { a, b, same: true } }
+pub fn different(a: Int, b: Int) -> PairAnswer { PairAnswer { a, b, same: false } }
 
-pub fn Team.rule(self, rulings: [Ruling]) -> Reply {
-  @ann.post("{@path}/duplicates", json.object().put("rulings", rulings).finish())
+pub fn Team.settle(self, answers: [PairAnswer]) -> Reply {
+  @ann.post("{@path}/duplicates", json.object().put("rulings", answers).finish())
 }
 
 pub fn Team.withdraw(self, id: Int, other: Int) -> Reply {

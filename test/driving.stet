@@ -9,7 +9,7 @@ data Joined is Json { token: Text }
 data Brief is Json { title: Text, criteria: Text }
 data Project is Json { id: Text }
 pub data Reference is Json { title: Text? = none, authors: List<Text> = [], doi: Text? = none }
-pub data Ruling is Json { a: Int, b: Int, same: Bool }
+pub data PairAnswer is Json { a: Int, b: Int, same: Bool }
 
 // Starts the server, and waits until it says that it's ready.
 pub fn start() -> exec.Child {
@@ -50,4 +50,4 @@ pub fn new_project(api: web.Client) -> Text {
 
 pub fn citing(citations: [Reference]) -> Text { json.object().put("citations", citations).finish() }
 
-pub fn ruling(rulings: [Ruling]) -> Text { json.object().put("rulings", rulings).finish() }
+pub fn settling(answers: [PairAnswer]) -> Text { json.object().put("rulings", answers).finish() }

@@ -4,7 +4,7 @@ import exec
 import json { Json }
 import random
 import web
-import ./driving { citing, join, new_project, Reference, ruling, Ruling, send, start, timed }
+import ./driving { citing, join, new_project, Reference, settling, PairAnswer, send, start, timed }
 
 data Side { id: Int }
 data Pair { a: Side, b: Side }
@@ -68,11 +68,11 @@ fn try_list_and_claim(api: web.Client, project: Str) {
 // Each of the works 2 to 6 is kept apart from the 40,000 that begin at 1,000.
 fn try_most_pairs_apart(api: web.Client, project: Str) {
   path: Url = "/projects/{project}/duplicates"
-  all = List.filled_by(200_000, i => Ruling { a: 2 + i % 5, b: 1_000 + i / 5, same: false })
-  for rulings in all.chunks(200) { _ = api.post(path, :json(ruling(rulings))) }
+  all = List.filled_by(200_000, i => PairAnswer { a: 2 + i % 5, b: 1_000 + i / 5, same: false })
+  for answers in all.chunks(200) { _ = api.post(path, :json(settling(answers))) }
 
   // A repeat takes no room.
-  one_more = ruling([all[0], Ruling { a: 7, b: 8, same: false }])
+  one_more = settling([all[0], PairAnswer { a: 7, b: 8, same: false }])
   :response(response) = api.send(path, web.Request { method: "POST", body: :json(one_more) })
     else panic("the server didn't answer")
   refusal = json.decode<Refusal>(response.body)
@@ -85,7 +85,7 @@ fn try_most_pairs_apart(api: web.Client, project: Str) {
 
   // Each of these moves 40,000 pairs, and they leave a fifth as many in all.
   for id in 2..=6 {
-    merge = ruling([Ruling { a: 1, b: id, same: true }])
+    merge = settling([PairAnswer { a: 1, b: id, same: true }])
     timed("a merge", 200, () => send(api, "POST", path, merge))
   }
 

@@ -3,7 +3,7 @@
 import exec
 import json { Json }
 import web
-import ./driving { citing, join, new_project, Reference, ruling, Ruling, send, start, timed }
+import ./driving { citing, join, new_project, Reference, settling, PairAnswer, send, start, timed }
 
 data Counts { found: Int, accepted: Int, rejected: Int, waiting: Int, suspended: Int }
 data Progress is Json { counts: Counts }
@@ -174,7 +174,7 @@ fn main() {
   })
 
   // Half of these are papers, which have half of the project's citations.
-  merges = ruling(List.filled_by(200, i => Ruling { a: 2, b: 101 + i, same: true }))
+  merges = settling(List.filled_by(200, i => PairAnswer { a: 2, b: 101 + i, same: true }))
   timed("200 merges", 200, () => send(api, "POST", "/projects/{project}/duplicates", merges))
 
   if exec.stop(server, :term, 10s) is not :exited(0) { panic("the server didn't stop cleanly") }
