@@ -17,7 +17,7 @@ import ./views
 import ./work { Decision, Verdict, WorkId }
 
 pub fn add_routes(edit router: http.Router<Text>) {
-  router.write("PUT /projects/:project/works/:id/decision", overrule)
+  router.write("PUT /projects/:project/works/:id/decision", set_decision)
   router.write("POST /projects/:project/works/:id/reopen", reopen)
   router.with(views.with_bibliography, group => {
     // allow(mass-assignment): every part of a Reference is the sender's to give
@@ -25,21 +25,18 @@ pub fn add_routes(edit router: http.Router<Text>) {
   })
 }
 
-fn append(edit state: State, viewer: Viewer, take judgment: Judgment) {
+// Returns its number, which counts up through the project.
+fn save_judgment(edit state: State, viewer: Viewer, take judgment: Judgment) -> Int {
   number = state.judgments.count_under(viewer.project())
   state.judgments.insert(viewer.key(number), viewer.seal(judgment))
+  number
 }
 
-// Saves a judgment, and gives its work a place in the recent rate if it's the first to decide it.
-fn record(edit state: State, viewer: Viewer, take judgment: Judgment) {
-  number = state.judgments.count_under(viewer.project())
-  if judgment.verdict is not :unsure {
-    catalog.edit_work(edit state, viewer, judgment.work, work => {
-      work.first_decision = work.first_decision else number
-    })
-  }
-
-  append(edit state, viewer, judgment)
+// A work's place in the recent rate is the number of the first judgment to decide it.
+fn place_in_rate(edit state: State, viewer: Viewer, id: WorkId, number: Int) {
+  catalog.edit_work(edit state, viewer, id, work => {
+    work.first_decision = work.first_decision else number
+  })
 }
 
 data NewJudgment is Json { verdict: Verdict, note: Note = "", citations: Bibliography = [] }
@@ -79,7 +76,7 @@ fn add_judgment(
   }
 
   catalog.edit_work(edit state, viewer, id, work => work.judge(viewer.member, new.verdict))
-  record(edit state, viewer, Judgment {
+  number = save_judgment(edit state, viewer, Judgment {
     work: id,
     reader: viewer.member,
     verdict: new.verdict,
@@ -87,6 +84,8 @@ fn add_judgment(
     at: tx.now,
     is_ruling: false,
   })
+
+  if new.verdict is not :unsure { place_in_rate(edit state, viewer, id, number) }
 
   // Taking these one at a time keeps the proof of `carries_on` quick.
   prove state.keeps_works(old state, viewer.project())
@@ -118,7 +117,14 @@ fn judge(
 }
 
 // Makes the researcher's decision, whatever was decided before and whoever has claimed the work.
-pub fn rule(edit state: State, tx: Tx, viewer: Viewer, id: WorkId, decision: Decision, note: Note) {
+pub fn decide(
+  edit state: State,
+  tx: Tx,
+  viewer: Viewer,
+  id: WorkId,
+  decision: Decision,
+  note: Note,
+) {
   claim state.has_same_readings(old state)
   claim state.adds_only_rulings(old state, viewer.project())
   claim if succeeds { state.carries_on(old state, viewer.project(), tx.now) }
@@ -144,16 +150,17 @@ pub fn rule(edit state: State, tx: Tx, viewer: Viewer, id: WorkId, decision: Dec
   ruling = Judgment { work: id, reader: viewer.member, verdict, note, at: tx.now, is_ruling: true }
   if catalog.work_of(state, viewer, id).decision != decision {
     catalog.edit_work(edit state, viewer, id, work => work.decide(decision))
-    record(edit state, viewer, ruling)
+    number = save_judgment(edit state, viewer, ruling)
+    place_in_rate(edit state, viewer, id, number)
   } else if not note.is_empty() {
-    append(edit state, viewer, ruling)
+    _ = save_judgment(edit state, viewer, ruling)
   }
 }
 
 data NewDecision is Json { decision: Decision, note: Note = "" }
-data Ruled is Json { id: WorkId, suspended: List<WorkId>, restored: List<WorkId> }
+data Decided is Json { id: WorkId, suspended: List<WorkId>, restored: List<WorkId> }
 
-fn overrule(
+fn set_decision(
   caller: SignedIn<Text>,
   request: Request,
   project: Str,
@@ -164,9 +171,9 @@ fn overrule(
     viewer = access.writer_for(state, tx, project)
     found = catalog.find(state, viewer, id)
     before = surveys.of(state, viewer)
-    rule(edit state, tx, viewer, found, new.decision, new.note)
+    decide(edit state, tx, viewer, found, new.decision, new.note)
     after = surveys.of(state, viewer)
-    http.json_of(200, Ruled {
+    http.json_of(200, Decided {
       id: found,
       suspended: trails.cut_off(before, after),
       restored: trails.cut_off(after, before),

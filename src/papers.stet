@@ -50,10 +50,9 @@ fn enter_start(edit state: State, tx: Tx, viewer: Viewer, reference: Reference) 
   claim if succeeds { state.carries_on(old state, viewer.project(), tx.now) }
 
   id = matching.identify(edit state, viewer, reference, "reference", tx.now)
-
-  // With no note, a work that's already accepted gains no ruling.
-  note = if catalog.work_of(state, viewer, id).is_accepted() { "" } else { "a starting paper" }
-  judging.rule(edit state, tx, viewer, id, :accepted, note)
+  if not catalog.work_of(state, viewer, id).is_accepted() {
+    judging.decide(edit state, tx, viewer, id, :accepted, "a starting paper")
+  }
 
   // Restating these between the edits keeps their proof quick.
   prove state.leaves_others(old state, viewer.project())
