@@ -9,7 +9,7 @@ import ./bibliographies { Bibliography }
 import ./catalog
 import ./doubts
 import ./offers
-import ./reading
+import ./queue
 import ./state { database, decisions_stand, Judgment, Note, State }
 import ./surveys
 import ./trails { Graph, has_trail, Status, Survey }
@@ -58,8 +58,10 @@ fn add_judgment(
       and survey.graph.works[id].hold is some(hold)
       and tx.now < hold.until)
   claim if succeeds {
-    state.reading(viewer.project(), (old state).judgments.count_in(:under(viewer.project())))
-        is some(saved)
+    state.reader_judgment(
+      viewer.project(),
+      (old state).judgments.count_in(:under(viewer.project())),
+    ) is some(saved)
       and saved.work == id
       and saved.reader == viewer.member
       and saved.verdict == new.verdict
@@ -70,7 +72,7 @@ fn add_judgment(
   claim if succeeds { state.keeps_decisions(old state, viewer.project()) }
   claim state.leaves_others(old state, viewer.project())
 
-  reading.require_open(survey, viewer, id, tx.now)
+  queue.require_open(survey, viewer, id, tx.now)
   if catalog.work_of(state, viewer, id).holder(tx.now) is none {
     fail error.conflict("claim the work before you judge it", code: "not_claimed")
   }

@@ -16,7 +16,7 @@ import ./duplicates
 import ./judging
 import ./papers
 import ./projects
-import ./reading
+import ./queue
 import ./reports
 import ./state { database }
 import ./views
@@ -36,7 +36,7 @@ fn add_routes(edit router: http.Router<Text>) {
   projects.add_routes(edit router)
   papers.add_routes(edit router)
   duplicates.add_routes(edit router)
-  reading.add_routes(edit router)
+  queue.add_routes(edit router)
   judging.add_routes(edit router)
   reports.add_routes(edit router)
   router.health("/healthz", () => true)

@@ -163,7 +163,7 @@ spec fn State.takes_no_claim(self, was: State, now: Moment) -> Bool {
 }
 
 // A reader's judgment, as opposed to a ruling.
-pub spec fn State.reading(self, project: Str, number: Int) -> Judgment? {
+pub spec fn State.reader_judgment(self, project: Str, number: Int) -> Judgment? {
   judgment = try (try @judgments.row((project, number))).read(private_rows.read_as(project))
   if judgment.is_ruling { none } else { judgment }
 }
@@ -175,7 +175,9 @@ pub spec fn State.ruling(self, project: Str, number: Int) -> Judgment? {
 
 pub spec fn State.has_same_readings(self, was: State) -> Bool {
   every project: Text {
-    every number: Int { @reading(project, number) == was.reading(project, number) }
+    every number: Int {
+      @reader_judgment(project, number) == was.reader_judgment(project, number)
+    }
   }
 }
 
@@ -196,7 +198,7 @@ spec fn State.lists_readers(self) -> Bool {
   opaque
   every project: Text {
     every number: Int {
-      if @reading(project, number) is some(judgment) {
+      if @reader_judgment(project, number) is some(judgment) {
         @meant_by(project, judgment.work) is some(work) and work.readers.has(judgment.reader)
       }
     }
@@ -211,8 +213,8 @@ spec fn State.repeats_no_judgment(self, was: State) -> Bool {
       every other: Int {
         if new != other
             and was.judgments.row((project, new)) is none
-            and @reading(project, new) is some(a)
-            and @reading(project, other) is some(b)
+            and @reader_judgment(project, new) is some(a)
+            and @reader_judgment(project, other) is some(b)
             and a.reader == b.reader {
           was.current_id(project, a.work) != was.current_id(project, b.work)
         }

@@ -147,7 +147,7 @@ pub type State {
   // The works that the researcher has said are different, by the ids that they have now.
   pub apart: store.Table<PairKey, (), store.InMemory, PairIndexes> = store.Table(),
 
-  // The fullest description that's known of each work.
+  // What each work is shown with: its first reference, with any gaps filled from later ones.
   pub references: store.Table<(
     Text,
     WorkId,

@@ -1,4 +1,4 @@
-// The routes by which readers work through the queue.
+// The routes that show the queue, and by which readers claim and release its works.
 import error
 import json { Json }
 import server/http { Created, Reply, Request, Response, SignedIn }
