@@ -20,9 +20,11 @@ pub fn add_citations(
   citations: [SentReference],
   now: Moment,
 ) -> Entered {
-  claim state.leaves_others(old state, viewer.project())
   claim state.differs_only_in_catalog(old state, viewer.project())
-  claim if succeeds { state.carries_on(old state, viewer.project(), now) }
+  claim if succeeds {
+    state.stays_sound_and_keeps_works(old state, viewer.project(), now)
+  }
+
   claim if succeeds and (old state).has_sound_catalog() {
     state.keeps_decisions(old state, viewer.project())
       and state.keeps_doubts(old state, viewer.project())
@@ -34,7 +36,8 @@ pub fn add_citations(
 
   var cited = List<WorkId>()
   for at, sent in citations {
-    invariant cited.size == at and state.carries_on(old state, viewer.project(), now)
+    invariant cited.size == at
+      and state.stays_sound_and_keeps_works(old state, viewer.project(), now)
     invariant if (old state).has_sound_catalog() {
       state.keeps_decisions(old state, viewer.project())
         and state.keeps_doubts(old state, viewer.project())

@@ -69,7 +69,9 @@ data Settled is Json { merged: Int }
 // Returns whether it merged two works.
 fn carry_out(edit state: State, viewer: Viewer, answer: PairAnswer, now: Moment) -> Bool {
   claim state.differs_only_in_catalog(old state, viewer.project())
-  claim if succeeds { state.carries_on(old state, viewer.project(), now) }
+  claim if succeeds {
+    state.stays_sound_and_keeps_works(old state, viewer.project(), now)
+  }
 
   // The ids then mean one work, or two that are apart.
   claim if succeeds and (old state).has_sound_catalog() and (old state).pairing().is_sound() {
@@ -94,7 +96,10 @@ fn carry_out(edit state: State, viewer: Viewer, answer: PairAnswer, now: Moment)
 // Returns the number of merges.
 fn carry_out_all(edit state: State, viewer: Viewer, answers: [PairAnswer], now: Moment) -> Int {
   claim state.differs_only_in_catalog(old state, viewer.project())
-  claim if succeeds { state.carries_on(old state, viewer.project(), now) }
+  claim if succeeds {
+    state.stays_sound_and_keeps_works(old state, viewer.project(), now)
+  }
+
   claim if succeeds and (old state).has_sound_catalog() and (old state).pairing().is_sound() {
     every answer in answers {
       answer.same or state.pairing().is_apart(viewer.project(), answer.a, answer.b)
@@ -103,7 +108,7 @@ fn carry_out_all(edit state: State, viewer: Viewer, answers: [PairAnswer], now: 
 
   var merged = 0
   for at, answer in answers {
-    invariant state.carries_on(old state, viewer.project(), now)
+    invariant state.stays_sound_and_keeps_works(old state, viewer.project(), now)
     invariant if (old state).has_sound_catalog() and (old state).pairing().is_sound() {
       every done in answers[..at] {
         done.same or state.pairing().is_apart(viewer.project(), done.a, done.b)

@@ -67,7 +67,10 @@ fn add_judgment(
       and saved.verdict == new.verdict
   }
 
-  claim if succeeds { state.carries_on(old state, viewer.project(), tx.now) }
+  claim if succeeds {
+    state.stays_sound_and_keeps_works(old state, viewer.project(), tx.now)
+  }
+
   claim if succeeds { state.keeps_doubts(old state, viewer.project()) }
   claim if succeeds { state.keeps_decisions(old state, viewer.project()) }
   claim state.leaves_others(old state, viewer.project())
@@ -89,7 +92,7 @@ fn add_judgment(
 
   if new.verdict is not :unsure { place_in_rate(edit state, viewer, id, number) }
 
-  // Taking these one at a time keeps the proof of `carries_on` quick.
+  // Taking these one at a time keeps the proof of `stays_sound_and_keeps_works` quick.
   prove state.keeps_works(old state, viewer.project())
   prove state.keeps_holds(old state, tx.now)
 }
@@ -127,9 +130,10 @@ pub fn decide(
   decision: Decision,
   note: Note,
 ) {
-  claim state.has_same_readings(old state)
   claim state.adds_only_rulings(old state, viewer.project())
-  claim if succeeds { state.carries_on(old state, viewer.project(), tx.now) }
+  claim if succeeds {
+    state.stays_sound_and_keeps_works(old state, viewer.project(), tx.now)
+  }
 
   // Her note is always saved, as the project's newest judgment.
   claim if succeeds and not note.is_empty() {

@@ -21,7 +21,10 @@ pub fn identify(
   now: Moment,
 ) -> WorkId {
   claim state.differs_only_in_catalog(old state, viewer.project())
-  claim if succeeds { state.carries_on(old state, viewer.project(), now) }
+  claim if succeeds {
+    state.stays_sound_and_keeps_works(old state, viewer.project(), now)
+  }
+
   claim if succeeds and (old state).has_sound_catalog() {
     state.keeps_decisions(old state, viewer.project())
       and state.keeps_doubts(old state, viewer.project())
@@ -40,9 +43,9 @@ pub fn identify(
   id = follow(edit state, viewer, reference, leads, now)
 
   // Restating the claims after each edit keeps their proof quick.
-  prove state.carries_on(old state, viewer.project(), now)
+  prove state.stays_sound_and_keeps_works(old state, viewer.project(), now)
   complete_reference(edit state, viewer, id, reference)
-  prove state.carries_on(old state, viewer.project(), now)
+  prove state.stays_sound_and_keeps_works(old state, viewer.project(), now)
   prove if (old state).has_sound_catalog() {
     state.keeps_decisions(old state, viewer.project())
       and state.keeps_doubts(old state, viewer.project())
@@ -93,7 +96,10 @@ fn follow(
   now: Moment,
 ) -> WorkId {
   claim state.differs_only_in_catalog(old state, viewer.project())
-  claim if succeeds { state.carries_on(old state, viewer.project(), now) }
+  claim if succeeds {
+    state.stays_sound_and_keeps_works(old state, viewer.project(), now)
+  }
+
   claim if succeeds and (old state).has_sound_catalog() and are_works(old state, viewer, leads) {
     state.keeps_decisions(old state, viewer.project())
       and state.keeps_doubts(old state, viewer.project())

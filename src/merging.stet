@@ -10,7 +10,10 @@ import ./work { WorkId }
 // The work that was found first keeps its id, which is returned. The other's id leads to it.
 pub fn merge(edit state: State, viewer: Viewer, a: WorkId, b: WorkId, now: Moment) -> WorkId {
   claim state.differs_only_in_catalog(old state, viewer.project())
-  claim if succeeds { state.carries_on(old state, viewer.project(), now) }
+  claim if succeeds {
+    state.stays_sound_and_keeps_works(old state, viewer.project(), now)
+  }
+
   claim if succeeds and (old state).has_sound_catalog() {
     state.keeps_decisions(old state, viewer.project())
   }

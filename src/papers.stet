@@ -40,14 +40,14 @@ pub fn add_routes(edit router: http.Router<Text>) {
 data NewStart is Json { reference: SentReference, citations: Bibliography = [] }
 
 fn enter_start(edit state: State, tx: Tx, viewer: Viewer, reference: Reference) -> WorkId {
-  claim state.has_same_readings(old state)
-  claim state.leaves_others(old state, viewer.project())
   claim state.adds_only_rulings(old state, viewer.project())
   claim state.differs_only_in_catalog(
     State { ..old state, judgments: state.judgments },
     viewer.project(),
   )
-  claim if succeeds { state.carries_on(old state, viewer.project(), tx.now) }
+  claim if succeeds {
+    state.stays_sound_and_keeps_works(old state, viewer.project(), tx.now)
+  }
 
   id = matching.identify(edit state, viewer, reference, "reference", tx.now)
   if not catalog.work_of(state, viewer, id).is_accepted() {
@@ -56,13 +56,13 @@ fn enter_start(edit state: State, tx: Tx, viewer: Viewer, reference: Reference) 
 
   // Restating these between the edits keeps their proof quick.
   prove state.leaves_others(old state, viewer.project())
-  prove state.carries_on(old state, viewer.project(), tx.now)
+  prove state.stays_sound_and_keeps_works(old state, viewer.project(), tx.now)
   mark_start(edit state, viewer, id, tx.now)
   id
 }
 
 fn mark_start(edit state: State, viewer: Viewer, id: WorkId, now: Moment) {
-  claim state.carries_on(old state, viewer.project(), now)
+  claim state.stays_sound_and_keeps_works(old state, viewer.project(), now)
   claim state.leaves_others(old state, viewer.project())
 
   catalog.edit_work(edit state, viewer, id, work => work.is_start = true)

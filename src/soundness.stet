@@ -173,14 +173,6 @@ pub spec fn State.ruling(self, project: Str, number: Int) -> Judgment? {
   if judgment.is_ruling { judgment } else { none }
 }
 
-pub spec fn State.has_same_readings(self, was: State) -> Bool {
-  every project: Text {
-    every number: Int {
-      @reader_judgment(project, number) == was.reader_judgment(project, number)
-    }
-  }
-}
-
 // Every judgment in `was` is still there, and any that's new is a ruling in this project.
 pub spec fn State.adds_only_rulings(self, was: State, project: Str) -> Bool {
   every key: (Text, Int) {
@@ -373,8 +365,10 @@ proof fn apart_is_never_joined(before: State, after: State, member: Str) {
 
 spec fn State.is_sound(self) -> Bool { @has_sound_catalog() and @lists_readers() }
 
-// What each step of a route keeps true, if it was true before.
-pub spec fn State.carries_on(self, was: State, project: Str, now: Moment) -> Bool {
+// If `was` was sound, so is this. Every id still means a work, which has kept its readers. No claim
+// has been taken from its reader, and works that were apart still are. Each step of a route that
+// edits works claims this.
+pub spec fn State.stays_sound_and_keeps_works(self, was: State, project: Str, now: Moment) -> Bool {
   (if was.has_sound_catalog() {
     @has_sound_catalog()
       and @keeps_works(was, project)
