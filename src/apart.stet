@@ -1,7 +1,8 @@
 // The pairs of works that the researcher has said are different.
 import error
 import ./access { Viewer }
-import ./state { most_pairs_apart, pair_key, State }
+import ./quotas { Quota }
+import ./state { pair_key, State }
 import ./work { WorkId }
 
 pub fn has(state: State, viewer: Viewer, a: WorkId, b: WorkId) -> Bool {
@@ -29,8 +30,9 @@ pub fn keep(edit state: State, viewer: Viewer, a: WorkId, b: WorkId) {
   state.apart.put(pair_key(viewer.project(), a, b), ())
 
   // The rules would refuse this too, but couldn't say which pair it was.
-  if state.apart.count_under(viewer.project()) > most_pairs_apart {
-    fail error.conflict("A project can keep 200,000 pairs apart.", code: "pairs_apart")
+  quota = Quota.pairs_apart
+  if state.apart.count_under(viewer.project()) > quota.most {
+    fail error.conflict("{quota.message}", code: "{quota}")
   }
 }
 

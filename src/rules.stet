@@ -180,31 +180,25 @@ fn guard_apart(before: State, after: State, edit tx: Tx) {
   }
 }
 
-// An honest request can break these, so each has a message, which the caller gets with a 409.
 fn guard_quotas(before: State, after: State, edit tx: Tx) {
-  few_projects = after.seats.count_by(it => it.researcher, tx.user_id) <= 100
-  tx.guard_rule("projects", few_projects, message: "A researcher can have 100 projects.")
+  guard_quota(edit tx, :projects, after.seats.count_by(it => it.researcher, tx.user_id))
 
   few_seats = after.seats.all_changes(before.seats, ((project, _), _, _) => {
-    after.seats.count_under(project) <= 100
+    after.seats.count_under(project) <= Quota.seats.most
   })
 
-  tx.guard_rule("seats", few_seats, message: "A team can have 100 members.")
+  tx.guard_rule(Quota.seats.name, few_seats, message: Quota.seats.message)
 
   for project in projects_worked_on(before, after) {
-    few_works = after.works.count_under(project) <= 50_000
-    tx.guard_rule("works", few_works, message: "A project can have 50,000 works.")
-
-    few_citations = after.citations.count_under(project) <= 200_000
-    tx.guard_rule("citations", few_citations, message: "A project can have 200,000 citations.")
-
-    few_spellings = after.spellings.count_under(project) <= 200_000
-    tx.guard_rule("spellings", few_spellings, message: "A project can have 200,000 spellings.")
-
-    few_judgments = after.judgments.count_under(project) <= 200_000
-    tx.guard_rule("judgments", few_judgments, message: "A project can have 200,000 judgments.")
-
-    few_pairs = after.apart.count_under(project) <= most_pairs_apart
-    tx.guard_rule("pairs_apart", few_pairs, message: "A project can keep 200,000 pairs apart.")
+    guard_quota(edit tx, :works, after.works.count_under(project))
+    guard_quota(edit tx, :citations, after.citations.count_under(project))
+    guard_quota(edit tx, :spellings, after.spellings.count_under(project))
+    guard_quota(edit tx, :judgments, after.judgments.count_under(project))
+    guard_quota(edit tx, :pairs_apart, after.apart.count_under(project))
   }
+}
+
+// An honest request can break a quota, so it has a message, which the caller gets with a 409.
+fn guard_quota(edit tx: Tx, quota: Quota, count: Int) {
+  tx.guard_rule(quota.name, count <= quota.most, message: quota.message)
 }

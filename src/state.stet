@@ -4,6 +4,7 @@ part rules, soundness
 import server/private_rows { Private }
 import server/saved_state { Tx }
 import server/store
+import ./quotas { Quota }
 import ./references { Reference }
 import ./work { Verdict, Work, WorkId }
 
@@ -102,8 +103,6 @@ CitationIndexes is store.Indexes<Citation, ()> {
 pub type PairKey = (Text, WorkId, WorkId)
 
 pub fn pair_key(project: Str, a: WorkId, b: WorkId) -> PairKey { (project, min(a, b), max(a, b)) }
-
-pub const most_pairs_apart = 200_000
 
 pub data PairIndexes { higher: store.Index<(Text, WorkId)> }
 
