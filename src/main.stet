@@ -1,5 +1,5 @@
 // Following the Footnotes: a reading queue that grows from the references of accepted papers.
-// NOTES.md lists the rules that must always hold, and README.md says what checks each one.
+// NOTES.md lists the rules that must always hold, and README.md says what's proved.
 
 import cores
 import settings
