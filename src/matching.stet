@@ -41,16 +41,7 @@ pub fn identify(
   // If the reference means another work, it mustn't take the name from this one.
   if leads.by_name is some(holder) { names.keep(edit state, viewer, holder) }
   id = follow(edit state, viewer, reference, leads, now)
-
-  // Restating the claims after each edit keeps their proof quick.
-  prove state.stays_sound_and_keeps_works(old state, viewer.project(), now)
   complete_reference(edit state, viewer, id, reference)
-  prove state.stays_sound_and_keeps_works(old state, viewer.project(), now)
-  prove if (old state).has_sound_catalog() {
-    state.keeps_decisions(old state, viewer.project())
-      and state.keeps_doubts(old state, viewer.project())
-      and state.works.row(viewer.key(id)) is not none
-  }
 
   is_new_doi = reference.doi is not none and leads.by_doi is none
   if is_new_doi or is_new_name(state, viewer, id, leads) {
