@@ -1,11 +1,10 @@
 import json
 import tasks
-import server/scenarios { Reply, kill, start }
+import server/scenarios { kill, start }
 import ./mentions { mice, nurses, review, typo, undated }
 import ./model { Parts }
 import ./team {
-  Team, different, expect_refused, ids_at, new_team, pairs_in, same, sign_up, team_with_start,
-  with_server,
+  Team, different, expect_refused, pairs_in, same, sign_up, team_with_start, with_server,
 }
 
 with scenarios

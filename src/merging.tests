@@ -1,5 +1,5 @@
 import json
-import server/scenarios { Reply }
+import server/scenarios
 import ./mentions { mice, nurses }
 import ./model { Parts }
 import ./team { accepting, ids_at, new_team, team_with_start, with_server }

@@ -1,8 +1,8 @@
 import json
 import server/scenarios { kill, start }
-import ./mentions { mice, nurses, review, undated }
+import ./mentions { mice, review, undated }
 import ./model { Parts }
-import ./team { Team, different, expect_works, new_team, same, team_with_start, with_server }
+import ./team { Team, different, same, team_with_start, with_server }
 
 with scenarios
 

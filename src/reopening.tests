@@ -1,7 +1,7 @@
 // Sending a rejected work back for a fresh reading.
 import tasks
 import server/scenarios { kill, start }
-import ./team { Team, ids_at, new_team, sign_up, team_with_start, with_server }
+import ./team { Team, ids_at, sign_up, team_with_start, with_server }
 
 with scenarios
 
